@@ -1,3 +1,5 @@
+import ./model { FewRules, Small, all_fitting, small_plan }
+
 fn plan_of(length: Length) -> Plan {
   rules: List<Rule> = [
     only(:separate),
@@ -26,4 +28,26 @@ test "a line that can't fit gets its nearest reading" {
 test "a line with no syllables doesn't fit" {
   plan = Plan { rules: [], counted: 0, length: 1 }
   expect plan.best().is_empty() and not plan.fits([])
+}
+
+test "the readings that fit are the model's, in its order" (
+  rules: FewRules,
+  uncounted: Small,
+  length: Small,
+) {
+  plan = small_plan(rules, uncounted, length)
+  expected = all_fitting(plan)
+  expect plan.fitting_total() == expected.size
+  expect plan.fits(plan.best()) == (expected.size > 0)
+  for at, reading in expected {
+    expect (reading == plan.best()) == (at == 0)
+    expect plan.reading_after(reading) == expected.get(at + 1)
+    expect plan.reading_before(reading) == expected.get(at - 1)
+  }
+}
+
+test "a total that's too large to hold is none" {
+  rules = List.filled(200, prefer(:join))
+  expect Plan { rules, counted: 200, length: 2 }.fitting_total() == 19_900
+  expect Plan { rules, counted: 200, length: 100 }.fitting_total() is none
 }

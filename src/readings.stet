@@ -1,0 +1,51 @@
+// Going through all the readings that fit, in order of preference. There can be far too many to
+// list, so each is worked out from its neighbor.
+part of meter
+
+// The next reading that has the same count as this allowed one.
+pub fn Plan.reading_after(self, reading: [Choice]) -> List<Choice>? {
+  require reading.size == @rules.size
+
+  var open_later = Set<Choice>()
+  for at in reverse 0..@counted {
+    rule = @rules[at]
+    if rule.is_firm { continue }
+
+    // A choice can change only if a later one can change the other way.
+    if reading[at] == rule.first and open_later.has(rule.first.other()) {
+      var start = copy reading[..at]
+      start.push(rule.first.other())
+      rest = choose(@rules[at + 1..@counted], @count(reading) - beats(start))
+      return start + rest + @ending()
+    }
+
+    open_later.add(reading[at])
+  }
+
+  none
+}
+
+// Swapping every preference reverses the order of the readings.
+pub fn Plan.reading_before(self, reading: [Choice]) -> List<Choice>? {
+  var rules = @rules
+  for edit rule in rules[..@counted] {
+    if not rule.is_firm { rule.first = rule.first.other() }
+  }
+
+  Plan { ..self, rules }.reading_after(reading)
+}
+
+// How many readings fit, or none if that's more than an Int holds.
+pub fn Plan.fitting_total(self) -> Int? {
+  spare_beats = @length - fewest_beats(@rules[..@counted])
+  spare_joins = most_beats(@rules[..@counted]) - @length
+  if spare_beats < 0 or spare_joins < 0 { return 0 }
+
+  // This is a binomial coefficient, so each division is exact.
+  var total = 1
+  for placed in 1..=spare_beats {
+    total = try total.mul_div(spare_joins + placed, placed, :floor)
+  }
+
+  total
+}
