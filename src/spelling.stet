@@ -1,0 +1,81 @@
+// What Portuguese spelling says about sounds.
+import unicode
+
+const vowels = ascii_set("aeiouy")
+
+// Articles, clitic pronouns, prepositions and conjunctions of one syllable.
+const unstressed_words: Set<Text> = Set.of(
+  """
+    a à ao aos as às com da das de do dos dum duns e em la las lha lhas lhe lhes lho lhos lo los mas me
+    na nas nem no nos num nuns o os ou por pra pras pro pros que se sem sob te um uns vos
+    """.words()
+    .map(word => "{word}")
+)
+
+// The form in which words are compared. It keeps accents, since "sabia" isn't "sabiá".
+pub fn key(word: Str) -> Text { unicode.nfc(unicode.lower_simple(word)).replace("’", "'") }
+
+pub fn is_unstressed_word(word: Str) -> Bool { unstressed_words.has(key(word)) }
+
+// An accent that's stored apart from its letter.
+pub fn is_accent(char: Char) -> Bool { unicode.category(char) is :nonspacing_mark }
+
+// Digits count, so that a number is a word to be marked and isn't passed over in silence.
+pub fn is_letter(char: Char) -> Bool {
+  unicode.is_letter(char) or unicode.is_digit(char) or is_accent(char)
+}
+
+pub fn is_apostrophe(char: Char) -> Bool { char is '\'' | '’' }
+
+// In lower case, with no accents or apostrophes.
+fn bare(syllable: Str) -> Text {
+  var letters = ""
+  for char in unicode.nfd(syllable).chars {
+    if not is_accent(char) and not is_apostrophe(char) {
+      letters.push_char(unicode.lower_char(char))
+    }
+  }
+
+  letters
+}
+
+// An h is silent, as in "hora".
+pub fn starts_with_vowel(syllable: Str) -> Bool {
+  bare(syllable).trim_prefix("h").bytes.first() is some(letter) and vowels.has(letter)
+}
+
+pub type Ending =
+  | consonant
+  | vowel
+  | diphthong  // One that ends in a glide, as in "meu", "vai" and "não".
+  | com        // This word can lose its nasal, as in "co'a".
+
+pub fn ending(syllable: Str) -> Ending {
+  letters = bare(syllable)
+  if letters == "com" { return :com }
+
+  // The u of "aqui" and "segui" belongs to the consonant, and the h of "oh" is silent.
+  sounds = letters.trim_suffix("h").replace("qui", "qi").replace("gui", "gi")
+  last = sounds.bytes.last() else return :consonant
+  if not vowels.has(last) { return :consonant }
+
+  has_glide =
+    last is 'i' | 'u' | 'y' and sounds.get(sounds.size - 2) is some(before) and vowels.has(before)
+  if has_glide or ["ao", "ae", "oe"].any(pair => sounds.ends_with(pair)) {
+    :diphthong
+  } else {
+    :vowel
+  }
+}
+
+// Whether two syllables in a row have neighboring vowels.
+pub fn vowels_meet(left: Str, right: Str) -> Bool {
+  starts_with_vowel(right) and ending(left) is not :consonant
+}
+
+// Vowels with a consonant between them can't be in one syllable.
+pub fn needs_break(syllable: Str) -> Bool {
+  letters = bare(syllable)
+  first = letters.find_in(vowels) else return false
+  letters.bytes[letters.bytes.skip(first, vowels)..].find_in(vowels) is not none
+}
