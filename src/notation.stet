@@ -1,0 +1,150 @@
+// The marks that the poet types, as in `*On/de *can/ta +o sa/bi/*á`.
+//
+// A hyphen and an apostrophe aren't marks, since Portuguese words have their own.
+part of verse
+
+pub type Mistake =
+  | misplaced_mark(marks: Text)
+  | missing_break(letters: Text)
+  | no_vowels_meet(letters: Text)
+  | control_character
+
+pub fn Mistake.message(self) -> Text {
+  match self {
+    :misplaced_mark(marks) =>
+      "Misplaced {marks}. Marks go right before a syllable, as in po/+*e/ta +e."
+    :missing_break(letters) => "\"{letters}\" is more than one syllable, so it needs a /."
+    :no_vowels_meet(letters) => "No vowels meet before \"{letters}\", so it can't take + or |."
+    :control_character => "A verse can't hold a control character."
+  }
+}
+
+pub const tie = '‿'
+
+fn is_mark(char: Char) -> Bool { char is '/' | '*' | '+' | '|' or char == tie }
+
+// One of the poet's own characters, and the marks that were typed before it.
+type Glyph { marks: Text, char: Char }
+
+// Also returns the marks after the last glyph.
+fn glyphs_of(typed: Str) -> (List<Glyph>, Text) {
+  var glyphs = List<Glyph>(), marks = ""
+  for char in typed.chars {
+    if char != '\t' and unicode.category(char) is :control { fail Mistake.control_character }
+    if is_mark(char) {
+      marks.push_char(if char == tie { '+' } else { char })
+    } else {
+      glyphs.push(Glyph { marks: replace(edit marks, ""), char })
+    }
+  }
+
+  (glyphs, marks)
+}
+
+fn is_letter_at(glyphs: [Glyph], at: Int) -> Bool {
+  glyphs.get(at) is some(glyph) and spelling.is_letter(glyph.char)
+}
+
+// An apostrophe between letters is part of the word, as in "d'água". Any other is a quote.
+fn is_in_word(glyphs: [Glyph], at: Int) -> Bool {
+  if glyphs.get(at) is some(glyph) and spelling.is_apostrophe(glyph.char) {
+    return is_letter_at(glyphs, at - 1) and is_letter_at(glyphs, at + 1)
+  }
+
+  is_letter_at(glyphs, at)
+}
+
+// Begins a syllable, given the marks that follow its break.
+fn open_syllable(take lead: Text, marks: Str) -> Syllable? {
+  fixed: Choice? = match marks {
+    "" | "*" => none
+    "+" | "+*" | "*+" => :join
+    "|" | "|*" | "*|" => :separate
+    else => return none
+  }
+
+  Syllable {
+    lead,
+    letters: "",
+    stress: if marks.has('*') { :stressed } else { :unstressed },
+    fixed,
+  }
+}
+
+// Ends the last word, given the marks that follow it. A closing / says that a word with no other
+// marks is one unstressed syllable.
+fn close_word(edit syllables: List<Syllable>, marks: Str) {
+  if marks is not "" | "/" { fail Mistake.misplaced_mark(marks) }
+
+  at = syllables.size - 1
+  edit last = syllables[at]
+  is_bare = (at == 0 or not last.lead.is_empty()) and last.stress is :unstressed and marks == ""
+  if is_bare and not spelling.is_unstressed_word(last.letters) { last.stress = :unknown }
+}
+
+fn cut_at_marks(typed: Str) -> Verse {
+  (glyphs, last_marks) = glyphs_of(typed)
+  var syllables = List<Syllable>(), lead = ""
+  for at in 0..=glyphs.size {
+    marks = glyphs.get(at)?.marks else last_marks
+    was_in_word = is_in_word(glyphs, at - 1)
+    if not is_in_word(glyphs, at) {
+      if was_in_word {
+        close_word(edit syllables, marks)
+      } else if marks != "" {
+        fail Mistake.misplaced_mark(marks)
+      }
+
+      if at < glyphs.size { lead.push_char(glyphs[at].char) }
+      continue
+    }
+
+    if marks != "" and spelling.is_accent(glyphs[at].char) { fail Mistake.misplaced_mark(marks) }
+    if marks != "" or not was_in_word {
+      if was_in_word != marks.starts_with("/") { fail Mistake.misplaced_mark(marks) }
+      opened = open_syllable(replace(edit lead, ""), marks.trim_prefix("/"))
+      syllables.push(opened else fail Mistake.misplaced_mark(marks))
+    }
+
+    syllables[syllables.size - 1].letters.push_char(glyphs[at].char)
+  }
+
+  Verse { syllables, tail: lead }
+}
+
+pub fn parse(typed: Str) -> Verse {
+  verse = cut_at_marks(typed)
+  for syllable in verse.syllables {
+    if syllable.stress is not :unknown and spelling.needs_break(syllable.letters) {
+      fail Mistake.missing_break(syllable.letters)
+    }
+  }
+
+  if verse.stray_fix() is some(at) { fail Mistake.no_vowels_meet(verse.syllables[at].letters) }
+  verse
+}
+
+// The verse with all of its marks, which `parse` reads back.
+pub fn Verse.marked(self) -> Text {
+  var text = ""
+  for at, syllable in @syllables {
+    text.add(if @starts_word(at) { syllable.lead } else { "/" })
+    if syllable.fixed is some(choice) {
+      text.add(if choice is :join { "+" } else { "|" })
+    }
+
+    if syllable.stress is :stressed { text.add("*") }
+    text.add(syllable.letters)
+    if @needs_closing_mark(at) { text.add("/") }
+  }
+
+  text + @tail
+}
+
+fn Verse.needs_closing_mark(self, at: Size) -> Bool {
+  syllable = @syllables[at]
+  is_whole_word = @starts_word(at) and (at + 1 == @syllables.size or @starts_word(at + 1))
+  is_whole_word
+    and syllable.stress is :unstressed
+    and not spelling.is_unstressed_word(syllable.letters)
+}

@@ -1,0 +1,39 @@
+// Pieces from which tests generate verses.
+
+// Any run of these, with or without spaces, makes awkward input.
+pub table Scrap | text: Str {
+  a             | "a"
+  accented      | "É"
+  loose_accent  | "o\u{301}"
+  lone_accent   | "\u{303}"
+  consonant     | "t"
+  silent        | "h"
+  com           | "com"
+  digit         | "7"
+  space         | " "
+  comma         | ", "
+  hyphen        | "-"
+  apostrophe    | "'"
+  tab           | "\t"
+  slash         | "/"
+  star          | "*"
+  stressed_word | " *u"
+  next_syllable | "/e"
+  joined        | " +a"
+  apart         | "/|i"
+}
+
+// Any run of these is a valid verse.
+pub table Word | text: Str {
+  terra        | "*ter/ra "
+  alma         | "*Al/ma, "
+  sabia        | "sa/bi/*á "
+  article      | "o "
+  com          | "com "
+  meu          | "*meu "
+  ultima       | "*úl/ti/ma "
+  joined       | "po/+*e/ta "
+  apart        | "*di/|a "
+  joined_pair  | "*eu +*ho/je "
+  apart_pair   | "de |a/*mor "
+}

@@ -1,0 +1,61 @@
+import ./samples { Scrap }
+
+fn letters_of(typed: Str) -> List<Text> { parse(typed).syllables.map(syllable => syllable.letters) }
+
+fn stresses_of(typed: Str) -> List<Stress> {
+  parse(typed).syllables.map(syllable => syllable.stress)
+}
+
+test "marks cut a verse into syllables and leave its words" {
+  typed = " — *On/de  *can/ta +o Sa/bi/|*á;"
+  expect letters_of(typed) == ["On", "de", "can", "ta", "o", "Sa", "bi", "á"]
+  expect parse(typed).plain() == " — Onde  canta o Sabiá;"
+  expect parse(typed).marked() == typed
+  expect parse(typed).syllables[4].fixed == :join and parse(typed).syllables[7].fixed == :separate
+}
+
+test "hyphens and apostrophes are the poet's own" {
+  expect letters_of("'*dis/se-o *d'á/gua'") == ["dis", "se", "o", "d'á", "gua"]
+  expect parse("'*dis/se-o *d'á/gua'").plain() == "'disse-o d'água'"
+}
+
+test "a bare word is unknown, unless it's a common unstressed one" {
+  expect stresses_of("que *que tem *tem tem/")
+    == [:unstressed, :stressed, :unknown, :stressed, :unstressed]
+  expect parse("em 1930, o sertão").unknown_words() == ["1930", "sertão"]
+}
+
+test "a tie is read as a fixed join" { expect parse("de ‿a/*mor").marked() == "de +a/*mor" }
+
+test "a mark out of place is refused" {
+  typed = each(
+    "pal*mei/ras",
+    "*can/ta+o",
+    "de + a",
+    "/a",
+    "a//a",
+    "**a",
+    "a*",
+    "*",
+    "d'*á/gua",
+    "a/\u{301}",
+  )
+  expect parse(typed) fails :misplaced_mark(_)
+}
+
+expect parse("*palmei/ras") fails :missing_break("palmei")
+expect parse("*mar +a/*zul") fails :no_vowels_meet("a")
+expect parse("+a/*zul") fails :no_vowels_meet("a")
+expect parse("a\x1b[2J") fails :control_character
+
+test "whatever is accepted keeps its words, and reads back from its marks" (scraps: List<Scrap>) {
+  // Scraps that would be refused are left out, so that long verses are reached.
+  var typed = ""
+  for scrap in scraps {
+    verse = parse(typed + scrap.text) catch _ { continue }
+    typed += scrap.text
+    expect verse.plain()
+      == typed.replace("/", "").replace("*", "").replace("+", "").replace("|", "")
+    expect parse(verse.marked()) == verse
+  }
+}
