@@ -82,7 +82,8 @@ fn close_word(edit syllables: List<Syllable>, marks: Str) {
   if is_bare and not spelling.is_unstressed_word(last.letters) { last.stress = :unknown }
 }
 
-fn cut_at_marks(typed: Str) -> Verse {
+// Returns the syllables, and the text after the last of them.
+fn cut_at_marks(typed: Str) -> (List<Syllable>, Text) {
   (glyphs, last_marks) = glyphs_of(typed)
   var syllables = List<Syllable>(), lead = ""
   for at in 0..=glyphs.size {
@@ -109,19 +110,19 @@ fn cut_at_marks(typed: Str) -> Verse {
     syllables[syllables.size - 1].letters.push_char(glyphs[at].char)
   }
 
-  Verse { syllables, tail: lead }
+  (syllables, lead)
 }
 
 pub fn parse(typed: Str) -> Verse {
-  verse = cut_at_marks(typed)
-  for syllable in verse.syllables {
+  (syllables, tail) = cut_at_marks(typed)
+  for syllable in syllables {
     if syllable.stress is not :unknown and spelling.needs_break(syllable.letters) {
       fail Mistake.missing_break(syllable.letters)
     }
   }
 
-  if verse.stray_fix() is some(at) { fail Mistake.no_vowels_meet(verse.syllables[at].letters) }
-  verse
+  if stray_fix(syllables) is some(at) { fail Mistake.no_vowels_meet(syllables[at].letters) }
+  Verse { syllables, tail }
 }
 
 // The verse with all of its marks, which `parse` reads back.

@@ -22,6 +22,8 @@ pub type Verse {
   // Whatever follows the last word.
   pub readonly tail: Text,
 }
+  // Only a junction can be fixed.
+  claim every at, syllable in @syllables { syllable.fixed is none or is_junction(@syllables, at) }
 
 // The poet's words, with no marks.
 pub fn Verse.plain(self) -> Text {
@@ -31,14 +33,16 @@ pub fn Verse.plain(self) -> Text {
 pub fn Verse.starts_word(self, at: Size) -> Bool { at == 0 or not @syllables[at].lead.is_empty() }
 
 // A junction is where a syllable's vowel meets that of the syllable before.
-pub fn Verse.is_junction(self, at: Size) -> Bool {
-  at > 0 and spelling.vowels_meet(@syllables[at - 1].letters, @syllables[at].letters)
+fn is_junction(syllables: [Syllable], at: Size) -> Bool {
+  at > 0 and spelling.vowels_meet(syllables[at - 1].letters, syllables[at].letters)
 }
 
+pub fn Verse.is_junction(self, at: Size) -> Bool { is_junction(@syllables, at) }
+
 // The first syllable that's fixed though it's not at a junction.
-fn Verse.stray_fix(self) -> Size? {
-  for at, syllable in @syllables {
-    if syllable.fixed is not none and not @is_junction(at) { return at }
+fn stray_fix(syllables: [Syllable]) -> Size? {
+  for at, syllable in syllables {
+    if syllable.fixed is not none and not is_junction(syllables, at) { return at }
   }
 
   none

@@ -28,8 +28,7 @@ pub fn Verse.filled_in(self, recall: fn(Str) -> Verse?) -> Verse {
   }
 
   // An odd break, such as "h/oje", could leave a fixed join with no vowels to hold.
-  filled = Verse { syllables, tail: @tail }
-  if filled.stray_fix() is none { filled } else { self }
+  if stray_fix(syllables) is none { Verse { syllables, tail: @tail } } else { self }
 }
 
 // The letters come from the word and not from the pattern, so its capitals and the way its accents

@@ -1,0 +1,127 @@
+// Scanning a line: which reading is shown, and whether the line is said to fit. The screen and the
+// saved file both take their answer from `Line.scan`.
+import ./meter { Choice, Plan, Rule, only }
+import ./preferences { Preferences, kind_at }
+import ./verse { Syllable, Verse }
+
+pub data Line {
+  verse: Verse,
+  // A reading that the poet chose over the best one. It's shown only while it fits.
+  picked: List<Choice>? = none,
+}
+
+pub table Verdict | title: Str {
+  fits            | "fits"
+  too_long        | "too long"
+  too_short       | "too short"
+  needs_marks     | "needs marks"
+  needs_stress    | "needs a stress"
+}
+
+// A line with an unknown word, or with no stress, has no count worth showing.
+pub fn Verdict.has_count(self) -> Bool { self is :fits | :too_long | :too_short }
+
+pub data Scansion { reading: List<Choice>, count: Int, verdict: Verdict }
+
+fn rule_at(line: Verse, at: Size, wishes: Preferences) -> Rule {
+  if line.syllables[at].fixed is some(choice) { return only(choice) }
+  kind = kind_at(line, at) else return only(:separate)
+  wishes.habit(kind).rule
+}
+
+// How many written syllables reach up to the last stress.
+pub fn counted_syllables(line: Verse) -> Size {
+  claim ends_at_last_stress(line.syllables, result)
+
+  last = line.syllables.find_last_where(syllable => syllable.stress is :stressed) else return 0
+  last + 1
+}
+
+pub fn Line.plan(self, wishes: Preferences) -> Plan {
+  rules = List.filled_by(@verse.syllables.size, at => rule_at(@verse, at, wishes))
+  Plan { rules, counted: counted_syllables(@verse), length: wishes.length }
+}
+
+pub fn Line.scan(self, wishes: Preferences) -> Scansion {
+  // Every fixed join is honored, only vowels merge, and no "always" is broken.
+  claim is_permitted(@verse, wishes, result.reading)
+  claim result.count == poetic_syllables(@verse, result.reading)
+
+  // The verdict is about the reading that's shown, and is never a guess about an unknown word.
+  claim (result.verdict is :fits) == (is_marked(@verse) and result.count == wishes.length)
+  claim if result.verdict is :too_long { result.count > wishes.length }
+  claim if result.verdict is :too_short { result.count < wishes.length }
+
+  plan = @plan(wishes)
+  reading = if @picked is some(picked) and plan.fits(picked) { picked } else { plan.best() }
+  count = plan.count(reading)
+  verdict: Verdict = if @verse.syllables.any(syllable => syllable.stress is :unknown) {
+    :needs_marks
+  } else if plan.counted == 0 {
+    :needs_stress
+  } else if count > plan.length {
+    :too_long
+  } else if count < plan.length {
+    :too_short
+  } else {
+    :fits
+  }
+
+  Scansion { reading, count, verdict }
+}
+
+// The poet is never sent to mend a line that she could have read at its length.
+pub proof fn no_fit_is_missed(line: Line, wishes: Preferences, reading: List<Choice>) {
+  require is_marked(line.verse) and is_permitted(line.verse, wishes, reading)
+  require poetic_syllables(line.verse, reading) == wishes.length
+  claim line.scan(wishes).verdict is :fits
+
+  meter.best_is_nearest(line.plan(wishes), reading)
+}
+
+spec fn is_marked(line: Verse) -> Bool {
+  every syllable in line.syllables { syllable.stress is not :unknown }
+}
+
+spec fn ends_at_last_stress(syllables: [Syllable], end: Int) -> Bool {
+  0 <= end <= syllables.size
+    and (end == 0 or syllables[end - 1].stress is :stressed)
+    and every at in end..syllables.size { syllables[at].stress is not :stressed }
+}
+
+// Nothing after the last stress is looked at.
+spec fn poetic_syllables(line: Verse, reading: [Choice]) -> Int {
+  reading.first_items(counted_syllables(line)).count(choice => choice is :separate)
+}
+
+spec fn is_permitted(line: Verse, wishes: Preferences, reading: [Choice]) -> Bool {
+  reading.size == line.syllables.size and every at, syllable in line.syllables {
+    match (kind_at(line, at), syllable.fixed) {
+      (none, _) => reading[at] is :separate and syllable.fixed is none
+      (some(_), some(choice)) => reading[at] == choice
+      (some(kind), none) => match wishes.habit(kind) {
+        :always_join => reading[at] is :join
+        :always_separate => reading[at] is :separate
+        :rather_join | :rather_separate => true
+      }
+    }
+  }
+}
+
+// The poet's words with a reading marked in them, as in `Mi/nha ‿al/ma /can/(ta)`.
+pub fn marked_reading(line: Verse, reading: [Choice]) -> Text {
+  counted = counted_syllables(line)
+  var text = ""
+  for at, syllable in line.syllables {
+    text.add(syllable.lead)
+    if at > 0 {
+      text.push_char(if reading[at] is :join { verse.tie } else { '/' })
+    }
+
+    if at == counted { text.add("(") }
+    text.add(syllable.letters)
+  }
+
+  if counted < line.syllables.size { text.add(")") }
+  text + line.tail
+}
