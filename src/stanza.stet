@@ -1,0 +1,123 @@
+// A stanza, or several, and the text file that holds them:
+//
+//     = syllables: 7
+//     # Canção do exílio
+//     *On/de *can/ta +o Sa/bi/*á;
+//     = fits 7: On/de /can/ta ‿o /Sa/bi/á;
+//
+// Lines that start with = are the program's. All the others are the poet's.
+import ./lexicon { Lexicon }
+import ./meter { Choice, Length }
+import ./preferences { Habit, Kind, Preferences }
+import ./scansion { Line, Verdict, marked_reading }
+import ./verse
+
+// A note is a blank line, or one that starts with #. It's kept and not counted.
+pub type Row = line(Line) | note(Text)
+
+pub data Stanza { wishes: Preferences = Preferences.new(), rows: List<Frozen<Row>> = [] }
+
+pub data InvalidRow { reason: Text }
+pub data InvalidFile { line_number: Int, reason: Text }
+
+pub fn Row.parse(typed: Str) -> Row {
+  if typed.starts_with("=") { fail InvalidRow { reason: "A verse can't start with =." } }
+  if typed.is_blank() or typed.starts_with("#") { return :note(typed) }
+
+  :line(Line { verse: verse.parse(typed) catch e { fail InvalidRow { reason: e.message() } } })
+}
+
+pub fn Row.marked(self) -> Text {
+  match self {
+    :line(line) => line.verse.marked()
+    :note(text) => text
+  }
+}
+
+// Gives unknown words the marks that the lexicon has for them.
+pub fn Stanza.fill_in(edit self, words: Lexicon) {
+  for edit row in @rows {
+    if row.value is :line(line) and not line.verse.unknown_words().is_empty() {
+      row = Frozen.of(Row.line(Line { verse: words.fill_in(line.verse) }))
+    }
+  }
+}
+
+pub fn Stanza.text(self) -> Text {
+  var text = "= syllables: {@wishes.length}\n"
+  for kind in Kind.all {
+    habit = @wishes.habit(kind)
+    if habit != kind.usual { text.add("= {kind.title}: {habit.title}\n") }
+  }
+
+  for row in @rows {
+    text.add("{row.value.marked()}\n")
+    if row.value is :line(line) { text.add("= {reading_text(line, @wishes)}\n") }
+  }
+
+  text
+}
+
+fn reading_text(line: Line, wishes: Preferences) -> Text {
+  found = line.scan(wishes)
+  if not found.verdict.has_count() { return found.verdict.title }
+  "{found.verdict.title} {found.count}: {marked_reading(line.verse, found.reading)}"
+}
+
+pub fn Stanza.parse(text: Str) -> Stanza {
+  var stanza = Stanza {}, saved_readings = Map<Int, Text>()
+  for index, typed in text.trim_prefix("\u{feff}").lines() {
+    stanza.read_row(typed, edit saved_readings) catch e {
+      fail InvalidFile { line_number: index + 1, reason: e.reason }
+    }
+  }
+
+  // This waits until every preference has been read.
+  for at, saved in saved_readings {
+    :line(line) = stanza.rows[at].value else panic("a reading is kept only for a verse")
+    picked = picked_reading(line, saved, stanza.wishes)
+    stanza.rows[at] = Frozen.of(Row.line(Line { ..line, picked }))
+  }
+
+  stanza
+}
+
+fn Stanza.read_row(edit self, typed: Str, edit saved_readings: Map<Int, Text>) {
+  entry = typed.strip_prefix("= ") else return @rows.push(Frozen.of(Row.parse(typed)))
+  (name, value) = entry.cut_text(": ")
+  if not Verdict.all.any(verdict => name.starts_with(verdict.title)) {
+    return read_preference(edit @wishes, name, (value else "").trim())
+  }
+
+  // A save would drop a stray reading, and it may be the only copy of its words.
+  at = @rows.size - 1
+  if at < 0 or @rows[at].value is :note(_) or saved_readings.has(at) {
+    fail InvalidRow { reason: "This reading has no verse above it." }
+  }
+
+  saved_readings[at] = value else ""
+}
+
+fn read_preference(edit wishes: Preferences, name: Str, value: Str) {
+  if name == "syllables" and value.to_int() is some(number) and Length.of(number) is some(length) {
+    wishes.length = length
+  } else if Kind.all.first_where(each => each.title == name) is some(kind)
+      and Habit.all.first_where(each => each.title == value) is some(habit) {
+    wishes.set_habit(kind, habit)
+  } else {
+    fail InvalidRow { reason: "This is neither a reading nor a valid preference." }
+  }
+}
+
+// The file may have been edited by hand, so a saved reading counts only if it's still one of this
+// verse's, and still fits.
+fn picked_reading(line: Line, saved: Str, wishes: Preferences) -> List<Choice>? {
+  var reading: List<Choice> = [:separate]
+  for char in saved.chars {
+    if char == '/' { reading.push(:separate) } else if char == verse.tie { reading.push(:join) }
+  }
+
+  plan = line.plan(wishes)
+  is_current = plan.fits(reading) and marked_reading(line.verse, reading) == saved
+  if is_current and reading != plan.best() { reading } else { none }
+}
