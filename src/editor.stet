@@ -1,0 +1,176 @@
+// The stanza that's being worked on, the poet's place in it, and every change that she can make.
+import ./lexicon { Lexicon }
+import ./meter { Choice }
+import ./preferences { Preferences }
+import ./scansion { Line }
+import ./stanza { Row, Stanza }
+
+pub type Direction = back | forward
+
+// Versions share their rows, so they're cheap to keep.
+type Version { stanza: Frozen<Stanza>, selected: Size, junction: Size? }
+
+pub type Editor {
+  pub readonly stanza: Frozen<Stanza>,
+  // The current row, which is 0 if there are none.
+  pub readonly selected: Size = 0,
+  // The syllable that follows the current junction, if the line has any.
+  pub readonly junction: Size? = none,
+  // How many verses fit, and how many there are. A long poem is too slow to scan for each frame.
+  pub readonly tally: (Int, Int) = (0, 0),
+  // The words that have been marked since the lexicon was last saved.
+  pub new_words: Frozen<Lexicon>,
+  words: Frozen<Lexicon>,
+  past: List<Version> = [],
+}
+
+pub fn Editor.new(take stanza: Stanza, take words: Lexicon) -> Editor {
+  var new_words = Lexicon.new()
+  for row in stanza.rows {
+    if row.value is :line(line) { new_words.learn(line.verse) }
+  }
+
+  words.learn_all(new_words)
+  stanza.fill_in(words)
+  var editor = Editor {
+    stanza: Frozen.of(stanza),
+    words: Frozen.of(words),
+    new_words: Frozen.of(new_words),
+  }
+
+  editor.select(0)
+  editor.recount()
+  editor
+}
+
+pub fn Editor.row(self) -> Row? { (try @stanza.rows.get(@selected)).value }
+
+pub fn Editor.line(self) -> Line? {
+  if @row() is some(:line(line)) { line } else { none }
+}
+
+pub fn Editor.select(edit self, row: Size) {
+  require row == 0 or row < @stanza.rows.size
+
+  @selected = row
+  @junction = @junctions().first()
+}
+
+fn Editor.junctions(self) -> List<Size> {
+  line = @line() else return []
+  var junctions = List<Size>()
+  for at in 0..line.verse.syllables.size {
+    if line.verse.is_junction(at) { junctions.push(at) }
+  }
+
+  junctions
+}
+
+pub fn Editor.move_junction(edit self, direction: Direction) {
+  current = @junction else return
+  junctions = @junctions()
+  next = match direction {
+    :back => junctions.last_where(at => at < current)
+    :forward => junctions.first_where(at => at > current)
+  }
+
+  @junction = next else current
+}
+
+fn Editor.recount(edit self) {
+  var fitting = 0, verses = 0
+  for row in @stanza.rows {
+    :line(line) = row.value else continue
+    verses += 1
+    if line.scan(@stanza.wishes).verdict is :fits { fitting += 1 }
+  }
+
+  @tally = (fitting, verses)
+}
+
+// Every change to the stanza comes through here.
+fn Editor.commit(edit self, take next: Stanza) {
+  if next == @stanza.value { return }
+  @past.push(Version { stanza: @stanza, selected: @selected, junction: @junction })
+  @stanza = Frozen.of(next)
+  @recount()
+}
+
+// Returns false if there's nothing to undo.
+pub fn Editor.undo(edit self) -> Bool {
+  version = @past.pop() else return false
+  (@stanza, @selected, @junction) = (version.stanza, version.selected, version.junction)
+  @recount()
+  true
+}
+
+fn Editor.commit_line(edit self, take line: Line) {
+  var next = @stanza.value
+  next.rows[@selected] = Frozen.of(Row.line(line))
+  @commit(next)
+}
+
+// Fixes the current junction, or with none, frees it.
+pub fn Editor.fix(edit self, choice: Choice?) {
+  at = @junction else return
+  var line = @line() else panic("only a verse has a junction")
+  line.verse.fix(at, choice)
+  @commit_line(line)
+}
+
+pub fn Editor.pick(edit self, take reading: List<Choice>) {
+  line = @line() else return
+  is_best = reading == line.plan(@stanza.wishes).best()
+  @commit_line(Line { ..line, picked: if is_best { none } else { reading } })
+}
+
+// Returns false if no reading fits on that side of the one that's shown.
+pub fn Editor.pick_neighbor(edit self, direction: Direction) -> Bool {
+  line = @line() else return false
+  shown = line.scan(@stanza.wishes)
+  if shown.verdict is not :fits { return false }
+
+  plan = line.plan(@stanza.wishes)
+  neighbor = match direction {
+    :back => plan.reading_before(shown.reading)
+    :forward => plan.reading_after(shown.reading)
+  }
+
+  @pick(neighbor else return false)
+  true
+}
+
+pub fn Editor.set_wishes(edit self, take wishes: Preferences) {
+  @commit(Stanza { wishes, rows: @stanza.rows })
+}
+
+// Where a typed row goes, beside the current one.
+pub type Placement = above | below | instead
+
+// Its marked words are learned, and filled in wherever the stanza lacks them.
+pub fn Editor.enter(edit self, take row: Row, placement: Placement) {
+  if row is :line(line) {
+    @words.edit_value(words => words.learn(line.verse))
+    @new_words.edit_value(words => words.learn(line.verse))
+  }
+
+  var next = @stanza.value
+  at = if placement is :below and not next.rows.is_empty() { @selected + 1 } else { @selected }
+  if placement is :instead {
+    next.rows[at] = Frozen.of(row)
+  } else {
+    next.rows.insert(at, Frozen.of(row))
+  }
+
+  next.fill_in(@words.value)
+  @commit(next)
+  @select(at)
+}
+
+pub fn Editor.delete_row(edit self) {
+  if @stanza.rows.is_empty() { return }
+  var next = @stanza.value
+  _ = next.rows.remove(@selected)
+  @commit(next)
+  @select(max(min(@selected, @stanza.rows.size - 1), 0))
+}
