@@ -1,3 +1,8 @@
 // The program's state. This module knows nothing about the screen.
+import ./editor { Editor }
 
-pub data App { lines: List<Text> }
+pub data App {
+  editor: Editor,
+  // What to tell the poet until her next key.
+  notice: Text = "",
+}

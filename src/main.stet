@@ -7,6 +7,9 @@ import screen_io { ScreenIo }
 import terminal
 import extra/term_ui as ui
 import ./app { App }
+import ./editor { Editor }
+import ./lexicon { Lexicon }
+import ./stanza { Stanza }
 import ./view
 
 // Counts the poetic syllables of the Portuguese verses in FILE.
@@ -21,7 +24,7 @@ const time_to_stop = 5s
 fn run_on_screen(edit app: App) -> ui.Ending {
   (ending, received) = terminal.full_screen(time_to_stop, screen => with ScreenIo = screen.io() {
     ui.run(edit app, (edit draft, edit provider) => with ui.View = edit provider {
-      view.show(draft)
+      view.show(edit draft)
     })
   })
 
@@ -33,7 +36,11 @@ fn run_on_screen(edit app: App) -> ui.Ending {
 fn main() -> u8 {
   options = cli.read<Options>("verso") catch e { return cli.report(e) }
   text = io.read_text(options.file.path()) catch e { return io.report(1, "verso: {e}") }
-  var app = App { lines: text.lines().map(line => "{line}") }
+  opened = Stanza.parse(text) catch e {
+    return io.report(1, "verso: line {e.line_number}: {e.reason}")
+  }
+
+  var app = App { editor: Editor.new(opened, Lexicon.new()) }
   ending = run_on_screen(edit app) catch e {
     return io.report(1, "verso: can't use the terminal: {e}")
   }

@@ -75,8 +75,8 @@ pub fn Stanza.parse(text: Str) -> Stanza {
   // This waits until every preference has been read.
   for at, saved in saved_readings {
     :line(line) = stanza.rows[at].value else panic("a reading is kept only for a verse")
-    picked = picked_reading(line, saved, stanza.wishes)
-    stanza.rows[at] = Frozen.of(Row.line(Line { ..line, picked }))
+    picked = picked_reading(line, saved, stanza.wishes) else continue
+    stanza.rows[at] = Frozen.of(Row.line(Line { verse: copy line.verse, picked }))
   }
 
   stanza

@@ -1,0 +1,141 @@
+// The parts of the screen that are always there.
+part of view
+
+const listed_readings = 4
+
+table badge(verdict: Verdict) -> (Str, Style) {
+  :fits                         => ("✓", Style { color: :green, bold: true })
+  :too_long or :too_short       => ("✗", Style { color: :red, bold: true })
+  :needs_marks or :needs_stress => ("?", warning)
+}
+
+fn header(app: App) {
+  (fitting, verses) = app.editor.tally
+  length = app.editor.stanza.wishes.length.with_noun("syllable", "syllables")
+  ui.row(gap: 1, padding: (1, 0), () => {
+    ui.label("verso", style: accent)
+    ui.spacer()
+    ui.label("{length} · {fitting} of {verses} fit")
+  })
+}
+
+fn stanza_panel(edit app: App) {
+  shown = app.editor.stanza
+  ui.panel("Stanza", height: :fill, padding: (1, 0), () => {
+    selected = ui.list("rows", shown.rows.size, app.editor.selected, takes_focus: false, at => {
+      stanza_row(shown.rows[at].value, shown.wishes, at == app.editor.selected)
+    })
+
+    if selected != app.editor.selected { app.editor.select(selected) }
+  })
+}
+
+fn stanza_row(row: Row, wishes: Preferences, is_selected: Bool) {
+  pointer = if is_selected { "›" } else { " " }
+  match row {
+    :note(text) => ui.label("{pointer}       {text}", style: muted)
+    :line(line) => {
+      found = line.scan(wishes)
+      (symbol, style) = badge(found.verdict)
+      count = if found.verdict.has_count() { "{found.count}" } else { "" }
+      status = Run { text: "{pointer} {symbol} {count.pad_start(2)}  ", style }
+      ui.styled_text([status, Run { text: line.verse.plain() }], wraps: false)
+    }
+  }
+}
+
+fn line_panel(app: App) {
+  ui.panel("Count", height: :fixed(strip.height + 4), padding: (1, 0), () => {
+    line = app.editor.line() else return
+    line_details(line, app.editor.stanza.wishes, app.editor.junction)
+  })
+}
+
+fn line_details(line: Line, wishes: Preferences, junction: Size?) {
+  found = line.scan(wishes)
+  cursor = junction.map(at => strip.Cursor.junction(at))
+  reading = if found.verdict.has_count() { found.reading } else { [] }
+  ui.canvas(height: :fixed(strip.height), (edit frame) => {
+    strip.draw(edit frame, line.verse, reading, wishes.length, cursor)
+  })
+
+  ui.label(verdict_text(line, found, wishes.length), style: badge(found.verdict).1)
+  if not found.verdict.has_count() {
+    ui.label("Press e. Put / between syllables and * before a stress: pal/*mei/ras, *mar")
+  } else if junction is some(at) {
+    ui.label(junction_text(line, found.reading[at], at, wishes))
+  } else {
+    ui.label("No vowels meet in this line.", style: muted)
+  }
+}
+
+fn verdict_text(line: Line, found: Scansion, length: Int) -> Text {
+  match found.verdict {
+    :fits => "Fits: {found.count} at the last stress."
+    :too_long => "Too long by {found.count - length}, even with every join that you allow."
+    :too_short => "Too short by {length - found.count}, even with every separation that you allow."
+    :needs_marks => "Not marked yet: {line.verse.unknown_words().join(", ")}"
+    :needs_stress => "There's no stressed syllable to count up to."
+  }
+}
+
+fn junction_text(line: Line, choice: Choice, at: Size, wishes: Preferences) -> Text {
+  kind = kind_at(line.verse, at) else panic("the cursor rests only on junctions")
+  reason = if line.verse.syllables[at].fixed is not none {
+    "by your ear"
+  } else if at >= counted_syllables(line.verse) {
+    "past the last stress"
+  } else if choice == wishes.habit(kind).rule.first {
+    "as you prefer"
+  } else {
+    "for the count"
+  }
+
+  pair = "\"{line.verse.syllables[at - 1].letters}\" and \"{line.verse.syllables[at].letters}\""
+  "{pair}: {if choice is :join { "joined" } else { "separated" }} {reason} ({kind.title})."
+}
+
+fn readings_panel(editor: Editor) {
+  height: ui.Length = :fixed(listed_readings + 2)
+  line = editor.line() else return ui.panel("Readings", height: height, () => {})
+  found = line.scan(editor.stanza.wishes)
+  plan = line.plan(editor.stanza.wishes)
+  title = if found.verdict.has_count() { readings_title(plan.fitting_total()) } else { "Readings" }
+  ui.panel(title, height: height, padding: (1, 0), () => {
+    if found.verdict is not :fits { return }
+    for reading in readings_around(plan, found.reading) {
+      text = marked_reading(line.verse, reading)
+      if reading == found.reading {
+        ui.label("› {text}", style: accent)
+      } else {
+        ui.label("  {text}")
+      }
+    }
+  })
+}
+
+fn readings_title(total: Int?) -> Text {
+  match total {
+    some(0) => "No reading fits"
+    some(1) => "1 reading fits"
+    some(many) => "{many.with_commas()} readings fit"
+    none => "Countless readings fit"
+  }
+}
+
+// A reading that fits, and enough of its neighbors to fill the list.
+fn readings_around(plan: Plan, take shown: List<Choice>) -> List<List<Choice>> {
+  var readings: List<List<Choice>> = [shown]
+  for _ in 1..listed_readings {
+    if readings.size < listed_readings and plan.reading_before(readings[0]) is some(earlier) {
+      readings.insert(0, earlier)
+    }
+
+    if readings.size < listed_readings
+        and plan.reading_after(readings[readings.size - 1]) is some(later) {
+      readings.push(later)
+    }
+  }
+
+  readings
+}

@@ -1,0 +1,53 @@
+// A Session runs the view with no terminal.
+import ./lexicon { Lexicon }
+import ./stanza { Stanza }
+
+const down = "\x1b[B"
+const right = "\x1b[C"
+const exile = "*On/de *can/ta o Sa/bi/*á;\n*Mi/nha *ter/ra *tem pal/*mei/ras,\nAs aves\n"
+
+type Desk { app: App, session: ui.Session }
+
+fn Desk.new(text: Str = exile) -> Desk {
+  app = App { editor: Editor.new(Stanza.parse(text), Lexicon.new()) }
+  Desk { app, session: ui.Session.new((80, 24)) }
+}
+
+// Returns the text on the screen after these keys are typed.
+fn Desk.press(edit self, keys: Str) -> Text {
+  @session.send_keys(keys)
+  @session.render((edit provider) => with ui.View = edit provider { show(edit @app) }).text()
+}
+
+fn Desk.expect_after(edit self, keys: Str, texts: [Str]) {
+  screen = @press(keys)
+  for text in texts { expect screen.contains(text) }
+}
+
+test "the screen shows each verdict, and the current line's readings" {
+  var desk = Desk.new()
+  desk.expect_after("", [
+    "2 of 3 fit",
+    "✓  7  Onde canta o Sabiá;",
+    "?     As aves",
+    "2 readings fit",
+  ])
+  desk.expect_after(down, ["Mi / nha  / ter / ra", "No vowels meet", "1 reading fits"])
+  desk.expect_after(down, ["Not marked yet: aves"])
+}
+
+test "fixing joins changes the reading, and then the verdict" {
+  var desk = Desk.new()
+  desk.expect_after("s", ["ta  | o  / Sa / bi ‿ á", "separated by your ear", "Fits: 7"])
+  desk.expect_after(right, ["joined for the count (inside a word)"])
+  desk.expect_after("s", ["✗  8  Onde", "Too long by 1", "No reading fits", "1 of 3 fit"])
+  desk.expect_after("f", ["Fits: 7"])
+  desk.expect_after("uuuu", ["joined as you prefer", "nothing to undo"])
+}
+
+test "n and p go through the readings" {
+  var desk = Desk.new()
+  desk.expect_after("nn", ["› On/de /can/ta /o /Sa/bi‿á;", "No later reading"])
+  desk.expect_after("p", ["› On/de /can/ta ‿o /Sa/bi/á;"])
+  expect desk.app.notice == ""
+}
