@@ -144,22 +144,20 @@ pub fn Editor.set_wishes(edit self, take wishes: Preferences) {
   @commit(Stanza { wishes, rows: @stanza.rows })
 }
 
-// Where a typed row goes, beside the current one.
+// Where typed rows go, beside the current one.
 pub type Placement = above | below | instead
 
-// Its marked words are learned, and filled in wherever the stanza lacks them.
-pub fn Editor.enter(edit self, take row: Row, placement: Placement) {
-  if row is :line(line) {
-    @words.edit_value(words => words.learn(line.verse))
-    @new_words.edit_value(words => words.learn(line.verse))
-  }
-
+// Their marked words are learned, and filled in wherever the stanza lacks them.
+pub fn Editor.enter(edit self, rows: [Row], placement: Placement) {
   var next = @stanza.value
   at = if placement is :below and not next.rows.is_empty() { @selected + 1 } else { @selected }
-  if placement is :instead {
-    next.rows[at] = Frozen.of(row)
-  } else {
-    next.rows.insert(at, Frozen.of(row))
+  if placement is :instead { _ = next.rows.remove(at) }
+  for offset, row in rows {
+    next.rows.insert(at + offset, Frozen.of(row))
+    if row is :line(line) {
+      @words.edit_value(words => words.learn(line.verse))
+      @new_words.edit_value(words => words.learn(line.verse))
+    }
   }
 
   next.fill_in(@words.value)

@@ -3,8 +3,8 @@ fn Editor.marked(self) -> List<Text> { @stanza.rows.map(row => row.value.marked(
 
 test "a word that's marked once is filled in above and below" {
   var editor = editor_of("a Terra")
-  editor.enter(Row.parse("*ter/ra"), :below)
-  editor.enter(Row.parse("TERRA!"), :above)
+  editor.enter([Row.parse("*ter/ra")], :below)
+  editor.enter([Row.parse("TERRA!")], :above)
   expect editor.marked() == ["a *Ter/ra", "*TER/RA!", "*ter/ra"]
   expect editor.new_words.value.text() == "*ter/ra\n"
 }
@@ -12,7 +12,7 @@ test "a word that's marked once is filled in above and below" {
 test "marking a word anew leaves earlier lines alone" {
   var editor = editor_of("saudade\nsau/*da/de")
   editor.select(1)
-  editor.enter(Row.parse("sa/u/*da/de"), :instead)
+  editor.enter([Row.parse("sa/u/*da/de")], :instead)
   expect editor.marked() == ["sau/*da/de", "sa/u/*da/de"]
 }
 

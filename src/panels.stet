@@ -22,6 +22,7 @@ fn header(app: App) {
 fn stanza_panel(edit app: App) {
   shown = app.editor.stanza
   ui.panel("Stanza", height: :fill, padding: (1, 0), () => {
+    if shown.rows.is_empty() { return ui.text("Press a to add a verse, such as {example}") }
     selected = ui.list("rows", shown.rows.size, app.editor.selected, takes_focus: false, at => {
       stanza_row(shown.rows[at].value, shown.wishes, at == app.editor.selected)
     })

@@ -11,6 +11,8 @@ import ./strip
 
 part panels
 
+const example = "*Mi/nha *ter/ra *tem pal/*mei/ras"
+
 const muted = Style { dim: true }
 const accent = Style { color: :cyan, bold: true }
 const warning = Style { color: :yellow, bold: true }
@@ -25,9 +27,12 @@ pub fn show(edit app: App) {
   header(app)
   stanza_panel(edit app)
   line_panel(app)
-  readings_panel(app.editor)
+  if app.mode is not :typing(_) { readings_panel(app.editor) }
   if not app.notice.is_empty() { ui.text(app.notice, style: warning) }
-  browsing(edit app)
+  match app.mode {
+    :browsing => browsing(edit app)
+    :typing(_) => typing(edit app)
+  }
 }
 
 fn browsing(edit app: App) {
@@ -39,7 +44,7 @@ fn browsing(edit app: App) {
     ("f", "free"),
     ("n p", "other readings"),
   ])
-  hints([("u", "undo"), ("q", "quit")])
+  hints([("a", "add"), ("e", "edit"), ("u", "undo"), ("q", "quit")])
 
   if ui.is_pressed(:left) { app.editor.move_junction(:back) }
   if ui.is_pressed(:right) { app.editor.move_junction(:forward) }
@@ -54,8 +59,24 @@ fn browsing(edit app: App) {
     app.notice = "No earlier reading fits."
   }
 
+  if ui.is_pressed(:char('a')) { app.start_typing(:below) }
+  if ui.is_pressed(:char('i')) { app.start_typing(:above) }
+  if ui.is_pressed(:char('e')) { app.start_typing(:instead) }
+  if ui.is_pressed(:char('d')) { app.editor.delete_row() }
   if ui.is_pressed(:char('u')) and not app.editor.undo() { app.notice = "There's nothing to undo." }
   if ui.is_pressed(:char('q')) { ui.quit() }
+}
+
+fn typing(edit app: App) {
+  ui.panel("Verse", padding: (1, 0), () => {
+    if edit app.mode is :typing(draft)
+        and ui.text_input("verse", edit draft.text, placeholder: example, max_rows: 3) {
+      app.finish_typing()
+    }
+  })
+
+  hints([("/", "syllable break"), ("*", "before a stress"), ("enter", "done"), ("esc", "cancel")])
+  if ui.is_pressed(:escape) { app.mode = :browsing }
 }
 
 // A row of keys, each with what it does.

@@ -4,6 +4,7 @@ import ./stanza { Stanza }
 
 const down = "\x1b[B"
 const right = "\x1b[C"
+const escape = "\x1b"
 const exile = "*On/de *can/ta o Sa/bi/*á;\n*Mi/nha *ter/ra *tem pal/*mei/ras,\nAs aves\n"
 
 type Desk { app: App, session: ui.Session }
@@ -50,4 +51,27 @@ test "n and p go through the readings" {
   desk.expect_after("nn", ["› On/de /can/ta /o /Sa/bi‿á;", "No later reading"])
   desk.expect_after("p", ["› On/de /can/ta ‿o /Sa/bi/á;"])
   expect desk.app.notice == ""
+}
+
+test "a verse is typed with marks, and its words then need none" {
+  var desk = Desk.new("")
+  desk.expect_after("", ["Press a to add a verse"])
+  desk.expect_after("{each("a", "i", "e")}{example}\r", ["✓  7  Minha terra tem palmeiras"])
+  desk.expect_after("aTem palmeiras minha terra\r", ["✓  7  Tem palmeiras", "2 of 2 fit"])
+  desk.expect_after("e", ["*Tem pal/*mei/ras *mi/nha *ter/ra"])
+}
+
+test "a verse with a mistake stays open" {
+  var desk = Desk.new("")
+  desk.expect_after("apal*mei/ras\r", ["Misplaced *", "pal*mei/ras"])
+  desk.expect_after(escape, ["Press a to add a verse"])
+}
+
+test "pasted lines become verses of their own" {
+  var desk = Desk.new("")
+  newline = each("\r", "\n", "\r\n")
+  desk.expect_after("a\x1b[200~*mar{newline}o mar{newline}\x1b[201~\r", [
+    "✗  1  mar", "✗  2  o mar",
+  ])
+  expect desk.app.editor.stanza.rows.size == 2
 }
