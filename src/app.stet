@@ -1,16 +1,45 @@
 // The program's state. This module knows nothing about the screen.
 import ./editor { Editor, Placement }
 import ./stanza { Row }
+import ./walk { Walk }
 
 pub data Draft { placement: Placement, text: Text }
 
-pub type Mode = browsing | typing(Draft)
+// A walk that's running steps by itself, until it finds a reading or gives up.
+pub data Recital { walk: Walk, is_running: Bool = false }
+
+pub fn Recital.step(edit self) {
+  @walk.step()
+  if @walk.status() is :fits | :exhausted { @is_running = false }
+}
+
+pub type Mode = browsing | typing(Draft) | walking(Recital)
 
 pub data App {
   editor: Editor,
   mode: Mode = :browsing,
   // What to tell the poet until her next key.
   notice: Text = "",
+}
+
+// A draft and a walk each belong to the current row. So a draft holds it, and leaving it ends a
+// walk.
+pub fn App.select(edit self, row: Size) {
+  if @mode is :typing(_) { return }
+  @mode = :browsing
+  @editor.select(row)
+}
+
+pub fn App.start_walking(edit self, is_running: Bool) {
+  line = @editor.line() else return
+  if not line.scan(@editor.stanza.wishes).verdict.has_count() {
+    @notice = "This line can't be counted until it has its marks."
+    return
+  }
+
+  var recital = Recital { walk: Walk.new(line.plan(@editor.stanza.wishes)), is_running }
+  recital.step()
+  @mode = :walking(recital)
 }
 
 pub fn App.start_typing(edit self, placement: Placement) {

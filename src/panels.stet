@@ -4,8 +4,8 @@ part of view
 const listed_readings = 4
 
 table badge(verdict: Verdict) -> (Str, Style) {
-  :fits                         => ("✓", Style { color: :green, bold: true })
-  :too_long or :too_short       => ("✗", Style { color: :red, bold: true })
+  :fits                         => ("✓", success)
+  :too_long or :too_short       => ("✗", failure)
   :needs_marks or :needs_stress => ("?", warning)
 }
 
@@ -27,7 +27,7 @@ fn stanza_panel(edit app: App) {
       stanza_row(shown.rows[at].value, shown.wishes, at == app.editor.selected)
     })
 
-    if selected != app.editor.selected { app.editor.select(selected) }
+    if selected != app.editor.selected { app.select(selected) }
   })
 }
 
@@ -48,7 +48,11 @@ fn stanza_row(row: Row, wishes: Preferences, is_selected: Bool) {
 fn line_panel(app: App) {
   ui.panel("Count", height: :fixed(strip.height + 4), padding: (1, 0), () => {
     line = app.editor.line() else return
-    line_details(line, app.editor.stanza.wishes, app.editor.junction)
+    if app.mode is :walking(recital) {
+      walk_details(line, app.editor.stanza.wishes, recital.walk)
+    } else {
+      line_details(line, app.editor.stanza.wishes, app.editor.junction)
+    }
   })
 }
 

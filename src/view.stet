@@ -1,20 +1,23 @@
 // What the screen shows, and what each key does.
 import extra/term_ui as ui
 import extra/tui { Run, Style }
-import ./app { App }
+import ./app { App, Recital }
 import ./editor { Editor }
 import ./meter { Choice, Plan }
 import ./preferences { Preferences, kind_at }
 import ./scansion { Line, Scansion, Verdict, counted_syllables, marked_reading }
 import ./stanza { Row }
 import ./strip
+import ./walk { Status, Walk }
 
-part panels
+part panels, walking
 
 const example = "*Mi/nha *ter/ra *tem pal/*mei/ras"
 
 const muted = Style { dim: true }
 const accent = Style { color: :cyan, bold: true }
+const success = Style { color: :green, bold: true }
+const failure = Style { color: :red, bold: true }
 const warning = Style { color: :yellow, bold: true }
 
 // This runs again after every key or timer, so the state changes only inside a handler.
@@ -32,6 +35,7 @@ pub fn show(edit app: App) {
   match app.mode {
     :browsing => browsing(edit app)
     :typing(_) => typing(edit app)
+    :walking(_) => walking(edit app)
   }
 }
 
@@ -44,7 +48,7 @@ fn browsing(edit app: App) {
     ("f", "free"),
     ("n p", "other readings"),
   ])
-  hints([("a", "add"), ("e", "edit"), ("u", "undo"), ("q", "quit")])
+  hints([("space", "step"), ("a", "add"), ("e", "edit"), ("u", "undo"), ("q", "quit")])
 
   if ui.is_pressed(:left) { app.editor.move_junction(:back) }
   if ui.is_pressed(:right) { app.editor.move_junction(:forward) }
@@ -59,6 +63,8 @@ fn browsing(edit app: App) {
     app.notice = "No earlier reading fits."
   }
 
+  if ui.is_pressed(:char(' ')) { app.start_walking(is_running: false) }
+  if ui.is_pressed(:char('r')) { app.start_walking(is_running: true) }
   if ui.is_pressed(:char('a')) { app.start_typing(:below) }
   if ui.is_pressed(:char('i')) { app.start_typing(:above) }
   if ui.is_pressed(:char('e')) { app.start_typing(:instead) }

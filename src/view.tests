@@ -75,3 +75,45 @@ test "pasted lines become verses of their own" {
   ])
   expect desk.app.editor.stanza.rows.size == 2
 }
+
+test "an edit replaces the row that it began on" {
+  var desk = Desk.new()
+  desk.expect_after("e{down}!\r", ["Onde canta o Sabiá;!", "Minha terra tem palmeiras,"])
+}
+
+const needs_backing_up = "*Can/ta a *a/ve no *mar"
+
+test "space steps along the line, and backs up when the count fails" {
+  var desk = Desk.new(needs_backing_up)
+  desk.expect_after(" ", ["Counting: 1 of 7."])
+  desk.expect_after("  ", ["Counting: 2 of 7.", "joined as you prefer"])
+  desk.expect_after("    ", ["Only 5 of 7 at the last stress."])
+  desk.expect_after(" ", ["Backed up", "separated for the count"])
+  desk.expect_after("\x1b[D", ["Only 5 of 7"])
+}
+
+test "a walk runs by itself until a reading fits" {
+  var desk = Desk.new(needs_backing_up)
+  _ = desk.press("r")
+  for _ in 0..60 {
+    desk.session.advance(beat)
+    _ = desk.press("")
+  }
+
+  desk.expect_after("", ["Fits: 7", "keep this reading"])
+  desk.expect_after(" ", ["no other reading fits"])
+}
+
+test "the reading that a walk finds can be kept" {
+  var desk = Desk.new()
+  desk.expect_after(" ".repeat(8), ["Fits: 7", "bi / á"])
+  desk.expect_after(" ".repeat(5), ["That makes 8, one too many."])
+  desk.expect_after(" ", ["Fits: 7", "bi ‿ á"])
+  desk.expect_after("\r", ["› On/de /can/ta /o /Sa/bi‿á;"])
+}
+
+test "moving to another line ends a walk, and an unmarked line can't start one" {
+  var desk = Desk.new()
+  desk.expect_after(" {down}{down} ", ["can't be counted"])
+  expect desk.app.mode is :browsing
+}

@@ -64,7 +64,7 @@ fn Walk.back_up(edit self) {
 
 // The walk as it was one step ago.
 pub fn Walk.rewound(self) -> Walk {
-  var earlier = Walk.new(@plan)
+  var earlier = Walk.new(copy @plan)
   for _ in 1..@steps { earlier.step() }
   earlier
 }
