@@ -1,5 +1,7 @@
 // The program's state. This module knows nothing about the screen.
 import ./editor { Editor, Placement }
+import ./meter { Length }
+import ./preferences { Habit, Kind }
 import ./stanza { Row }
 import ./walk { Walk }
 
@@ -13,7 +15,12 @@ pub fn Recital.step(edit self) {
   if @walk.status() is :fits | :exhausted { @is_running = false }
 }
 
-pub type Mode = browsing | typing(Draft) | walking(Recital)
+pub type Mode =
+  | browsing
+  | typing(Draft)
+  | walking(Recital)
+  | choosing(row: Size)  // The preferences are open.
+  | helping
 
 pub data App {
   editor: Editor,
@@ -59,4 +66,18 @@ pub fn App.finish_typing(edit self) {
 
   @editor.enter(rows, draft.placement)
   @mode = :browsing
+}
+
+// Moves the habit for a kind of junction by `step`, or with none, the length. Each stops at its
+// ends.
+pub fn App.adjust(edit self, junction: Kind?, step: Int) {
+  var wishes = @editor.stanza.wishes
+  if junction is some(kind) {
+    wishes.set_habit(kind, Habit.all.get(Int(wishes.habit(kind)) + step) else return)
+  } else {
+    length = wishes.length.checked_add(step) else return
+    wishes.length = Length.of(length) else return
+  }
+
+  @editor.set_wishes(wishes)
 }

@@ -4,13 +4,13 @@ import extra/tui { Run, Style }
 import ./app { App, Recital }
 import ./editor { Editor }
 import ./meter { Choice, Plan }
-import ./preferences { Preferences, kind_at }
+import ./preferences { Kind, Preferences, kind_at }
 import ./scansion { Line, Scansion, Verdict, counted_syllables, marked_reading }
 import ./stanza { Row }
 import ./strip
 import ./walk { Status, Walk }
 
-part panels, walking
+part dialogs, panels, walking
 
 const example = "*Mi/nha *ter/ra *tem pal/*mei/ras"
 
@@ -36,6 +36,8 @@ pub fn show(edit app: App) {
     :browsing => browsing(edit app)
     :typing(_) => typing(edit app)
     :walking(_) => walking(edit app)
+    :choosing(row) => preferences_dialog(edit app, row)
+    :helping => help_dialog(edit app)
   }
 }
 
@@ -48,7 +50,14 @@ fn browsing(edit app: App) {
     ("f", "free"),
     ("n p", "other readings"),
   ])
-  hints([("space", "step"), ("a", "add"), ("e", "edit"), ("u", "undo"), ("q", "quit")])
+  hints([
+    ("space", "step"),
+    ("a", "add"),
+    ("e", "edit"),
+    ("o", "preferences"),
+    ("?", "help"),
+    ("q", "quit"),
+  ])
 
   if ui.is_pressed(:left) { app.editor.move_junction(:back) }
   if ui.is_pressed(:right) { app.editor.move_junction(:forward) }
@@ -70,6 +79,8 @@ fn browsing(edit app: App) {
   if ui.is_pressed(:char('e')) { app.start_typing(:instead) }
   if ui.is_pressed(:char('d')) { app.editor.delete_row() }
   if ui.is_pressed(:char('u')) and not app.editor.undo() { app.notice = "There's nothing to undo." }
+  if ui.is_pressed(:char('o')) { app.mode = :choosing(0) }
+  if ui.is_pressed(:char('?')) { app.mode = :helping }
   if ui.is_pressed(:char('q')) { ui.quit() }
 }
 

@@ -3,6 +3,7 @@ import ./lexicon { Lexicon }
 import ./stanza { Stanza }
 
 const down = "\x1b[B"
+const left = "\x1b[D"
 const right = "\x1b[C"
 const escape = "\x1b"
 const exile = "*On/de *can/ta o Sa/bi/*á;\n*Mi/nha *ter/ra *tem pal/*mei/ras,\nAs aves\n"
@@ -89,7 +90,7 @@ test "space steps along the line, and backs up when the count fails" {
   desk.expect_after("  ", ["Counting: 2 of 7.", "joined as you prefer"])
   desk.expect_after("    ", ["Only 5 of 7 at the last stress."])
   desk.expect_after(" ", ["Backed up", "separated for the count"])
-  desk.expect_after("\x1b[D", ["Only 5 of 7"])
+  desk.expect_after(left, ["Only 5 of 7"])
 }
 
 test "a walk runs by itself until a reading fits" {
@@ -116,4 +117,17 @@ test "moving to another line ends a walk, and an unmarked line can't start one" 
   var desk = Desk.new()
   desk.expect_after(" {down}{down} ", ["can't be counted"])
   expect desk.app.mode is :browsing
+}
+
+test "the length and the habits are changed in a dialog" {
+  var desk = Desk.new()
+  desk.expect_after("o{right}", ["‹ 8 ›", "8 syllables · 1 of 3 fit"])
+  desk.expect_after("{left}{down}{right}o", ["› On/de /can/ta /o /Sa/bi‿á;"])
+  desk.expect_after("o{left.repeat(9)}{down}{left.repeat(9)}", ["‹ 1 ›", "‹ always join ›"])
+}
+
+test "? explains the keys and the marks" {
+  var desk = Desk.new()
+  desk.expect_after("?", help.map(entry => entry.1))
+  expect not desk.press(escape).contains("Keys and marks")
 }

@@ -1,0 +1,61 @@
+// The boxes that open over the screen.
+part of view
+
+// Row 0 is the length, and each later row is a kind of junction.
+fn preferences_dialog(edit app: App, current: Size) {
+  wishes = app.editor.stanza.wishes
+  ui.dialog("preferences", "Preferences", width: :fixed(64), gap: 1, () => {
+    rows = Kind.all.size + 1
+    selected = ui.list("preferences", rows, current, height: :fixed(rows), row => {
+      ui.label(preference_text(wishes, Kind.all.get(row - 1)))
+    })
+
+    if selected != current { app.mode = :choosing(selected) }
+
+    ui.text(" \"Rather\" gives way to the count, \"always\" only to your ear.", style: muted)
+    hints([("↑↓", "choose"), ("←→", "change"), ("esc", "close")])
+    if ui.is_pressed(:left) { app.adjust(Kind.all.get(current - 1), -1) }
+    if ui.is_pressed(:right) { app.adjust(Kind.all.get(current - 1), 1) }
+    if is_dismissed('o') { app.mode = :browsing }
+  })
+}
+
+fn preference_text(wishes: Preferences, junction: Kind?) -> Text {
+  kind = junction else return " {"syllables in a line".pad_end(39)}‹ {wishes.length} ›"
+  " {kind.title.pad_end(26)}{kind.example.pad_end(13)}‹ {wishes.habit(kind).title} ›"
+}
+
+const help: [(Str, Str)] = [
+  ("↑ ↓", "choose a line"),
+  ("← →", "choose a junction, where two vowels meet"),
+  ("j s f", "fix it joined, fix it separate, or free it"),
+  ("n p", "take the next or the previous reading that fits"),
+  ("space r", "count the line a step at a time, or let it run"),
+  ("a i", "add a verse below, or insert one above"),
+  ("e d u", "edit the line, delete it, or undo"),
+  ("o", "set the length, and how you prefer to read"),
+  ("q", "quit"),
+  ("", ""),
+  ("pal/*mei/ras", "/ is a break, and * comes before a stress"),
+  ("pa/ra  tem/", "words with no stress"),
+  ("*can/ta +o", "+ is fixed as joined, and | as separate"),
+  ("# Título", "a line that isn't counted"),
+  ("‿  ●  ( )", "a join, a stress, and what follows the last one"),
+]
+
+fn help_dialog(edit app: App) {
+  ui.dialog("help", "Keys and marks", width: :fixed(68), () => {
+    for (key, meaning) in help {
+      ui.styled_text([Run { text: " {key.pad_end(15)}", style: accent }, Run { text: meaning }])
+    }
+
+    if is_dismissed('?') { app.mode = :browsing }
+  })
+}
+
+fn is_dismissed(opening_key: Char) -> Bool {
+  ui.is_pressed(:escape)
+    or ui.is_pressed(:enter)
+    or ui.is_pressed(:char('q'))
+    or ui.is_pressed(:char(opening_key))
+}
