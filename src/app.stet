@@ -1,9 +1,13 @@
 // The program's state. This module knows nothing about the screen.
 import ./editor { Editor, Placement }
+import ./lexicon { Lexicon }
 import ./meter { Length }
 import ./preferences { Habit, Kind }
-import ./stanza { Row }
+import ./stanza { Row, Stanza }
+import ./storage { Places }
 import ./walk { Walk }
+
+part saving
 
 pub data Draft { placement: Placement, text: Text }
 
@@ -21,9 +25,13 @@ pub type Mode =
   | walking(Recital)
   | choosing(row: Size)  // The preferences are open.
   | helping
+  | confirming_overwrite
 
 pub data App {
   editor: Editor,
+  // The stanza as it was opened or last saved, and the text that its file held then.
+  saved: Frozen<Stanza>,
+  file_text: Text?,
   mode: Mode = :browsing,
   // What to tell the poet until her next key.
   notice: Text = "",
@@ -57,7 +65,7 @@ pub fn App.start_typing(edit self, placement: Placement) {
 }
 
 // A draft has several rows if they were pasted. One with a mistake stays open, to be mended.
-pub fn App.finish_typing(edit self) {
+pub fn App.finish_typing(edit self, places: Places) {
   :typing(draft) = @mode else return
   rows = draft.text.trim_suffix("\n").split('\n').map(typed => Row.parse(typed)) catch e {
     @notice = e.reason
@@ -65,6 +73,7 @@ pub fn App.finish_typing(edit self) {
   }
 
   @editor.enter(rows, draft.placement)
+  @remember_words(places)
   @mode = :browsing
 }
 

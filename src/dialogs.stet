@@ -3,7 +3,7 @@ part of view
 
 // Row 0 is the length, and each later row is a kind of junction.
 fn preferences_dialog(edit app: App, current: Size) {
-  wishes = app.editor.stanza.wishes
+  wishes = copy app.editor.stanza.wishes
   ui.dialog("preferences", "Preferences", width: :fixed(64), gap: 1, () => {
     rows = Kind.all.size + 1
     selected = ui.list("preferences", rows, current, height: :fixed(rows), row => {
@@ -34,7 +34,7 @@ const help: [(Str, Str)] = [
   ("a i", "add a verse below, or insert one above"),
   ("e d u", "edit the line, delete it, or undo"),
   ("o", "set the length, and how you prefer to read"),
-  ("q", "quit"),
+  ("w q", "save, or quit"),
   ("", ""),
   ("pal/*mei/ras", "/ is a break, and * comes before a stress"),
   ("pa/ra  tem/", "words with no stress"),
@@ -53,9 +53,17 @@ fn help_dialog(edit app: App) {
   })
 }
 
-fn is_dismissed(opening_key: Char) -> Bool {
+fn overwrite_dialog(edit app: App, places: Places) {
+  ui.dialog("overwrite", "The file was changed by something else", () => {
+    hints([("y", "save over it"), ("esc", "leave it")])
+    if ui.is_pressed(:char('y')) { _ = app.save(places, may_overwrite: true) }
+    if is_dismissed('n') { app.mode = :browsing }
+  })
+}
+
+fn is_dismissed(own_key: Char) -> Bool {
   ui.is_pressed(:escape)
     or ui.is_pressed(:enter)
     or ui.is_pressed(:char('q'))
-    or ui.is_pressed(:char(opening_key))
+    or ui.is_pressed(:char(own_key))
 }

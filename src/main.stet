@@ -4,15 +4,15 @@
 import cli
 import io
 import screen_io { ScreenIo }
+import settings
+import system
 import terminal
 import extra/term_ui as ui
 import ./app { App }
-import ./editor { Editor }
-import ./lexicon { Lexicon }
-import ./stanza { Stanza }
+import ./storage { Failure, Places }
 import ./view
 
-// Counts the poetic syllables of the Portuguese verses in FILE.
+// Counts the poetic syllables of the Portuguese verses in FILE, which needn't exist yet.
 data Options { file: cli.File }
 
 Options is cli.Cli { file as "FILE" }
@@ -20,31 +20,41 @@ Options is cli.Cli { file as "FILE" }
 // How long the program has to finish after a signal such as SIGTERM.
 const time_to_stop = 5s
 
+fn own_folder() -> Path {
+  settings.path("XDG_DATA_HOME/verso")
+    else settings.path("LOCALAPPDATA/verso")
+    else settings.path("HOME/.local/share/verso")
+    else fail settings.invalid("HOME", "it isn't set")
+}
+
 // Takes over the terminal, runs the view until it ends, and then puts the terminal back.
-fn run_on_screen(edit app: App) -> ui.Ending {
+fn run_on_screen(edit app: App, places: Places) -> ui.Ending {
+  // With the mouse off, a reading can be selected and copied as usual.
+  options = ui.Options { uses_mouse: false, uses_alt: false }
   (ending, received) = terminal.full_screen(time_to_stop, screen => with ScreenIo = screen.io() {
-    ui.run(edit app, (edit draft, edit provider) => with ui.View = edit provider {
-      view.show(edit draft)
+    ui.run(edit app, options, (edit draft, edit provider) => with ui.View = edit provider {
+      view.show(edit draft, places)
     })
-  })
+  }) catch e {
+    fail Failure { message: "can't use the terminal: {e}" }
+  }
 
   // If a signal stopped the program, it exits by that signal once main has returned.
   if received is some(signal) { Signals.exit_with_signal(signal) }
   ending
 }
 
+fn complain(message: Str) -> u8 { io.report(1, "verso: {system.unquoted_line(message)}") }
+
 fn main() -> u8 {
   options = cli.read<Options>("verso") catch e { return cli.report(e) }
-  text = io.read_text(options.file.path()) catch e { return io.report(1, "verso: {e}") }
-  opened = Stanza.parse(text) catch e {
-    return io.report(1, "verso: line {e.line_number}: {e.reason}")
-  }
+  folder = own_folder() catch e { return io.report(2, "verso: {e}") }
+  places = Places { stanza: options.file.path(), folder }
+  var app = App.open(places) catch e { return complain(e.message) }
+  ending = run_on_screen(edit app, places) catch e { return complain(e.message) }
 
-  var app = App { editor: Editor.new(opened, Lexicon.new()) }
-  ending = run_on_screen(edit app) catch e {
-    return io.report(1, "verso: can't use the terminal: {e}")
-  }
-
+  app.remember_words(places)
+  if app.editor.new_words.value.size() > 0 { return complain(app.notice) }
   match ending {
     :quit => 0
     :interrupted => 130  // as a shell reports Ctrl-C

@@ -1,44 +1,140 @@
-// These tests run the real main on a fake terminal. Time is simulated, so waiting takes no time.
-import sockets { FakeSignals }
-import system { FakeDisk, FakeEnv, FakeLog, FakeStdin, FakeStdout }
-import unix { FakeTerminal }
-
-fn disk_with_stanza() -> FakeDisk {
-  var disk = FakeDisk.new()
-  disk.files["stanza.txt"] = copy "Minha terra tem palmeiras".bytes
-  disk
+// These tests run the real main on a simulated machine.
+import extra/tui
+import server/scenarios {
+  HostProcess, becomes_true, read_file, run_command, set_disk_fault, start_command, write_file,
 }
 
-with Env = FakeEnv { vars: Map(), arguments: ["stanza.txt"] },
-  Fs, Disk = disk_with_stanza(),
-  Log = FakeLog.new(),
-  Signals = FakeSignals.new(),
-  Stdin = FakeStdin { input: [], stays_open: true },
-  Stdout, Console = FakeStdout.new(),
-  Terminal = FakeTerminal.new()
+const words_file = "data/verso/words.txt"
+const exile = "*On/de *can/ta o Sa/bi/*á;\n"
 
-test "q quits, and the terminal is put back" {
-  // If the q were lost, the program would rightly keep running.
-  run_as_written()
-  Stdin.after(2s, "q")
-  expect main() == 0 and Terminal.mode is :normal
-  expect Stdout.out.contains("palmeiras")
+fn with_verso(scene: fn()) {
+  scenarios.run(
+    main,
+    autostart: false,
+    settings: ["XDG_DATA_HOME=data"],
+    files: [("poem.txt", exile)],
+    scene,
+  )
 }
 
-test "Ctrl-C isn't a success" {
-  run_as_written()
-  Stdin.after(1s, "\x03")
-  expect main() == 130
+fn screen(verso: HostProcess) -> Text {
+  var pane = tui.Pane.new(80, 24, 0)
+  _ = pane.push(verso.terminal_output().bytes)
+  pane.frame(0).text()
 }
 
-test "the terminal is put back after SIGTERM" {
-  run_as_written()  // If the signal were lost, the program would rightly keep running.
-  Signals.after(1s, :term)
-  _ = main()
-  expect Terminal.mode is :normal and Signals.exit_signal == :term
+// Types the keys, and waits for the screen to show the text.
+fn press(verso: HostProcess, keys: Str, expected: Str) {
+  verso.type_text(keys)
+  _ = becomes_true(5s, () => screen(verso).contains(expected))
+  expect screen(verso).contains(expected)
 }
 
-test "it says so if there's no terminal" {
-  Terminal.attached = false
-  expect main() == 1 and Log.lines.any(line => line.contains("can't use the terminal"))
+fn open(file: Str) -> HostProcess {
+  verso = start_command(file, has_terminal: true)
+  press(verso, "", "Stanza")
+  verso
+}
+
+fn has_left_full_screen(verso: HostProcess) -> Bool {
+  verso.terminal_output().contains("\x1b[?1049l")
+}
+
+fn quit(verso: HostProcess, keys: Str = "q") {
+  verso.type_text(keys)
+  expect verso.wait_for_exit(5s) == 0 and has_left_full_screen(verso)
+}
+
+test "a stanza is saved with its reading, and comes back with its joins" with scenarios {
+  with_verso(() => {
+    verso = open("poem.txt")
+    press(verso, "s", "(not saved)")
+    press(verso, "w", "Saved")
+    quit(verso)
+    expect read_file("poem.txt") == """
+      = syllables: 7
+      *On/de *can/ta |o Sa/bi/*á;
+      = fits 7: On/de /can/ta /o /Sa/bi‿á;
+
+      """
+    press(open("poem.txt"), "", "separated by your ear")
+  })
+}
+
+test "words are remembered for another stanza, even after a kill" with scenarios {
+  with_verso(() => {
+    verso = open("poem.txt")
+    press(verso, "a*ho/je\r", "1 of 2 fit")
+    verso.signal(:kill)
+    press(open("new.txt"), "aO sabiá canta hoje\r", "✓  7  O sabiá canta hoje")
+  })
+}
+
+test "runs that learn at the same time keep each other's words" with scenarios {
+  with_verso(() => {
+    (first, second) = (open("a.txt"), open("b.txt"))
+    first.type_text("a*mar\r")
+    second.type_text("a*sol\r")
+    for verso in [first, second] { press(verso, "", "0 of 1 fit") }
+    expect read_file(words_file) == "*mar\n*sol\n"
+  })
+}
+
+test "a file that was changed elsewhere is replaced only when she says so" with scenarios {
+  with_verso(() => {
+    verso = open("poem.txt")
+    write_file("poem.txt", "outro verso")
+    press(verso, "w", "changed by something else")
+    expect read_file("poem.txt") == "outro verso"
+    press(verso, "y", "Saved")
+    expect read_file("poem.txt") is some(text) and text.contains(exile)
+  })
+}
+
+test "a full disk is reported, and nothing is lost" with scenarios {
+  with_verso(() => {
+    verso = open("poem.txt")
+    set_disk_fault(:full)
+    press(verso, "a*mar\r", "The new words aren't saved")
+    press(verso, "w", "Not saved:")
+    expect read_file("poem.txt") == exile
+
+    set_disk_fault(:ok)
+    press(verso, "w", "Saved")
+    quit(verso)
+    expect read_file(words_file) is some(words) and words.contains("*mar\n")
+  })
+}
+
+test "a file with a mistake is named, and left alone" with scenarios {
+  file = each("poem.txt", words_file)
+  with_verso(() => {
+    write_file(file, "*mar\nma*r")
+    result = run_command("poem.txt")
+    expect result.exit_code == 1 and result.stderr.contains("{file}, line 2: Misplaced *")
+    expect read_file(file) == "*mar\nma*r"
+  })
+}
+
+test "Ctrl-C isn't a success" with scenarios {
+  with_verso(() => {
+    verso = open("poem.txt")
+    verso.type_text("\x03")
+    expect verso.wait_for_exit(5s) == 130
+  })
+}
+
+test "the terminal is put back after SIGTERM" with scenarios {
+  with_verso(() => {
+    verso = open("poem.txt")
+    verso.signal(:term)
+    expect verso.wait_for_exit(10s) == 143 and has_left_full_screen(verso)
+  })
+}
+
+test "it says so if there's no terminal" with scenarios {
+  with_verso(() => {
+    result = run_command("poem.txt")
+    expect result.exit_code == 1 and result.stderr.contains("can't use the terminal")
+  })
 }

@@ -9,11 +9,12 @@ table badge(verdict: Verdict) -> (Str, Style) {
   :needs_marks or :needs_stress => ("?", warning)
 }
 
-fn header(app: App) {
+fn header(app: App, file: Path) {
   (fitting, verses) = app.editor.tally
   length = app.editor.stanza.wishes.length.with_noun("syllable", "syllables")
   ui.row(gap: 1, padding: (1, 0), () => {
-    ui.label("verso", style: accent)
+    ui.label(unicode.truncate_start(file.display(), 32), style: accent)
+    if not app.is_saved() { ui.label("(not saved)", style: warning) }
     ui.spacer()
     ui.label("{length} · {fitting} of {verses} fit")
   })

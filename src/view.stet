@@ -1,4 +1,5 @@
 // What the screen shows, and what each key does.
+import unicode
 import extra/term_ui as ui
 import extra/tui { Run, Style }
 import ./app { App, Recital }
@@ -7,6 +8,7 @@ import ./meter { Choice, Plan }
 import ./preferences { Kind, Preferences, kind_at }
 import ./scansion { Line, Scansion, Verdict, counted_syllables, marked_reading }
 import ./stanza { Row }
+import ./storage { Places }
 import ./strip
 import ./walk { Status, Walk }
 
@@ -21,27 +23,28 @@ const failure = Style { color: :red, bold: true }
 const warning = Style { color: :yellow, bold: true }
 
 // This runs again after every key or timer, so the state changes only inside a handler.
-pub fn show(edit app: App) {
+pub fn show(edit app: App, places: Places) {
   ui.intercept_keys(_ => {
     app.notice.clear()
     false
   })
 
-  header(app)
+  header(app, places.stanza)
   stanza_panel(edit app)
   line_panel(app)
   if app.mode is not :typing(_) { readings_panel(app.editor) }
   if not app.notice.is_empty() { ui.text(app.notice, style: warning) }
   match app.mode {
-    :browsing => browsing(edit app)
-    :typing(_) => typing(edit app)
+    :browsing => browsing(edit app, places)
+    :typing(_) => typing(edit app, places)
     :walking(_) => walking(edit app)
     :choosing(row) => preferences_dialog(edit app, row)
     :helping => help_dialog(edit app)
+    :confirming_overwrite => overwrite_dialog(edit app, places)
   }
 }
 
-fn browsing(edit app: App) {
+fn browsing(edit app: App, places: Places) {
   hints([
     ("↑↓", "line"),
     ("←→", "junction"),
@@ -55,6 +58,7 @@ fn browsing(edit app: App) {
     ("a", "add"),
     ("e", "edit"),
     ("o", "preferences"),
+    ("w", "save"),
     ("?", "help"),
     ("q", "quit"),
   ])
@@ -81,14 +85,15 @@ fn browsing(edit app: App) {
   if ui.is_pressed(:char('u')) and not app.editor.undo() { app.notice = "There's nothing to undo." }
   if ui.is_pressed(:char('o')) { app.mode = :choosing(0) }
   if ui.is_pressed(:char('?')) { app.mode = :helping }
+  if ui.is_pressed(:char('w')) { _ = app.save(places) }
   if ui.is_pressed(:char('q')) { ui.quit() }
 }
 
-fn typing(edit app: App) {
+fn typing(edit app: App, places: Places) {
   ui.panel("Verse", padding: (1, 0), () => {
     if edit app.mode is :typing(draft)
         and ui.text_input("verse", edit draft.text, placeholder: example, max_rows: 3) {
-      app.finish_typing()
+      app.finish_typing(places)
     }
   })
 

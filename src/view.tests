@@ -1,6 +1,7 @@
 // A Session runs the view with no terminal.
-import ./lexicon { Lexicon }
-import ./stanza { Stanza }
+import system { FakeDisk, FakeLog }
+
+with Fs, Disk, FileInfo, FileControl = FakeDisk.new(), Log = FakeLog.new()
 
 const down = "\x1b[B"
 const left = "\x1b[D"
@@ -8,17 +9,21 @@ const right = "\x1b[C"
 const escape = "\x1b"
 const exile = "*On/de *can/ta o Sa/bi/*á;\n*Mi/nha *ter/ra *tem pal/*mei/ras,\nAs aves\n"
 
+fn test_places() -> Places { Places { stanza: "poem.txt", folder: "verso" } }
+
 type Desk { app: App, session: ui.Session }
 
 fn Desk.new(text: Str = exile) -> Desk {
-  app = App { editor: Editor.new(Stanza.parse(text), Lexicon.new()) }
-  Desk { app, session: ui.Session.new((80, 24)) }
+  Fs.files["poem.txt"] = copy text.bytes
+  Desk { app: App.open(test_places()), session: ui.Session.new((80, 24)) }
 }
 
 // Returns the text on the screen after these keys are typed.
 fn Desk.press(edit self, keys: Str) -> Text {
   @session.send_keys(keys)
-  @session.render((edit provider) => with ui.View = edit provider { show(edit @app) }).text()
+  @session
+    .render((edit provider) => with ui.View = edit provider { show(edit @app, test_places()) })
+    .text()
 }
 
 fn Desk.expect_after(edit self, keys: Str, texts: [Str]) {

@@ -1,0 +1,39 @@
+// Opening and saving, and what the poet is told about it.
+part of app
+
+pub fn App.open(places: Places) -> App {
+  (loaded, file_text) = places.load_stanza()
+  opened = Editor.new(loaded, places.load_words())
+  var app = App { saved: opened.stanza, editor: opened, file_text }
+  app.remember_words(places)
+  app
+}
+
+pub fn App.is_saved(self) -> Bool { @editor.stanza == @saved }
+
+// Returns whether the stanza was saved.
+pub fn App.save(edit self, places: Places, may_overwrite: Bool = false) -> Bool {
+  @mode = :browsing
+  text = @editor.stanza.value.text()
+  places.save_stanza(text, @file_text, may_overwrite) catch e {
+    match e {
+      storage.ChangedElsewhere(_) => @mode = :confirming_overwrite
+      storage.Failure(failure) => @notice = "Not saved: {failure.message}"
+    }
+
+    return false
+  }
+
+  (@saved, @file_text, @notice) = (@editor.stanza, text, "Saved, with each reading marked.")
+  true
+}
+
+// Words that can't be written are kept for the next try.
+pub fn App.remember_words(edit self, places: Places) {
+  places.add_words(@editor.new_words.value) catch e {
+    @notice = "The new words aren't saved: {e.message}"
+    return
+  }
+
+  @editor.new_words = Frozen.of(Lexicon.new())
+}

@@ -1,0 +1,68 @@
+// The files: the stanza that was named, and the remembered words, which all stanzas share.
+import io
+import ./lexicon { Lexicon }
+import ./stanza { Stanza }
+
+pub data Places {
+  stanza: Path,
+  // The program's own folder.
+  folder: Path,
+}
+
+fn Places.words(self) -> Path { "{@folder}/words.txt" }
+
+pub data Failure { message: Text }
+
+// The stanza's file no longer holds what this run last saw there.
+pub data ChangedElsewhere {}
+
+fn read_if_present(path: Path) -> Text? {
+  io.read_text(path) catch e {
+    if e.reason is :missing { return none }
+    fail Failure { message: "{e}" }
+  }
+}
+
+// Also returns the file's text. A missing file is an empty stanza.
+pub fn Places.load_stanza(self) -> (Stanza, Text?) {
+  text = read_if_present(@stanza)
+  loaded = Stanza.parse(text else "") catch e {
+    fail Failure { message: "{@stanza.display()}, line {e.line_number}: {e.reason}" }
+  }
+
+  (loaded, text)
+}
+
+pub fn Places.save_stanza(self, text: Str, last_seen: Text?, may_overwrite: Bool) {
+  io.update(@stanza, contents => {
+    if not may_overwrite and contents is some(found) and found != (last_seen else "").bytes {
+      fail ChangedElsewhere {}
+    }
+
+    copy text.bytes
+  }) catch io.Error(e) {
+    fail Failure { message: "{e}" }
+  }
+}
+
+fn Places.parse_words(self, contents: [u8]) -> Lexicon {
+  text = contents.utf8() else fail Failure { message: "{@words().display()} isn't UTF-8" }
+  Lexicon.parse(text) catch e {
+    fail Failure { message: "{@words().display()}, line {e.line_number}: {e.mistake.message()}" }
+  }
+}
+
+pub fn Places.load_words(self) -> Lexicon { @parse_words(read_if_present(@words()) else "") }
+
+// Adds to what the file holds now, since another run may have added words of its own.
+pub fn Places.add_words(self, new_words: Lexicon) {
+  if new_words.size() == 0 { return }
+  io.make_private_folders(@folder) catch e { fail Failure { message: "{e}" } }
+  io.update(@words(), contents => {
+    var words = @parse_words(contents else [])
+    words.learn_all(new_words)
+    words.text().into_bytes()
+  }) catch io.Error(e) {
+    fail Failure { message: "{e}" }
+  }
+}
