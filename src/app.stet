@@ -26,6 +26,7 @@ pub type Mode =
   | choosing(row: Size)  // The preferences are open.
   | helping
   | confirming_overwrite
+  | confirming_quit
 
 pub data App {
   editor: Editor,

@@ -61,6 +61,15 @@ fn overwrite_dialog(edit app: App, places: Places) {
   })
 }
 
+fn quit_dialog(edit app: App, places: Places) {
+  ui.dialog("quit", "Save the stanza before you go?", () => {
+    hints([("y", "save"), ("n", "drop the changes"), ("esc", "stay")])
+    if ui.is_pressed(:char('y')) and app.save(places) { ui.quit() }
+    if ui.is_pressed(:char('n')) { ui.quit() }
+    if ui.is_pressed(:escape) { app.mode = :browsing }
+  })
+}
+
 fn is_dismissed(own_key: Char) -> Bool {
   ui.is_pressed(:escape)
     or ui.is_pressed(:enter)

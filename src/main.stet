@@ -46,12 +46,26 @@ fn run_on_screen(edit app: App, places: Places) -> ui.Ending {
 
 fn complain(message: Str) -> u8 { io.report(1, "verso: {system.unquoted_line(message)}") }
 
+// If the stanza can't be kept in a file, it's printed.
+fn rescue(text: Str, places: Places) {
+  path = places.rescue(text) catch e {
+    Console.print(text)
+    return Log.line("verso: can't keep the unsaved stanza, so it's printed above: {e}")
+  }
+
+  Log.line("verso: the unsaved stanza is in {path}")
+}
+
 fn main() -> u8 {
   options = cli.read<Options>("verso") catch e { return cli.report(e) }
   folder = own_folder() catch e { return io.report(2, "verso: {e}") }
   places = Places { stanza: options.file.path(), folder }
   var app = App.open(places) catch e { return complain(e.message) }
   ending = run_on_screen(edit app, places) catch e { return complain(e.message) }
+
+  if ending is :interrupted and not app.is_saved() {
+    rescue(app.editor.stanza.value.text(), places)
+  }
 
   app.remember_words(places)
   if app.editor.new_words.value.size() > 0 { return complain(app.notice) }

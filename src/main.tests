@@ -138,3 +138,41 @@ test "it says so if there's no terminal" with scenarios {
     expect result.exit_code == 1 and result.stderr.contains("can't use the terminal")
   })
 }
+
+test "quitting asks about unsaved changes" with scenarios {
+  answer = each("y", "n")
+  with_verso(() => {
+    verso = open("poem.txt")
+    press(verso, "jq", "Save the stanza before you go?")
+    quit(verso, answer)
+    expect read_file("poem.txt") is some(text) and text.contains("+o") == (answer == "y")
+  })
+}
+
+test "unsaved changes outlive a hangup or Ctrl-C" with scenarios {
+  is_hangup = each(true, false)
+  with_verso(() => {
+    verso = open("poem.txt")
+    press(verso, "j", "(not saved)")
+    if is_hangup { verso.signal(:hup) } else { verso.type_text("\x03") }
+    expect verso.wait_for_exit(10s) == if is_hangup { 129 } else { 130 }
+
+    output = verso.terminal_output()
+    path = output.cut_text("the unsaved stanza is in ").1 else panic("it wasn't kept")
+    expect read_file(path.trim().trim_chars("\"")) is some(text) and text.contains("*can/ta +o")
+    expect read_file("poem.txt") == exile
+  })
+}
+
+test "whatever fails during a save, the file is the old one or the new one" with scenarios {
+  with_verso(() => {
+    verso = open("poem.txt")
+    simulate(() => {
+      verso.type_text("jw")
+      scenarios.wait(5s)
+    })
+
+    saved = "= syllables: 7\n*On/de *can/ta +o Sa/bi/*á;\n= fits 7: On/de /can/ta ‿o /Sa/bi/á;\n"
+    expect read_file("poem.txt") is some(text) and (text == exile or text == saved)
+  })
+}

@@ -45,6 +45,14 @@ pub fn Places.save_stanza(self, text: Str, last_seen: Text?, may_overwrite: Bool
   }
 }
 
+// Keeps a stanza that the poet had no chance to save, without touching her file.
+pub fn Places.rescue(self, text: Str) -> Path {
+  path: Path = "{@folder}/unsaved-{Clock.now().seconds()}-{Random.below(1_000_000)}.txt"
+  io.make_private_folders(@folder)
+  io.save_new(path, text)
+  path
+}
+
 fn Places.parse_words(self, contents: [u8]) -> Lexicon {
   text = contents.utf8() else fail Failure { message: "{@words().display()} isn't UTF-8" }
   Lexicon.parse(text) catch e {

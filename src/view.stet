@@ -41,6 +41,7 @@ pub fn show(edit app: App, places: Places) {
     :choosing(row) => preferences_dialog(edit app, row)
     :helping => help_dialog(edit app)
     :confirming_overwrite => overwrite_dialog(edit app, places)
+    :confirming_quit => quit_dialog(edit app, places)
   }
 }
 
@@ -86,7 +87,9 @@ fn browsing(edit app: App, places: Places) {
   if ui.is_pressed(:char('o')) { app.mode = :choosing(0) }
   if ui.is_pressed(:char('?')) { app.mode = :helping }
   if ui.is_pressed(:char('w')) { _ = app.save(places) }
-  if ui.is_pressed(:char('q')) { ui.quit() }
+  if ui.is_pressed(:char('q')) {
+    if app.is_saved() { ui.quit() } else { app.mode = :confirming_quit }
+  }
 }
 
 fn typing(edit app: App, places: Places) {

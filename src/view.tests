@@ -136,3 +136,48 @@ test "? explains the keys and the marks" {
   desk.expect_after("?", help.map(entry => entry.1))
   expect not desk.press(escape).contains("Keys and marks")
 }
+
+table Keys    | bytes: Str {
+  up          | "\x1b[A"
+  down        | "\x1b[B"
+  left        | "\x1b[D"
+  right       | "\x1b[C"
+  join        | "j"
+  separate    | "s"
+  free        | "f"
+  next        | "n"
+  previous    | "p"
+  steps       | "    "
+  enter       | "\r"
+  escape      | "\x1b"
+  undo        | "u"
+  preferences | "o"
+  save        | "w"
+  quit        | "q"
+}
+
+test "no key for reading alters a word, on a screen of any size" (
+  presses: List<Keys>,
+  columns: u8,
+  rows: u8,
+) {
+  var desk = Desk.new("# Título\n{exile}\n{needs_backing_up}\n...\n*di/a e o\n")
+  words = desk.words()
+  desk.session.resize((columns % 100, rows % 40))
+  _ = desk.press(down)
+  for keys in presses {
+    _ = desk.press(keys.bytes)
+    expect desk.words() == words
+  }
+
+  desk.app = App.open(test_places())
+  expect desk.words() == words
+}
+
+fn Desk.words(self) -> List<Text> {
+  @app.editor.stanza.rows.map(row => if row.value is :line(line) {
+    line.verse.plain()
+  } else {
+    row.value.marked()
+  })
+}
