@@ -44,7 +44,7 @@ const help: [(Str, Str)] = [
 ]
 
 fn help_dialog(edit app: App) {
-  ui.dialog("help", "Keys and marks", width: :fixed(68), () => {
+  ui.dialog("help", "Keys and marks (esc closes)", width: :fixed(68), () => {
     for (key, meaning) in help {
       ui.styled_text([Run { text: " {key.pad_end(15)}", style: accent }, Run { text: meaning }])
     }

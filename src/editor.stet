@@ -38,7 +38,7 @@ pub fn Editor.new(take stanza: Stanza, take words: Lexicon) -> Editor {
     new_words: Frozen.of(new_words),
   }
 
-  editor.select(0)
+  editor.select(editor.stanza.rows.find_where(row => row.value is :line(_)) else 0)
   editor.recount()
   editor
 }
@@ -114,7 +114,7 @@ fn Editor.commit_line(edit self, take line: Line) {
 pub fn Editor.fix(edit self, choice: Choice?) {
   at = @junction else return
   var line = @line() else panic("only a verse has a junction")
-  line.verse.fix(at, choice)
+  line.verse.fix(at, choice)  // allow(slow-guard): it reads two syllables, once for each key.
   @commit_line(line)
 }
 

@@ -12,7 +12,7 @@ import ./storage { Places }
 import ./strip
 import ./walk { Status, Walk }
 
-part dialogs, panels, walking
+part dialogs, footer, panels, walking
 
 const example = "*Mi/nha *ter/ra *tem pal/*mei/ras"
 
@@ -33,7 +33,6 @@ pub fn show(edit app: App, places: Places) {
   stanza_panel(edit app)
   line_panel(app)
   if app.mode is not :typing(_) { readings_panel(app.editor) }
-  if not app.notice.is_empty() { ui.text(app.notice, style: warning) }
   match app.mode {
     :browsing => browsing(edit app, places)
     :typing(_) => typing(edit app, places)
@@ -43,27 +42,11 @@ pub fn show(edit app: App, places: Places) {
     :confirming_overwrite => overwrite_dialog(edit app, places)
     :confirming_quit => quit_dialog(edit app, places)
   }
+
+  footer(app)
 }
 
 fn browsing(edit app: App, places: Places) {
-  hints([
-    ("↑↓", "line"),
-    ("←→", "junction"),
-    ("j", "join"),
-    ("s", "separate"),
-    ("f", "free"),
-    ("n p", "other readings"),
-  ])
-  hints([
-    ("space", "step"),
-    ("a", "add"),
-    ("e", "edit"),
-    ("o", "preferences"),
-    ("w", "save"),
-    ("?", "help"),
-    ("q", "quit"),
-  ])
-
   if ui.is_pressed(:left) { app.editor.move_junction(:back) }
   if ui.is_pressed(:right) { app.editor.move_junction(:forward) }
   if ui.is_pressed(:char('j')) { app.editor.fix(:join) }
@@ -100,17 +83,5 @@ fn typing(edit app: App, places: Places) {
     }
   })
 
-  hints([("/", "syllable break"), ("*", "before a stress"), ("enter", "done"), ("esc", "cancel")])
   if ui.is_pressed(:escape) { app.mode = :browsing }
-}
-
-// A row of keys, each with what it does.
-fn hints(keys: [(Str, Str)]) {
-  var runs = List<Run>()
-  for (key, action) in keys {
-    runs.push(Run { text: " {key}", style: accent })
-    runs.push(Run { text: " {action} ", style: muted })
-  }
-
-  ui.styled_text(runs)
 }

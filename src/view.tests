@@ -181,3 +181,10 @@ fn Desk.words(self) -> List<Text> {
     row.value.marked()
   })
 }
+
+test "it opens on the first verse, and the panels keep their places" {
+  var desk = Desk.new("# Título\n{exile}")
+  before = desk.press("").lines()
+  expect before.any(line => line.contains("2 readings fit"))
+  expect desk.press(each("w", " ", "jq")).lines()[21] == before[21]
+}

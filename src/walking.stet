@@ -5,16 +5,7 @@ const beat = 450ms
 
 fn walking(edit app: App) {
   :walking(recital) = app.mode else return
-  has_fit = recital.walk.status() is :fits
-  hints([
-    ("space →", "step"),
-    ("←", "step back"),
-    ("r", if recital.is_running { "pause" } else { "run" }),
-    ("esc", "stop"),
-  ])
-  if has_fit { hints([("enter", "keep this reading")]) } else { ui.label("") }
-
-  if has_fit and ui.is_pressed(:enter) {
+  if recital.walk.status() is :fits and ui.is_pressed(:enter) {
     app.editor.pick(recital.walk.choices)
     app.mode = :browsing
   }
