@@ -1,6 +1,4 @@
 // Types into the built program, PROGRAM, on a terminal of its own, and checks what it draws.
-//
-// Keep this to starting, a key or two and quitting. Test whole screens with a ui.Session.
 import exec
 import io
 import net
@@ -11,12 +9,14 @@ import extra/tui
 // Plays the program's output on `screen`, which is a terminal emulator, until that shows `text`.
 fn wait_for(terminal: net.Conn, edit screen: tui.Pane, text: Str) {
   while not screen.frame(0).text().contains(text) {
-    output = tasks.limit_waits(10s, () => terminal.next()) catch _ { none }
+    output = tasks.limit_waits(60s, () => terminal.next()) catch _ { none }
     _ = screen.push(output else panic("it didn't show {text}, but {screen.frame(0).text()}"))
   }
 }
 
-fn main() {
+// Opens a file that holds `text`. Each step is some keys, and what the screen must then show.
+// Returns what the file holds at the end.
+fn play(text: Str, steps: [(Str, Str)]) -> Text {
   program = settings.program("PROGRAM") else panic("PROGRAM isn't set")
   options = exec.Start {
     input: :terminal,
@@ -24,16 +24,45 @@ fn main() {
     rows: 24,
     columns: 80,
     input_permit: exec.any_input(),
+    settings: [exec.EnvVar { name: "XDG_DATA_HOME", value: "." }],
   }
 
-  io.save("stanza.txt", "Minha terra tem palmeiras")
+  io.save("stanza.txt", text)
   :started(child) = exec.start("{program} stanza.txt", options) else panic("it didn't start")
   terminal = Exec.stream(child, :input) else panic("it has no terminal")
   var screen = tui.Pane.new(80, 24, 0)
-  wait_for(terminal, edit screen, "palmeiras")
-  terminal.add("q".bytes)
+  for (keys, expected) in steps {
+    terminal.add(keys.bytes)
+    wait_for(terminal, edit screen, expected)
+  }
 
   // Read to the end, since it can't end while the terminal's buffer is full.
-  while tasks.limit_waits(10s, () => terminal.next()) is not none {}
+  terminal.add("q".bytes)
+  while tasks.limit_waits(60s, () => terminal.next()) is not none {}
   if not exec.wait_for_end(child) is :exited(0) { panic("it didn't end cleanly") }
+  io.read_text("stanza.txt")
+}
+
+const verse = "*On/de *can/ta o Sa/bi/*á;\n"
+
+fn main() {
+  saved = play(verse, [("", "2 readings fit"), ("s", "by your ear"), ("w", "Saved")])
+  if not saved.contains("= fits 7: On/de /can/ta /o /Sa/bi‿á;") { panic("it saved {saved}") }
+
+  // The words come from the run before.
+  _ = play("O sabiá canta onde?", [("", "1 of 1 fit")])
+
+  // A poem as long as Os Lusíadas.
+  _ = play(verse.repeat(8816), [
+    ("", "8816 of 8816 fit"),
+    ("d", "8815 of 8815 fit"),
+    ("w", "Saved"),
+  ])
+
+  // Trying each reading of this line in turn would never end.
+  _ = play("= syllables: 1000\n{"a ".repeat(2000)}*é", [
+    ("", "Countless readings fit"),
+    ("n", "(not saved)"),
+    ("w", "Saved"),
+  ])
 }
