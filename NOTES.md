@@ -15,3 +15,27 @@
 5. If some reading that I allow gives the line its length, the program finds one.
 6. Only neighboring vowels merge.
 7. What I save comes back as I left it, and the words that I have marked are remembered.
+
+## Other rules
+- Vowels meet when a syllable ends in a vowel and the next starts with one. An h is silent, `com` may
+  merge as in "co'a", and punctuation doesn't stop a join.
+- By default an unstressed vowel would rather join the next word's, a diphthong such as that of "meu"
+  never joins what follows, and every other junction would rather stay separate.
+- When the count fails, the latest junction that can change is the first to give way.
+- A line that can't fit shows its nearest reading, and says by how much it misses.
+- Readings that differ only after the last stress are listed as one.
+- A reading that she picked is shown, and saved, for as long as it fits.
+- Breaks and stresses are never guessed. A line with an unknown word or a numeral gets no count, and
+  a word with breaks but no `*` is unstressed.
+- A syllable that has a consonant between two vowels is refused. One with no vowel is allowed, as in
+  `a/d/vo/*ga/do`.
+- `/ * + | ‿` are always marks, so a verse can't use them as punctuation. Nor can it start with `=`.
+- A hyphen separates words, and an apostrophe between letters doesn't.
+- Words are matched whatever their capitals, but not whatever their accents.
+- Words are remembered as soon as a verse is entered or a file is opened, and undo doesn't forget
+  them. The latest marks win, and lines that already have marks keep theirs.
+- A stress on a word such as `que` holds only in its own line, as does a fixed join.
+- A stanza or a list of words that can't be read stops the program, which names the line at fault.
+- Saving asks first if something else has changed the file, and `q` asks about unsaved changes.
+- After Ctrl-C or a signal, an unsaved stanza is written beside the remembered words, as
+  `unsaved-….txt`. A verse that's still being typed isn't in it.
