@@ -188,3 +188,80 @@ test "it opens on the first verse, and the panels keep their places" {
   expect before.any(line => line.contains("2 readings fit"))
   expect desk.press(each("w", " ", "jq")).lines()[21] == before[21]
 }
+
+// This verse has two readings of seven. The usual preferences give the first.
+const peacock = "De um pa/*vão mis/te/ri/*o/so"
+const reading_a = "De ‿um /pa/vão /mis/te/ri/o/(so)"
+const reading_b = "De /um /pa/vão /mis/te/ri‿o/(so)"
+
+// These move "unstressed + unstressed" between "rather join" and "rather separate".
+const prefer_separate = "o{down}{right}o"
+const prefer_join = "o{down}{left}o"
+
+fn Desk.expect_reading(edit self, keys: Str, reading: Str) {
+  @expect_after(keys, ["› {reading}", "Fits: 7"])
+}
+
+fn Desk.reopen_after(edit self, keys: Str) {
+  @expect_after("{keys}w", ["Saved"])
+  @app = App.open(test_places())
+}
+
+// The keys that replace the current verse. Ctrl-U clears the draft.
+fn retype(typed: Str) -> Text { "e\x15{typed}\r" }
+
+test "a pick lasts through an edit that changes nothing" {
+  var desk = Desk.new(peacock)
+  desk.expect_reading("nwe\r", reading_b)
+  expect not desk.press("").contains("not saved")
+}
+
+test "a pick lasts through an added comma, and is saved with it" {
+  var desk = Desk.new(peacock)
+  desk.reopen_after("ne,\r")
+  desk.expect_reading("", "{reading_b},")
+  expect desk.app.file_text is some(text) and text.contains("= fits 7: {reading_b},\n")
+}
+
+test "Enter picks even the reading that the preferences give" {
+  var desk = Desk.new(peacock)
+  _ = desk.press("{" ".repeat(9)}\r")
+  if each(false, true) { desk.reopen_after("") }
+  desk.expect_reading(prefer_separate, reading_a)
+}
+
+test "a pick is saved though the preferences have come to agree with it" {
+  var desk = Desk.new(peacock)
+  desk.reopen_after("n{prefer_separate}")
+  desk.expect_reading(prefer_join, reading_b)
+}
+
+test "a line with no pick follows the preferences" {
+  var desk = Desk.new(peacock)
+  _ = desk.press(each("", "np"))
+  if each(false, true) { desk.reopen_after("") }
+  desk.expect_reading(prefer_separate, reading_b)
+}
+
+test "a pick gives way to a fixed join, an always or the length" {
+  (keys, reading) = each(
+    (retype("De +um pa/*vão mis/te/ri/*o/so"), reading_a),
+    ("o{down.repeat(5)}{right}o", reading_a),
+    ("o{right}o", "De /um /pa/vão /mis/te/ri/o/(so)"),
+  )
+  var desk = Desk.new(peacock)
+  desk.expect_after("n{keys}", ["› {reading}", "1 of 1 fit"])
+}
+
+test "a changed syllable drops a pick, and undo brings it back" {
+  var desk = Desk.new(peacock)
+  _ = desk.press("n")
+  desk.expect_reading(retype("De um ra/*paz mis/te/ri/*o/so"), "De ‿um /ra/paz /mis/te/ri/o/(so)")
+  desk.expect_reading("u", reading_b)
+}
+
+test "a pick lasts when a join after the last stress is fixed" {
+  var desk = Desk.new("{peacock} e")
+  desk.expect_reading("n", "De /um /pa/vão /mis/te/ri‿o/(so ‿e)")
+  desk.expect_reading("{right}{right}s", "De /um /pa/vão /mis/te/ri‿o/(so /e)")
+}
