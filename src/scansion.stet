@@ -79,6 +79,22 @@ pub proof fn no_fit_is_missed(line: Line, wishes: Preferences, reading: List<Cho
   meter.best_is_nearest(line.plan(wishes), reading)
 }
 
+// A pick is never replaced while it fits. `reading` is the pick, but for any choice after the last
+// stress that a fixed join or an "always" has taken from it.
+pub proof fn no_pick_is_passed_over(line: Line, wishes: Preferences, reading: List<Choice>) {
+  require is_permitted(line.verse, wishes, reading)
+  require poetic_syllables(line.verse, reading) == wishes.length
+  require line.picked is some(picked) and is_same_to_last_stress(line.verse, picked, reading)
+  claim is_same_to_last_stress(line.verse, line.scan(wishes).reading, reading)
+  claim if line.picked == reading { line.scan(wishes).reading == reading }
+}
+
+spec fn is_same_to_last_stress(line: Verse, one: [Choice], other: [Choice]) -> Bool {
+  one.size == line.syllables.size
+    and other.size == line.syllables.size
+    and every at in 0..counted_syllables(line) { one[at] == other[at] }
+}
+
 spec fn is_marked(line: Verse) -> Bool {
   every syllable in line.syllables { syllable.stress is not :unknown }
 }
