@@ -118,10 +118,10 @@ pub fn Editor.fix(edit self, choice: Choice?) {
   @commit_line(line)
 }
 
-pub fn Editor.pick(edit self, take reading: List<Choice>) {
+// Picks a reading for the current line, or with none, leaves it to the preferences.
+pub fn Editor.pick(edit self, take reading: List<Choice>?) {
   line = @line() else return
-  is_best = reading == line.plan(@stanza.wishes).best()
-  @commit_line(Line { ..line, picked: if is_best { none } else { reading } })
+  @commit_line(Line { ..line, picked: reading })
 }
 
 // Returns false if no reading fits on that side of the one that's shown.
@@ -136,7 +136,10 @@ pub fn Editor.pick_neighbor(edit self, direction: Direction) -> Bool {
     :forward => plan.reading_after(shown.reading)
   }
 
-  @pick(neighbor else return false)
+  reading = neighbor else return false
+
+  // Going back to the first reading is how the poet gives a pick up.
+  @pick(if reading == plan.best() { none } else { reading })
   true
 }
 

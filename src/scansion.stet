@@ -6,7 +6,7 @@ import ./verse { Syllable, Verse }
 
 pub data Line {
   verse: Verse,
-  // A reading that the poet chose over the best one. It's shown only while it fits.
+  // The reading that the poet chose, even if it's the best one. It's shown only while it fits.
   picked: List<Choice>? = none,
 }
 
