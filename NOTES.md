@@ -15,6 +15,7 @@
 5. If some reading that I allow gives the line its length, the program finds one.
 6. Only neighboring vowels merge.
 7. What I save comes back as I left it, and the words that I have marked are remembered.
+8. Saving and reopening never loses the pick that a line shows, and never makes one that I didn't.
 
 ## Other rules
 - Vowels meet when a syllable ends in a vowel and the next starts with one. An h is silent, `com` may
@@ -25,6 +26,8 @@
 - A line that can't fit shows its nearest reading, and says by how much it misses.
 - Readings that differ only after the last stress are listed as one.
 - A reading that she picked is shown, and saved, for as long as it fits.
+- A saved reading with no `= picked`, as in an older file or one edited by hand, is still a pick if it
+  fits and isn't the one that the file's preferences give.
 - Breaks and stresses are never guessed. A line with an unknown word or a numeral gets no count, and
   a word with breaks but no `*` is unstressed.
 - A syllable that has a consonant between two vowels is refused. One with no vowel is allowed, as in

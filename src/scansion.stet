@@ -21,7 +21,7 @@ pub table Verdict | title: Str {
 // A line with an unknown word, or with no stress, has no count worth showing.
 pub fn Verdict.has_count(self) -> Bool { self is :fits | :too_long | :too_short }
 
-pub data Scansion { reading: List<Choice>, count: Int, verdict: Verdict }
+pub data Scansion { reading: List<Choice>, count: Int, verdict: Verdict, is_picked: Bool }
 
 fn rule_at(line: Verse, at: Size, wishes: Preferences) -> Rule {
   if line.syllables[at].fixed is some(choice) { return only(choice) }
@@ -67,7 +67,7 @@ pub fn Line.scan(self, wishes: Preferences) -> Scansion {
     :fits
   }
 
-  Scansion { reading, count, verdict }
+  Scansion { reading, count, verdict, is_picked: @picked == reading }
 }
 
 // The poet is never sent to mend a line that she could have read at its length.

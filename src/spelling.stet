@@ -15,6 +15,16 @@ const unstressed_words: Set<Text> = Set.of(
 // The form in which words are compared. It keeps accents, since "sabia" isn't "sabiá".
 pub fn key(word: Str) -> Text { unicode.nfc(unicode.lower_simple(word)).replace("’", "'") }
 
+// The form in which syllables are compared. It leaves out spaces and punctuation too.
+pub fn syllable_key(syllable: Str) -> Text {
+  var letters = ""
+  for char in syllable.chars {
+    if is_letter(char) { letters.push_char(char) }
+  }
+
+  key(letters)
+}
+
 pub fn is_unstressed_word(word: Str) -> Bool { unstressed_words.has(key(word)) }
 
 // An accent that's stored apart from its letter.

@@ -4,12 +4,14 @@
 //     # Canção do exílio
 //     *On/de *can/ta +o Sa/bi/*á;
 //     = fits 7: On/de /can/ta ‿o /Sa/bi/á;
+//     = picked
 //
 // Lines that start with = are the program's. All the others are the poet's.
 import ./lexicon { Lexicon }
 import ./meter { Choice, Length }
 import ./preferences { Habit, Kind, Preferences }
-import ./scansion { Line, Verdict, marked_reading }
+import ./scansion { Line, Scansion, Verdict, marked_reading }
+import ./spelling
 import ./verse
 
 // A note is a blank line, or one that starts with #. It's kept and not counted.
@@ -19,6 +21,9 @@ pub data Stanza { wishes: Preferences = Preferences.new(), rows: List<Frozen<Row
 
 pub data InvalidRow { reason: Text }
 pub data InvalidFile { line_number: Int, reason: Text }
+
+// What the file says below a verse.
+type SavedReading { text: Text, is_picked: Bool = false }
 
 pub fn Row.parse(typed: Str) -> Row {
   if typed.starts_with("=") { fail InvalidRow { reason: "A verse can't start with =." } }
@@ -52,20 +57,22 @@ pub fn Stanza.text(self) -> Text {
 
   for row in @rows {
     text.add("{row.value.marked()}\n")
-    if row.value is :line(line) { text.add("= {reading_text(line, @wishes)}\n") }
+    :line(line) = row.value else continue
+    found = line.scan(@wishes)
+    text.add("= {reading_text(line, found)}\n")
+    if found.is_picked { text.add("= picked\n") }
   }
 
   text
 }
 
-fn reading_text(line: Line, wishes: Preferences) -> Text {
-  found = line.scan(wishes)
+fn reading_text(line: Line, found: Scansion) -> Text {
   if not found.verdict.has_count() { return found.verdict.title }
   "{found.verdict.title} {found.count}: {marked_reading(line.verse, found.reading)}"
 }
 
 pub fn Stanza.parse(text: Str) -> Stanza {
-  var stanza = Stanza {}, saved_readings = Map<Int, Text>()
+  var stanza = Stanza {}, saved_readings = Map<Int, SavedReading>()
   for index, typed in text.trim_prefix("\u{feff}").lines() {
     stanza.read_row(typed, edit saved_readings) catch e {
       fail InvalidFile { line_number: index + 1, reason: e.reason }
@@ -82,20 +89,27 @@ pub fn Stanza.parse(text: Str) -> Stanza {
   stanza
 }
 
-fn Stanza.read_row(edit self, typed: Str, edit saved_readings: Map<Int, Text>) {
+fn Stanza.read_row(edit self, typed: Str, edit saved_readings: Map<Int, SavedReading>) {
   entry = typed.strip_prefix("= ") else return @rows.push(Frozen.of(Row.parse(typed)))
+  at = @rows.size - 1
+  if entry.trim() == "picked" {
+    edit saved = saved_readings.get(at)
+      else fail InvalidRow { reason: "This pick has no reading above it." }
+    saved.is_picked = true
+    return
+  }
+
   (name, value) = entry.cut_text(": ")
   if not Verdict.all.any(verdict => name.starts_with(verdict.title)) {
     return read_preference(edit @wishes, name, (value else "").trim())
   }
 
   // A save would drop a stray reading, and it may be the only copy of its words.
-  at = @rows.size - 1
   if at < 0 or @rows[at].value is :note(_) or saved_readings.has(at) {
     fail InvalidRow { reason: "This reading has no verse above it." }
   }
 
-  saved_readings[at] = value else ""
+  saved_readings[at] = SavedReading { text: value else "" }
 }
 
 fn read_preference(edit wishes: Preferences, name: Str, value: Str) {
@@ -110,14 +124,28 @@ fn read_preference(edit wishes: Preferences, name: Str, value: Str) {
 }
 
 // The file may have been edited by hand, so a saved reading counts only if it's still one of this
-// verse's, and still fits.
-fn picked_reading(line: Line, saved: Str, wishes: Preferences) -> List<Choice>? {
+// verse's.
+fn picked_reading(line: Line, saved: SavedReading, wishes: Preferences) -> List<Choice>? {
   var reading: List<Choice> = [:separate]
-  for char in saved.chars {
+  for char in saved.text.chars {
     if char == '/' { reading.push(:separate) } else if char == verse.tie { reading.push(:join) }
   }
 
+  if reading.size != line.verse.syllables.size { return none }
+  current = marked_reading(line.verse, reading)
+  if saved.is_picked {
+    return if syllables_of(current) == syllables_of(saved.text) { reading } else { none }
+  }
+
+  // Older files don't say "picked". There, a pick is a reading that the preferences wouldn't give.
   plan = line.plan(wishes)
-  is_current = plan.fits(reading) and marked_reading(line.verse, reading) == saved
-  if is_current and reading != plan.best() { reading } else { none }
+  is_pick = current == saved.text and plan.fits(reading) and reading != plan.best()
+  if is_pick { reading } else { none }
+}
+
+// A marked reading's syllables, and which of them is the last that counts, if any come after it.
+fn syllables_of(marked: Str) -> (List<Text>, Size?) {
+  pieces = marked.replace("{verse.tie}", "/").split('/').map(piece => "{piece}")
+  keys = pieces.map(piece => spelling.syllable_key(piece))
+  (keys, pieces[1..].find_where(piece => piece.starts_with("(")))
 }

@@ -25,9 +25,46 @@ test "a saved verdict is never believed" {
 
 test "a saved reading is kept, unless it breaks a fixed join" {
   reading = "= fits 7: On/de /can/ta /o /Sa/bi‿á\n"
-  expect resaved("*On/de *can/ta o Sa/bi/*á\n{reading}").ends_with(reading)
+  expect resaved("*On/de *can/ta o Sa/bi/*á\n{reading}").ends_with("{reading}= picked\n")
   expect resaved("*On/de *can/ta +o Sa/bi/*á\n{reading}").ends_with("ta ‿o /Sa/bi/á\n")
 }
+
+const peacock = "De um pa/*vão mis/te/ri/*o/so\n"
+const reading_a = "= fits 7: De ‿um /pa/vão /mis/te/ri/o/(so)\n"
+const reading_b = "= fits 7: De /um /pa/vão /mis/te/ri‿o/(so)\n"
+
+test "a pick is saved as one, whichever reading it is" {
+  text = "= syllables: 7\n{peacock}{each(reading_a, reading_b)}= picked\n"
+  expect resaved(text) == text
+}
+
+test "in an older file, a pick is a reading that the preferences wouldn't give" {
+  (wish, preferred, other) = each(
+    ("", reading_a, reading_b),
+    ("= unstressed + unstressed: rather separate\n", reading_b, reading_a),
+  )
+  start = "= syllables: 7\n{wish}{peacock}"
+  expect resaved(start + preferred) == start + preferred
+  expect resaved(start + other) == "{start}{other}= picked\n"
+}
+
+test "a pick lasts through a hand edit of punctuation, spacing, capitals or fixed joins" {
+  expect resaved("(DE  |um) pa/*vão, mis/te/ri/*o/so!\n{reading_b}= picked\n")
+    .ends_with("= fits 7: (DE  /um) /pa/vão, /mis/te/ri‿o/(so)!\n= picked\n")
+}
+
+test "a hand edit of a syllable or the last stress drops a pick, as does a join against it" {
+  edited = each(
+    "De um ra/*paz mis/te/ri/*o/so",
+    "De um pa/*vão mis/te/*rio/so",
+    "De um pa/*vão mis/te/*ri/o/so",
+    "De +um pa/*vão mis/te/ri/*o/so",
+  )
+  expect resaved("{edited}\n{reading_b}= picked\n") == resaved(edited)
+}
+
+expect Stanza.parse("= picked") fails InvalidFile { line_number: 1, .. }
+expect Stanza.parse("{peacock}{reading_b}*mar\n= picked") fails InvalidFile { line_number: 4, .. }
 
 test "a line that a save would lose is refused" {
   row = each(
@@ -42,19 +79,27 @@ test "a line that a save would lose is refused" {
   expect Stanza.parse("*mar\n= too short 1: mar\n{row}") fails InvalidFile { line_number: 3, .. }
 }
 
+type Pick = nothing | best | another
+
 test "a stanza reads back as it was saved" (
-  verses: List<(List<Word>, Bool)>,
+  verses: List<(List<Word>, Pick)>,
   habits: List<(Kind, Habit)>,
   length: u8,
 ) {
   var stanza = Stanza {}
   stanza.wishes.length = 1 + length % 12
   for (kind, habit) in habits { stanza.wishes.set_habit(kind, habit) }
-  for (words, picks_another) in verses {
+  for (words, pick) in verses {
     var row = Row.parse(words.map(word => word.text).join(""))
     if edit row is :line(line) {
       plan = line.plan(stanza.wishes)
-      if picks_another and plan.fits(plan.best()) { line.picked = plan.reading_after(plan.best()) }
+      if plan.fits(plan.best()) {
+        line.picked = match pick {
+          :nothing => none
+          :best => plan.best()
+          :another => plan.reading_after(plan.best())
+        }
+      }
     }
 
     stanza.rows.push(Frozen.of(row))
