@@ -6,6 +6,8 @@
 - How many vowels may merge in a row? The spec sets no limit, so each meeting of two vowels is
   decided by itself. She can fix one apart where a long run offends her ear.
 - Is the length always seven? It starts at seven, and each file can have another.
+- Is a pick gone once it stops fitting? Taken as no: it waits unseen, and shows again if she frees the
+  join or puts the preference or the length back. But it isn't saved, so quitting forgets it.
 
 ## Rules that must always hold
 1. A line is said to fit only when the reading that I'm shown has exactly the count that I asked for.
@@ -16,6 +18,8 @@
 6. Only neighboring vowels merge.
 7. What I save comes back as I left it, and the words that I have marked are remembered.
 8. Saving and reopening never loses the pick that a line shows, and never makes one that I didn't.
+9. A reading that I picked, and that still fits, changes only when I pick another, give it up, undo,
+   or change that verse's syllables or stresses.
 
 ## Other rules
 - Vowels meet when a syllable ends in a vowel and the next starts with one. An h is silent, `com` may
@@ -25,7 +29,8 @@
 - When the count fails, the latest junction that can change is the first to give way.
 - A line that can't fit shows its nearest reading, and says by how much it misses.
 - Readings that differ only after the last stress are listed as one.
-- A reading that she picked is shown, and saved, for as long as it fits.
+- If an edit pastes several rows, the pick goes to the first that has its syllables and stresses. A
+  changed accent is a changed syllable.
 - A saved reading with no `= picked`, as in an older file or one edited by hand, is still a pick if it
   fits and isn't the one that the file's preferences give.
 - Breaks and stresses are never guessed. A line with an unknown word or a numeral gets no count, and

@@ -163,9 +163,24 @@ pub fn Editor.enter(edit self, rows: [Row], placement: Placement) {
     }
   }
 
+  // Words that were typed bare need their marks before their syllables can be compared.
   next.fill_in(@words.value)
+  if placement is :instead and @line() is some(replaced) {
+    pass_on_pick(replaced, edit next.rows[at..at + rows.size])
+  }
+
   @commit(next)
   @select(at)
+}
+
+// An edited line's pick goes to the first of the new rows that has its syllables and stresses.
+fn pass_on_pick(replaced: Line, edit rows: [Frozen<Row>]) {
+  for edit row in rows {
+    if row.value is :line(line) and line.verse.sounds_like(replaced.verse) {
+      row = Frozen.of(Row.line(Line { verse: copy line.verse, picked: replaced.picked }))
+      return
+    }
+  }
 }
 
 pub fn Editor.delete_row(edit self) {

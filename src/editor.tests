@@ -38,6 +38,29 @@ test "another reading can be picked, and given up" {
   expect editor.stanza == before
 }
 
+fn Editor.picks(self) -> List<Bool> {
+  @stanza.rows.map(row => row.value is :line(line) and line.picked is not none)
+}
+
+test "a pick follows its verse among pasted rows, even if that's typed bare" {
+  var editor = editor_of("*On/de *can/ta o Sa/bi/*á")
+  expect editor.pick_neighbor(:forward)
+  pasted = ["# Título", "canta onde o sabiá", "onde canta o sabiá", "onde canta o sabiá"]
+  editor.enter(pasted.map(typed => Row.parse(typed)), :instead)
+  expect editor.picks() == [false, false, true, false]
+}
+
+test "a pick doesn't pass to another copy of its verse" {
+  refrain = "*On/de *can/ta o Sa/bi/*á"
+  var editor = editor_of(refrain)
+  expect editor.pick_neighbor(:forward)
+  editor.enter([Row.parse(refrain)], :below)
+  expect editor.picks() == [true, false]
+  editor.select(0)
+  editor.enter([Row.parse("*mar")], :instead)
+  expect editor.picks() == [false, false]
+}
+
 test "rows can be deleted until there are none" {
   var editor = editor_of("*mar\n*sol")
   editor.select(1)

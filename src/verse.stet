@@ -30,6 +30,14 @@ pub fn Verse.plain(self) -> Text {
   @syllables.map(syllable => syllable.lead + syllable.letters).join("") + @tail
 }
 
+// Whether two verses have the same syllables and stresses, whatever their punctuation, spacing,
+// capitals and fixed joins.
+pub fn Verse.sounds_like(self, other: Verse) -> Bool { @sounds() == other.sounds() }
+
+fn Verse.sounds(self) -> List<(Text, Stress)> {
+  @syllables.map(syllable => (spelling.syllable_key(syllable.letters), syllable.stress))
+}
+
 pub fn Verse.starts_word(self, at: Size) -> Bool { at == 0 or not @syllables[at].lead.is_empty() }
 
 // A junction is where a syllable's vowel meets that of the syllable before.
