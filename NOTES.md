@@ -8,6 +8,8 @@
 - Is the length always seven? It starts at seven, and each file can have another.
 - Is a pick gone once it stops fitting? Taken as no: it waits unseen, and shows again if she frees the
   join or puts the preference or the length back. But it isn't saved, so quitting forgets it.
+- Does a pick still fit if a fixed join or an "always" goes against it only after the last stress?
+  Taken as yes: that one junction gives way, and the rest of the pick stays.
 
 ## Rules that must always hold
 1. A line is said to fit only when the reading that I'm shown has exactly the count that I asked for.

@@ -47,6 +47,17 @@ pub fn Plan.fits(self, reading: [Choice]) -> Bool {
   @allows(reading) and @count(reading) == @length
 }
 
+// Readings that differ only after the last stress are one reading. So a firm rule there changes
+// just its own choice, and doesn't stop the rest from fitting. Returns none if the rest doesn't.
+pub fn Plan.fitted(self, reading: [Choice]) -> List<Choice>? {
+  if reading.size != @rules.size { return none }
+  adjusted = List.filled_by(reading.size, at => {
+    if at >= @counted and @rules[at].is_firm { @rules[at].first } else { reading[at] }
+  })
+
+  if @fits(adjusted) { adjusted } else { none }
+}
+
 pub spec fn is_allowed(rules: [Rule], reading: [Choice]) -> Bool {
   reading.size == rules.size
     and every at in 0..rules.size { not rules[at].is_firm or reading[at] == rules[at].first }
@@ -104,6 +115,16 @@ pub proof fn best_is_nearest(plan: Plan, other: List<Choice>) {
   claim (plan.count(plan.best()) - plan.length).abs() <= (plan.count(other) - plan.length).abs()
 
   beats_are_bounded(plan.rules[..plan.counted], other[..plan.counted])
+}
+
+// If a reading fits, `fitted` accepts any other that's the same up to the last stress.
+pub proof fn ending_is_ignored(plan: Plan, picked: List<Choice>, reading: List<Choice>) {
+  require is_allowed(plan.rules, reading) and plan.count(reading) == plan.length
+  require picked.size == reading.size and every at in 0..plan.counted { picked[at] == reading[at] }
+  claim plan.fitted(picked) is some(found)
+    and found.size == reading.size
+    and (every at in 0..plan.counted { found[at] == reading[at] })
+    and (picked != reading or found == reading)
 }
 
 proof fn beats_are_bounded(rules: [Rule], reading: [Choice]) {

@@ -53,7 +53,9 @@ pub fn Line.scan(self, wishes: Preferences) -> Scansion {
   claim if result.verdict is :too_short { result.count < wishes.length }
 
   plan = @plan(wishes)
-  reading = if @picked is some(picked) and plan.fits(picked) { picked } else { plan.best() }
+  pick = if @picked is some(picked) { plan.fitted(picked) } else { none }
+  is_picked = pick is not none
+  reading = pick else plan.best()
   count = plan.count(reading)
   verdict: Verdict = if @verse.syllables.any(syllable => syllable.stress is :unknown) {
     :needs_marks
@@ -67,7 +69,7 @@ pub fn Line.scan(self, wishes: Preferences) -> Scansion {
     :fits
   }
 
-  Scansion { reading, count, verdict, is_picked: @picked == reading }
+  Scansion { reading, count, verdict, is_picked }
 }
 
 // The poet is never sent to mend a line that she could have read at its length.
@@ -87,6 +89,8 @@ pub proof fn no_pick_is_passed_over(line: Line, wishes: Preferences, reading: Li
   require line.picked is some(picked) and is_same_to_last_stress(line.verse, picked, reading)
   claim is_same_to_last_stress(line.verse, line.scan(wishes).reading, reading)
   claim if line.picked == reading { line.scan(wishes).reading == reading }
+
+  if line.picked is some(picked) { meter.ending_is_ignored(line.plan(wishes), picked, reading) }
 }
 
 spec fn is_same_to_last_stress(line: Verse, one: [Choice], other: [Choice]) -> Bool {
