@@ -52,6 +52,14 @@ pub fn Line.scan(self, wishes: Preferences) -> Scansion {
   claim if result.verdict is :too_long { result.count > wishes.length }
   claim if result.verdict is :too_short { result.count < wishes.length }
 
+  // A reading is called picked exactly when the poet's pick fits, and then it's hers.
+  claim result.is_picked == (@picked is some(picked) and pick_fits(@verse, wishes, picked))
+  claim if result.is_picked {
+    @picked is some(picked) and is_same_to_last_stress(@verse, result.reading, picked)
+  } else {
+    result.reading == @plan(wishes).best()
+  }
+
   plan = @plan(wishes)
   pick = if @picked is some(picked) { plan.fitted(picked) } else { none }
   is_picked = pick is not none
@@ -114,16 +122,26 @@ spec fn poetic_syllables(line: Verse, reading: [Choice]) -> Int {
   reading.first_items(counted_syllables(line)).count(choice => choice is :separate)
 }
 
+// What a pick does after the last stress has no say in whether it fits.
+spec fn pick_fits(line: Verse, wishes: Preferences, picked: [Choice]) -> Bool {
+  picked.size == line.syllables.size
+    and poetic_syllables(line, picked) == wishes.length
+    and every at in 0..counted_syllables(line) { is_permitted_at(line, wishes, at, picked[at]) }
+}
+
 spec fn is_permitted(line: Verse, wishes: Preferences, reading: [Choice]) -> Bool {
-  reading.size == line.syllables.size and every at, syllable in line.syllables {
-    match (kind_at(line, at), syllable.fixed) {
-      (none, _) => reading[at] is :separate and syllable.fixed is none
-      (some(_), some(choice)) => reading[at] == choice
-      (some(kind), none) => match wishes.habit(kind) {
-        :always_join => reading[at] is :join
-        :always_separate => reading[at] is :separate
-        :rather_join | :rather_separate => true
-      }
+  reading.size == line.syllables.size
+    and every at in 0..line.syllables.size { is_permitted_at(line, wishes, at, reading[at]) }
+}
+
+spec fn is_permitted_at(line: Verse, wishes: Preferences, at: Int, choice: Choice) -> Bool {
+  0 <= at < line.syllables.size and match (kind_at(line, at), line.syllables[at].fixed) {
+    (none, fixed) => choice is :separate and fixed is none
+    (some(_), some(fixed)) => choice == fixed
+    (some(kind), none) => match wishes.habit(kind) {
+      :always_join => choice is :join
+      :always_separate => choice is :separate
+      :rather_join | :rather_separate => true
     }
   }
 }

@@ -60,6 +60,17 @@ test "a picked reading is shown only while it fits" {
   expect line.scan(Preferences.new()).reading == plan.best()
 }
 
+test "a reading is called picked only while the pick fits up to the last stress" {
+  wishes = Preferences.new()
+  var line = Line { verse: verse.parse("*On/de *can/ta o Sa/bi/*á e") }
+  expect not line.scan(wishes).is_picked
+  line.picked = line.scan(wishes).reading
+  line.verse.fix(8, :join)
+  expect line.scan(wishes).is_picked
+  line.verse.fix(4, :separate)
+  expect line.scan(wishes).verdict is :fits and not line.scan(wishes).is_picked
+}
+
 test "a marked reading shows its count, and keeps the words" (words: List<Word>) {
   line = Line { verse: verse.parse("*Ó " + words.map(word => word.text).join("")) }
   found = line.scan(Preferences.new())
