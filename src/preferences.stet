@@ -1,7 +1,7 @@
 // How the poet likes to read each kind of junction, and how long she wants her lines.
 import ./meter { Length, Rule, only, prefer }
 import ./spelling
-import ./verse { Verse }
+import ./verse { Syllable, Verse }
 
 pub table Habit   | title: Str        | rule: Rule {
   always_join     | "always join"     | only(:join)
@@ -24,6 +24,7 @@ pub table Kind    | title: Str                | example: Str | usual: Habit {
 // Returns none unless the syllable is at a junction.
 pub fn kind_at(line: Verse, at: Size) -> Kind? {
   claim (result is not none) == line.is_junction(at)
+  claim result == junction_before(line.syllables, at)
 
   if not line.is_junction(at) { return none }
   left = line.syllables[at - 1]
@@ -51,6 +52,26 @@ table classify(
   _          | true  | true  | true  => :strong_strong
 }
 
+// What the claims mean by a junction and its kind. It must not call the code that it checks.
+pub spec fn junction_before(syllables: [Syllable], at: Int) -> Kind? {
+  left = try syllables.get(at - 1)
+  right = try syllables.get(at)
+  if not spelling.has_open_start(right.letters) { return none }
+
+  match spelling.last_sound(left.letters) {
+    :consonant => none
+    :diphthong => :after_diphthong
+    :com => :after_com
+    :vowel if right.lead == "" => :inside_word
+    :vowel => match (left.stress, right.stress) {
+      (:stressed, :stressed) => :strong_strong
+      (:stressed, _) => :strong_weak
+      (_, :stressed) => :weak_strong
+      else => :weak_weak
+    }
+  }
+}
+
 pub type Preferences { pub length: Length = 7, unusual: Map<Kind, Habit> = Map() }
 
 pub fn Preferences.new() -> Preferences { Preferences {} }
@@ -58,5 +79,8 @@ pub fn Preferences.new() -> Preferences { Preferences {} }
 pub fn Preferences.habit(self, kind: Kind) -> Habit { @unusual.get(kind) else kind.usual }
 
 pub fn Preferences.set_habit(edit self, kind: Kind, habit: Habit) {
+  claim @habit(kind) == habit and @length == old @length
+  claim every other: Kind { other == kind or @habit(other) == (old self).habit(other) }
+
   if habit == kind.usual { _ = @unusual.swap_remove(kind) } else { @unusual[kind] = habit }
 }

@@ -1,7 +1,7 @@
 // Scanning a line: which reading is shown, and whether the line is said to fit. The screen and the
 // saved file both take their answer from `Line.scan`.
 import ./meter { Choice, Plan, Rule, only }
-import ./preferences { Preferences, kind_at }
+import ./preferences { Preferences, junction_before, kind_at }
 import ./verse { Syllable, Verse }
 
 pub data Line {
@@ -135,15 +135,16 @@ spec fn is_permitted(line: Verse, wishes: Preferences, reading: [Choice]) -> Boo
 }
 
 spec fn is_permitted_at(line: Verse, wishes: Preferences, at: Int, choice: Choice) -> Bool {
-  0 <= at < line.syllables.size and match (kind_at(line, at), line.syllables[at].fixed) {
-    (none, fixed) => choice is :separate and fixed is none
-    (some(_), some(fixed)) => choice == fixed
-    (some(kind), none) => match wishes.habit(kind) {
-      :always_join => choice is :join
-      :always_separate => choice is :separate
-      :rather_join | :rather_separate => true
+  0 <= at < line.syllables.size
+    and match (junction_before(line.syllables, at), line.syllables[at].fixed) {
+      (none, fixed) => choice is :separate and fixed is none
+      (some(_), some(fixed)) => choice == fixed
+      (some(kind), none) => match wishes.habit(kind) {
+        :always_join => choice is :join
+        :always_separate => choice is :separate
+        :rather_join | :rather_separate => true
+      }
     }
-  }
 }
 
 // The poet's words with a reading marked in them, as in `Mi/nha ‿al/ma /can/(ta)`.

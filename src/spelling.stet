@@ -39,8 +39,14 @@ pub fn is_apostrophe(char: Char) -> Bool { char is '\'' | '’' }
 
 // In lower case, with no accents or apostrophes.
 fn bare(syllable: Str) -> Text {
+  claim result.char_list() == lower_letters(unicode.nfd(syllable).char_list())
+
   var letters = ""
-  for char in unicode.nfd(syllable).chars {
+  decomposed = unicode.nfd(syllable)
+  for char in decomposed.chars {
+    invariant letters.chars.remaining() + lower_letters(_rest.chars.remaining())
+      == lower_letters(decomposed.chars.remaining())
+
     if not is_accent(char) and not is_apostrophe(char) {
       letters.push_char(unicode.lower_char(char))
     }
@@ -51,6 +57,8 @@ fn bare(syllable: Str) -> Text {
 
 // An h is silent, as in "hora".
 pub fn starts_with_vowel(syllable: Str) -> Bool {
+  claim result == has_open_start(syllable)
+
   bare(syllable).trim_prefix("h").bytes.first() is some(letter) and vowels.has(letter)
 }
 
@@ -61,11 +69,14 @@ pub type Ending =
   | com        // This word can lose its nasal, as in "co'a".
 
 pub fn ending(syllable: Str) -> Ending {
+  claim result == last_sound(syllable)
+
   letters = bare(syllable)
   if letters == "com" { return :com }
 
   // The u of "aqui" and "segui" belongs to the consonant, and the h of "oh" is silent.
-  sounds = letters.trim_suffix("h").replace("qui", "qi").replace("gui", "gi")
+  sounds = letters.trim_suffix("h")
+  if sounds.ends_with("qui") or sounds.ends_with("gui") { return :vowel }
   last = sounds.bytes.last() else return :consonant
   if not vowels.has(last) { return :consonant }
 
@@ -88,4 +99,33 @@ pub fn needs_break(syllable: Str) -> Bool {
   letters = bare(syllable)
   first = letters.find_in(vowels) else return false
   letters.bytes[letters.bytes.skip(first, vowels)..].find_in(vowels) is not none
+}
+
+// The claims state the rules of spelling in these terms. They're kept apart from the code above on
+// purpose, so that a slip in one doesn't change the other.
+pub spec fn has_open_start(syllable: Str) -> Bool {
+  letters = bare(syllable).bytes
+  is_vowel(letters.get(0)) or (letters.get(0) == 'h' and is_vowel(letters.get(1)))
+}
+
+pub spec fn last_sound(syllable: Str) -> Ending {
+  letters = bare(syllable).bytes
+  if letters == "com".bytes { return :com }
+
+  end = if letters.last() == 'h' { letters.size - 1 } else { letters.size }
+  match (letters.get(end - 3), letters.get(end - 2), letters.get(end - 1)) {
+    (some('q' | 'g'), some('u'), some('i')) => :vowel
+    (_, before, some('i' | 'u' | 'y')) if is_vowel(before) => :diphthong
+    (_, some('a'), some('o')) | (_, some('a' | 'o'), some('e')) => :diphthong
+    (_, _, last) if is_vowel(last) => :vowel
+    else => :consonant
+  }
+}
+
+spec fn is_vowel(letter: u8?) -> Bool { letter is some('a' | 'e' | 'i' | 'o' | 'u' | 'y') }
+
+spec fn lower_letters(chars: [Char]) -> [Char] {
+  chars
+    .filter(char => unicode.category(char) is not :nonspacing_mark and char is not '\'' | '’')
+    .map(char => unicode.lower_char(char))
 }
