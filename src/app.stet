@@ -3,6 +3,7 @@ import ./editor { Editor, Placement }
 import ./lexicon { Lexicon }
 import ./meter { Length }
 import ./preferences { Habit, Kind }
+import ./scansion { is_plan_of }
 import ./stanza { Row, Stanza }
 import ./storage { Places }
 import ./walk { Walk }
@@ -36,6 +37,16 @@ pub data App {
   mode: Mode = :browsing,
   // What to tell the poet until her next key.
   notice: Text = "",
+}
+
+// Any walk follows the current line as it now stands, under the current preferences.
+pub spec fn App.is_walk_current(self) -> Bool {
+  if @mode is :walking(recital) {
+    @editor.line() is some(line)
+      and is_plan_of(line.verse, @editor.stanza.wishes, recital.walk.plan)
+  } else {
+    true
+  }
 }
 
 // A draft and a walk each belong to the current row. So a draft holds it, and leaving it ends a

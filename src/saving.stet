@@ -2,6 +2,8 @@
 part of app
 
 pub fn App.open(places: Places) -> App {
+  claim if succeeds { result.is_walk_current() }
+
   (loaded, file_text) = places.load_stanza()
   opened = Editor.new(loaded, places.load_words())
   var app = App { saved: opened.stanza, editor: opened, file_text }

@@ -38,6 +38,8 @@ pub fn counted_syllables(line: Verse) -> Size {
 }
 
 pub fn Line.plan(self, wishes: Preferences) -> Plan {
+  claim is_plan_of(@verse, wishes, result)
+
   rules = List.filled_by(@verse.syllables.size, at => rule_at(@verse, at, wishes))
   Plan { rules, counted: counted_syllables(@verse), length: wishes.length }
 }
@@ -118,8 +120,29 @@ spec fn ends_at_last_stress(syllables: [Syllable], end: Int) -> Bool {
 }
 
 // Nothing after the last stress is looked at.
-spec fn poetic_syllables(line: Verse, reading: [Choice]) -> Int {
+pub spec fn poetic_syllables(line: Verse, reading: [Choice]) -> Int {
   reading.first_items(counted_syllables(line)).count(choice => choice is :separate)
+}
+
+// The plan allows just what the verse and the preferences do, tries first what the poet would
+// rather hear, and counts to the verse's last stress.
+pub spec fn is_plan_of(line: Verse, wishes: Preferences, plan: Plan) -> Bool {
+  plan.length == wishes.length
+    and ends_at_last_stress(line.syllables, plan.counted)
+    and plan.rules.size == line.syllables.size
+    and every at, rule in plan.rules {
+      rule.allows(:join) == is_permitted_at(line, wishes, at, :join)
+        and rule.allows(:separate) == is_permitted_at(line, wishes, at, :separate)
+        and if not rule.is_firm {
+          junction_before(line.syllables, at) is some(kind)
+            and (rule.first is :join) == (wishes.habit(kind) is :rather_join)
+        }
+    }
+}
+
+// The reading honors every fixed join and every "always", and has the exact count.
+pub spec fn reading_fits(line: Verse, wishes: Preferences, reading: [Choice]) -> Bool {
+  is_permitted(line, wishes, reading) and poetic_syllables(line, reading) == wishes.length
 }
 
 // What a pick does after the last stress has no say in whether it fits.
@@ -134,7 +157,7 @@ spec fn is_permitted(line: Verse, wishes: Preferences, reading: [Choice]) -> Boo
     and every at in 0..line.syllables.size { is_permitted_at(line, wishes, at, reading[at]) }
 }
 
-spec fn is_permitted_at(line: Verse, wishes: Preferences, at: Int, choice: Choice) -> Bool {
+pub spec fn is_permitted_at(line: Verse, wishes: Preferences, at: Int, choice: Choice) -> Bool {
   0 <= at < line.syllables.size
     and match (junction_before(line.syllables, at), line.syllables[at].fixed) {
       (none, fixed) => choice is :separate and fixed is none

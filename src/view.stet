@@ -6,7 +6,7 @@ import ./app { App, Recital }
 import ./editor { Editor }
 import ./meter { Choice, Plan }
 import ./preferences { Kind, Preferences, kind_at }
-import ./scansion { Line, Scansion, Verdict, counted_syllables, marked_reading }
+import ./scansion { Line, Scansion, Verdict, counted_syllables, is_plan_of, marked_reading }
 import ./stanza { Row }
 import ./storage { Places }
 import ./strip
@@ -24,6 +24,12 @@ const warning = Style { color: :yellow, bold: true }
 
 // This runs again after every key or timer, so the state changes only inside a handler.
 pub fn show(edit app: App, places: Places) {
+  // No key leaves a walk on a line that has changed, and a walk is drawn only on its own line.
+  claim if (old app).is_walk_current() { app.is_walk_current() }
+  claim before walk_details(line, wishes, walk) {
+    if (old app).is_walk_current() { is_plan_of(line.verse, wishes, walk.plan) }
+  }
+
   ui.intercept_keys(_ => {
     app.notice.clear()
     false
@@ -31,6 +37,9 @@ pub fn show(edit app: App, places: Places) {
 
   header(app, places.stanza)
   stanza_panel(edit app)
+
+  // This step keeps the proof quick.
+  prove if (old app).is_walk_current() { app.is_walk_current() }
   line_panel(app)
   if app.mode is not :typing(_) { readings_panel(app.editor) }
   match app.mode {
@@ -47,6 +56,9 @@ pub fn show(edit app: App, places: Places) {
 }
 
 fn browsing(edit app: App, places: Places) {
+  proved require app.mode is :browsing
+  claim app.is_walk_current()
+
   if ui.is_pressed(:left) { app.editor.move_junction(:back) }
   if ui.is_pressed(:right) { app.editor.move_junction(:forward) }
   if ui.is_pressed(:char('j')) { app.editor.fix(:join) }
@@ -60,8 +72,6 @@ fn browsing(edit app: App, places: Places) {
     app.notice = "No earlier reading fits."
   }
 
-  if ui.is_pressed(:char(' ')) { app.start_walking(is_running: false) }
-  if ui.is_pressed(:char('r')) { app.start_walking(is_running: true) }
   if ui.is_pressed(:char('a')) { app.start_typing(:below) }
   if ui.is_pressed(:char('i')) { app.start_typing(:above) }
   if ui.is_pressed(:char('e')) { app.start_typing(:instead) }
@@ -73,6 +83,10 @@ fn browsing(edit app: App, places: Places) {
   if ui.is_pressed(:char('q')) {
     if app.is_saved() { ui.quit() } else { app.mode = :confirming_quit }
   }
+
+  // These come last, so that nothing can change the line once a walk has begun.
+  if ui.is_pressed(:char(' ')) { app.start_walking(is_running: false) }
+  if ui.is_pressed(:char('r')) { app.start_walking(is_running: true) }
 }
 
 fn typing(edit app: App, places: Places) {

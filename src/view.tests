@@ -118,6 +118,14 @@ test "the reading that a walk finds can be kept" {
   desk.expect_after("\r", ["› On/de /can/ta /o /Sa/bi‿á;"])
 }
 
+test "a walk keeps a fixed join, and stops counting at the last stress" {
+  var desk = Desk.new("*On/de *can/ta o Sa/bi/*á se")
+  desk.expect_after("s{" ".repeat(5)}", ["Counting: 5 of 7.", "separated by your ear"])
+  desk.expect_after(" ".repeat(3), ["That makes 8, one too many."])
+  desk.expect_after("  ", ["Fits: 7", "ta  | o  / Sa / bi ‿ á  / se"])
+  desk.expect_after(" ", ["no other reading fits"])
+}
+
 test "moving to another line ends a walk, and an unmarked line can't start one" {
   var desk = Desk.new()
   desk.expect_after(" {down}{down} ", ["can't be counted"])

@@ -1,5 +1,8 @@
 // Counting a line aloud: one syllable at each step, backing up when the count fails.
 import ./meter { Choice, Plan }
+import ./preferences { Preferences }
+import ./scansion { is_permitted_at, is_plan_of, poetic_syllables, reading_fits }
+import ./verse { Verse }
 
 pub type Status =
   | counting
@@ -20,6 +23,7 @@ pub type Walk {
   // Even a wrong turn keeps every firm rule.
   claim @choices.size <= @plan.rules.size
   claim every at in 0..@choices.size { @plan.rules[at].allows(@choices[at]) }
+  claim every method { @plan == old @plan }
 
 pub fn Walk.new(take plan: Plan) -> Walk { Walk { plan } }
 
@@ -64,7 +68,18 @@ fn Walk.back_up(edit self) {
 
 // The walk as it was one step ago.
 pub fn Walk.rewound(self) -> Walk {
+  claim result.plan == @plan
+
   var earlier = Walk.new(copy @plan)
   for _ in 1..@steps { earlier.step() }
   earlier
+}
+
+// What a walk on a verse's plan means for that verse. Even a wrong turn honors every fixed join,
+// the count stops at the last stress, and a fit is announced only for a reading that fits.
+pub proof fn walk_follows_verse(walk: Walk, line: Verse, wishes: Preferences) {
+  require is_plan_of(line, wishes, walk.plan)
+  claim every at, choice in walk.choices { is_permitted_at(line, wishes, at, choice) }
+  claim walk.count() == poetic_syllables(line, walk.choices)
+  claim if walk.status() is :fits { reading_fits(line, wishes, walk.choices) }
 }

@@ -4,6 +4,8 @@ part of view
 const beat = 450ms
 
 fn walking(edit app: App) {
+  claim if (old app).is_walk_current() { app.is_walk_current() }
+
   :walking(recital) = app.mode else return
   if recital.walk.status() is :fits and ui.is_pressed(:enter) {
     app.editor.pick(recital.walk.choices)
