@@ -1,6 +1,6 @@
 // The arithmetic of scansion: how a reading is counted, and which readings have a given length.
 // This module knows nothing about letters.
-part readings
+part readings, proofs/totals
 
 // What a reading does with a written syllable: it merges into the one before, or stands by itself.
 // A reading is a list with one Choice for each written syllable.

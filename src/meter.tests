@@ -51,3 +51,10 @@ test "a total that's too large to hold is none" {
   expect Plan { rules, counted: 200, length: 2 }.fitting_total() == 19_900
   expect Plan { rules, counted: 200, length: 100 }.fitting_total() is none
 }
+
+test "the largest totals are exact" {
+  expect Plan { rules: List.filled(66, prefer(:join)), counted: 66, length: 33 }.fitting_total()
+    == 7_219_428_434_016_265_740
+  expect Plan { rules: List.filled(67, prefer(:join)), counted: 67, length: 33 }.fitting_total()
+    is none
+}

@@ -37,15 +37,37 @@ pub fn Plan.reading_before(self, reading: [Choice]) -> List<Choice>? {
 
 // How many readings fit, or none if that's more than an Int holds.
 pub fn Plan.fitting_total(self) -> Int? {
+  claim match result {
+    some(total) => total == @fitting_ways()
+    none => @fitting_ways() > Int.max_value()
+  }
+
+  proof ways_are_orders(@rules[..@counted], @length)
   spare_beats = @length - fewest_beats(@rules[..@counted])
   spare_joins = most_beats(@rules[..@counted]) - @length
   if spare_beats < 0 or spare_joins < 0 { return 0 }
 
   // This is a binomial coefficient, so each division is exact.
   var total = 1
-  for placed in 1..=spare_beats {
-    total = try total.mul_div(spare_joins + placed, placed, :floor)
+  for placed in 0..spare_beats {
+    invariant total == orders(placed, spare_joins)
+
+    proof one_more_beat(placed, spare_joins)
+    proof orders_grow(placed + 1, spare_beats, spare_joins)
+    total = try total.mul_div(spare_joins + placed + 1, placed + 1, :floor)
   }
 
   total
+}
+
+// Readings that differ only after the last stress are counted as one.
+pub spec fn Plan.fitting_ways(self) -> Int { ways(@rules[..@counted], @length) }
+
+// How many allowed readings make `wanted` beats, found by trying both choices for every rule.
+spec fn ways(rules: [Rule], wanted: Int) -> Int {
+  rule = rules.last() else return Int(wanted == 0)
+  earlier = rules[..rules.size - 1]
+  joined = if rule.is_firm and rule.first is :separate { 0 } else { ways(earlier, wanted) }
+  separated = if rule.is_firm and rule.first is :join { 0 } else { ways(earlier, wanted - 1) }
+  joined + separated
 }
