@@ -26,10 +26,16 @@ fn is_mark(char: Char) -> Bool { char is '/' | '*' | '+' | '|' or char == tie }
 // One of the poet's own characters, and the marks that were typed before it.
 type Glyph { marks: Text, char: Char }
 
+spec fn codes(glyphs: [Glyph]) -> [Int] { glyphs.map(glyph => Int(glyph.char)) }
+
 // Also returns the marks after the last glyph.
 fn glyphs_of(typed: Str) -> (List<Glyph>, Text) {
+  claim if succeeds { codes(result.0) == unmarked(typed) }
+
   var glyphs = List<Glyph>(), marks = ""
   for char in typed.chars {
+    invariant codes(glyphs) + unmarked(_rest) == unmarked(typed)
+
     if char != '\t' and unicode.category(char) is :control { fail Mistake.control_character }
     if is_mark(char) {
       marks.push_char(if char == tie { '+' } else { char })
@@ -71,9 +77,17 @@ fn open_syllable(take lead: Text, marks: Str) -> Syllable? {
   }
 }
 
+fn add_letter(edit syllables: List<Syllable>, letter: Char) {
+  claim spelled(syllables) == spelled(old syllables) + [Int(letter)]
+
+  syllables[syllables.size - 1].letters.push_char(letter)
+}
+
 // Ends the last word, given the marks that follow it. A closing / says that a word with no other
 // marks is one unstressed syllable.
 fn close_word(edit syllables: List<Syllable>, marks: Str) {
+  claim spelled(syllables) == spelled(old syllables)
+
   if marks is not "" | "/" { fail Mistake.misplaced_mark(marks) }
 
   at = syllables.size - 1
@@ -84,9 +98,18 @@ fn close_word(edit syllables: List<Syllable>, marks: Str) {
 
 // Returns the syllables, and the text after the last of them.
 fn cut_at_marks(typed: Str) -> (List<Syllable>, Text) {
+  claim if succeeds { spelled(result.0) + utf8_chars(result.1) == unmarked(typed) }
+
   (glyphs, last_marks) = glyphs_of(typed)
   var syllables = List<Syllable>(), lead = ""
-  for at in 0..=glyphs.size {
+  for at in 0..glyphs.size + 1 {
+    invariant spelled(syllables) + utf8_chars(lead) == codes(glyphs[..min(at, glyphs.size)])
+    invariant if is_in_word(glyphs, at - 1) { lead == "" }
+
+    prove if at < glyphs.size {
+      codes(glyphs[..at + 1]) == codes(glyphs[..at]) + [Int(glyphs[at].char)]
+    }
+
     marks = glyphs.get(at)?.marks else last_marks
     was_in_word = is_in_word(glyphs, at - 1)
     if not is_in_word(glyphs, at) {
@@ -96,7 +119,9 @@ fn cut_at_marks(typed: Str) -> (List<Syllable>, Text) {
         fail Mistake.misplaced_mark(marks)
       }
 
+      spec lead_before = utf8_chars(lead)
       if at < glyphs.size { lead.push_char(glyphs[at].char) }
+      prove if at < glyphs.size { utf8_chars(lead) == lead_before + [Int(glyphs[at].char)] }
       continue
     }
 
@@ -107,13 +132,16 @@ fn cut_at_marks(typed: Str) -> (List<Syllable>, Text) {
       syllables.push(opened else fail Mistake.misplaced_mark(marks))
     }
 
-    syllables[syllables.size - 1].letters.push_char(glyphs[at].char)
+    prove lead == "" and spelled(syllables) == codes(glyphs[..at])
+    add_letter(edit syllables, glyphs[at].char)
   }
 
   (syllables, lead)
 }
 
 pub fn parse(typed: Str) -> Verse {
+  claim if succeeds { result.wording() == unmarked(typed) }
+
   (syllables, tail) = cut_at_marks(typed)
   for syllable in syllables {
     if syllable.stress is not :unknown and spelling.needs_break(syllable.letters) {
@@ -127,19 +155,37 @@ pub fn parse(typed: Str) -> Verse {
 
 // The verse with all of its marks, which `parse` reads back.
 pub fn Verse.marked(self) -> Text {
-  var text = ""
-  for at, syllable in @syllables {
-    text.add(if @starts_word(at) { syllable.lead } else { "/" })
-    if syllable.fixed is some(choice) {
-      text.add(if choice is :join { "+" } else { "|" })
-    }
+  claim unmarked(result) == @wording()
 
-    if syllable.stress is :stressed { text.add("*") }
-    text.add(syllable.letters)
-    if @needs_closing_mark(at) { text.add("/") }
+  var text = ""
+  for at in 0..@syllables.size {
+    invariant unmarked(text) == spelled(@syllables[..at]).filter(code => is_own(code))
+
+    @write_syllable(edit text, at)
   }
 
   text + @tail
+}
+
+fn Verse.write_syllable(self, edit text: Text, at: Size) {
+  require at < @syllables.size
+  claim unmarked(text)
+    == unmarked(old text) + unmarked(@syllables[at].lead) + unmarked(@syllables[at].letters)
+
+  syllable = @syllables[at]
+  spec before_letters = unmarked(text) + unmarked(syllable.lead)
+  text.add(if @starts_word(at) { syllable.lead } else { "/" })
+  prove unmarked(text) == before_letters
+  if syllable.fixed is some(choice) {
+    text.add(if choice is :join { "+" } else { "|" })
+  }
+
+  prove unmarked(text) == before_letters
+  if syllable.stress is :stressed { text.add("*") }
+  prove unmarked(text) == before_letters
+  text.add(syllable.letters)
+  prove unmarked(text) == before_letters + unmarked(syllable.letters)
+  if @needs_closing_mark(at) { text.add("/") }
 }
 
 fn Verse.needs_closing_mark(self, at: Size) -> Bool {

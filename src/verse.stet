@@ -24,10 +24,41 @@ pub type Verse {
 }
   // Only a junction can be fixed.
   claim every at, syllable in @syllables { syllable.fixed is none or is_junction(@syllables, at) }
+  // No character of hers can be taken for a mark.
+  claim every code in spelled(@syllables) + utf8_chars(@tail) { is_own(code) }
+
+// The claims speak of the poet's words as a list of code points: every letter, accent, space and
+// punctuation mark, in order.
+pub spec fn Verse.wording(self) -> [Int] { spelled(@syllables) + utf8_chars(@tail) }
+
+pub spec fn spelled(syllables: [Syllable]) -> [Int] {
+  syllables.flat_map(syllable => utf8_chars(syllable.lead) + utf8_chars(syllable.letters))
+}
+
+// What's left of a text when its marks are struck out.
+pub spec fn unmarked(text: [u8]) -> [Int] { utf8_chars(text).filter(code => is_own(code)) }
+
+pub spec fn is_own(code: Int) -> Bool {
+  code != Int('/')
+    and code != Int('*')
+    and code != Int('+')
+    and code != Int('|')
+    and code != Int('‿')
+}
 
 // The poet's words, with no marks.
 pub fn Verse.plain(self) -> Text {
-  @syllables.map(syllable => syllable.lead + syllable.letters).join("") + @tail
+  claim utf8_chars(result) == @wording()
+
+  var text = ""
+  for at, syllable in @syllables {
+    invariant utf8_chars(text) == spelled(@syllables[..at])
+
+    text.add(syllable.lead)
+    text.add(syllable.letters)
+  }
+
+  text + @tail
 }
 
 // Whether two verses have the same syllables and stresses, whatever their punctuation, spacing,
@@ -69,6 +100,8 @@ pub fn Verse.fix(edit self, at: Size, choice: Choice?) {
   claim every index, was in old @syllables {
     @syllables[index] == if index == at { Syllable { ..was, fixed: choice } } else { was }
   }
+
+  claim @wording() == (old self).wording()
 
   @syllables[at].fixed = choice
 }
