@@ -17,14 +17,22 @@ pub type Editor {
   // The syllable that follows the current junction, if the line has any.
   pub readonly junction: Size? = none,
   // How many verses fit, and how many there are. A long poem is too slow to scan for each frame.
-  pub readonly tally: (Int, Int) = (0, 0),
+  pub readonly tally: (Int, Int),
   // The words that have been marked since the lexicon was last saved.
   pub new_words: Frozen<Lexicon>,
   words: Frozen<Lexicon>,
   past: List<Version> = [],
 }
+  claim @tally == @stanza.value.tally()
+
+  // Only typing, deleting and undoing change the poet's words. The two commits are private helpers.
+  claim every method except [enter, delete_row, undo, commit, commit_line] {
+    @stanza.value.wording() == (old @stanza).value.wording()
+  }
 
 pub fn Editor.new(take stanza: Stanza, take words: Lexicon) -> Editor {
+  claim result.stanza.value.wording() == (old stanza).wording()
+
   var new_words = Lexicon.new()
   for row in stanza.rows {
     if row.value is :line(line) { new_words.learn(line.verse) }
@@ -33,13 +41,13 @@ pub fn Editor.new(take stanza: Stanza, take words: Lexicon) -> Editor {
   words.learn_all(new_words)
   stanza.fill_in(words)
   var editor = Editor {
+    tally: stanza.tally(),
     stanza: Frozen.of(stanza),
     words: Frozen.of(words),
     new_words: Frozen.of(new_words),
   }
 
   editor.select(editor.stanza.rows.find_where(row => row.value is :line(_)) else 0)
-  editor.recount()
   editor
 }
 
@@ -77,30 +85,21 @@ pub fn Editor.move_junction(edit self, direction: Direction) {
   @junction = next else current
 }
 
-fn Editor.recount(edit self) {
-  var fitting = 0, verses = 0
-  for row in @stanza.rows {
-    :line(line) = row.value else continue
-    verses += 1
-    if line.scan(@stanza.wishes).verdict is :fits { fitting += 1 }
-  }
-
-  @tally = (fitting, verses)
-}
-
 // Every change to the stanza comes through here.
 fn Editor.commit(edit self, take next: Stanza) {
+  claim @stanza.rows == (old next).rows and @selected == old @selected
+
   if next == @stanza.value { return }
   @past.push(Version { stanza: @stanza, selected: @selected, junction: @junction })
   @stanza = Frozen.of(next)
-  @recount()
+  @tally = @stanza.value.tally()
 }
 
 // Returns false if there's nothing to undo.
 pub fn Editor.undo(edit self) -> Bool {
   version = @past.pop() else return false
   (@stanza, @selected, @junction) = (version.stanza, version.selected, version.junction)
-  @recount()
+  @tally = @stanza.value.tally()
   true
 }
 
@@ -112,6 +111,12 @@ fn Editor.commit_line(edit self, take line: Line) {
 
 // Fixes the current junction, or with none, frees it.
 pub fn Editor.fix(edit self, choice: Choice?) {
+  claim if old @junction is some(at) {
+    @line() is some(line)
+      and line.verse.syllables.get(at) is some(syllable)
+      and syllable.fixed == choice
+  }
+
   at = @junction else return
   var line = @line() else panic("only a verse has a junction")
   line.verse.fix(at, choice)  // allow(slow-guard): it reads two syllables, once for each key.
@@ -152,6 +157,14 @@ pub type Placement = above | below | instead
 
 // Their marked words are learned, and filled in wherever the stanza lacks them.
 pub fn Editor.enter(edit self, rows: [Row], placement: Placement) {
+  // The new rows have the words that were typed, and every other row keeps its own.
+  spec before = (old @stanza).value.wording()
+  spec start = old @selected + Int(placement is :below and before.size > 0)
+  spec end = if placement is :instead { start + 1 } else { start }
+  claim if end <= before.size {
+    @stanza.value.wording() == before[..start] + rows.map(row => row.wording()) + before[end..]
+  }
+
   var next = @stanza.value
   at = if placement is :below and not next.rows.is_empty() { @selected + 1 } else { @selected }
   if placement is :instead { _ = next.rows.remove(at) }
@@ -175,6 +188,8 @@ pub fn Editor.enter(edit self, rows: [Row], placement: Placement) {
 
 // An edited line's pick goes to the first of the new rows that has its syllables and stresses.
 fn pass_on_pick(replaced: Line, edit rows: [Frozen<Row>]) {
+  claim every at, row in rows { row.value.wording() == (old rows)[at].value.wording() }
+
   for edit row in rows {
     if row.value is :line(line) and line.verse.sounds_like(replaced.verse) {
       row = Frozen.of(Row.line(Line { verse: copy line.verse, picked: replaced.picked }))
@@ -184,6 +199,10 @@ fn pass_on_pick(replaced: Line, edit rows: [Frozen<Row>]) {
 }
 
 pub fn Editor.delete_row(edit self) {
+  claim if old @selected < old @stanza.rows.size {
+    @stanza.rows == (old @stanza.rows).without(old @selected)
+  }
+
   if @stanza.rows.is_empty() { return }
   var next = @stanza.value
   _ = next.rows.remove(@selected)

@@ -12,7 +12,7 @@ import ./meter { Choice, Length }
 import ./preferences { Habit, Kind, Preferences }
 import ./scansion { Line, Scansion, Verdict, marked_reading }
 import ./spelling
-import ./verse
+import ./verse { unmarked }
 
 // A note is a blank line, or one that starts with #. It's kept and not counted.
 pub type Row = line(Line) | note(Text)
@@ -25,7 +25,23 @@ pub data InvalidFile { line_number: Int, reason: Text }
 // What the file says below a verse.
 type SavedReading { text: Text, is_picked: Bool = false }
 
+pub spec fn Row.wording(self) -> [Int] {
+  match self {
+    :line(line) => line.verse.wording()
+    :note(text) => utf8_chars(text)
+  }
+}
+
+pub spec fn Stanza.wording(self) -> [[Int]] { @rows.map(row => row.value.wording()) }
+
 pub fn Row.parse(typed: Str) -> Row {
+  claim if succeeds {
+    match result {
+      :line(line) => line.verse.wording() == unmarked(typed) and line.picked is none
+      :note(text) => text == typed
+    }
+  }
+
   if typed.starts_with("=") { fail InvalidRow { reason: "A verse can't start with =." } }
   if typed.is_blank() or typed.starts_with("#") { return :note(typed) }
 
@@ -41,11 +57,21 @@ pub fn Row.marked(self) -> Text {
 
 // Gives unknown words the marks that the lexicon has for them.
 pub fn Stanza.fill_in(edit self, words: Lexicon) {
+  claim @wording() == (old self).wording()
+
   for edit row in @rows {
     if row.value is :line(line) and not line.verse.unknown_words().is_empty() {
       row = Frozen.of(Row.line(Line { verse: words.fill_in(line.verse) }))
     }
   }
+}
+
+// How many verses fit, and how many there are.
+pub fn Stanza.tally(self) -> (Int, Int) {
+  (
+    @rows.count(row => row.value is :line(line) and line.scan(@wishes).verdict is :fits),
+    @rows.count(row => row.value is :line(_)),
+  )
 }
 
 pub fn Stanza.text(self) -> Text {
