@@ -2,7 +2,9 @@
 // saved file both take their answer from `Line.scan`.
 import ./meter { Choice, Plan, Rule, only }
 import ./preferences { Preferences, junction_before, kind_at }
-import ./verse { Syllable, Verse }
+import ./verse { Syllable, Verse, is_own, spelled, unmarked }
+
+part reading_text
 
 pub data Line {
   verse: Verse,
@@ -168,22 +170,4 @@ pub spec fn is_permitted_at(line: Verse, wishes: Preferences, at: Int, choice: C
         :rather_join | :rather_separate => true
       }
     }
-}
-
-// The poet's words with a reading marked in them, as in `Mi/nha ‿al/ma /can/(ta)`.
-pub fn marked_reading(line: Verse, reading: [Choice]) -> Text {
-  counted = counted_syllables(line)
-  var text = ""
-  for at, syllable in line.syllables {
-    text.add(syllable.lead)
-    if at > 0 {
-      text.push_char(if reading[at] is :join { verse.tie } else { '/' })
-    }
-
-    if at == counted { text.add("(") }
-    text.add(syllable.letters)
-  }
-
-  if counted < line.syllables.size { text.add(")") }
-  text + line.tail
 }

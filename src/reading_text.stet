@@ -1,0 +1,128 @@
+// The text of a reading, as it's listed on the screen and saved in the file.
+part of scansion
+
+// The poet's words with a reading marked in them, as in `Mi/nha ‿al/ma /can/(ta)`.
+pub fn marked_reading(line: Verse, reading: [Choice]) -> Text {
+  require reading.size == line.syllables.size
+  claim utf8_chars(result) == spelled_reading(line, reading)
+
+  counted = counted_syllables(line)
+  var text = ""
+  for at, syllable in line.syllables {
+    invariant utf8_chars(text) == signed(line.syllables[..at], reading, counted)
+
+    text.add(syllable.lead)
+    text.add(marks_before(at, reading[at], counted))
+    text.add(syllable.letters)
+  }
+
+  if counted < line.syllables.size { text.add(")") }
+  text + line.tail
+}
+
+fn marks_before(at: Size, choice: Choice, counted: Size) -> Text {
+  claim utf8_chars(result) == signs_before(at, choice, counted)
+
+  var marks = ""
+  if at > 0 {
+    marks.push_char(if choice is :join { verse.tie } else { '/' })
+  }
+
+  if at == counted { marks.add("(") }
+  marks
+}
+
+pub spec fn spelled_reading(line: Verse, reading: [Choice]) -> [Int] {
+  counted = counted_syllables(line)
+  closing = if counted < line.syllables.size { [Int(')')] } else { [] }
+  signed(line.syllables, reading, counted) + closing + utf8_chars(line.tail)
+}
+
+spec fn signed(syllables: [Syllable], reading: [Choice], counted: Int) -> [Int] {
+  last = syllables.last() else return []
+  at = syllables.size - 1
+  signed(syllables[..at], reading, counted)
+    + utf8_chars(last.lead)
+    + signs_before(at, reading.get(at) else :separate, counted)
+    + utf8_chars(last.letters)
+}
+
+spec fn signs_before(at: Int, choice: Choice, counted: Int) -> [Int] {
+  opening = if at == counted { [Int('(')] } else { [] }
+  if at == 0 { opening } else { [sign_of(choice)] + opening }
+}
+
+spec fn sign_of(choice: Choice) -> Int {
+  if choice is :join { Int('‿') } else { Int('/') }
+}
+
+spec fn marks_in(codes: [Int]) -> [Int] { codes.filter(code => not is_own(code)) }
+
+// Someone who goes by the text alone reads the same joins, and its slashes up to the last stress
+// give the same count.
+pub proof fn text_has_the_reading(line: Verse, wishes: Preferences, reading: List<Choice>) {
+  require is_permitted(line, wishes, reading) and counted_syllables(line) > 0
+
+  spec marks = marks_in(spelled_reading(line, reading))
+  claim marks == reading[1..].map(choice => sign_of(choice))
+  claim 1 + marks.first_items(counted_syllables(line) - 1).count(mark => mark == Int('/'))
+    == poetic_syllables(line, reading)
+
+  signs_are_the_choices(line.syllables, reading, counted_syllables(line))
+  prove is_permitted_at(line, wishes, 0, reading[0])
+  prove reading[0] is :separate
+  spec counted = counted_syllables(line)
+  prove marks.first_items(counted - 1) == reading[1..counted].map(choice => sign_of(choice))
+  slashes_are_beats(reading[1..counted])
+  prove reading.first_items(counted) == [reading[0]] + reading[1..counted]
+}
+
+// Without its signs, a reading is the poet's words, and one pair of parentheses around any
+// syllables after the last stress.
+pub proof fn text_has_the_words(line: Verse, reading: List<Choice>) {
+  spec counted = counted_syllables(line)
+  claim spelled_reading(line, reading).filter(code => is_own(code))
+    == if counted < line.syllables.size {
+      opened_at(line.syllables, counted) + [Int(')')] + utf8_chars(line.tail)
+    } else {
+      line.wording()
+    }
+
+  signs_leave_the_words(line.syllables, reading, counted)
+}
+
+// The syllables, with a ( before the letters of the one at `at`, if there is one.
+spec fn opened_at(syllables: [Syllable], at: Int) -> [Int] {
+  first = syllables.get(at) else return spelled(syllables)
+  spelled(syllables[..at])
+    + utf8_chars(first.lead)
+    + [Int('(')]
+    + utf8_chars(first.letters)
+    + spelled(syllables[at + 1..])
+}
+
+proof fn signs_are_the_choices(syllables: [Syllable], reading: [Choice], counted: Int) {
+  require 1 <= syllables.size <= reading.size
+  require every code in spelled(syllables) { is_own(code) }
+  claim marks_in(signed(syllables, reading, counted))
+    == reading[1..syllables.size].map(choice => sign_of(choice))
+
+  if syllables.size > 1 {
+    signs_are_the_choices(syllables[..syllables.size - 1], reading, counted)
+  }
+}
+
+proof fn signs_leave_the_words(syllables: [Syllable], reading: [Choice], counted: Int) {
+  require every code in spelled(syllables) { is_own(code) }
+  claim signed(syllables, reading, counted).filter(code => is_own(code))
+    == opened_at(syllables, counted)
+
+  if syllables.size > 0 {
+    signs_leave_the_words(syllables[..syllables.size - 1], reading, counted)
+  }
+}
+
+proof fn slashes_are_beats(choices: [Choice]) {
+  claim choices.map(choice => sign_of(choice)).count(mark => mark == Int('/'))
+    == choices.count(choice => choice is :separate)
+}
