@@ -15,6 +15,9 @@ pub fn App.is_saved(self) -> Bool { @editor.stanza == @saved }
 
 // Returns whether the stanza was saved.
 pub fn App.save(edit self, places: Places, may_overwrite: Bool = false) -> Bool {
+  claim before Places.save_stanza(_, text, _, _) { text == (old self).editor.stanza.value.text() }
+  claim if result { Places.save_stanza returned _ }
+
   @mode = :browsing
   text = @editor.stanza.value.text()
   places.save_stanza(text, @file_text, may_overwrite) catch e {

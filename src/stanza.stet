@@ -75,20 +75,52 @@ pub fn Stanza.tally(self) -> (Int, Int) {
 }
 
 pub fn Stanza.text(self) -> Text {
-  var text = "= syllables: {@wishes.length}\n"
+  claim result.bytes
+    == header(@wishes).bytes + @rows.flat_map(row => row.value.saved(@wishes).bytes)
+
+  var text = header(@wishes)
+  for at, row in @rows {
+    invariant text.bytes
+      == header(@wishes).bytes + @rows[..at].flat_map(done => done.value.saved(@wishes).bytes)
+
+    text.add(row.value.saved(@wishes))
+  }
+
+  text
+}
+
+fn header(wishes: Preferences) -> Text {
+  var text = "= syllables: {wishes.length}\n"
   for kind in Kind.all {
-    habit = @wishes.habit(kind)
+    habit = wishes.habit(kind)
     if habit != kind.usual { text.add("= {kind.title}: {habit.title}\n") }
   }
 
-  for row in @rows {
-    text.add("{row.value.marked()}\n")
-    :line(line) = row.value else continue
-    found = line.scan(@wishes)
-    text.add("= {reading_text(line, found)}\n")
-    if found.is_picked { text.add("= picked\n") }
+  text
+}
+
+// A row's lines in the file.
+fn Row.saved(self, wishes: Preferences) -> Text {
+  claim if self is :note(text) { result == "{text}\n" }
+  claim if self is :line(line) {
+    found = line.scan(wishes)
+    reading = marked_reading(line.verse, found.reading)
+    verdict = match found.verdict {
+      :fits => "fits {wishes.length}: {reading}"
+      :too_long => "too long {found.count}: {reading}"
+      :too_short => "too short {found.count}: {reading}"
+      :needs_marks => "needs marks"
+      :needs_stress => "needs a stress"
+    }
+
+    pick = if found.is_picked { "= picked\n" } else { "" }
+    result == "{line.verse.marked()}\n= {verdict}\n{pick}"
   }
 
+  :line(line) = self else return "{@marked()}\n"
+  found = line.scan(wishes)
+  var text = "{@marked()}\n= {reading_text(line, found)}\n"
+  if found.is_picked { text.add("= picked\n") }
   text
 }
 
