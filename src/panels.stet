@@ -102,6 +102,25 @@ fn junction_text(line: Line, choice: Choice, at: Size, wishes: Preferences) -> T
 }
 
 fn readings_panel(editor: Editor) {
+  // Each row is the text of a reading that fits the current line, and only the scan's has a
+  // pointer.
+  claim before ui.label(text, _, _, _, _) {
+    editor.line() is some(line)
+      and last marked_reading(verse, reading) returned marked
+      and verse == line.verse
+      and reading_fits(line.verse, editor.stanza.wishes, reading)
+      and text
+        == if reading == line.scan(editor.stanza.wishes).reading {
+          "› {marked}"
+        } else {
+          "  {marked}"
+        }
+  }
+
+  claim before readings_title(total) {
+    editor.line() is some(line) and total == line.plan(editor.stanza.wishes).fitting_total()
+  }
+
   height: ui.Length = :fixed(listed_readings + 2)
   line = editor.line() else return ui.panel("Readings", height: height, () => {})
   found = line.scan(editor.stanza.wishes)
@@ -131,8 +150,13 @@ fn readings_title(total: Int?) -> Text {
 
 // A reading that fits, and enough of its neighbors to fill the list.
 fn readings_around(plan: Plan, take shown: List<Choice>) -> List<List<Choice>> {
+  proved require plan.fits(shown)
+  claim result.has(old shown) and every reading in result { plan.fits(reading) }
+
   var readings: List<List<Choice>> = [shown]
   for _ in 1..listed_readings {
+    invariant readings.has(old shown) and every reading in readings { plan.fits(reading) }
+
     if readings.size < listed_readings and plan.reading_before(readings[0]) is some(earlier) {
       readings.insert(0, earlier)
     }

@@ -5,6 +5,7 @@ part of meter
 // The next reading that has the same count as this allowed one.
 pub fn Plan.reading_after(self, reading: [Choice]) -> List<Choice>? {
   require reading.size == @rules.size
+  claim if result is some(next) and @fits(reading) { @fits(next) and @prefers(reading, next) }
 
   var open_later = Set<Choice>()
   for at in reverse 0..@counted {
@@ -27,6 +28,8 @@ pub fn Plan.reading_after(self, reading: [Choice]) -> List<Choice>? {
 
 // Swapping every preference reverses the order of the readings.
 pub fn Plan.reading_before(self, reading: [Choice]) -> List<Choice>? {
+  claim if result is some(last) and @fits(reading) { @fits(last) and @prefers(last, reading) }
+
   var rules = @rules
   for edit rule in rules[..@counted] {
     if not rule.is_firm { rule.first = rule.first.other() }
@@ -58,6 +61,13 @@ pub fn Plan.fitting_total(self) -> Int? {
   }
 
   total
+}
+
+// Where two readings first differ, which isn't after the last stress, `one` has the first choice.
+pub spec fn Plan.prefers(self, one: [Choice], other: [Choice]) -> Bool {
+  one.size == @rules.size and other.size == @rules.size and any at in 0..@counted {
+    one[..at] == other[..at] and one[at] == @rules[at].first and other[at] != one[at]
+  }
 }
 
 // Readings that differ only after the last stress are counted as one.

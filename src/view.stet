@@ -6,7 +6,9 @@ import ./app { App, Recital }
 import ./editor { Editor }
 import ./meter { Choice, Plan }
 import ./preferences { Kind, Preferences, kind_at }
-import ./scansion { Line, Scansion, Verdict, counted_syllables, is_plan_of, marked_reading }
+import ./scansion {
+  Line, Scansion, Verdict, counted_syllables, is_plan_of, marked_reading, reading_fits,
+}
 import ./stanza { Row }
 import ./storage { Places }
 import ./strip
