@@ -58,6 +58,11 @@ fn line_panel(app: App) {
 }
 
 fn line_details(line: Line, wishes: Preferences, junction: Size?) {
+  claim before strip.draw(_, verse, reading, _, _) {
+    scanned = line.scan(wishes)
+    verse == line.verse and if scanned.verdict.has_count() { reading == scanned.reading }
+  }
+
   found = line.scan(wishes)
   cursor = junction.map(at => strip.Cursor.junction(at))
   reading = if found.verdict.has_count() { found.reading } else { [] }

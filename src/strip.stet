@@ -6,7 +6,7 @@
 import unicode { display_width }
 import extra/tui { Frame, Style }
 import ./meter { Choice }
-import ./scansion { counted_syllables }
+import ./scansion { counted_syllables, poetic_syllables }
 import ./verse { Verse }
 
 pub const height = 3
@@ -31,24 +31,45 @@ table sign(fixed: Choice?, chosen: Choice?) -> (Str, Style) {
 
 // Adds text to the middle row.
 fn Strip.add(edit self, text: Str, style: Style = Style {}) {
+  claim @numbers() == (old self).numbers()
+
   @annotate(1, text, style)
   @width += display_width(text)
 }
 
 // Puts text above or below whatever is added next.
 fn Strip.annotate(edit self, row: Int, text: Str, style: Style) {
+  claim @numbers()
+    == if row == 0 { (old self).numbers() + [text.bytes] } else { (old self).numbers() }
+
   @pieces.push(Piece { column: @width, row, text, style })
 }
 
 fn Strip.point(edit self) {
+  claim @numbers() == (old self).numbers()
+
   @annotate(2, "▲", cursor_style)
   @cursor_column = @width
 }
 
+spec fn Strip.numbers(self) -> [[u8]] {
+  @pieces.filter(piece => piece.row == 0).map(piece => piece.text.bytes)
+}
+
+spec fn counting_to(count: Int) -> [[u8]] {
+  range_list(1, count + 1).map(number => signed_decimal(number))
+}
+
 fn lay_out(line: Verse, reading: [Choice], length: Int, cursor: Cursor?) -> Strip {
+  // The top row counts from 1 to the reading's count, and no further.
+  claim result.numbers() == counting_to(poetic_syllables(line, reading))
+
   counted = counted_syllables(line)
   var strip = Strip {}, count = 0
   for at, syllable in line.syllables {
+    invariant count == reading.first_items(min(at, counted)).count(choice => choice is :separate)
+    invariant strip.numbers() == counting_to(count)
+
     strip.add(syllable.lead.replace("\t", " "))
     if at > 0 {
       strip.add(" ")
@@ -57,12 +78,15 @@ fn lay_out(line: Verse, reading: [Choice], length: Int, cursor: Cursor?) -> Stri
       strip.add("{text} ", style)
     }
 
+    prove strip.numbers() == counting_to(count)
+    prove counting_to(count + 1) == counting_to(count) + [signed_decimal(count + 1)]
     is_counted = at < counted and at < reading.size
     if is_counted and reading[at] is :separate {
       count += 1
       strip.annotate(0, "{count}", Style { color: if count > length { :red } else { :green } })
     }
 
+    prove strip.numbers() == counting_to(count)
     if syllable.stress is :stressed { strip.annotate(2, "●", muted) }
     if cursor == Cursor.syllable(at) { strip.point() }
     strip.add(syllable.letters, Style {

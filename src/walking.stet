@@ -24,6 +24,10 @@ fn step_keys(edit recital: Recital) {
 }
 
 fn walk_details(line: Line, wishes: Preferences, walk: Walk) {
+  claim before strip.draw(_, verse, reading, _, _) {
+    verse == line.verse and reading == walk.choices
+  }
+
   at = walk.choices.size - 1
   cursor = Size.of(at).map(latest => strip.Cursor.syllable(latest))
   ui.canvas(height: :fixed(strip.height), (edit frame) => {
