@@ -1,5 +1,5 @@
-// Whatever the poet does, a line shows her pick while it fits, and otherwise her preferences'
-// reading. The model here keeps a pick of its own, to compare with the program's.
+// Whatever the poet does, each line shows her pick while it fits, and otherwise her preferences'
+// reading. The model here keeps picks of its own, to compare with the program's.
 import ./editor { Editor }
 import ./lexicon { Lexicon }
 import ./meter { Choice, Plan }
@@ -17,6 +17,13 @@ table Wording    | sound: Int | text: Str {
   other_syllable | 1          | "De um po/*e/ta an/*ti/go e/*té/re/o"
   other_stress   | 2          | "De *um po/*e/ta a/*mi/go e/*té/re/o"
   other_break    | 3          | "De um po/*e/ta a/*mi/go e/*té/reo"
+  weak_end       | 4          | "De um po/*e/ta a/*mi/go *vê-se-o"
+  weak_end_aside | 4          | "De um po/*e/ta (a/*mi/go) *vê (se (o))"
+  weak_end_fixed | 4          | "De um po/*e/ta a/*mi/go *vê-se-|o"
+  weak_end_bare  | 4          | "De um poeta amigo vê-se-o"
+  later_stress   | 5          | "De um po/*e/ta a/*mi/go *vê-*se-o"
+  earlier_stress | 6          | "De um po/*e/ta a/*mi/go e o mo/"
+  strong_end     | 7          | "De um po/*e/ta a/*mi/go *é"
 }
 
 type Step =
@@ -29,8 +36,12 @@ type Step =
   | change_length
   | undo
   | reopen
+  | select(Small)
+  | add(Wording, is_above: Bool)
+  | delete
 
-type Model { sound: Int = 0, pick: List<Choice>? = none }
+// One verse.
+type Model { sound: Int, pick: List<Choice>? = none }
 
 // Where the pick is among the readings that fit, if it's one of them.
 fn Model.place(self, plan: Plan) -> Size? {
@@ -49,40 +60,61 @@ fn Model.shown(self, plan: Plan) -> List<Choice>? {
   reading
 }
 
-type Trial { editor: Editor, model: Model = Model {}, past: List<Model> = [] }
+type Poem { verses: List<Model>, selected: Size = 0 }
+type Trial { editor: Editor, model: Poem, past: List<Poem> = [] }
 
-fn open(text: Str) -> Editor { Editor.new(Stanza.parse(text), Lexicon.new()) }
-fn Trial.line(self) -> Line { @editor.line() else panic("the stanza has one verse") }
-fn Trial.plan(self) -> Plan { @line().plan(@editor.stanza.wishes) }
+fn open(text: Str) -> Editor {
+  Editor.new(Stanza.parse(text), Lexicon.parse("po/*e/ta a/*mi/go *vê"))
+}
+
+// The stanza has a title, so each verse's row is one past its place in the model.
+fn Trial.new(first: Wording) -> Trial {
+  Trial {
+    editor: open("# Título\n{first.text}"),
+    model: Poem { verses: [Model { sound: first.sound }] },
+  }
+}
+
+fn Trial.line(self, at: Size) -> Line {
+  :line(line) = @editor.stanza.rows[at + 1].value else panic("only the title isn't a verse")
+  line
+}
+
+fn Trial.plan(self, at: Size) -> Plan { @line(at).plan(@editor.stanza.wishes) }
 
 // Takes the step in both the program and the model.
 fn Trial.play(edit self, step: Step) {
   (stanza_before, model_before) = (@editor.stanza, @model)
-  plan = @plan()
+  at = @model.selected
+  plan = @plan(at)
   readings = all_fitting(plan)
-  place = @model.place(plan) else 0
+  place = @model.verses[at].place(plan) else 0
   var wishes = @editor.stanza.wishes
   match step {
     :next => {
       expect @editor.pick_neighbor(:forward) == (place + 1 < readings.size)
-      if place + 1 < readings.size { @model.pick = readings[place + 1] }
+      if place + 1 < readings.size { @model.verses[at].pick = readings[place + 1] }
     }
     :previous => {
       expect @editor.pick_neighbor(:back) == (place > 0)
-      if place == 1 { @model.pick = none } else if place > 1 { @model.pick = readings[place - 1] }
+      if place > 0 {
+        @model.verses[at].pick = if place == 1 { none } else { readings[place - 1] }
+      }
     }
     :keep(number) => if not readings.is_empty() {
       @editor.pick(readings[number % readings.size])
-      @model.pick = readings[number % readings.size]
+      @model.verses[at].pick = readings[number % readings.size]
     }
     :fix(junction, choice) => {
-      @editor.select(0)
+      @editor.select(at + 1)
       for _ in 0..junction { @editor.move_junction(:forward) }
       @editor.fix(choice)
     }
     :retype(wording) => {
       @editor.enter([Row.parse(wording.text)], :instead)
-      if wording.sound != @model.sound { @model = Model { sound: wording.sound } }
+      if wording.sound != @model.verses[at].sound {
+        @model.verses[at] = Model { sound: wording.sound }
+      }
     }
     :prefer(between_words, habit) => {
       wishes.set_habit(if between_words { Kind.weak_weak } else { :inside_word }, habit)
@@ -97,26 +129,73 @@ fn Trial.play(edit self, step: Step) {
       @model = @past.pop() else @model
       return
     }
-    :reopen => {
-      @editor = open(@editor.stanza.value.text())
-      @model.pick = if @model.place(plan) is none { none } else { @model.shown(plan) }
-      return @past.clear()
+    :reopen => return @reopen()
+    :select(number) => {
+      @model.selected = number % @model.verses.size
+      @editor.select(@model.selected + 1)
+    }
+    :add(wording, is_above) => {
+      @editor.enter([Row.parse(wording.text)], if is_above { :above } else { :below })
+      if not is_above { @model.selected += 1 }
+      @model.verses.insert(@model.selected, Model { sound: wording.sound })
+    }
+    :delete => if @model.verses.size > 1 {
+      @editor.delete_row()
+      _ = @model.verses.remove(at)
+      @model.selected = min(at, @model.verses.size - 1)
     }
   }
 
-  if @editor.stanza != stanza_before or @model != model_before { @past.push(model_before) }
+  if @editor.stanza != stanza_before or @model.verses != model_before.verses {
+    @past.push(model_before)
+  }
 }
 
-test "a pick changes only when the poet changes it" (first_pick: Small?, steps: List<Step>) {
-  var trial = Trial { editor: open(Wording.plain.text) }
-  if first_pick is some(number) { trial.play(:keep(number)) }
-  for step in steps {
-    trial.play(step)
-    found = trial.line().scan(trial.editor.stanza.wishes)
+// Only the picks that are shown are saved.
+fn Trial.reopen(edit self) {
+  for at in 0..@model.verses.size {
+    (verse, plan) = (@model.verses[at], @plan(at))
+    @model.verses[at].pick = if verse.place(plan) is none { none } else { verse.shown(plan) }
+  }
+
+  text = @editor.stanza.value.text()
+  expect text.count("\n= picked\n") == @model.verses.count(verse => verse.pick is not none)
+  @editor = open(text)
+  @model.selected = 0
+  @past.clear()
+}
+
+fn Trial.compare(self) {
+  expect @editor.stanza.rows.size == @model.verses.size + 1
+  expect @editor.selected == @model.selected + 1
+  for at, verse in @model.verses {
+    (line, plan) = (@line(at), @plan(at))
+    found = line.scan(@editor.stanza.wishes)
     shown = if found.verdict is :fits { found.reading } else { none }
-    expect shown == trial.model.shown(trial.plan())
+    expect shown == verse.shown(plan)
+    expect found.is_picked == (verse.place(plan) is not none)
 
     // A pick that's lost or made up needn't show until later.
-    expect trial.line().picked == trial.model.pick
+    expect line.picked == verse.pick
+  }
+}
+
+type OtherVerses = List<(Wording, Small?)> where it.size <= 3
+
+test "a pick changes only when the poet changes it" (
+  first: (Wording, Small?),
+  others: OtherVerses,
+  steps: List<Step>,
+) {
+  var trial = Trial.new(first.0)
+  if first.1 is some(number) { trial.play(:keep(number)) }
+  for (wording, pick) in others {
+    trial.play(:add(wording, false))
+    if pick is some(number) { trial.play(:keep(number)) }
+  }
+
+  for step in steps + [Step.reopen] {
+    trial.play(step)
+    trial.compare()
   }
 }
