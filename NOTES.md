@@ -37,6 +37,8 @@
 - If an edit pastes several rows, the pick goes to the first that has its syllables and stresses. A
   changed accent is a changed syllable.
 - A saved reading shows only the last stress, so a pick outlasts a hand edit of an earlier one.
+- A verse that's retyped bare, on the screen or in the file, keeps its pick if the remembered words give
+  it the same syllables and stresses.
 - Breaks and stresses are never guessed. A line with an unknown word or a numeral gets no count, and
   a word with breaks but no `*` is unstressed.
 - A syllable that has a consonant between two vowels is refused. One with no vowel is allowed, as in

@@ -33,11 +33,7 @@ pub type Editor {
 pub fn Editor.new(take stanza: Stanza, take words: Lexicon) -> Editor {
   claim result.stanza.value.wording() == (old stanza).wording()
 
-  var new_words = Lexicon.new()
-  for row in stanza.rows {
-    if row.value is :line(line) { new_words.learn(line.verse) }
-  }
-
+  new_words = stanza.marked_words()
   words.learn_all(new_words)
   stanza.fill_in(words)
   var editor = Editor {

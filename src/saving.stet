@@ -4,8 +4,9 @@ part of app
 pub fn App.open(places: Places) -> App {
   claim if succeeds { result.is_walk_current() }
 
-  (loaded, file_text) = places.load_stanza()
-  opened = Editor.new(loaded, places.load_words())
+  words = places.load_words()
+  (loaded, file_text) = places.load_stanza(words)
+  opened = Editor.new(loaded, words)
   var app = App { saved: opened.stanza, editor: opened, file_text }
   app.remember_words(places)
   app

@@ -55,14 +55,29 @@ pub fn Row.marked(self) -> Text {
   }
 }
 
+fn Row.has_unknown_words(self) -> Bool {
+  self is :line(line) and not line.verse.unknown_words().is_empty()
+}
+
+fn Row.filled_in(self, words: Lexicon) -> Row {
+  if self is :line(line) { :line(Line { verse: words.fill_in(line.verse) }) } else { self }
+}
+
+pub fn Stanza.marked_words(self) -> Lexicon {
+  var words = Lexicon.new()
+  for row in @rows {
+    if row.value is :line(line) { words.learn(line.verse) }
+  }
+
+  words
+}
+
 // Gives unknown words the marks that the lexicon has for them.
 pub fn Stanza.fill_in(edit self, words: Lexicon) {
   claim @wording() == (old self).wording()
 
   for edit row in @rows {
-    if row.value is :line(line) and not line.verse.unknown_words().is_empty() {
-      row = Frozen.of(Row.line(Line { verse: words.fill_in(line.verse) }))
-    }
+    if row.value.has_unknown_words() { row = Frozen.of(row.value.filled_in(words)) }
   }
 }
 
@@ -129,13 +144,15 @@ fn reading_text(line: Line, found: Scansion) -> Text {
   "{found.verdict.title} {found.count}: {marked_reading(line.verse, found.reading)}"
 }
 
-pub fn Stanza.parse(text: Str) -> Stanza {
+pub fn Stanza.parse(text: Str, remembered: Lexicon = Lexicon.new()) -> Stanza {
   var stanza = Stanza {}, saved_readings = Map<Int, SavedReading>()
   for index, typed in text.trim_prefix("\u{feff}").lines() {
     stanza.read_row(typed, edit saved_readings) catch e {
       fail InvalidFile { line_number: index + 1, reason: e.reason }
     }
   }
+
+  stanza.fill_in_picked(saved_readings, remembered)
 
   // This waits until every preference has been read.
   for at, saved in saved_readings {
@@ -145,6 +162,18 @@ pub fn Stanza.parse(text: Str) -> Stanza {
   }
 
   stanza
+}
+
+// A picked verse that was retyped bare needs its marks before its pick can be matched to it.
+fn Stanza.fill_in_picked(edit self, saved_readings: Map<Int, SavedReading>, remembered: Lexicon) {
+  bare_rows = saved_readings.filter_map((at, saved) => {
+    if saved.is_picked and @rows[at].value.has_unknown_words() { some(at) } else { none }
+  })
+
+  if bare_rows.is_empty() { return }
+  var words = copy remembered
+  words.learn_all(@marked_words())
+  for at in bare_rows { @rows[at] = Frozen.of(@rows[at].value.filled_in(words)) }
 }
 
 fn Stanza.read_row(edit self, typed: Str, edit saved_readings: Map<Int, SavedReading>) {

@@ -63,6 +63,13 @@ test "a hand edit of a syllable or the last stress drops a pick, as does a join 
   expect resaved("{edited}\n{reading_b}= picked\n") == resaved(edited)
 }
 
+test "a verse that's retyped bare keeps its pick only if its words are marked as they were" {
+  bare = "De um pavão misterioso\n{reading_b}= picked\n"
+  expect resaved(bare + peacock).contains("{peacock}{reading_b}= picked\n")
+  other_marks = each("", "pa/*vão", "pa/*vão mis/te/*rio/so", "pa/*vão mis/te/*ri/o/so")
+  expect not resaved(bare + other_marks).contains("picked")
+}
+
 expect Stanza.parse("= picked") fails InvalidFile { line_number: 1, .. }
 expect Stanza.parse("{peacock}{reading_b}*mar\n= picked") fails InvalidFile { line_number: 4, .. }
 

@@ -24,9 +24,9 @@ fn read_if_present(path: Path) -> Text? {
 }
 
 // Also returns the file's text. A missing file is an empty stanza.
-pub fn Places.load_stanza(self) -> (Stanza, Text?) {
+pub fn Places.load_stanza(self, words: Lexicon) -> (Stanza, Text?) {
   text = read_if_present(@stanza)
-  loaded = Stanza.parse(text else "") catch e {
+  loaded = Stanza.parse(text else "", words) catch e {
     fail Failure { message: "{@stanza.display()}, line {e.line_number}: {e.reason}" }
   }
 

@@ -273,3 +273,12 @@ test "a pick lasts when a join after the last stress is fixed" {
   desk.expect_reading("n", "De /um /pa/vão /mis/te/ri‿o/(so ‿e)")
   desk.expect_reading("{right}{right}s", "De /um /pa/vão /mis/te/ri‿o/(so /e)")
 }
+
+test "a pick lasts when its verse is retyped bare in the file" {
+  var desk = Desk.new(peacock)
+  desk.reopen_after("n")
+  saved = desk.app.file_text else panic("it wasn't saved")
+  desk =
+    Desk.new(saved.replace(peacock, each("De um pavão misterioso", "De um pavão mis/te/ri/*o/so")))
+  desk.expect_reading("", reading_b)
+}
