@@ -282,3 +282,42 @@ test "a pick lasts when its verse is retyped bare in the file" {
     Desk.new(saved.replace(peacock, each("De um pavão misterioso", "De um pavão mis/te/ri/*o/so")))
   desk.expect_reading("", reading_b)
 }
+
+// Characters that an input box or a file reader might be tempted to tidy.
+table Oddity       | text: Str {
+  tab              | "\t"
+  spaces           | "   "
+  no_break_space   | "\u{a0}"
+  soft_hyphen      | "\u{ad}"
+  zero_width_space | "\u{200b}"
+  joiner           | "\u{200d}"
+  direction_mark   | "\u{200e}"
+  override         | "\u{202e}"
+  line_separator   | "\u{2028}"
+  byte_order_mark  | "\u{feff}"
+  loose_accent     | " a\u{300} "
+  quotes           | "«’…”»"
+  like_a_reading   | " = (#): "
+}
+
+test "odd characters come through typing, pasting, editing and reopening" {
+  odd = each(Oddity.all).text
+  typed = "{each("", "# ")}{odd}*Mar{odd}a/*zul{odd}"
+  var desk = Desk.new("")
+
+  // The Tab key isn't text, so a tab can only be pasted.
+  is_pasted = odd == "\t" or each(false, true)
+  desk.reopen_after(if is_pasted { "a\x1b[200~{typed}\x1b[201~\r" } else { "a{typed}\r" })
+  expect desk.app.file_text is some(text) and text.lines()[1] == typed
+  desk.reopen_after("e!\r")
+  expect desk.app.file_text is some(text) and text.lines()[1] == "{typed}!"
+}
+
+test "odd characters in a file come through an edit" {
+  odd = each(Oddity.all).text
+  typed = "{each("", "# ")}*Mar{odd}a/*zul{odd}"
+  var desk = Desk.new(typed)
+  added = each("", "!")
+  desk.reopen_after("e{added}\r")
+  expect desk.app.file_text is some(text) and text.lines()[1] == typed + added
+}
