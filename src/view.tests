@@ -1,5 +1,7 @@
 // A Session runs the view with no terminal.
 import system { FakeDisk, FakeLog }
+import ./ear
+import ./model { Small }
 
 with Fs, Disk, FileInfo, FileControl = FakeDisk.new(), Log = FakeLog.new()
 
@@ -320,4 +322,81 @@ test "odd characters in a file come through an edit" {
   added = each("", "!")
   desk.reopen_after("e{added}\r")
   expect desk.app.file_text is some(text) and text.lines()[1] == typed + added
+}
+
+// The rows inside the panel with this title.
+fn panel_rows(screen: Str, title: Str) -> List<Text> {
+  lines = screen.lines()
+  top = lines.find_where(line => line.starts_with("╭ {title} "))
+    else panic("no {title} in {screen}")
+  size = lines[top + 1..].find_where(line => line.starts_with("╰")) else panic("it has no end")
+  lines[top + 1..top + 1 + size].map(line => "{line.trim_prefix("│").trim_suffix("│").trim()}")
+}
+
+// What a reading and the spread-out line have in common: the syllables, and the joins between them.
+fn squeezed(text: Str) -> Text {
+  text.replace(" ", "").replace("(", "").replace(")", "").replace("+", "‿").replace("|", "/")
+}
+
+// Returns the reading that the Count panel spells out, which has to be one of these.
+fn reading_on(screen: Str, allowed: [ear.Reading]) -> ear.Reading {
+  rows = panel_rows(screen, "Count")
+  shown = allowed.first_where(reading => squeezed(reading.text) == squeezed(rows[1]))
+    else panic("{rows[1]} isn't a reading that she allows")
+  expect rows[0].words().map(word => "{word}") == List.filled_by(shown.count, at => "{at + 1}")
+  shown
+}
+
+type FewWords = List<ear.Word> where it.size <= 5
+type FewFixes = List<(Small, Choice)> where it.size <= 3
+
+test "the screen, a walk and the file agree with a scan by ear" (
+  words: FewWords,
+  fixes: FewFixes,
+  slack: Small,
+  later: Small,
+) {
+  var syllables = ear.syllables_of([ear.Word.hoje, :aqui] + words)
+  junctions = List.filled_by(syllables.size, at => at).filter(at => syllables[at].may_join)
+  for (number, choice) in fixes { syllables[junctions[number % junctions.size]].fixed = choice }
+  allowed = ear.readings(syllables)
+  longest = allowed.map(reading => reading.count).max() else panic("no reading")
+  length = max(longest + 1 - slack, 1)
+  fitting = allowed.filter(reading => reading.count == length)
+  total = Set.of(fitting.map(reading => reading.to_last_stress())).size
+
+  var desk = Desk.new("= syllables: {length}\n{ear.typed(syllables)}")
+  desk.session.resize((160, 24))
+  screen = desk.press("{"n".repeat(later)}w")
+  shown = reading_on(screen, allowed)
+  expect allowed.all(other => (shown.count - length).abs() <= (other.count - length).abs())
+  (badge, verdict, saved_verdict) = match (shown.count - length).sign() {
+    0 => ("✓", "Fits: {length} at", "fits")
+    1 => ("✗", "Too long by {shown.count - length},", "too long")
+    else => ("✗", "Too short by {length - shown.count},", "too short")
+  }
+
+  plain = ear.typed(syllables).replace("/", "").replace("*", "").replace("+", "").replace("|", "")
+  expect panel_rows(screen, "Stanza")[0] == "› {badge} {"{shown.count}".pad_start(2)}  {plain}"
+  expect panel_rows(screen, "Count")[3].starts_with(verdict)
+  expect screen.contains("{min(total, 1)} of 1 fit")
+  expect desk.app.file_text is some(text)
+    and text.contains("\n{ear.typed(syllables)}\n= {saved_verdict} {shown.count}: {shown.text}\n")
+
+  listed = panel_rows(screen, match total {
+    0 => "No reading fits"
+    1 => "1 reading fits"
+    else => "{total} readings fit"
+  }).filter(row => not row.is_empty())
+
+  expect Set.of(listed.map(row => "{row.trim_prefix("› ")}")).size == min(total, 4)
+  expect listed.all(row => fitting.any(reading => reading.text == row.trim_prefix("› ")))
+  expect listed.has("› {shown.text}") == (total > 0)
+
+  // A walk on a long line can take hundreds of steps, so this follows just its start.
+  for _ in 0..24 {
+    step = desk.press(" ")
+    if step.contains("Fits:") { expect reading_on(step, allowed).count == length }
+    if step.contains("no reading fits") { expect total == 0 }
+  }
 }
