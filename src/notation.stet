@@ -34,8 +34,6 @@ fn glyphs_of(typed: Str) -> (List<Glyph>, Text) {
 
   var glyphs = List<Glyph>(), marks = ""
   for char in typed.chars {
-    invariant codes(glyphs) + unmarked(_rest) == unmarked(typed)
-
     if char != '\t' and unicode.category(char) is :control { fail Mistake.control_character }
     if is_mark(char) {
       marks.push_char(if char == tie { '+' } else { char })

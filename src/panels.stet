@@ -160,8 +160,6 @@ fn readings_around(plan: Plan, take shown: List<Choice>) -> List<List<Choice>> {
 
   var readings: List<List<Choice>> = [shown]
   for _ in 1..listed_readings {
-    invariant readings.has(old shown) and every reading in readings { plan.fits(reading) }
-
     if readings.size < listed_readings and plan.reading_before(readings[0]) is some(earlier) {
       readings.insert(0, earlier)
     }

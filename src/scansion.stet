@@ -4,7 +4,7 @@ import ./meter { Choice, Plan, Rule, only }
 import ./preferences { Preferences, junction_before, kind_at }
 import ./verse { Syllable, Verse, is_own, spelled, unmarked }
 
-part reading_text
+part reading_text, proofs/signs
 
 pub data Line {
   verse: Verse,

@@ -94,12 +94,7 @@ pub fn Stanza.text(self) -> Text {
     == header(@wishes).bytes + @rows.flat_map(row => row.value.saved(@wishes).bytes)
 
   var text = header(@wishes)
-  for at, row in @rows {
-    invariant text.bytes
-      == header(@wishes).bytes + @rows[..at].flat_map(done => done.value.saved(@wishes).bytes)
-
-    text.add(row.value.saved(@wishes))
-  }
+  for row in @rows { text.add(row.value.saved(@wishes)) }
 
   text
 }

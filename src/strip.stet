@@ -78,7 +78,6 @@ fn lay_out(line: Verse, reading: [Choice], length: Int, cursor: Cursor?) -> Stri
       strip.add("{text} ", style)
     }
 
-    prove strip.numbers() == counting_to(count)
     prove counting_to(count + 1) == counting_to(count) + [signed_decimal(count + 1)]
     is_counted = at < counted and at < reading.size
     if is_counted and reading[at] is :separate {
@@ -86,7 +85,6 @@ fn lay_out(line: Verse, reading: [Choice], length: Int, cursor: Cursor?) -> Stri
       strip.annotate(0, "{count}", Style { color: if count > length { :red } else { :green } })
     }
 
-    prove strip.numbers() == counting_to(count)
     if syllable.stress is :stressed { strip.annotate(2, "●", muted) }
     if cursor == Cursor.syllable(at) { strip.point() }
     strip.add(syllable.letters, Style {

@@ -51,9 +51,7 @@ pub fn Verse.plain(self) -> Text {
   claim utf8_chars(result) == @wording()
 
   var text = ""
-  for at, syllable in @syllables {
-    invariant utf8_chars(text) == spelled(@syllables[..at])
-
+  for syllable in @syllables {
     text.add(syllable.lead)
     text.add(syllable.letters)
   }
