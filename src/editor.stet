@@ -30,6 +30,11 @@ pub type Editor {
     @stanza.value.wording() == (old @stanza).value.wording()
   }
 
+  // Picking a reading or changing a preference leaves every fixed join as it was.
+  claim every method except [fix, enter, delete_row, undo, commit, commit_line] {
+    @stanza.value.verses() == (old @stanza).value.verses()
+  }
+
 pub fn Editor.new(take stanza: Stanza, take words: Lexicon) -> Editor {
   claim result.stanza.value.wording() == (old stanza).wording()
 

@@ -12,7 +12,7 @@ import ./meter { Choice, Length }
 import ./preferences { Habit, Kind, Preferences }
 import ./scansion { Line, Scansion, Verdict, marked_reading }
 import ./spelling
-import ./verse { unmarked }
+import ./verse { Verse, unmarked }
 
 // A note is a blank line, or one that starts with #. It's kept and not counted.
 pub type Row = line(Line) | note(Text)
@@ -33,6 +33,11 @@ pub spec fn Row.wording(self) -> [Int] {
 }
 
 pub spec fn Stanza.wording(self) -> [[Int]] { @rows.map(row => row.value.wording()) }
+
+// Each row's verse, with its breaks, stresses and fixed joins, or none for a note.
+pub spec fn Stanza.verses(self) -> [Verse?] {
+  @rows.map(row => if row.value is :line(line) { some(line.verse) } else { none })
+}
 
 pub fn Row.parse(typed: Str) -> Row {
   claim if succeeds {
