@@ -91,6 +91,29 @@ test "a file that was changed elsewhere is replaced only when she says so" with 
   })
 }
 
+test "a file that appears under a new stanza's name is left alone if she says so" with scenarios {
+  with_verso(() => {
+    verso = open("new.txt")
+    write_file("new.txt", "outro verso")
+    press(verso, "a*mar\r{each("w", "qy")}", "changed by something else")
+    press(verso, "nq", "Save the stanza before you go?")
+    expect read_file("new.txt") == "outro verso"
+  })
+}
+
+test "a file that isn't UTF-8 stops the program, and is left alone" with scenarios {
+  file = each("poem.txt", words_file)
+  latin_1: List<u8> = ['*', 'l', 0xe1]
+  with_verso(() => {
+    write_file(file, latin_1)
+    result = run_command("poem.txt")
+    expect result.exit_code == 1
+      and result.stderr.contains(file)
+      and result.stderr.contains("UTF-8")
+    expect scenarios.read_file_bytes(file) == latin_1
+  })
+}
+
 test "a full disk is reported, and nothing is lost" with scenarios {
   with_verso(() => {
     verso = open("poem.txt")

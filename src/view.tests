@@ -89,6 +89,15 @@ test "an edit replaces the row that it began on" {
   desk.expect_after("e{down}!\r", ["Onde canta o Sabiá;!", "Minha terra tem palmeiras,"])
 }
 
+test "d deletes just the current row, and u brings it back" {
+  var desk = Desk.new()
+  words = desk.words()
+  desk.expect_after("{down}d", ["1 of 2 fit"])
+  expect desk.words() == [words[0], words[2]]
+  desk.expect_after("u", ["2 of 3 fit"])
+  expect desk.words() == words
+}
+
 const needs_backing_up = "*Can/ta a *a/ve no *mar"
 
 test "space steps along the line, and backs up when the count fails" {
