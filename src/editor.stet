@@ -55,6 +55,12 @@ pub fn Editor.new(take stanza: Stanza, take words: Lexicon) -> Editor {
 pub fn Editor.row(self) -> Row? { (try @stanza.rows.get(@selected)).value }
 
 pub fn Editor.line(self) -> Line? {
+  claim if @stanza.rows.get(@selected) is some(row) and row.value is :line(line) {
+    result == line
+  } else {
+    result is none
+  }
+
   if @row() is some(:line(line)) { line } else { none }
 }
 

@@ -30,7 +30,9 @@ pub fn Walk.new(take plan: Plan) -> Walk { Walk { plan } }
 pub fn Walk.count(self) -> Int { @plan.count(@choices) }
 
 pub fn Walk.status(self) -> Status {
-  claim if result is :fits { @plan.fits(@choices) }
+  claim (result is :fits) == (@plan.fits(@choices) and not @is_exhausted)
+  claim if result is :too_long { @count() > @plan.length }
+  claim if result is :too_short { @choices.size >= @plan.counted and @count() < @plan.length }
 
   if @is_exhausted { return :exhausted }
   if @count() > @plan.length { return :too_long }
