@@ -199,3 +199,7 @@ test "whatever fails during a save, the file is the old one or the new one" with
     expect read_file("poem.txt") is some(text) and (text == exile or text == saved)
   })
 }
+
+test "Alt-D in the input box doesn't delete the verse" with scenarios {
+  with_verso(() => press(open("poem.txt"), "e\x1bd!\r", "✓  7  Onde canta o Sabiá;!"))
+}
