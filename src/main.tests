@@ -203,3 +203,16 @@ test "whatever fails during a save, the file is the old one or the new one" with
 test "Alt-D in the input box doesn't delete the verse" with scenarios {
   with_verso(() => press(open("poem.txt"), "e\x1bd!\r", "✓  7  Onde canta o Sabiá;!"))
 }
+
+test "no key that's pressed with Alt closes the input box or changes the stanza" with scenarios {
+  with_verso(() => {
+    verso = open("poem.txt")
+    press(verso, "e", "enter done")
+    for key in "abcdefghijklmnopqrstuvwxyz ?\x7f\r".chars {
+      verso.type_text("\x1b{key}")
+      scenarios.wait(1s)
+      shown = screen(verso)
+      expect shown.contains("enter done") and not shown.contains("not saved")
+    }
+  })
+}
