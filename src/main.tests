@@ -172,6 +172,23 @@ test "quitting asks about unsaved changes" with scenarios {
   })
 }
 
+// What the file holds that a run named as it ended.
+fn rescued(verso: HostProcess) -> Text? {
+  output = verso.terminal_output()
+  path = try output.cut_text("the unsaved stanza is in ").1
+  read_file(path.trim().trim_chars("\""))
+}
+
+test "a verse that's still being typed outlives a hangup" with scenarios {
+  with_verso(() => {
+    verso = open("poem.txt")
+    press(verso, "a*Mi/nha *ter/", "*Mi/nha *ter/")
+    verso.signal(:hup)
+    expect verso.wait_for_exit(10s) == 129
+    expect rescued(verso) is some(text) and text.contains("*Mi/nha *ter/")
+  })
+}
+
 test "unsaved changes outlive a hangup or Ctrl-C" with scenarios {
   is_hangup = each(true, false)
   with_verso(() => {
@@ -180,9 +197,7 @@ test "unsaved changes outlive a hangup or Ctrl-C" with scenarios {
     if is_hangup { verso.signal(:hup) } else { verso.type_text("\x03") }
     expect verso.wait_for_exit(10s) == if is_hangup { 129 } else { 130 }
 
-    output = verso.terminal_output()
-    path = output.cut_text("the unsaved stanza is in ").1 else panic("it wasn't kept")
-    expect read_file(path.trim().trim_chars("\"")) is some(text) and text.contains("*can/ta +o")
+    expect rescued(verso) is some(text) and text.contains("*can/ta +o")
     expect read_file("poem.txt") == exile
   })
 }
