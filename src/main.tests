@@ -189,6 +189,31 @@ test "a verse that's still being typed outlives a hangup" with scenarios {
   })
 }
 
+test "however a run is cut short, what was typed is in a file that opens" with scenarios {
+  draft = each("*mar", "ma*r", "= mar", "*mar\n\n*sol/")
+  keys = each("a", "i", "e", "ja")
+  is_signal = each(true, false)
+  with_verso(() => {
+    verso = open("poem.txt")
+    press(verso, keys + draft, "enter done")
+    if is_signal { verso.signal(:term) } else { verso.type_text("\x03") }
+    expect verso.wait_for_exit(10s) == if is_signal { 143 } else { 130 }
+
+    text = rescued(verso) else panic("nothing was kept")
+    expect text.contains("Sa/bi/*á;") and draft.lines().all(row => text.contains(row))
+    write_file("kept.txt", text)
+    quit(open("kept.txt"))
+  })
+}
+
+test "nothing is kept if nothing has changed" with scenarios {
+  with_verso(() => {
+    verso = open("poem.txt")
+    verso.type_text("{each("", "a", "e", "jw")}\x03")
+    expect verso.wait_for_exit(5s) == 130 and rescued(verso) is none
+  })
+}
+
 test "unsaved changes outlive a hangup or Ctrl-C" with scenarios {
   is_hangup = each(true, false)
   with_verso(() => {
