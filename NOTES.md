@@ -52,4 +52,4 @@
 - A stanza or a list of words that can't be read stops the program, which names the line at fault.
 - Saving asks first if something else has changed the file, and `q` asks about unsaved changes.
 - After Ctrl-C or a signal, an unsaved stanza is written beside the remembered words, as
-  `unsaved-….txt`. A verse that's still being typed isn't in it.
+  `unsaved-….txt`. Whatever is still being typed comes last in it, with `#` before each row.

@@ -63,9 +63,7 @@ fn main() -> u8 {
   var app = App.open(places) catch e { return complain(e.message) }
   ending = run_on_screen(edit app, places) catch e { return complain(e.message) }
 
-  if ending is :interrupted and not app.is_saved() {
-    rescue(app.editor.stanza.value.text(), places)
-  }
+  if ending is :interrupted and app.unsaved_text() is some(text) { rescue(text, places) }
 
   app.remember_words(places)
   if app.editor.new_words.value.size() > 0 { return complain(app.notice) }

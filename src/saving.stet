@@ -14,6 +14,21 @@ pub fn App.open(places: Places) -> App {
 
 pub fn App.is_saved(self) -> Bool { @editor.stanza == @saved }
 
+// The text of a stanza's file with all that would be lost if the program ended now, or none if
+// nothing would. A draft may have mistakes, so its rows go at the end as notes.
+pub fn App.unsaved_text(self) -> Text? {
+  draft = @changed_draft() else ""
+  if @is_saved() and draft.is_empty() { return none }
+  @editor.stanza.value.text() + draft.lines().map(row => "# {row}\n").join("")
+}
+
+fn App.changed_draft(self) -> Text? {
+  :typing(draft) = @mode else return none
+  is_untouched =
+    draft.placement is :instead and @editor.row() is some(row) and row.marked() == draft.text
+  if is_untouched { none } else { draft.text }
+}
+
 // Returns whether the stanza was saved.
 pub fn App.save(edit self, places: Places, may_overwrite: Bool = false) -> Bool {
   claim before Places.save_stanza(_, text, _, _) { text == (old self).editor.stanza.value.text() }
