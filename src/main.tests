@@ -70,6 +70,14 @@ test "words are remembered for another stanza, even after a kill" with scenarios
   })
 }
 
+test "learning a word keeps what she wrote in the list by hand" with scenarios {
+  with_verso(() => {
+    write_file(words_file, "*sol (conferir)\nsaudade\n")
+    press(open("new.txt"), "a*mar\r", "0 of 1 fit")
+    expect read_file(words_file) == "*sol (conferir)\nsaudade\n*mar\n"
+  })
+}
+
 test "runs that learn at the same time keep each other's words" with scenarios {
   with_verso(() => {
     (first, second) = (open("a.txt"), open("b.txt"))
