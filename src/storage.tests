@@ -1,0 +1,32 @@
+import system { FakeDisk, FakeLog }
+import ./samples { Scrap, Word }
+import ./verse
+
+with Fs, Disk, FileInfo, FileControl = FakeDisk.new(), Log = FakeLog.new()
+
+test "whatever the list holds, new words are added once and nothing else changes" (
+  lines: List<List<Scrap>>,
+  uses_crlf: Bool,
+  words: List<Word>,
+) {
+  var rows = List<Text>()
+  for scraps in lines {
+    row = scraps.map(scrap => scrap.text).join("")
+    _ = verse.parse(row) catch _ { continue }  // Such a list stops the program.
+    rows.push(row)
+  }
+
+  by_hand = rows.join(if uses_crlf { "\r\n" } else { "\n" })
+  places = Places { stanza: "poem.txt", folder: "verso" }
+  io.make_private_folders("verso")
+  io.save(places.words(), by_hand)
+
+  typed = "*mar " + words.map(word => word.text.replace("+", "").replace("|", "")).join("")
+  places.add_words(Lexicon.parse(typed))
+  saved = io.read_text(places.words())
+  expect saved.starts_with(by_hand)
+  expect places.load_words().fill_in(verse.parse(verse.parse(typed).plain())).marked() == typed
+
+  places.add_words(Lexicon.parse(typed))
+  expect io.read_text(places.words()) == saved
+}
