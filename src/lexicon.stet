@@ -21,6 +21,16 @@ pub fn Lexicon.learn_all(edit self, newer: Lexicon) {
   for key, word in newer.by_key { @by_key[key] = word }
 }
 
+// The words that an older lexicon would gain anything from.
+pub fn Lexicon.changes_to(self, older: Lexicon) -> Lexicon {
+  var changes = self
+  changes.by_key.retain((key, word) => {
+    not (older.by_key.get(key) is some(known) and known.sounds_like(word))
+  })
+
+  changes
+}
+
 pub fn Lexicon.fill_in(self, line: Verse) -> Verse {
   line.filled_in(word => @by_key.get(spelling.key(word)))
 }

@@ -84,7 +84,7 @@ test "runs that learn at the same time keep each other's words" with scenarios {
     first.type_text("a*mar\r")
     second.type_text("a*sol\r")
     for verso in [first, second] { press(verso, "", "0 of 1 fit") }
-    expect read_file(words_file) == "*mar\n*sol\n"
+    expect read_file(words_file) is some(words) and words.lines().sorted() == ["*mar", "*sol"]
   })
 }
 

@@ -62,14 +62,15 @@ fn Places.parse_words(self, contents: [u8]) -> Lexicon {
 
 pub fn Places.load_words(self) -> Lexicon { @parse_words(read_if_present(@words()) else "") }
 
-// Adds to what the file holds now, since another run may have added words of its own.
+// Only adds to what the file holds now, since the poet or another run may have written there.
 pub fn Places.add_words(self, new_words: Lexicon) {
   if new_words.size() == 0 { return }
   io.make_private_folders(@folder) catch e { fail Failure { message: "{e}" } }
   io.update(@words(), contents => {
-    var words = @parse_words(contents else [])
-    words.learn_all(new_words)
-    words.text().into_bytes()
+    held = contents else []
+    added = new_words.changes_to(@parse_words(held)).text()
+    needs_newline = not added.is_empty() and held.last() is some(last) and last != '\n'
+    concat([held, if needs_newline { "\n" } else { "" }, added])
   }) catch io.Error(e) {
     fail Failure { message: "{e}" }
   }
