@@ -409,3 +409,10 @@ test "the screen, a walk and the file agree with a scan by ear" (
     if step.contains("no reading fits") { expect total == 0 }
   }
 }
+
+test "the marks that she gave last outlive reopening, and a comma on another line" {
+  var desk = Desk.new("sau/*da/de\nsau/*da/de")
+  _ = desk.press(retype("sa/u/*da/de"))
+  if each(true, false) { desk.reopen_after("") } else { _ = desk.press("{down}e,\r") }
+  desk.expect_after("aA saudade\re", ["A sa/u/*da/de"])
+}
