@@ -1,0 +1,71 @@
+// Whatever else the poet does, in any of her stanzas, a bare word gets the marks that she gave it
+// last.
+import io
+import system { FakeDisk, FakeLog }
+import ./app { App, Draft }
+import ./editor { Placement }
+import ./model { Small }
+import ./storage { Places }
+
+with Fs, Disk, FileInfo, FileControl = FakeDisk.new(), Log = FakeLog.new()
+
+table Marks | text: Str {
+  usual     | "sau/*da/de"
+  split     | "sa/u/*da/de"
+  mistaken  | "*sau/da/de"
+}
+
+type Step =
+  | add(Marks)
+  | mark_again(row: Small, marks: Marks)
+  | add_comma(row: Small)
+  | delete(row: Small)
+  | open(is_first: Bool)
+
+fn places_of(is_first: Bool) -> Places {
+  stanza: Path = if is_first { "first.txt" } else { "second.txt" }
+  Places { stanza, folder: "verso" }
+}
+
+fn enter(edit app: App, places: Places, placement: Placement, text: Str) {
+  app.mode = :typing(Draft { placement, text })
+  app.finish_typing(places)
+}
+
+// Returns the row's text, or none if the stanza is empty.
+fn choose(edit app: App, row: Small) -> Text? {
+  if app.editor.stanza.rows.is_empty() { return none }
+  app.select(row % app.editor.stanza.rows.size)
+  app.editor.row()?.marked()
+}
+
+test "a bare word gets the marks that she gave it last" (given: (Marks, Marks), steps: List<Step>) {
+  var places = places_of(true), latest = given.1
+  io.save(places.stanza, "{given.0.text}\n{given.1.text}")
+  var app = App.open(places)
+  for step in steps {
+    match step {
+      :add(marks) => {
+        enter(edit app, places, :below, marks.text)
+        latest = marks
+      }
+      :mark_again(row, marks) => if choose(edit app, row) is some(text) {
+        enter(edit app, places, :instead, marks.text)
+        if not text.starts_with(marks.text) { latest = marks }
+      }
+      :add_comma(row) => if choose(edit app, row) is some(text) {
+        enter(edit app, places, :instead, "{text},")
+      }
+      :delete(row) => if choose(edit app, row) is not none { app.editor.delete_row() }
+      :open(is_first) => {
+        expect app.save(places)
+        places = places_of(is_first)
+        app = App.open(places)
+      }
+    }
+
+    enter(edit app, places, :below, "saudade")
+    expect app.editor.row() is some(row) and row.marked() == latest.text
+    app.editor.delete_row()
+  }
+}
