@@ -48,6 +48,8 @@
 - Words are matched whatever their capitals, but not whatever their accents.
 - Words are remembered as soon as a verse is entered or a file is opened, and undo doesn't forget
   them. The latest marks win, and lines that already have marks keep theirs.
+- An edit teaches only the marks that it changes, and a file only those that the program has never seen.
+  But a word that's bare in a file takes that file's own marks first.
 - A stress on a word such as `que` holds only in its own line, as does a fixed join.
 - A stanza or a list of words that can't be read stops the program, which names the line at fault.
 - Saving asks first if something else has changed the file, and `q` asks about unsaved changes.

@@ -38,8 +38,10 @@ pub type Editor {
 pub fn Editor.new(take stanza: Stanza, take words: Lexicon) -> Editor {
   claim result.stanza.value.wording() == (old stanza).wording()
 
-  new_words = stanza.marked_words()
+  own_words = stanza.marked_words()
+  new_words = own_words.without(words)
   words.learn_all(new_words)
+  stanza.fill_in(own_words)
   stanza.fill_in(words)
   var editor = Editor {
     tally: stanza.tally(),
@@ -175,22 +177,30 @@ pub fn Editor.enter(edit self, rows: [Row], placement: Placement) {
   var next = @stanza.value
   at = if placement is :below and not next.rows.is_empty() { @selected + 1 } else { @selected }
   if placement is :instead { _ = next.rows.remove(at) }
-  for offset, row in rows {
-    next.rows.insert(at + offset, Frozen.of(row))
-    if row is :line(line) {
-      @words.edit_value(words => words.learn(line.verse))
-      @new_words.edit_value(words => words.learn(line.verse))
-    }
-  }
+  for offset, row in rows { next.rows.insert(at + offset, Frozen.of(row)) }
+
+  replaced = if placement is :instead { @line() } else { none }
+  learned = newly_marked(rows, replaced)
+  @words.edit_value(words => words.learn_all(learned))
+  @new_words.edit_value(words => words.learn_all(learned))
 
   // Words that were typed bare need their marks before their syllables can be compared.
   next.fill_in(@words.value)
-  if placement is :instead and @line() is some(replaced) {
-    pass_on_pick(replaced, edit next.rows[at..at + rows.size])
-  }
+  if replaced is some(line) { pass_on_pick(line, edit next.rows[at..at + rows.size]) }
 
   @commit(next)
   @select(at)
+}
+
+// Marks that an edited line had already aren't new, and may have been corrected elsewhere since.
+fn newly_marked(rows: [Row], replaced: Line?) -> Lexicon {
+  var typed = Lexicon.new(), earlier = Lexicon.new()
+  for row in rows {
+    if row is :line(line) { typed.learn(line.verse) }
+  }
+
+  if replaced is some(line) { earlier.learn(line.verse) }
+  typed.without(earlier)
 }
 
 // An edited line's pick goes to the first of the new rows that has its syllables and stresses.

@@ -2,7 +2,9 @@
 import ./spelling
 import ./verse { Verse }
 
-pub type Lexicon { by_key: Map<Text, Verse> = Map() }
+// Each way that a word has been marked, the latest last. The earlier ones are kept so that they
+// aren't taken for new when an older stanza is opened.
+pub type Lexicon { by_key: Map<Text, List<Verse>> = Map() }
 
 pub data InvalidEntry { line_number: Int, mistake: verse.Mistake }
 
@@ -10,34 +12,56 @@ pub fn Lexicon.new() -> Lexicon { Lexicon {} }
 
 pub fn Lexicon.size(self) -> Size { @by_key.size }
 
+fn Lexicon.add(edit self, key: Str, take word: Verse) {
+  edit ways = @by_key.get_or_insert(key, [])
+  ways.retain(earlier => not earlier.sounds_like(word))
+  ways.push(word)
+}
+
 // The latest marks win. But a stress on a word such as "que" is meant for its own line only.
 pub fn Lexicon.learn(edit self, line: Verse) {
   for word in line.known_words() {
-    if not spelling.is_unstressed_word(word.plain()) { @by_key[spelling.key(word.plain())] = word }
+    if not spelling.is_unstressed_word(word.plain()) { @add(spelling.key(word.plain()), word) }
   }
 }
 
 pub fn Lexicon.learn_all(edit self, newer: Lexicon) {
-  for key, word in newer.by_key { @by_key[key] = word }
+  for key, ways in newer.by_key {
+    for word in ways { @add(key, word) }
+  }
+}
+
+// Leaves out each way of marking a word that the other lexicon has, however old.
+pub fn Lexicon.without(self, other: Lexicon) -> Lexicon {
+  var rest = Lexicon.new()
+  for key, ways in @by_key {
+    for word in ways {
+      is_known = other.by_key.get(key) is some(known) and known.any(way => way.sounds_like(word))
+      if not is_known { rest.add(key, word) }
+    }
+  }
+
+  rest
 }
 
 // The words that an older lexicon would gain anything from.
 pub fn Lexicon.changes_to(self, older: Lexicon) -> Lexicon {
   var changes = self
-  changes.by_key.retain((key, word) => {
-    not (older.by_key.get(key) is some(known) and known.sounds_like(word))
+  changes.by_key.retain((key, ways) => {
+    known = older.by_key.get(key) else return true
+    known.last_items(ways.size).map(way => way.sounds()) != ways.map(way => way.sounds())
   })
 
   changes
 }
 
 pub fn Lexicon.fill_in(self, line: Verse) -> Verse {
-  line.filled_in(word => @by_key.get(spelling.key(word)))
+  line.filled_in(word => (try @by_key.get(spelling.key(word))).last())
 }
 
 // One marked word on each line.
 pub fn Lexicon.text(self) -> Text {
-  @by_key.keys().sorted().map(key => "{@by_key[key].marked()}\n").join("")
+  @by_key.keys().sorted().flat_map(key => @by_key[key].map(way => "{way.marked()}\n")).join("")
 }
 
 pub fn Lexicon.parse(text: Str) -> Lexicon {
