@@ -39,3 +39,8 @@ test "recalling never alters a word, and what's saved reads back" (scraps: List<
 
   expect Lexicon.parse(lexicon.text()) == lexicon
 }
+
+test "an unstressed part of a compound isn't a word by itself" {
+  expect recalled("bei/ja-*flor", "beija, beija-me, Beija-flor") == "beija, beija-me, Bei/ja-*flor"
+  expect recalled("*guar/da o guar/da-*chu/va", "guarda") == "*guar/da"
+}
