@@ -44,3 +44,31 @@ test "an unstressed part of a compound isn't a word by itself" {
   expect recalled("bei/ja-*flor", "beija, beija-me, Beija-flor") == "beija, beija-me, Bei/ja-*flor"
   expect recalled("*guar/da o guar/da-*chu/va", "guarda") == "*guar/da"
 }
+
+// Words that share their parts, each marked as it's spoken.
+table Relative | marked: Str {
+  beija        | "*bei/ja"
+  beija_me     | "*bei/ja-me"
+  beija_flor   | "bei/ja-*flor"
+  flor         | "*flor"
+  flor_de_lis  | "flor/-de-*lis"
+  bem          | "*bem"
+  bem_te_vi    | "bem/\u{2011}te\u{2011}*vi"
+  ama_lo       | "a/*má-lo"
+  ama_lo_ei    | "a/má-lo-*ei"
+}
+
+fn last_stress(line: Verse) -> Size? {
+  line.syllables.find_last_where(syllable => syllable.stress is :stressed)
+}
+
+test "a recalled word has its own last stress, whatever else was marked" (taught: List<Relative>) {
+  saved = Lexicon.parse(taught.map(word => word.marked).join(" ")).text()
+  for word in Relative.all {
+    spoken = verse.parse(word.marked)
+    filled = Lexicon.parse(saved).fill_in(verse.parse(spoken.plain()))
+    is_recalled = filled.unknown_words().is_empty()
+    if taught.has(word) { expect is_recalled }
+    if is_recalled { expect last_stress(filled) == last_stress(spoken) }
+  }
+}
