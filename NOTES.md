@@ -45,6 +45,7 @@
   `a/d/vo/*ga/do`.
 - `/ * + | ‿` are always marks, so a verse can't use them as punctuation. Nor can it start with `=`.
 - A hyphen separates words, and an apostrophe between letters doesn't.
+- A word with no stress before a hyphen, as in `bei/ja-*flor`, is remembered only for that compound.
 - Words are matched whatever their capitals, but not whatever their accents.
 - Words are remembered as soon as a verse is entered or a file is opened, and undo doesn't forget
   them. The latest marks win, and lines that already have marks keep theirs.

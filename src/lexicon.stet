@@ -1,10 +1,10 @@
 // The words that the poet has marked, so that she needn't mark them again.
 import ./spelling
-import ./verse { Verse }
+import ./verse { Verse, Word }
 
 // Each way that a word has been marked, the latest last. The earlier ones are kept so that they
 // aren't taken for new when an older stanza is opened.
-pub type Lexicon { by_key: Map<Text, List<Verse>> = Map() }
+pub type Lexicon { by_key: Map<Text, List<Word>> = Map() }
 
 pub data InvalidEntry { line_number: Int, mistake: verse.Mistake }
 
@@ -12,16 +12,17 @@ pub fn Lexicon.new() -> Lexicon { Lexicon {} }
 
 pub fn Lexicon.size(self) -> Size { @by_key.size }
 
-fn Lexicon.add(edit self, key: Str, take word: Verse) {
+fn Lexicon.add(edit self, key: Str, take word: Word) {
   edit ways = @by_key.get_or_insert(key, [])
-  ways.retain(earlier => not earlier.sounds_like(word))
+  ways.retain(earlier => earlier.sounds() != word.sounds())
   ways.push(word)
 }
 
 // The latest marks win. But a stress on a word such as "que" is meant for its own line only.
 pub fn Lexicon.learn(edit self, line: Verse) {
   for word in line.known_words() {
-    if not spelling.is_unstressed_word(word.plain()) { @add(spelling.key(word.plain()), word) }
+    letters = word.marks.plain()
+    if not spelling.is_unstressed_word(letters) { @add(spelling.key(letters), word) }
   }
 }
 
@@ -36,7 +37,8 @@ pub fn Lexicon.without(self, other: Lexicon) -> Lexicon {
   var rest = Lexicon.new()
   for key, ways in @by_key {
     for word in ways {
-      is_known = other.by_key.get(key) is some(known) and known.any(way => way.sounds_like(word))
+      is_known =
+        other.by_key.get(key) is some(known) and known.any(way => way.sounds() == word.sounds())
       if not is_known { rest.add(key, word) }
     }
   }
@@ -56,7 +58,10 @@ pub fn Lexicon.changes_to(self, older: Lexicon) -> Lexicon {
 }
 
 pub fn Lexicon.fill_in(self, line: Verse) -> Verse {
-  line.filled_in(word => (try @by_key.get(spelling.key(word))).last())
+  line.filled_in((letters, rest) => {
+    ways = try @by_key.get(spelling.key(letters))
+    ways.last_where(way => way.only_before is none or way.only_before == rest)?.marks
+  })
 }
 
 // One marked word on each line.

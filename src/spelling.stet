@@ -37,6 +37,8 @@ pub fn is_letter(char: Char) -> Bool {
 
 pub fn is_apostrophe(char: Char) -> Bool { char is '\'' | '’' }
 
+pub fn is_hyphen(text: Str) -> Bool { text is "-" | "\u{2010}" | "\u{2011}" }
+
 // In lower case, with no accents or apostrophes.
 fn bare(syllable: Str) -> Text {
   claim result.char_list() == lower_letters(unicode.nfd(syllable).char_list())

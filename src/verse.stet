@@ -63,7 +63,7 @@ pub fn Verse.plain(self) -> Text {
 // capitals and fixed joins.
 pub fn Verse.sounds_like(self, other: Verse) -> Bool { @sounds() == other.sounds() }
 
-pub fn Verse.sounds(self) -> List<(Text, Stress)> {
+fn Verse.sounds(self) -> List<(Text, Stress)> {
   @syllables.map(syllable => (spelling.syllable_key(syllable.letters), syllable.stress))
 }
 

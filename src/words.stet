@@ -1,21 +1,53 @@
 // Carrying a word's marks from one verse to another.
 part of verse
 
-// Each word whose marks are known, as a verse of its own. Fixed joins belong to their line, so they
-// are left out.
-pub fn Verse.known_words(self) -> List<Verse> {
-  var words = List<Verse>()
+// A marked word. If it leans on the stress of a later part of its compound, as in "bei/ja-*flor",
+// its marks hold only before the rest of that compound.
+pub data Word { marks: Verse, only_before: Text? = none }
+
+pub fn Word.sounds(self) -> (List<(Text, Stress)>, Text?) { (@marks.sounds(), @only_before) }
+
+// A text whose only known word is this one.
+pub fn Word.marked(self) -> Text { @marks.marked() + (@only_before else "") }
+
+// Each word whose marks are known. Fixed joins belong to their line, so they are left out.
+pub fn Verse.known_words(self) -> List<Word> {
+  var words = List<Word>()
   for at, syllable in @syllables {
     if syllable.stress is :unknown { continue }
-    if @starts_word(at) { words.push(Verse { syllables: [], tail: "" }) }
-    words[words.size - 1].syllables.push(Syllable { ..syllable, lead: "", fixed: none })
+    if @starts_word(at) {
+      words.push(Word { marks: Verse { syllables: [], tail: "" } })
+    }
+
+    edit word = words[words.size - 1]
+    word.marks.syllables.push(Syllable { ..syllable, lead: "", fixed: none })
+    if @rest_of_compound(at) is some(rest)
+        and word.marks.syllables.all(own => own.stress is :unstressed) {
+      word.only_before = rest
+    }
   }
 
   words
 }
 
-// Gives each unknown word the marks of the word that `recall` finds for it.
-pub fn Verse.filled_in(self, recall: fn(Str) -> Verse?) -> Verse {
+// If a hyphen follows the syllable, the key of all that hyphens join to it, such as "-de-lis".
+fn Verse.rest_of_compound(self, at: Size) -> Text? {
+  var rest = ""
+  for syllable in @syllables[at + 1..] {
+    if spelling.is_hyphen(syllable.lead) {
+      rest.add("-")
+    } else if rest.is_empty() or not syllable.lead.is_empty() {
+      break
+    }
+
+    rest.add(syllable.letters)
+  }
+
+  if rest.is_empty() { none } else { spelling.key(rest) }
+}
+
+// Gives each unknown word the marks that `recall` finds for it and the rest of its compound.
+pub fn Verse.filled_in(self, recall: fn(Str, Text?) -> Verse?) -> Verse {
   claim result.wording() == @wording()
 
   var syllables = List<Syllable>()
@@ -23,7 +55,7 @@ pub fn Verse.filled_in(self, recall: fn(Str) -> Verse?) -> Verse {
     invariant spelled(syllables) == spelled(@syllables[..at])
 
     if syllable.stress is :unknown
-        and recall(syllable.letters) is some(pattern)
+        and recall(syllable.letters, @rest_of_compound(at)) is some(pattern)
         and cut_like(syllable, pattern) is some(pieces) {
       syllables.append(pieces)
     } else {
