@@ -79,3 +79,11 @@ test "a marked reading shows its count, and keeps the words" (words: List<Word>)
   expect text.replace("/", "").replace("‿", "").replace("(", "").replace(")", "")
     == line.verse.plain()
 }
+
+test "an acute accent that's typed for an apostrophe adds no syllable" {
+  expect scanned("*Go/ta *d´á/gua no *mar") == "too short 6: Go/ta /d´á/gua /no /mar"
+}
+
+test "an emoji isn't a word to be marked" {
+  expect scanned("*Mi/nha *ter/ra *tem pal/*mei/ras ❤\u{fe0f}").starts_with("fits 7")
+}
