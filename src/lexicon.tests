@@ -72,3 +72,16 @@ test "a recalled word has its own last stress, whatever else was marked" (taught
     if is_recalled { expect last_stress(filled) == last_stress(spoken) }
   }
 }
+
+test "every kind of apostrophe is read and recalled alike" (scraps: List<Scrap>) {
+  sign = each("’", "‘", "´", "`")
+  var typed = "*d'á/gua "
+  for scrap in scraps {
+    line = verse.parse(typed + scrap.text) catch _ { continue }
+    typed += scrap.text
+    other = verse.parse(typed.replace("'", sign))
+    expect other.sounds_like(line)
+    for at in 0..line.syllables.size { expect other.is_junction(at) == line.is_junction(at) }
+    expect recalled(typed, other.plain()) == recalled(typed, line.plain()).replace("'", sign)
+  }
+}

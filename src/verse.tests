@@ -57,5 +57,8 @@ test "whatever is accepted keeps its words, and reads back from its marks" (scra
     expect verse.plain()
       == typed.replace("/", "").replace("*", "").replace("+", "").replace("|", "")
     expect parse(verse.marked()) == verse
+    for syllable in verse.syllables {
+      expect syllable.letters.chars.any(char => unicode.is_letter(char) or unicode.is_digit(char))
+    }
   }
 }
