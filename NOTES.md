@@ -44,7 +44,8 @@
 - A syllable that has a consonant between two vowels is refused. One with no vowel is allowed, as in
   `a/d/vo/*ga/do`.
 - `/ * + | ‿` are always marks, so a verse can't use them as punctuation. Nor can it start with `=`.
-- A hyphen separates words, and an apostrophe between letters doesn't.
+- A hyphen separates words, and an apostrophe between letters doesn't. ´, ‘ and a backtick are
+  apostrophes too, unless `*`, `+` or `|` comes next.
 - A word with no stress before a hyphen, as in `bei/ja-*flor`, is remembered only for that compound.
 - Words are matched whatever their capitals, but not whatever their accents.
 - Words are remembered as soon as a verse is entered or a file is opened, and undo doesn't forget

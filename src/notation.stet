@@ -24,7 +24,7 @@ pub const tie = '‿'
 fn is_mark(char: Char) -> Bool { char is '/' | '*' | '+' | '|' or char == tie }
 
 // One of the poet's own characters, and the marks that were typed before it.
-type Glyph { marks: Text, char: Char }
+type Glyph { marks: Text, char: Char, is_letter: Bool }
 
 spec fn codes(glyphs: [Glyph]) -> [Int] { glyphs.map(glyph => Int(glyph.char)) }
 
@@ -38,24 +38,39 @@ fn glyphs_of(typed: Str) -> (List<Glyph>, Text) {
     if is_mark(char) {
       marks.push_char(if char == tie { '+' } else { char })
     } else {
-      glyphs.push(Glyph { marks: replace(edit marks, ""), char })
+      // An accent belongs to what it follows, which may be a sign or an emoji.
+      is_letter = if spelling.is_accent(char) {
+        glyphs.last()?.is_letter else false
+      } else {
+        spelling.is_letter(char)
+      }
+
+      glyphs.push(Glyph { marks: replace(edit marks, ""), char, is_letter })
     }
   }
 
   (glyphs, marks)
 }
 
-fn is_letter_at(glyphs: [Glyph], at: Int) -> Bool {
-  glyphs.get(at) is some(glyph) and spelling.is_letter(glyph.char)
-}
+fn is_letter_at(glyphs: [Glyph], at: Int) -> Bool { glyphs.get(at)?.is_letter else false }
 
 // An apostrophe between letters is part of the word, as in "d'água". Any other is a quote.
 fn is_in_word(glyphs: [Glyph], at: Int) -> Bool {
   if glyphs.get(at) is some(glyph) and spelling.is_apostrophe(glyph.char) {
-    return is_letter_at(glyphs, at - 1) and is_letter_at(glyphs, at + 1)
+    next = glyphs.get(at + 1) else return false
+
+    // Older stanzas have words that are marked apart there, as in *minh´*al/ma.
+    opens_word = next.marks != "" and not next.marks.starts_with("/")
+    if opens_word and spelling.is_makeshift_apostrophe(glyph.char) { return false }
+    return is_letter_at(glyphs, at - 1) and next.is_letter
   }
 
   is_letter_at(glyphs, at)
+}
+
+// Older files have an accent with no letter as an unstressed word. Its closing / is passed over.
+fn closes_lone_accent(glyphs: [Glyph], at: Int, marks: Str) -> Bool {
+  marks == "/" and glyphs.get(at - 1) is some(glyph) and spelling.is_accent(glyph.char)
 }
 
 // Begins a syllable, given the marks that follow its break.
@@ -113,7 +128,7 @@ fn cut_at_marks(typed: Str) -> (List<Syllable>, Text) {
     if not is_in_word(glyphs, at) {
       if was_in_word {
         close_word(edit syllables, marks)
-      } else if marks != "" {
+      } else if marks != "" and not closes_lone_accent(glyphs, at, marks) {
         fail Mistake.misplaced_mark(marks)
       }
 
@@ -142,6 +157,10 @@ pub fn parse(typed: Str) -> Verse {
 
   (syllables, tail) = cut_at_marks(typed)
   for syllable in syllables {
+    if not syllable.letters.chars.any(char => spelling.is_letter(char)) {
+      fail Mistake.misplaced_mark("/")
+    }
+
     if syllable.stress is not :unknown and spelling.needs_break(syllable.letters) {
       fail Mistake.missing_break(syllable.letters)
     }

@@ -13,7 +13,14 @@ const unstressed_words: Set<Text> = Set.of(
 )
 
 // The form in which words are compared. It keeps accents, since "sabia" isn't "sabiá".
-pub fn key(word: Str) -> Text { unicode.nfc(unicode.lower_simple(word)).replace("’", "'") }
+pub fn key(word: Str) -> Text {
+  var text = ""
+  for char in unicode.nfc(unicode.lower_simple(word)).chars {
+    text.push_char(if is_apostrophe(char) { '\'' } else { char })
+  }
+
+  text
+}
 
 // The form in which syllables are compared. It leaves out spaces and punctuation too.
 pub fn syllable_key(syllable: Str) -> Text {
@@ -35,7 +42,10 @@ pub fn is_letter(char: Char) -> Bool {
   unicode.is_letter(char) or unicode.is_digit(char) or is_accent(char)
 }
 
-pub fn is_apostrophe(char: Char) -> Bool { char is '\'' | '’' }
+pub fn is_apostrophe(char: Char) -> Bool { char is '\'' | '’' or is_makeshift_apostrophe(char) }
+
+// What a Portuguese keyboard or a word processor often gives for an apostrophe.
+pub fn is_makeshift_apostrophe(char: Char) -> Bool { char is '´' | '`' | '‘' }
 
 pub fn is_hyphen(text: Str) -> Bool { text is "-" | "\u{2010}" | "\u{2011}" }
 
@@ -128,6 +138,8 @@ spec fn is_vowel(letter: u8?) -> Bool { letter is some('a' | 'e' | 'i' | 'o' | '
 
 spec fn lower_letters(chars: [Char]) -> [Char] {
   chars
-    .filter(char => unicode.category(char) is not :nonspacing_mark and char is not '\'' | '’')
+    .filter(char => {
+      unicode.category(char) is not :nonspacing_mark and char is not '\'' | '’' | '´' | '`' | '‘'
+    })
     .map(char => unicode.lower_char(char))
 }

@@ -25,6 +25,10 @@ test "a bare word is unknown, unless it's a common unstressed one" {
   expect parse("em 1930, o sertão").unknown_words() == ["1930", "sertão"]
 }
 
+test "what she had to write around a makeshift apostrophe or an emoji still opens" {
+  expect letters_of("*minh´*al/ma ❤\u{fe0f}/") == ["minh", "al", "ma"]
+}
+
 test "a tie is read as a fixed join" { expect parse("de ‿a/*mor").marked() == "de +a/*mor" }
 
 test "a mark out of place is refused" {
@@ -38,6 +42,7 @@ test "a mark out of place is refused" {
     "a*",
     "*",
     "d'*á/gua",
+    "É/'/e",
     "a/\u{301}",
   )
   expect parse(typed) fails :misplaced_mark(_)
