@@ -48,6 +48,11 @@ test "in an older file, a pick is a reading that the preferences wouldn't give" 
   expect resaved(start + other) == "{start}{other}= picked\n"
 }
 
+test "a preference that's changed by hand makes no pick" {
+  edited = "= unstressed + unstressed: rather separate\n{resaved(peacock)}"
+  expect resaved(edited).ends_with(peacock + reading_b)
+}
+
 test "a pick lasts through a hand edit of punctuation, spacing, capitals or fixed joins" {
   expect resaved("(DE  |um) pa/*vão, mis/te/ri/*o/so!\n{reading_b}= picked\n")
     .ends_with("= fits 7: (DE  /um) /pa/vão, /mis/te/ri‿o/(so)!\n= picked\n")
