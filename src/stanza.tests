@@ -119,3 +119,19 @@ test "a stanza reads back as it was saved" (
 
   expect Stanza.parse(stanza.text()) == stanza
 }
+
+type ShortVerse = List<Word> where 2 <= it.size <= 6
+
+test "no hand edit of the preferences or the joins makes a pick" (
+  verses: List<ShortVerse>,
+  habits: List<(Kind, Habit)>,
+  frees_joins: Bool,
+) {
+  var text = resaved(verses.map(words => words.map(word => word.text).join("")).join("\n"))
+  if frees_joins { text = text.replace("+*", "*").replace("|", "") }
+  for (kind, habit) in habits { text.add("= {kind.title}: {habit.title}\n") }
+  for length in 1..=12 {
+    edited = Stanza.parse("{text}= syllables: {length}")
+    expect edited.rows.all(row => row.value is :line(line) and line.picked is none)
+  }
+}
