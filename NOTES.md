@@ -10,9 +10,6 @@
   join or puts the preference or the length back. But it isn't saved, so quitting forgets it.
 - Does a pick still fit if a fixed join or an "always" goes against it only after the last stress?
   Taken as yes: that one junction gives way, and the rest of the pick stays.
-- Can a saved reading with no `= picked` be a pick? Taken as yes, if it fits and isn't the one that the
-  file's preferences give, since older files keep their picks that way. So if she changes a preference
-  or frees a join by hand in the file, a reading there that still fits can become a pick.
 
 ## Rules that must always hold
 1. A line is said to fit only when the reading that I'm shown has exactly the count that I asked for.
@@ -36,6 +33,8 @@
 - Readings that differ only after the last stress are listed as one.
 - If an edit pastes several rows, the pick goes to the first that has its syllables and stresses. A
   changed accent is a changed syllable.
+- In a file with no `= format: 2`, a reading is also a pick if it fits and isn't the one that the file's
+  preferences give, since the oldest files keep their picks that way. A save adds that line.
 - A saved reading shows only the last stress, so a pick outlasts a hand edit of an earlier one.
 - A verse that's retyped bare, on the screen or in the file, keeps its pick if the remembered words give
   it the same syllables and stresses.

@@ -52,6 +52,7 @@ test "a stanza is saved with its reading, and comes back with its joins" with sc
     press(verso, "w", "Saved")
     quit(verso)
     expect read_file("poem.txt") == """
+      = format: 2
       = syllables: 7
       *On/de *can/ta |o Sa/bi/*á;
       = fits 7: On/de /can/ta /o /Sa/bi‿á;
@@ -243,7 +244,7 @@ test "whatever fails during a save, the file is the old one or the new one" with
       scenarios.wait(5s)
     })
 
-    saved = "= syllables: 7\n*On/de *can/ta +o Sa/bi/*á;\n= fits 7: On/de /can/ta ‿o /Sa/bi/á;\n"
+    saved = "= format: 2\n= syllables: 7\n*On/de *can/ta +o Sa/bi/*á;\n= fits 7: On/de /can/ta ‿o /Sa/bi/á;\n"
     expect read_file("poem.txt") is some(text) and (text == exile or text == saved)
   })
 }

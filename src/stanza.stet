@@ -1,5 +1,6 @@
 // A stanza, or several, and the text file that holds them:
 //
+//     = format: 2
 //     = syllables: 7
 //     # Canção do exílio
 //     *On/de *can/ta +o Sa/bi/*á;
@@ -21,6 +22,9 @@ pub data Stanza { wishes: Preferences = Preferences.new(), rows: List<Frozen<Row
 
 pub data InvalidRow { reason: Text }
 pub data InvalidFile { line_number: Int, reason: Text }
+
+// A file that has this line says which of its readings were picked. An older one may not.
+const format_line = "= format: 2"
 
 // What the file says below a verse.
 type SavedReading { text: Text, is_picked: Bool = false }
@@ -105,7 +109,7 @@ pub fn Stanza.text(self) -> Text {
 }
 
 fn header(wishes: Preferences) -> Text {
-  var text = "= syllables: {wishes.length}\n"
+  var text = "{format_line}\n= syllables: {wishes.length}\n"
   for kind in Kind.all {
     habit = wishes.habit(kind)
     if habit != kind.usual { text.add("= {kind.title}: {habit.title}\n") }
@@ -145,8 +149,13 @@ fn reading_text(line: Line, found: Scansion) -> Text {
 }
 
 pub fn Stanza.parse(text: Str, remembered: Lexicon = Lexicon.new()) -> Stanza {
-  var stanza = Stanza {}, saved_readings = Map<Int, SavedReading>()
+  var stanza = Stanza {}, saved_readings = Map<Int, SavedReading>(), is_older = true
   for index, typed in text.trim_prefix("\u{feff}").lines() {
+    if typed.trim_end() == format_line {
+      is_older = false
+      continue
+    }
+
     stanza.read_row(typed, edit saved_readings) catch e {
       fail InvalidFile { line_number: index + 1, reason: e.reason }
     }
@@ -156,6 +165,7 @@ pub fn Stanza.parse(text: Str, remembered: Lexicon = Lexicon.new()) -> Stanza {
 
   // This waits until every preference has been read.
   for at, saved in saved_readings {
+    if not saved.is_picked and not is_older { continue }
     :line(line) = stanza.rows[at].value else panic("a reading is kept only for a verse")
     picked = picked_reading(line, saved, stanza.wishes) else continue
     stanza.rows[at] = Frozen.of(Row.line(Line { verse: copy line.verse, picked }))

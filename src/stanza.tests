@@ -6,6 +6,7 @@ test "each verse is saved with its reading below it" {
   expect resaved(
     "\u{feff}# Canção 1/2\r\n*On/de *can/ta +o Sa/bi/*á;\r\n\r\n*Mi/nha *ter/ra\r\npalmeiras"
   ) == """
+    = format: 2
     = syllables: 7
     # Canção 1/2
     *On/de *can/ta +o Sa/bi/*á;
@@ -34,7 +35,7 @@ const reading_a = "= fits 7: De ‿um /pa/vão /mis/te/ri/o/(so)\n"
 const reading_b = "= fits 7: De /um /pa/vão /mis/te/ri‿o/(so)\n"
 
 test "a pick is saved as one, whichever reading it is" {
-  text = "= syllables: 7\n{peacock}{each(reading_a, reading_b)}= picked\n"
+  text = "= format: 2\n= syllables: 7\n{peacock}{each(reading_a, reading_b)}= picked\n"
   expect resaved(text) == text
 }
 
@@ -44,8 +45,8 @@ test "in an older file, a pick is a reading that the preferences wouldn't give" 
     ("= unstressed + unstressed: rather separate\n", reading_b, reading_a),
   )
   start = "= syllables: 7\n{wish}{peacock}"
-  expect resaved(start + preferred) == start + preferred
-  expect resaved(start + other) == "{start}{other}= picked\n"
+  expect resaved(start + preferred) == "= format: 2\n{start}{preferred}"
+  expect resaved(start + other) == "= format: 2\n{start}{other}= picked\n"
 }
 
 test "a preference that's changed by hand makes no pick" {

@@ -319,9 +319,9 @@ test "odd characters come through typing, pasting, editing and reopening" {
   // The Tab key isn't text, so a tab can only be pasted.
   is_pasted = odd == "\t" or each(false, true)
   desk.reopen_after(if is_pasted { "a\x1b[200~{typed}\x1b[201~\r" } else { "a{typed}\r" })
-  expect desk.app.file_text is some(text) and text.lines()[1] == typed
+  expect desk.app.file_text is some(text) and text.lines()[2] == typed
   desk.reopen_after("e!\r")
-  expect desk.app.file_text is some(text) and text.lines()[1] == "{typed}!"
+  expect desk.app.file_text is some(text) and text.lines()[2] == "{typed}!"
 }
 
 test "odd characters in a file come through an edit" {
@@ -330,7 +330,7 @@ test "odd characters in a file come through an edit" {
   var desk = Desk.new(typed)
   added = each("", "!")
   desk.reopen_after("e{added}\r")
-  expect desk.app.file_text is some(text) and text.lines()[1] == typed + added
+  expect desk.app.file_text is some(text) and text.lines()[2] == typed + added
 }
 
 // The rows inside the panel with this title.
