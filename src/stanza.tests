@@ -92,6 +92,8 @@ test "a line that a save would lose is refused" {
   expect Stanza.parse("*mar\n= too short 1: mar\n{row}") fails InvalidFile { line_number: 3, .. }
 }
 
+expect Stanza.parse("*mar\n= too short, try oceano") fails InvalidFile { line_number: 2, .. }
+
 type Pick = nothing | best | another
 
 test "a stanza reads back as it was saved" (
