@@ -197,7 +197,7 @@ fn Stanza.read_row(edit self, typed: Str, edit saved_readings: Map<Int, SavedRea
   }
 
   (name, value) = entry.cut_text(": ")
-  if not Verdict.all.any(verdict => name.starts_with(verdict.title)) {
+  if not is_verdict(entry) {
     return read_preference(edit @wishes, name, (value else "").trim())
   }
 
@@ -207,6 +207,14 @@ fn Stanza.read_row(edit self, typed: Str, edit saved_readings: Map<Int, SavedRea
   }
 
   saved_readings[at] = SavedReading { text: value else "" }
+}
+
+// Whether an entry has the form that `reading_text` gives it. The next save replaces such a line.
+fn is_verdict(entry: Str) -> Bool {
+  Verdict.all.any(verdict => {
+    rest = entry.strip_prefix(verdict.title) else return false
+    if verdict.has_count() { rest.cut(':').0.trim().to_int() is not none } else { rest.is_blank() }
+  })
 }
 
 fn read_preference(edit wishes: Preferences, name: Str, value: Str) {
