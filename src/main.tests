@@ -148,6 +148,14 @@ test "a file with a mistake is named, and left alone" with scenarios {
   })
 }
 
+test "the list of words can't be opened as a stanza" with scenarios {
+  with_verso(() => {
+    write_file(words_file, "*mar\n")
+    result = run_command(each(words_file, "./{words_file}"))
+    expect result.exit_code == 1 and result.stderr.contains("is the list of remembered words")
+  })
+}
+
 test "Ctrl-C isn't a success" with scenarios {
   with_verso(() => {
     verso = open("poem.txt")
