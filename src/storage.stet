@@ -26,6 +26,11 @@ fn read_if_present(path: Path) -> Text? {
 // Also returns the file's text. A missing file is an empty stanza.
 pub fn Places.load_stanza(self, words: Lexicon) -> (Stanza, Text?) {
   text = read_if_present(@stanza)
+  is_word_list = io.is_same_file(@stanza, @words()) catch e { fail Failure { message: "{e}" } }
+  if is_word_list {
+    fail Failure { message: "{@stanza.display()} is the list of remembered words, not a stanza" }
+  }
+
   loaded = Stanza.parse(text else "", words) catch e {
     fail Failure { message: "{@stanza.display()}, line {e.line_number}: {e.reason}" }
   }
