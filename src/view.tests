@@ -416,3 +416,8 @@ test "the marks that she gave last outlive reopening, and a comma on another lin
   if each(true, false) { desk.reopen_after("") } else { _ = desk.press("{down}e,\r") }
   desk.expect_after("aA saudade\re", ["A sa/u/*da/de"])
 }
+
+test "a junction that she picked isn't blamed on the count" {
+  var desk = Desk.new(peacock)
+  desk.expect_after("n", ["\"De\" and \"um\": separated as you picked"])
+}
