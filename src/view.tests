@@ -421,3 +421,15 @@ test "a junction that she picked isn't blamed on the count" {
   var desk = Desk.new(peacock)
   desk.expect_after("n", ["\"De\" and \"um\": separated as you picked"])
 }
+
+test "a free junction is put down to a pick exactly when the line shows one" (presses: List<Keys>) {
+  var desk = Desk.new(peacock)
+  _ = desk.press(each("", "n", "{" ".repeat(9)}\r"))
+  for keys in presses {
+    screen = desk.press(keys.bytes)
+    if desk.app.mode is :browsing and not screen.contains("by your ear") {
+      expect screen.contains("as you picked")
+        == desk.app.editor.stanza.value.text().contains("= picked")
+    }
+  }
+}
