@@ -74,7 +74,7 @@ fn line_details(line: Line, wishes: Preferences, junction: Size?) {
   if not found.verdict.has_count() {
     ui.label("Press e. Put / between syllables and * before a stress: pal/*mei/ras, *mar")
   } else if junction is some(at) {
-    ui.label(junction_text(line, found.reading[at], at, wishes))
+    ui.label(junction_text(line, found.reading[at], at, wishes, found.is_picked))
   } else {
     ui.label("No vowels meet in this line.", style: muted)
   }
@@ -90,12 +90,20 @@ fn verdict_text(line: Line, found: Scansion, length: Int) -> Text {
   }
 }
 
-fn junction_text(line: Line, choice: Choice, at: Size, wishes: Preferences) -> Text {
+fn junction_text(
+  line: Line,
+  choice: Choice,
+  at: Size,
+  wishes: Preferences,
+  is_picked: Bool = false,
+) -> Text {
   kind = kind_at(line.verse, at) else panic("the cursor rests only on junctions")
   reason = if line.verse.syllables[at].fixed is not none {
     "by your ear"
   } else if at >= counted_syllables(line.verse) {
     "past the last stress"
+  } else if is_picked {
+    "as you picked"
   } else if choice == wishes.habit(kind).rule.first {
     "as you prefer"
   } else {
