@@ -126,6 +126,17 @@ pub fn Editor.fix(edit self, choice: Choice?) {
       and syllable.fixed == choice
   }
 
+  // Every other join that she has fixed stays, in this line and in the rest.
+  claim @selected == old @selected and @stanza.rows.size == old @stanza.rows.size
+  claim every at, row in old @stanza.rows { at == @selected or @stanza.rows[at] == row }
+  claim if (old self).line() is some(was) {
+    @line() is some(line)
+      and line.verse.syllables.size == was.verse.syllables.size
+      and every at, syllable in was.verse.syllables {
+        old @junction == at or line.verse.syllables[at] == syllable
+      }
+  }
+
   at = @junction else return
   var line = @line() else panic("only a verse has a junction")
   line.verse.fix(at, choice)  // allow(slow-guard): it reads two syllables, once for each key.

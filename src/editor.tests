@@ -1,3 +1,5 @@
+import ./samples { Word }
+
 fn editor_of(text: Str) -> Editor { Editor.new(Stanza.parse(text), Lexicon.new()) }
 fn Editor.marked(self) -> List<Text> { @stanza.rows.map(row => row.value.marked()) }
 
@@ -68,4 +70,12 @@ test "rows can be deleted until there are none" {
   expect editor.marked() == ["*mar"] and editor.selected == 0
   for _ in 0..2 { editor.delete_row() }
   expect editor.row() is none and editor.tally == (0, 0)
+}
+
+test "joins that are fixed between bare words stay when the words are marked" (words: List<Word>) {
+  // A join inside a word can't be written without its break.
+  marked = ("*mar " + words.map(word => word.text).join("")).replace("/+", "/").replace("/|", "/")
+  var editor = editor_of(marked.replace("/", "").replace("*", ""))
+  editor.enter([Row.parse(marked.replace("+", "").replace("|", ""))], :below)
+  expect editor.marked()[0] == marked
 }

@@ -129,6 +129,8 @@ test "a full disk is reported, and nothing is lost" with scenarios {
     set_disk_fault(:full)
     press(verso, "a*mar\r", "The new words aren't saved")
     press(verso, "w", "Not saved:")
+    press(verso, "q", "Save the stanza before you go?")
+    press(verso, "y", "Not saved:")
     expect read_file("poem.txt") == exile
 
     set_disk_fault(:ok)

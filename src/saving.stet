@@ -34,6 +34,10 @@ pub fn App.save(edit self, places: Places, may_overwrite: Bool = false) -> Bool 
   claim before Places.save_stanza(_, text, _, _) { text == (old self).editor.stanza.value.text() }
   claim if result { Places.save_stanza returned _ }
 
+  // A save that fails never makes the stanza look saved, so quitting still asks.
+  claim @editor.stanza == old @editor.stanza
+  claim @saved == if result { @editor.stanza } else { old @saved }
+
   @mode = :browsing
   text = @editor.stanza.value.text()
   places.save_stanza(text, @file_text, may_overwrite) catch e {

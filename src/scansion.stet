@@ -53,6 +53,8 @@ pub fn Line.scan(self, wishes: Preferences) -> Scansion {
 
   // The verdict is about the reading that's shown, and is never a guess about an unknown word.
   claim (result.verdict is :fits) == (is_marked(@verse) and result.count == wishes.length)
+  claim (result.verdict is :needs_marks) == not is_marked(@verse)
+  claim (result.verdict is :needs_stress) == (is_marked(@verse) and counted_syllables(@verse) == 0)
   claim if result.verdict is :too_long { result.count > wishes.length }
   claim if result.verdict is :too_short { result.count < wishes.length }
 
