@@ -10,6 +10,16 @@
   join or puts the preference or the length back. But it isn't saved, so quitting forgets it.
 - Does a pick still fit if a fixed join or an "always" goes against it only after the last stress?
   Taken as yes: that one junction gives way, and the rest of the pick stays.
+- Should a key give up any pick? Today only going back with `p` does. So a pick of a line's only reading
+  stays until she undoes it or changes a syllable.
+- Should a numeral be refused until she spells it out? Taken as no: her marks stand. So `*10` is rightly
+  one syllable, but so is `*1930`. A sign such as `&` or `½` is punctuation, and isn't counted.
+- Is a bare `um` or `que` that ends a line stressed? Taken as no, so "Minha terra só tem um" counts six
+  until she writes `*um`. The program could ask for the mark instead.
+- Should invisible characters in pasted text be understood? Today each is kept and separates words. So a
+  soft hyphen makes "nome" into "no" and "me", and a line separator (U+2028) starts no new verse.
+- Must a line that's wider than the screen be shown whole? Taken as no: the spread-out line scrolls with
+  the junction or the walk, a listed reading is cut off, and the file has all of it.
 
 ## Rules that must always hold
 1. A line is said to fit only when the reading that I'm shown has exactly the count that I asked for.
@@ -38,10 +48,10 @@
 - A saved reading shows only the last stress, so a pick outlasts a hand edit of an earlier one.
 - A verse that's retyped bare, on the screen or in the file, keeps its pick if the remembered words give
   it the same syllables and stresses.
-- Breaks and stresses are never guessed. A line with an unknown word or a numeral gets no count, and
-  a word with breaks but no `*` is unstressed.
+- Breaks and stresses are never guessed. A line with an unmarked word or numeral that isn't remembered
+  gets no count, and a word with breaks but no `*` is unstressed.
 - A syllable that has a consonant between two vowels is refused. One with no vowel is allowed, as in
-  `a/d/vo/*ga/do`.
+  `a/d/vo/*ga/do`, but it needs a letter or a digit.
 - `/ * + | ‿` are always marks, so a verse can't use them as punctuation. Nor can it start with `=`.
 - A hyphen separates words, and an apostrophe between letters doesn't. ´, ‘ and a backtick are
   apostrophes too, unless `*`, `+` or `|` comes next.
@@ -53,6 +63,7 @@
   But a word that's bare in a file takes that file's own marks first.
 - A stress on a word such as `que` holds only in its own line, as does a fixed join.
 - A stanza or a list of words that can't be read stops the program, which names the line at fault.
+  The list of words can't be opened as a stanza.
 - Saving asks first if something else has changed the file, and `q` asks about unsaved changes.
 - After Ctrl-C or a signal, an unsaved stanza is written beside the remembered words, as
   `unsaved-….txt`. Whatever is still being typed comes last in it, with `#` before each row.
