@@ -1,15 +1,6 @@
 # Notes
 
 ## Open questions about the spec
-- Does "separating neighboring vowels" include splitting a diphthong that she marked as one syllable
-  (diérese)? Taken as no: her breaks stand. To allow it she marks the break, as in `sa/u/*da/de`.
-- How many vowels may merge in a row? The spec sets no limit, so each meeting of two vowels is
-  decided by itself. She can fix one apart where a long run offends her ear.
-- Is the length always seven? It starts at seven, and each file can have another.
-- Is a pick gone once it stops fitting? Taken as no: it waits unseen, and shows again if she frees the
-  join or puts the preference or the length back. But it isn't saved, so quitting forgets it.
-- Does a pick still fit if a fixed join or an "always" goes against it only after the last stress?
-  Taken as yes: that one junction gives way, and the rest of the pick stays.
 - Should a key give up any pick? Today only going back with `p` does. So a pick of a line's only reading
   stays until she undoes it or changes a syllable.
 - Should a numeral be refused until she spells it out? Taken as no: her marks stand. So `*10` is rightly
@@ -18,8 +9,6 @@
   until she writes `*um`. The program could ask for the mark instead.
 - Should invisible characters in pasted text be understood? Today each is kept and separates words. So a
   soft hyphen makes "nome" into "no" and "me", and a line separator (U+2028) starts no new verse.
-- Must a line that's wider than the screen be shown whole? Taken as no: the spread-out line scrolls with
-  the junction or the walk, a listed reading is cut off, and the file has all of it.
 
 ## Rules that must always hold
 1. A line is said to fit only when the reading that I'm shown has exactly the count that I asked for.
@@ -36,11 +25,18 @@
 ## Other rules
 - Vowels meet when a syllable ends in a vowel and the next starts with one. An h is silent, `com` may
   merge as in "co'a", and punctuation doesn't stop a join.
+- Her breaks stand, so she marks a diérese herself, as in `sa/u/*da/de`.
+- Any number of vowels may merge in a row.
+- Each file has its own length, which starts at seven.
 - By default an unstressed vowel would rather join the next word's, a diphthong such as that of "meu"
   never joins what follows, and every other junction would rather stay separate.
 - When the count fails, the latest junction that can change is the first to give way.
 - A line that can't fit shows its nearest reading, and says by how much it misses.
 - Readings that differ only after the last stress are listed as one.
+- A listed reading that's too wide for the screen is cut off. The spread-out line scrolls with the
+  junction or the walk, and the file has all of it.
+- A pick that stops fitting waits unseen, and shows again once it fits. A waiting pick isn't saved.
+- A fixed join or an "always" after the last stress changes only its own junction of a pick.
 - If an edit pastes several rows, the pick goes to the first that has its syllables and stresses. A
   changed accent is a changed syllable.
 - In a file with no `= format: 2`, a reading is also a pick if it fits and isn't the one that the file's
