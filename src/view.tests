@@ -433,3 +433,31 @@ test "a free junction is put down to a pick exactly when the line shows one" (pr
     }
   }
 }
+
+// Saves the stanza after these keys, and returns the file's lines below the format and the length.
+fn Desk.saved_after(edit self, keys: Str) -> List<Text> {
+  @expect_after("{keys}w", ["Saved"])
+  text = @app.file_text else panic("it wasn't saved")
+  text.lines()[2..].map(line => "{line}")
+}
+
+test "a line that ends in a bare um has no count until she stresses it" {
+  typed = "*Mi/nha *ter/ra *já *só *tem um."
+  var desk = Desk.new("")
+  expect desk.saved_after("a{typed}\r") == [typed, "= needs a stress"]
+  desk.expect_after("", ["?     Minha terra", "\"um\"", "Put * before", "um/", "0 of 1 fit"])
+  expect desk.saved_after(retype(typed.replace("um", "*um")))[1]
+    == "= too long 8: Mi/nha /ter/ra /já /só /tem /um."
+}
+
+test "a last word whose * was forgotten needs a stress, but a pronoun after a hyphen doesn't" {
+  (typed, verdict, shown) = each(
+    ("*Mi/nha *ter/ra *tem um *bom pal/mei/ral", "= needs a stress", "\"palmeiral\""),
+    ("*Mi/nha *ter/ra *tem *guar/da-chu/va", "= needs a stress", "\"chuva\""),
+    ("*Eu *não *sei *co/mo di/zer-te", "= needs a stress", "di/zer/"),
+    ("*Eu *não *sei *co/mo di/*zer-te", "= fits 7: Eu /não /sei /co/mo /di/zer-/(te)", "Fits: 7"),
+  )
+  var desk = Desk.new(typed)
+  expect desk.saved_after("") == [typed, verdict]
+  desk.expect_after("", [shown])
+}
