@@ -1,0 +1,49 @@
+// A line gets no count while some of what the poet would say aloud might be left out of it.
+import ./editor { Editor }
+import ./lexicon { Lexicon }
+import ./samples { Word }
+import ./stanza { Stanza }
+
+// The lines that are saved for a verse, after it's opened with this list of words.
+fn saved(typed: Str, words: Str = "") -> List<Text> {
+  editor = Editor.new(Stanza.parse(typed), Lexicon.parse(words))
+  editor.stanza.value.text().lines()[2..].map(line => "{line}")
+}
+
+// `is_answered` is whether she has said if the last word is stressed.
+table Ending       | text: Str          | is_answered: Bool {
+  particle         | "um"               | false
+  stressed         | "*um"              | true
+  closed           | "um/"              | true
+  long             | "pa/ra"            | false
+  long_stressed    | "*pa/ra"           | true
+  long_closed      | "pa/ra/"           | true
+  rare_closed      | "mo/"              | true
+  after_closed     | "mo/ que"          | false
+  after_dash       | "*mar - que"       | false
+  compound         | "*guar/da-chu/va"  | false
+  compound_closed  | "*guar/da-chu/va/" | true
+  compound_leaning | "bei/ja-*flor"     | true
+}
+
+table Pronouns | text: Str {
+  absent       | ""
+  one          | "-te"
+  two          | "-se\u{2011}lhe"
+  rare         | "-mo/"
+}
+
+test "a line is counted exactly when she has said whether its last word is stressed" (
+  start: List<Word>,
+  ending: Ending,
+  pronouns: Pronouns,
+  is_quoted: Bool,
+  taught: List<Ending>,
+) {
+  words = "*Ó {start.map(word => word.text).join("")}{ending.text}{pronouns.text}"
+  typed = if is_quoted { "'{words}…'" } else { words }
+  lines = saved(typed, taught.map(other => other.text).join("\n"))
+  expect (lines[1] != "= needs a stress") == ending.is_answered
+  expect lines[1].contains(": Ó ") == ending.is_answered
+  expect lines[0] == typed and saved(lines.join("\n")) == lines
+}
