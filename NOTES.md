@@ -5,8 +5,6 @@
   stays until she undoes it or changes a syllable.
 - Should a numeral be refused until she spells it out? Taken as no: her marks stand. So `*10` is rightly
   one syllable, but so is `*1930`. A sign such as `&` or `½` is punctuation, and isn't counted.
-- Is a bare `um` or `que` that ends a line stressed? Taken as no, so "Minha terra só tem um" counts six
-  until she writes `*um`. The program could ask for the mark instead.
 - Should invisible characters in pasted text be understood? Today each is kept and separates words. So a
   soft hyphen makes "nome" into "no" and "me", and a line separator (U+2028) starts no new verse.
 
@@ -15,12 +13,14 @@
 2. Every join that I fix, together or apart, is honored in every reading, whatever my preferences.
 3. Syllables after the last stress never add to the count.
 4. My words are never altered: not a letter, an accent, a capital, a space or a comma.
-5. If some reading that I allow gives the line its length, the program finds one.
+5. If some reading that I allow gives a line its length, and the line can be counted, the program
+   finds one.
 6. Only neighboring vowels merge.
 7. What I save comes back as I left it, and the words that I have marked are remembered.
 8. Saving and reopening never loses the pick that a line shows, and never makes one that I didn't.
 9. A reading that I picked, and that still fits, changes only when I pick another, give it up, undo,
    or change that verse's syllables or stresses.
+10. A line is never said to fit while I haven't said whether its last word is stressed.
 
 ## Other rules
 - Vowels meet when a syllable ends in a vowel and the next starts with one. An h is silent, `com` may
@@ -46,6 +46,9 @@
   it the same syllables and stresses.
 - Breaks and stresses are never guessed. A line with an unmarked word or numeral that isn't remembered
   gets no count, and a word with breaks but no `*` is unstressed.
+- A closing `/` has to be on the last word itself, so `pa/ra/-te` is counted and `pa/ra-te/` isn't. It
+  stays there even if the word is stressed. On any other word it's dropped, unless it's needed, as in `mo/`.
+- A line with no stress at all gets no count, even with a closing `/`.
 - A syllable that has a consonant between two vowels is refused. One with no vowel is allowed, as in
   `a/d/vo/*ga/do`, but it needs a letter or a digit.
 - `/ * + | ‿` are always marks, so a verse can't use them as punctuation. Nor can it start with `=`.

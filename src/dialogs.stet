@@ -38,6 +38,7 @@ const help: [(Str, Str)] = [
   ("", ""),
   ("pal/*mei/ras", "/ is a break, and * comes before a stress"),
   ("pa/ra  tem/", "words with no stress"),
+  ("pa/ra/  um/", "a line's last word, if it has no stress"),
   ("*can/ta +o", "+ is fixed as joined, and | as separate"),
   ("# Título", "a line that isn't counted"),
   ("‿  ●  ( )", "a join, a stress, and what follows the last one"),

@@ -58,6 +58,11 @@ pub fn typed(syllables: [Syllable]) -> Text {
     text.add(if syllable.is_stressed { "*{syllable.text}" } else { syllable.text })
   }
 
+  // Each unstressed word here is one syllable.
+  if syllables.last_items(2) is [before, last] and before.ends_word and not last.is_stressed {
+    text.add("/")
+  }
+
   text
 }
 

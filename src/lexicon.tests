@@ -85,3 +85,14 @@ test "every kind of apostrophe is read and recalled alike" (scraps: List<Scrap>)
     expect recalled(typed, other.plain()) == recalled(typed, line.plain()).replace("'", sign)
   }
 }
+
+test "only a word that's remembered as mo/ brings its closing / along" {
+  expect Lexicon.parse("pa/ra/\num/\nmo/\n*mar/").text() == "*mar\nmo/\npa/ra\n"
+  expect recalled("pa/ra/", "*dá para") == "*dá pa/ra"
+  expect recalled("mo/ *dá", "*dá mo") == "*dá mo/"
+}
+
+test "a closing / stays only if its word is still last once the rest is recalled" {
+  expect recalled("mo/", "pa/ra/-mo") == "pa/ra/-mo/"
+  expect recalled("chu/va", "pa/ra/-chuva") == "pa/ra-chu/va"
+}

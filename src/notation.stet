@@ -105,6 +105,7 @@ fn close_word(edit syllables: List<Syllable>, marks: Str) {
 
   at = syllables.size - 1
   edit last = syllables[at]
+  last.is_closed = marks == "/"
   is_bare = (at == 0 or not last.lead.is_empty()) and last.stress is :unstressed and marks == ""
   if is_bare and not spelling.is_unstressed_word(last.letters) { last.stress = :unknown }
 }
@@ -149,6 +150,7 @@ fn cut_at_marks(typed: Str) -> (List<Syllable>, Text) {
     add_letter(edit syllables, glyphs[at].char)
   }
 
+  drop_idle_closings(edit syllables)
   (syllables, lead)
 }
 
@@ -202,12 +204,13 @@ fn Verse.write_syllable(self, edit text: Text, at: Size) {
   prove unmarked(text) == before_letters
   text.add(syllable.letters)
   prove unmarked(text) == before_letters + unmarked(syllable.letters)
-  if @needs_closing_mark(at) { text.add("/") }
+  if syllable.is_closed { text.add("/") }
 }
 
-fn Verse.needs_closing_mark(self, at: Size) -> Bool {
-  syllable = @syllables[at]
-  is_whole_word = @starts_word(at) and (at + 1 == @syllables.size or @starts_word(at + 1))
+// Whether the word that ends at this syllable would be read differently without a closing /.
+fn needs_closing_mark(syllables: [Syllable], at: Size) -> Bool {
+  syllable = syllables[at]
+  is_whole_word = at == 0 or not syllable.lead.is_empty()
   is_whole_word
     and syllable.stress is :unstressed
     and not spelling.is_unstressed_word(syllable.letters)

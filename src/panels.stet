@@ -72,7 +72,7 @@ fn line_details(line: Line, wishes: Preferences, junction: Size?) {
 
   ui.label(verdict_text(line, found, wishes.length), style: badge(found.verdict).1)
   if not found.verdict.has_count() {
-    ui.label("Press e. Put / between syllables and * before a stress: pal/*mei/ras, *mar")
+    ui.label(advice(line.verse, found.verdict))
   } else if junction is some(at) {
     ui.label(junction_text(line, found.reading[at], at, wishes, found.is_picked))
   } else {
@@ -86,8 +86,23 @@ fn verdict_text(line: Line, found: Scansion, length: Int) -> Text {
     :too_long => "Too long by {found.count - length}, even with every join that you allow."
     :too_short => "Too short by {length - found.count}, even with every separation that you allow."
     :needs_marks => "Not marked yet: {line.verse.unknown_words().join(", ")}"
+    :needs_stress if line.verse.doubtful_word() is some(word) =>
+      "The last word, \"{joined(word, "")}\", has no stress. Press e to answer."
     :needs_stress => "There's no stressed syllable to count up to."
   }
+}
+
+// How to mend a line that has no count.
+fn advice(line: Verse, verdict: Verdict) -> Text {
+  if verdict is :needs_stress and line.doubtful_word() is some(word) {
+    return "Put * before its stress, or end it with / if it's unstressed: {joined(word, "/")}/"
+  }
+
+  "Press e. Put / between syllables and * before a stress: pal/*mei/ras, *mar"
+}
+
+fn joined(word: [Syllable], separator: Str) -> Text {
+  word.map(syllable => syllable.letters).join(separator)
 }
 
 fn junction_text(
@@ -119,8 +134,8 @@ fn readings_panel(editor: Editor) {
   // pointer.
   claim before ui.label(text, _, _, _, _) {
     editor.line() is some(line)
-      and last marked_reading(verse, reading) returned marked
-      and verse == line.verse
+      and last marked_reading(listed, reading) returned marked
+      and listed == line.verse
       and reading_fits(line.verse, editor.stanza.wishes, reading)
       and text
         == if reading == line.scan(editor.stanza.wishes).reading {

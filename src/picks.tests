@@ -18,7 +18,7 @@ table Wording    | sound: Int | text: Str {
   other_stress   | 2          | "De *um po/*e/ta a/*mi/go e/*té/re/o"
   other_break    | 3          | "De um po/*e/ta a/*mi/go e/*té/reo"
   weak_end       | 4          | "De um po/*e/ta a/*mi/go *vê-se-o"
-  weak_end_aside | 4          | "De um po/*e/ta (a/*mi/go) *vê (se (o))"
+  weak_end_aside | 4          | "De um po/*e/ta (a/*mi/go) *vê (se (o/))"
   weak_end_fixed | 4          | "De um po/*e/ta a/*mi/go *vê-se-|o"
   weak_end_bare  | 4          | "De um poeta amigo vê-se-o"
   later_stress   | 5          | "De um po/*e/ta a/*mi/go *vê-*se-o"

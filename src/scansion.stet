@@ -20,7 +20,7 @@ pub table Verdict | title: Str {
   needs_stress    | "needs a stress"
 }
 
-// A line with an unknown word, or with no stress, has no count worth showing.
+// A line that needs something from the poet has no count worth showing.
 pub fn Verdict.has_count(self) -> Bool { self is :fits | :too_long | :too_short }
 
 pub data Scansion { reading: List<Choice>, count: Int, verdict: Verdict, is_picked: Bool }
@@ -46,20 +46,29 @@ pub fn Line.plan(self, wishes: Preferences) -> Plan {
   Plan { rules, counted: counted_syllables(@verse), length: wishes.length }
 }
 
+// What the poet has to do before the line can be counted, if anything.
+fn obstacle(line: Verse) -> Verdict? {
+  if line.syllables.any(syllable => syllable.stress is :unknown) { return :needs_marks }
+  if counted_syllables(line) == 0 or line.doubtful_word() is not none { return :needs_stress }
+  none
+}
+
 pub fn Line.scan(self, wishes: Preferences) -> Scansion {
   // Every fixed join is honored, only vowels merge, and no "always" is broken.
   claim is_permitted(@verse, wishes, result.reading)
   claim result.count == poetic_syllables(@verse, result.reading)
 
-  // The verdict is about the reading that's shown, and is never a guess about an unknown word.
-  claim (result.verdict is :fits) == (is_marked(@verse) and result.count == wishes.length)
+  // The verdict is about the reading that's shown, and is never a guess about a word.
+  claim (result.verdict is :fits) == (is_countable(@verse) and result.count == wishes.length)
   claim (result.verdict is :needs_marks) == not is_marked(@verse)
-  claim (result.verdict is :needs_stress) == (is_marked(@verse) and counted_syllables(@verse) == 0)
+  claim (result.verdict is :needs_stress) == (is_marked(@verse) and not has_clear_end(@verse))
   claim if result.verdict is :too_long { result.count > wishes.length }
   claim if result.verdict is :too_short { result.count < wishes.length }
 
-  // A reading is called picked exactly when the poet's pick fits, and then it's hers.
-  claim result.is_picked == (@picked is some(picked) and pick_fits(@verse, wishes, picked))
+  // A reading is called picked exactly when the poet's pick fits, and then it's hers. On a
+  // line with no count, a pick waits.
+  claim result.is_picked
+    == (is_countable(@verse) and @picked is some(picked) and pick_fits(@verse, wishes, picked))
   claim if result.is_picked {
     @picked is some(picked) and is_same_to_last_stress(@verse, result.reading, picked)
   } else {
@@ -67,14 +76,13 @@ pub fn Line.scan(self, wishes: Preferences) -> Scansion {
   }
 
   plan = @plan(wishes)
-  pick = if @picked is some(picked) { plan.fitted(picked) } else { none }
+  needed = obstacle(@verse)
+  pick = if needed is none and @picked is some(picked) { plan.fitted(picked) } else { none }
   is_picked = pick is not none
   reading = pick else plan.best()
   count = plan.count(reading)
-  verdict: Verdict = if @verse.syllables.any(syllable => syllable.stress is :unknown) {
-    :needs_marks
-  } else if plan.counted == 0 {
-    :needs_stress
+  verdict: Verdict = if needed is some(need) {
+    need
   } else if count > plan.length {
     :too_long
   } else if count < plan.length {
@@ -88,7 +96,7 @@ pub fn Line.scan(self, wishes: Preferences) -> Scansion {
 
 // The poet is never sent to mend a line that she could have read at its length.
 pub proof fn no_fit_is_missed(line: Line, wishes: Preferences, reading: List<Choice>) {
-  require is_marked(line.verse) and is_permitted(line.verse, wishes, reading)
+  require is_countable(line.verse) and is_permitted(line.verse, wishes, reading)
   require poetic_syllables(line.verse, reading) == wishes.length
   claim line.scan(wishes).verdict is :fits
 
@@ -98,7 +106,7 @@ pub proof fn no_fit_is_missed(line: Line, wishes: Preferences, reading: List<Cho
 // A pick is never replaced while it fits. `reading` is the pick, but for any choice after the last
 // stress that a fixed join or an "always" has taken from it.
 pub proof fn no_pick_is_passed_over(line: Line, wishes: Preferences, reading: List<Choice>) {
-  require is_permitted(line.verse, wishes, reading)
+  require is_countable(line.verse) and is_permitted(line.verse, wishes, reading)
   require poetic_syllables(line.verse, reading) == wishes.length
   require line.picked is some(picked) and is_same_to_last_stress(line.verse, picked, reading)
   claim is_same_to_last_stress(line.verse, line.scan(wishes).reading, reading)
@@ -111,6 +119,12 @@ spec fn is_same_to_last_stress(line: Verse, one: [Choice], other: [Choice]) -> B
   one.size == line.syllables.size
     and other.size == line.syllables.size
     and every at in 0..counted_syllables(line) { one[at] == other[at] }
+}
+
+spec fn is_countable(line: Verse) -> Bool { is_marked(line) and has_clear_end(line) }
+
+spec fn has_clear_end(line: Verse) -> Bool {
+  counted_syllables(line) > 0 and not line.ends_in_doubt()
 }
 
 spec fn is_marked(line: Verse) -> Bool {

@@ -16,7 +16,7 @@ test "well-known lines of seven syllables" {
 }
 
 test "syllables after the last stress add nothing" {
-  ending = each("*lá", "*la/go", "*lá/gri/ma", "*da/va-se-lhe", "*di/a e o")
+  ending = each("*lá", "*la/go", "*lá/gri/ma", "*da/va-se-lhe", "*di/a e o/")
   expect scanned("*Mi/nha *ter/ra *tem a {ending}").starts_with("fits 7")
 }
 
@@ -62,7 +62,7 @@ test "a picked reading is shown only while it fits" {
 
 test "a reading is called picked only while the pick fits up to the last stress" {
   wishes = Preferences.new()
-  var line = Line { verse: verse.parse("*On/de *can/ta o Sa/bi/*á e") }
+  var line = Line { verse: verse.parse("*On/de *can/ta o Sa/bi/*á e/") }
   expect not line.scan(wishes).is_picked
   line.picked = line.scan(wishes).reading
   line.verse.fix(8, :join)

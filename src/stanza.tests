@@ -112,7 +112,9 @@ test "a stanza reads back as it was saved" (
   stanza.wishes.length = 1 + length % 12
   for (kind, habit) in habits { stanza.wishes.set_habit(kind, habit) }
   for (words, pick) in verses {
-    var row = Row.parse(words.map(word => word.text).join(""))
+    typed = words.map(word => word.text).join("")
+    is_unstressed = words.last() is some(:article | :com)
+    var row = Row.parse(if is_unstressed { "{typed.trim_end()}/ " } else { typed })
     if edit row is :line(line) {
       plan = line.plan(stanza.wishes)
       if plan.fits(plan.best()) {

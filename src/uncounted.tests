@@ -44,6 +44,6 @@ test "a line is counted exactly when she has said whether its last word is stres
   typed = if is_quoted { "'{words}…'" } else { words }
   lines = saved(typed, taught.map(other => other.text).join("\n"))
   expect (lines[1] != "= needs a stress") == ending.is_answered
-  expect lines[1].contains(": Ó ") == ending.is_answered
+  expect lines[1].contains(if is_quoted { ": 'Ó " } else { ": Ó " }) == ending.is_answered
   expect lines[0] == typed and saved(lines.join("\n")) == lines
 }

@@ -3,7 +3,7 @@ import unicode
 import ./meter { Choice }
 import ./spelling
 
-part notation, words
+part last_word, notation, words
 
 // A word whose marks aren't known is kept whole, as one syllable whose stress is `unknown`.
 pub type Stress = stressed | unstressed | unknown
@@ -15,6 +15,8 @@ pub data Syllable {
   stress: Stress,
   // Whether the poet has fixed it as joined to the syllable before, or apart from it.
   fixed: Choice? = none,
+  // Whether its word ends here with a /, which says that a word with no * is unstressed.
+  is_closed: Bool = false,
 }
 
 pub type Verse {

@@ -67,3 +67,8 @@ test "whatever is accepted keeps its words, and reads back from its marks" (scra
     }
   }
 }
+
+test "a closing / stays on the last word, and on any word that needs it" {
+  expect parse("pa/ra/ um/ mo/ *mar/ pa/ra/-te/.").marked() == "pa/ra um mo/ *mar pa/ra/-te."
+  expect parse("o *mar/").marked() == "o *mar/"
+}

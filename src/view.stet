@@ -12,6 +12,7 @@ import ./scansion {
 import ./stanza { Row }
 import ./storage { Places }
 import ./strip
+import ./verse { Syllable, Verse }
 import ./walk { Status, Walk }
 
 part dialogs, footer, panels, walking

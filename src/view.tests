@@ -130,7 +130,7 @@ test "the reading that a walk finds can be kept" {
 }
 
 test "a walk keeps a fixed join, and stops counting at the last stress" {
-  var desk = Desk.new("*On/de *can/ta o Sa/bi/*á se")
+  var desk = Desk.new("*On/de *can/ta o Sa/bi/*á se/")
   desk.expect_after("s{" ".repeat(5)}", ["Counting: 5 of 7.", "separated by your ear"])
   desk.expect_after(" ".repeat(3), ["That makes 8, one too many."])
   desk.expect_after("  ", ["Fits: 7", "ta  | o  / Sa / bi ‿ á  / se"])
@@ -180,7 +180,7 @@ test "no key for reading alters a word, on a screen of any size" (
   columns: u8,
   rows: u8,
 ) {
-  var desk = Desk.new("# Título\n{exile}\n{needs_backing_up}\n...\n*di/a e o\n")
+  var desk = Desk.new("# Título\n{exile}\n{needs_backing_up}\n...\n*di/a e o/\n*di/a e o\n")
   words = desk.words()
   desk.session.resize((columns % 100, rows % 40))
   _ = desk.press(down)
@@ -280,7 +280,7 @@ test "a changed syllable drops a pick, and undo brings it back" {
 }
 
 test "a pick lasts when a join after the last stress is fixed" {
-  var desk = Desk.new("{peacock} e")
+  var desk = Desk.new("{peacock} e/")
   desk.expect_reading("n", "De /um /pa/vão /mis/te/ri‿o/(so ‿e)")
   desk.expect_reading("{right}{right}s", "De /um /pa/vão /mis/te/ri‿o/(so /e)")
 }
@@ -460,4 +460,26 @@ test "a last word whose * was forgotten needs a stress, but a pronoun after a hy
   var desk = Desk.new(typed)
   expect desk.saved_after("") == [typed, verdict]
   desk.expect_after("", [shown])
+}
+
+test "a closing / lasts through reopening and editing, and holds only in its own line" {
+  typed = "*Mi/nha *ter/ra *tem a/*mor pa/ra/"
+  reading = "= fits 7: Mi/nha /ter/ra /tem /a/mor /(pa/ra)"
+  var desk = Desk.new("")
+  expect desk.saved_after("a{typed}\r") == [typed, reading]
+  desk.reopen_after("")
+  expect desk.saved_after("e\r") == [typed, reading]
+  expect desk.saved_after("aMinha terra tem amor para\r")
+    == [typed, reading, typed.trim_suffix("/"), "= needs a stress"]
+}
+
+test "an older file's pick waits for its last word's closing /" {
+  reading = "= fits 7: De /um /pa/vão /mis/te/ri‿o/(so /que)"
+  var desk = Desk.new("= format: 2\n= syllables: 7\n{peacock} que\n{reading}\n= picked\n")
+  desk.expect_after("", ["?     De um pavão", "0 of 1 fit"])
+  if each(false, true) {
+    expect desk.saved_after("") == ["{peacock} que", "= needs a stress"]
+  }
+
+  expect desk.saved_after("e/\r") == ["{peacock} que/", reading, "= picked"]
 }

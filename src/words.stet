@@ -10,7 +10,8 @@ pub fn Word.sounds(self) -> (List<(Text, Stress)>, Text?) { (@marks.sounds(), @o
 // A text whose only known word is this one.
 pub fn Word.marked(self) -> Text { @marks.marked() + (@only_before else "") }
 
-// Each word whose marks are known. Fixed joins belong to their line, so they are left out.
+// Each word whose marks are known. Fixed joins belong to their line, so they are left out, as is a
+// closing / that a word has only for being last.
 pub fn Verse.known_words(self) -> List<Word> {
   var words = List<Word>()
   for at, syllable in @syllables {
@@ -20,7 +21,8 @@ pub fn Verse.known_words(self) -> List<Word> {
     }
 
     edit word = words[words.size - 1]
-    word.marks.syllables.push(Syllable { ..syllable, lead: "", fixed: none })
+    is_closed = syllable.is_closed and needs_closing_mark(@syllables, at)
+    word.marks.syllables.push(Syllable { ..syllable, lead: "", fixed: none, is_closed })
     if @rest_of_compound(at) is some(rest)
         and word.marks.syllables.all(own => own.stress is :unstressed) {
       word.only_before = rest
@@ -63,6 +65,8 @@ pub fn Verse.filled_in(self, recall: fn(Str, Text?) -> Verse?) -> Verse {
     }
   }
 
+  drop_idle_closings(edit syllables)
+
   // An odd break, such as "h/oje", could leave a fixed join with no vowels to hold.
   if stray_fix(syllables) is none { Verse { syllables, tail: @tail } } else { self }
 }
@@ -85,12 +89,12 @@ fn cut_like(word: Syllable, pattern: Verse) -> List<Syllable>? {
     proof utf8_chars_cut(rest, letters.size)
     prove utf8_chars(rest) == utf8_chars(letters) + utf8_chars(rest[letters.size..])
     rest = rest[letters.size..]
-    stress = model.stress
+    (stress, is_closed) = (model.stress, model.is_closed)
     pieces.push(
       if at == 0 {
-        Syllable { ..word, letters, stress }
+        Syllable { ..word, letters, stress, is_closed }
       } else {
-        Syllable { lead: "", letters, stress }
+        Syllable { lead: "", letters, stress, is_closed }
       }
     )
   }
