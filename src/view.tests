@@ -483,3 +483,23 @@ test "an older file's pick waits for its last word's closing /" {
 
   expect desk.saved_after("e/\r") == ["{peacock} que/", reading, "= picked"]
 }
+
+test "a line with a numeral or a spoken sign needs retyping" {
+  (typed, named) = each(
+    ("*Foi *lá no *a/no de *1930", "1930"),
+    ("*Sol & *mar *são *mi/nha can/*ção", "&"),
+    ("Custa ½ vintém", "½"),
+    ("*Cus/ta *½ vin/*tém", "½"),
+    ("Custa 1.500,50, ou 3% de", "1.500,50"),
+  )
+  var desk = Desk.new("")
+  desk.reopen_after("a{typed}\r")
+  expect desk.saved_after("e\r") == [typed, "= needs retyping"]
+  desk.expect_after("", ["\"{named}\"", "spell it out", "0 of 1 fit"])
+}
+
+test "a numeral that's spelled out is counted" {
+  var desk = Desk.new("*Foi *lá no *a/no de *1930\n= fits 7: Foi /lá /no /a/no /de /1930")
+  expect desk.saved_after(retype("*Foi *lá no *a/no de *trin/ta"))[1]
+    == "= fits 7: Foi /lá /no /a/no /de /trin/(ta)"
+}
