@@ -2,6 +2,7 @@
 // saved file both take their answer from `Line.scan`.
 import ./meter { Choice, Plan, Rule, only }
 import ./preferences { Preferences, junction_before, kind_at }
+import ./spelling
 import ./verse { Syllable, Verse, is_own, spelled, unmarked }
 
 part reading_text, proofs/signs
@@ -64,6 +65,11 @@ pub fn Line.scan(self, wishes: Preferences) -> Scansion {
   claim (result.verdict is :needs_stress) == (is_marked(@verse) and not has_clear_end(@verse))
   claim if result.verdict is :too_long { result.count > wishes.length }
   claim if result.verdict is :too_short { result.count < wishes.length }
+
+  // No count leaves out something that the poet would say.
+  claim if result.verdict.has_count() {
+    every char in @verse.plain().char_list() { not spelling.stands_for_words(char) }
+  }
 
   // A reading is called picked exactly when the poet's pick fits, and then it's hers. On a
   // line with no count, a pick waits.

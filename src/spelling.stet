@@ -134,6 +134,11 @@ pub spec fn last_sound(syllable: Str) -> Ending {
   }
 }
 
+pub spec fn stands_for_words(char: Char) -> Bool {
+  char is '&' | '%' | '@'
+    or unicode.category(char) is :decimal_number | :letter_number | :other_number | :currency_symbol
+}
+
 spec fn is_vowel(letter: u8?) -> Bool { letter is some('a' | 'e' | 'i' | 'o' | 'u' | 'y') }
 
 spec fn lower_letters(chars: [Char]) -> [Char] {

@@ -1,8 +1,10 @@
 // A line gets no count while some of what the poet would say aloud might be left out of it.
+import unicode
 import ./editor { Editor }
 import ./lexicon { Lexicon }
 import ./samples { Word }
 import ./stanza { Stanza }
+import ./verse
 
 // The lines that are saved for a verse, after it's opened with this list of words.
 fn saved(typed: Str, words: Str = "") -> List<Text> {
@@ -46,4 +48,45 @@ test "a line is counted exactly when she has said whether its last word is stres
   expect (lines[1] != "= needs a stress") == ending.is_answered
   expect lines[1].contains(if is_quoted { ": 'Ó " } else { ": Ó " }) == ending.is_answered
   expect lines[0] == typed and saved(lines.join("\n")) == lines
+}
+
+table Stray     | text: Str {
+  digit         | "7"
+  arabic_digit  | "٣"
+  fraction      | "½"
+  superscript   | "²"
+  roman_numeral | "Ⅻ"
+  ampersand     | "&"
+  percent       | "%"
+  at_sign       | "@"
+  dollar        | "$"
+  euro          | "€"
+}
+
+type FewWords = List<Word> where it.size <= 3
+
+fn expect_to_need_retyping(typed: Str) {
+  lines = saved(typed)
+  expect verse.parse(lines[0]) == verse.parse(typed) and lines[1] == "= needs retyping"
+  expect saved(lines.join("\n")) == lines and saved("# {typed}") == ["# {typed}"]
+}
+
+test "a stray character among the words needs retyping, marked or not, before all else" (
+  start: FewWords,
+  stray: Stray,
+  rest: FewWords,
+) {
+  sign = each("_", "*_", "_/", "*__", "_/_/", "_/*_", "(_)").replace("_", stray.text)
+  words = start.map(word => "{word.text}") + ["{sign} "] + rest.map(word => "{word.text}")
+  for ending in ["", "um", "vintém"] { expect_to_need_retyping(words.join("") + ending) }
+}
+
+// A digit is left out, since it's a letter, and so 7*Ó has a misplaced mark.
+test "a stray sign needs retyping wherever it lands among the marks" (words: FewWords) {
+  marked = "*Ó " + words.map(word => word.text).join("").replace("+", "").replace("|", "")
+  for stray in Stray.all.filter(stray => stray is not :digit | :arabic_digit) {
+    for (at, _) in unicode.char_indices(marked) {
+      expect_to_need_retyping("{marked[..at]}{stray.text}{marked[at..]}")
+    }
+  }
 }
