@@ -3,8 +3,6 @@
 ## Open questions about the spec
 - Should a key give up any pick? Today only going back with `p` does. So a pick of a line's only reading
   stays until she undoes it or changes a syllable.
-- Should a numeral be refused until she spells it out? Taken as no: her marks stand. So `*10` is rightly
-  one syllable, but so is `*1930`. A sign such as `&` or `½` is punctuation, and isn't counted.
 - Should invisible characters in pasted text be understood? Today each is kept and separates words. So a
   soft hyphen makes "nome" into "no" and "me", and a line separator (U+2028) starts no new verse.
 
@@ -20,7 +18,8 @@
 8. Saving and reopening never loses the pick that a line shows, and never makes one that I didn't.
 9. A reading that I picked, and that still fits, changes only when I pick another, give it up, undo,
    or change that verse's syllables or stresses.
-10. A line is never said to fit while I haven't said whether its last word is stressed.
+10. A line is never said to fit while I haven't said whether its last word is stressed, or while it
+    holds a number character, `&`, `%`, `@` or a currency sign.
 
 ## Other rules
 - Vowels meet when a syllable ends in a vowel and the next starts with one. An h is silent, `com` may
@@ -44,13 +43,14 @@
 - A saved reading shows only the last stress, so a pick outlasts a hand edit of an earlier one.
 - A verse that's retyped bare, on the screen or in the file, keeps its pick if the remembered words give
   it the same syllables and stresses.
-- Breaks and stresses are never guessed. A line with an unmarked word or numeral that isn't remembered
-  gets no count, and a word with breaks but no `*` is unstressed.
+- Breaks and stresses are never guessed. A line with an unmarked word that isn't remembered
+  gets no count. Before the last word, one with breaks but no `*` is unstressed.
 - A closing `/` has to be on the last word itself, so `pa/ra/-te` is counted and `pa/ra-te/` isn't. It
   stays there even if the word is stressed. On any other word it's dropped, unless it's needed, as in `mo/`.
 - A line with no stress at all gets no count, even with a closing `/`.
 - A syllable that has a consonant between two vowels is refused. One with no vowel is allowed, as in
-  `a/d/vo/*ga/do`, but it needs a letter or a digit.
+  `a/d/vo/*ga/do`, but it can't be only punctuation.
+- A marked sign such as `*½` or `*&` is accepted, and needs retyping. A word with one isn't remembered.
 - `/ * + | ‿` are always marks, so a verse can't use them as punctuation. Nor can it start with `=`.
 - A hyphen separates words, and an apostrophe between letters doesn't. ´, ‘ and a backtick are
   apostrophes too, unless `*`, `+` or `|` comes next.

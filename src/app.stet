@@ -59,8 +59,10 @@ pub fn App.select(edit self, row: Size) {
 
 pub fn App.start_walking(edit self, is_running: Bool) {
   line = @editor.line() else return
-  if not line.scan(@editor.stanza.wishes).verdict.has_count() {
-    @notice = "This line can't be counted until it has its marks."
+  verdict = line.scan(@editor.stanza.wishes).verdict
+  if not verdict.has_count() {
+    mended = if verdict is :needs_retyping { "it's retyped" } else { "it has its marks" }
+    @notice = "This line can't be counted until {mended}."
     return
   }
 

@@ -96,3 +96,7 @@ test "a closing / stays only if its word is still last once the rest is recalled
   expect recalled("mo/", "pa/ra/-mo") == "pa/ra/-mo/"
   expect recalled("chu/va", "pa/ra/-chuva") == "pa/ra-chu/va"
 }
+
+test "a list with numerals and signs opens, and no word with a marked sign is learned" {
+  expect Lexicon.parse("*1930\n*sol&*mar\n*½\nbei/ja-*½").text() == "*1930\n*mar\n*sol\n"
+}

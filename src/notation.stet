@@ -23,7 +23,9 @@ pub const tie = '‿'
 
 fn is_mark(char: Char) -> Bool { char is '/' | '*' | '+' | '|' or char == tie }
 
-// One of the poet's own characters, and the marks that were typed before it.
+// One of the poet's own characters, and the marks that were typed before it. One that can't be
+// counted is a letter where it's marked like one, as in `*½` or `½/`, and otherwise separates
+// words, as in `½*mar`. So its line is accepted either way.
 type Glyph { marks: Text, char: Char, is_letter: Bool }
 
 spec fn codes(glyphs: [Glyph]) -> [Int] { glyphs.map(glyph => Int(glyph.char)) }
@@ -36,13 +38,17 @@ fn glyphs_of(typed: Str) -> (List<Glyph>, Text) {
   for char in typed.chars {
     if char != '\t' and unicode.category(char) is :control { fail Mistake.control_character }
     if is_mark(char) {
+      if char == '/' and glyphs.last() is some(last) and spelling.is_uncountable(last.char) {
+        glyphs[glyphs.size - 1].is_letter = true
+      }
+
       marks.push_char(if char == tie { '+' } else { char })
     } else {
       // An accent belongs to what it follows, which may be a sign or an emoji.
       is_letter = if spelling.is_accent(char) {
         glyphs.last()?.is_letter else false
       } else {
-        spelling.is_letter(char)
+        spelling.is_letter(char) or (marks is not "" | "/" and spelling.is_uncountable(char))
       }
 
       glyphs.push(Glyph { marks: replace(edit marks, ""), char, is_letter })
@@ -159,7 +165,9 @@ pub fn parse(typed: Str) -> Verse {
 
   (syllables, tail) = cut_at_marks(typed)
   for syllable in syllables {
-    if not syllable.letters.chars.any(char => spelling.is_letter(char)) {
+    if not syllable.letters.chars.any(
+      char => spelling.is_letter(char) or spelling.is_uncountable(char)
+    ) {
       fail Mistake.misplaced_mark("/")
     }
 
@@ -210,6 +218,8 @@ fn Verse.write_syllable(self, edit text: Text, at: Size) {
 // Whether the word that ends at this syllable would be read differently without a closing /.
 fn needs_closing_mark(syllables: [Syllable], at: Size) -> Bool {
   syllable = syllables[at]
+  if spelling.has_sign(syllable.letters) { return true }
+
   is_whole_word = at == 0 or not syllable.lead.is_empty()
   is_whole_word
     and syllable.stress is :unstressed

@@ -4,9 +4,9 @@ part of view
 const listed_readings = 4
 
 table badge(verdict: Verdict) -> (Str, Style) {
-  :fits                         => ("✓", success)
-  :too_long or :too_short       => ("✗", failure)
-  :needs_marks or :needs_stress => ("?", warning)
+  :fits                   => ("✓", success)
+  :too_long or :too_short => ("✗", failure)
+  :needs_retyping or :needs_marks or :needs_stress => ("?", warning)
 }
 
 fn header(app: App, file: Path) {
@@ -85,6 +85,7 @@ fn verdict_text(line: Line, found: Scansion, length: Int) -> Text {
     :fits => "Fits: {found.count} at the last stress."
     :too_long => "Too long by {found.count - length}, even with every join that you allow."
     :too_short => "Too short by {length - found.count}, even with every separation that you allow."
+    :needs_retyping => retyping_text(line.verse)
     :needs_marks => "Not marked yet: {line.verse.unknown_words().join(", ")}"
     :needs_stress if line.verse.doubtful_word() is some(word) =>
       "The last word, \"{joined(word, "")}\", has no stress. Press e to answer."
@@ -92,8 +93,14 @@ fn verdict_text(line: Line, found: Scansion, length: Int) -> Text {
   }
 }
 
+fn retyping_text(line: Verse) -> Text {
+  thing = line.first_to_spell_out() else panic("nothing else needs retyping")
+  "\"{thing}\" can't be counted, so spell it out."
+}
+
 // How to mend a line that has no count.
 fn advice(line: Verse, verdict: Verdict) -> Text {
+  if verdict is :needs_retyping { return "Press e to retype it." }
   if verdict is :needs_stress and line.doubtful_word() is some(word) {
     return "Put * before its stress, or end it with / if it's unstressed: {joined(word, "/")}/"
   }

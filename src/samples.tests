@@ -10,6 +10,7 @@ pub table Scrap | text: Str {
   silent        | "h"
   com           | "com"
   digit         | "7"
+  fraction      | "½"
   space         | " "
   comma         | ", "
   hyphen        | "-"

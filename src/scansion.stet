@@ -17,6 +17,7 @@ pub table Verdict | title: Str {
   fits            | "fits"
   too_long        | "too long"
   too_short       | "too short"
+  needs_retyping  | "needs retyping"
   needs_marks     | "needs marks"
   needs_stress    | "needs a stress"
 }
@@ -49,6 +50,7 @@ pub fn Line.plan(self, wishes: Preferences) -> Plan {
 
 // What the poet has to do before the line can be counted, if anything.
 fn obstacle(line: Verse) -> Verdict? {
+  if line.needs_retyping() { return :needs_retyping }
   if line.syllables.any(syllable => syllable.stress is :unknown) { return :needs_marks }
   if counted_syllables(line) == 0 or line.doubtful_word() is not none { return :needs_stress }
   none
@@ -61,15 +63,15 @@ pub fn Line.scan(self, wishes: Preferences) -> Scansion {
 
   // The verdict is about the reading that's shown, and is never a guess about a word.
   claim (result.verdict is :fits) == (is_countable(@verse) and result.count == wishes.length)
-  claim (result.verdict is :needs_marks) == not is_marked(@verse)
-  claim (result.verdict is :needs_stress) == (is_marked(@verse) and not has_clear_end(@verse))
+  claim (result.verdict is :needs_retyping) == not is_spelled_out(@verse)
+  claim (result.verdict is :needs_marks) == (is_spelled_out(@verse) and not is_marked(@verse))
+  claim (result.verdict is :needs_stress)
+    == (is_spelled_out(@verse) and is_marked(@verse) and not has_clear_end(@verse))
   claim if result.verdict is :too_long { result.count > wishes.length }
   claim if result.verdict is :too_short { result.count < wishes.length }
 
   // No count leaves out something that the poet would say.
-  claim if result.verdict.has_count() {
-    every char in @verse.plain().char_list() { not spelling.stands_for_words(char) }
-  }
+  claim result.verdict.has_count() == is_countable(@verse)
 
   // A reading is called picked exactly when the poet's pick fits, and then it's hers. On a
   // line with no count, a pick waits.
@@ -127,7 +129,13 @@ spec fn is_same_to_last_stress(line: Verse, one: [Choice], other: [Choice]) -> B
     and every at in 0..counted_syllables(line) { one[at] == other[at] }
 }
 
-spec fn is_countable(line: Verse) -> Bool { is_marked(line) and has_clear_end(line) }
+spec fn is_countable(line: Verse) -> Bool {
+  is_spelled_out(line) and is_marked(line) and has_clear_end(line)
+}
+
+spec fn is_spelled_out(line: Verse) -> Bool {
+  every char in line.plain().char_list() { not spelling.stands_for_words(char) }
+}
 
 spec fn has_clear_end(line: Verse) -> Bool {
   counted_syllables(line) > 0 and not line.ends_in_doubt()

@@ -37,9 +37,25 @@ pub fn is_unstressed_word(word: Str) -> Bool { unstressed_words.has(key(word)) }
 // An accent that's stored apart from its letter.
 pub fn is_accent(char: Char) -> Bool { unicode.category(char) is :nonspacing_mark }
 
-// Digits count, so that a number is a word to be marked and isn't passed over in silence.
+// Digits count, since stanzas and lists of words may have numerals marked as words.
 pub fn is_letter(char: Char) -> Bool {
   unicode.is_letter(char) or unicode.is_digit(char) or is_accent(char)
+}
+
+pub fn is_number(char: Char) -> Bool {
+  unicode.category(char) is :decimal_number | :letter_number | :other_number
+}
+
+pub fn needs_spelling_out(char: Char) -> Bool {
+  is_number(char) or char is '&' | '%' | '@' or unicode.category(char) is :currency_symbol
+}
+
+// A line that holds such a character gets no count.
+pub fn is_uncountable(char: Char) -> Bool { needs_spelling_out(char) }
+
+// Whether it has an uncountable character that isn't taken for a letter, such as ½ or &.
+pub fn has_sign(text: Str) -> Bool {
+  text.chars.any(char => not is_letter(char) and is_uncountable(char))
 }
 
 pub fn is_apostrophe(char: Char) -> Bool { char is '\'' | '’' or is_makeshift_apostrophe(char) }

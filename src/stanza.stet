@@ -128,6 +128,7 @@ fn Row.saved(self, wishes: Preferences) -> Text {
       :fits => "fits {wishes.length}: {reading}"
       :too_long => "too long {found.count}: {reading}"
       :too_short => "too short {found.count}: {reading}"
+      :needs_retyping => "needs retyping"
       :needs_marks => "needs marks"
       :needs_stress => "needs a stress"
     }

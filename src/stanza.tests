@@ -95,7 +95,15 @@ test "a line that a save would lose is refused" {
 expect Stanza.parse("*mar\n= too short, try oceano") fails InvalidFile { line_number: 2, .. }
 
 test "a verdict with any words of hers after it is refused" (first: Word, rest: List<Word>) {
-  verdict = each("fits", "fits 7", "too long 8", "too short 1", "needs marks", "needs a stress")
+  verdict = each(
+    "fits",
+    "fits 7",
+    "too long 8",
+    "too short 1",
+    "needs retyping",
+    "needs marks",
+    "needs a stress",
+  )
   gap = if verdict.starts_with("needs") { each(" ", ": ") } else { " " }
   remark = first.text + rest.map(word => word.text).join("")
   expect Stanza.parse("*mar\n= {verdict}{gap}{remark}") fails InvalidFile { line_number: 2, .. }

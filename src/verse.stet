@@ -3,7 +3,7 @@ import unicode
 import ./meter { Choice }
 import ./spelling
 
-part last_word, notation, words
+part last_word, notation, retyping, words
 
 // A word whose marks aren't known is kept whole, as one syllable whose stress is `unknown`.
 pub type Stress = stressed | unstressed | unknown

@@ -29,6 +29,11 @@ test "what she had to write around a makeshift apostrophe or an emoji still open
   expect letters_of("*minh´*al/ma ❤\u{fe0f}/") == ["minh", "al", "ma"]
 }
 
+test "an unmarked sign separates words, and a marked one is part of a word" {
+  expect letters_of("½*mar *ca&sa/ ² +o") == ["mar", "ca", "sa", "o"]
+  expect letters_of("*½ &/ *m²/") == ["½", "&", "m²"]
+}
+
 test "a tie is read as a fixed join" { expect parse("de ‿a/*mor").marked() == "de +a/*mor" }
 
 test "a mark out of place is refused" {
@@ -63,7 +68,9 @@ test "whatever is accepted keeps its words, and reads back from its marks" (scra
       == typed.replace("/", "").replace("*", "").replace("+", "").replace("|", "")
     expect parse(verse.marked()) == verse
     for syllable in verse.syllables {
-      expect syllable.letters.chars.any(char => unicode.is_letter(char) or unicode.is_digit(char))
+      expect syllable.letters.chars.any(
+        char => unicode.is_letter(char) or unicode.is_digit(char) or char == '½'
+      )
     }
   }
 }

@@ -503,3 +503,20 @@ test "a numeral that's spelled out is counted" {
   expect desk.saved_after(retype("*Foi *lá no *a/no de *trin/ta"))[1]
     == "= fits 7: Foi /lá /no /a/no /de /trin/(ta)"
 }
+
+test "a line with no count lists no readings and can't be stepped, and its pick waits" {
+  (typed, verdict) =
+    each(("{peacock} & que/", "= needs retyping"), ("{peacock} que", "= needs a stress"))
+  var desk = Desk.new("{peacock} que/")
+  picked = desk.saved_after("n")
+  expect picked[2] == "= picked"
+
+  expect desk.saved_after("{retype(typed)}pn") == [typed, verdict]
+  screen = desk.press("")
+  expect panel_rows(screen, "Readings").all(row => row.is_empty())
+  expect panel_rows(screen, "Count")[0].is_empty() and screen.contains("0 of 1 fit")
+  desk.expect_after(each(" ", "r"), ["This line can't be counted until"])
+  expect desk.app.mode is :browsing
+
+  expect desk.saved_after(retype("{peacock} que/")) == picked
+}

@@ -29,6 +29,8 @@ pub fn Verse.known_words(self) -> List<Word> {
     }
   }
 
+  // Without its marks, a sign is no part of a word, so a word with one couldn't be recalled.
+  words.retain(word => not spelling.has_sign(word.marked()))
   words
 }
 
