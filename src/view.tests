@@ -520,3 +520,20 @@ test "a line with no count lists no readings and can't be stepped, and its pick 
 
   expect desk.saved_after(retype("{peacock} que/")) == picked
 }
+
+test "a line with a soft hyphen in it needs retyping" {
+  typed = "*Eu *não *sei *qual *foi o *teu no\u{ad}me"
+  var desk = Desk.new("")
+  desk.reopen_after("a\x1b[200~{typed}\x1b[201~\r")
+  expect desk.saved_after("e/\r") == ["{typed}/", "= needs retyping"]
+  expect desk.saved_after("u") == [typed, "= needs retyping"]
+  desk.expect_after("", ["An invisible character follows \"no\".", "0 of 1 fit"])
+  expect desk.saved_after("e\x17*no/me\r")[1]
+    == "= too long 8: Eu /não /sei /qual /foi /o /teu /no/(me)"
+}
+
+test "a piece of a word that a soft hyphen cuts doesn't answer for a later line" {
+  var desk = Desk.new("*mar")
+  lines = desk.saved_after("amar/\u{ad}*te/lo\ra*Mi/nha *ter/ra *já *só *tem mar\r")
+  expect lines[5] == "= too long 8: Mi/nha /ter/ra /já /só /tem /mar"
+}
