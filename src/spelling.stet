@@ -155,6 +155,8 @@ pub spec fn stands_for_words(char: Char) -> Bool {
     or unicode.category(char) is :decimal_number | :letter_number | :other_number | :currency_symbol
 }
 
+pub spec fn is_hidden_break(char: Char) -> Bool { Int(char) is 0xad | 0x200b | 0x2028 | 0x2029 }
+
 spec fn is_vowel(letter: u8?) -> Bool { letter is some('a' | 'e' | 'i' | 'o' | 'u' | 'y') }
 
 spec fn lower_letters(chars: [Char]) -> [Char] {

@@ -61,6 +61,10 @@ table Stray     | text: Str {
   at_sign       | "@"
   dollar        | "$"
   euro          | "€"
+  soft_hyphen   | "\u{ad}"
+  zero_width    | "\u{200b}"
+  new_line      | "\u{2028}"
+  new_paragraph | "\u{2029}"
 }
 
 type FewWords = List<Word> where it.size <= 3
@@ -78,7 +82,7 @@ test "a stray character among the words needs retyping, marked or not, before al
 ) {
   sign = each("_", "*_", "_/", "*__", "_/_/", "_/*_", "(_)").replace("_", stray.text)
   words = start.map(word => "{word.text}") + ["{sign} "] + rest.map(word => "{word.text}")
-  for ending in ["", "um", "vintém"] { expect_to_need_retyping(words.join("") + ending) }
+  for ending in [".", "um", "vintém"] { expect_to_need_retyping(words.join("") + ending) }
 }
 
 // A digit is left out, since it's a letter, and so 7*Ó has a misplaced mark.
@@ -88,5 +92,15 @@ test "a stray sign needs retyping wherever it lands among the marks" (words: Few
     for (at, _) in unicode.char_indices(marked) {
       expect_to_need_retyping("{marked[..at]}{stray.text}{marked[at..]}")
     }
+  }
+}
+
+test "wherever a hidden break lands, no piece of a word is remembered" (ending: Ending) {
+  marked = "*Ó mar/*te/lo, guar/da-*sol flor/-de-*lis *d'á/gua {ending.text}"
+  whole = Lexicon.parse(marked).text()
+  hidden = each("\u{ad}", "\u{200b}")
+  for (at, _) in unicode.char_indices(marked) {
+    learned = Lexicon.parse("*céu {marked[..at]}{hidden}{marked[at..]}").text()
+    expect learned.lines().filter(word => not whole.lines().has(word)) == ["*céu"]
   }
 }
