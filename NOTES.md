@@ -3,14 +3,16 @@
 ## Open questions about the spec
 - Should a key give up any pick? Today only going back with `p` does. So a pick of a line's only reading
   stays until she undoes it or changes a syllable.
-- Should invisible characters in pasted text be understood? Today each is kept and separates words. So a
-  soft hyphen makes "nome" into "no" and "me", and a line separator (U+2028) starts no new verse.
+- Should other spoken signs (`§`, `°`, `×`, `#`) and invisible characters (U+200C, U+200D, U+2060, U+FEFF)
+  need retyping too? Taken as no: each is punctuation, so it separates words and isn't counted.
+- Does a line of nothing but spaces, U+200B, U+2028 or U+2029 need retyping? Taken as no: it's blank.
 
 ## Rules that must always hold
 1. A line is said to fit only when the reading that I'm shown has exactly the count that I asked for.
 2. Every join that I fix, together or apart, is honored in every reading, whatever my preferences.
 3. Syllables after the last stress never add to the count.
-4. My words are never altered: not a letter, an accent, a capital, a space or a comma.
+4. My words are never altered: not a letter, an accent, a capital, a space, a comma or an invisible
+   character.
 5. If some reading that I allow gives a line its length, and the line can be counted, the program
    finds one.
 6. Only neighboring vowels merge.
@@ -19,7 +21,8 @@
 9. A reading that I picked, and that still fits, changes only when I pick another, give it up, undo,
    or change that verse's syllables or stresses.
 10. A line is never said to fit while I haven't said whether its last word is stressed, or while it
-    holds a number character, `&`, `%`, `@` or a currency sign.
+    holds a number character, `&`, `%`, `@`, a currency sign, U+00AD, U+200B, U+2028 or U+2029.
+11. A stanza or a list of words that opens today will still open after the program changes.
 
 ## Other rules
 - Vowels meet when a syllable ends in a vowel and the next starts with one. An h is silent, `com` may
@@ -50,7 +53,9 @@
 - A line with no stress at all gets no count, even with a closing `/`.
 - A syllable that has a consonant between two vowels is refused. One with no vowel is allowed, as in
   `a/d/vo/*ga/do`, but it can't be only punctuation.
-- A marked sign such as `*½` or `*&` is accepted, and needs retyping. A word with one isn't remembered.
+- A marked sign such as `*½` or `*&` is accepted, and needs retyping. A word with one isn't remembered,
+  and nor are the pieces of a word that an invisible character cuts. The line's other words are.
+- A line with both a numeral and an invisible character has both named on the screen.
 - `/ * + | ‿` are always marks, so a verse can't use them as punctuation. Nor can it start with `=`.
 - A hyphen separates words, and an apostrophe between letters doesn't. ´, ‘ and a backtick are
   apostrophes too, unless `*`, `+` or `|` comes next.

@@ -94,13 +94,20 @@ fn verdict_text(line: Line, found: Scansion, length: Int) -> Text {
 }
 
 fn retyping_text(line: Verse) -> Text {
-  thing = line.first_to_spell_out() else panic("nothing else needs retyping")
-  "\"{thing}\" can't be counted, so spell it out."
+  var sentences = List<Text>()
+  if line.first_to_spell_out() is some(thing) { sentences.push("\"{thing}\" can't be counted.") }
+  if line.letters_before_invisible() is some(letters) {
+    place = if letters.is_empty() { "starts the line" } else { "follows \"{letters}\"" }
+    sentences.push("An invisible character {place}.")
+  }
+
+  sentences.join(" ")
 }
 
 // How to mend a line that has no count.
 fn advice(line: Verse, verdict: Verdict) -> Text {
-  if verdict is :needs_retyping { return "Press e to retype it." }
+  if line.first_to_spell_out() is not none { return "Press e, and spell it out." }
+  if verdict is :needs_retyping { return "Press e, and retype that part of the line." }
   if verdict is :needs_stress and line.doubtful_word() is some(word) {
     return "Put * before its stress, or end it with / if it's unstressed: {joined(word, "/")}/"
   }

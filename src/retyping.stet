@@ -16,3 +16,15 @@ pub fn Verse.first_to_spell_out(self) -> Text? {
     unicode.split_prefix_where(rest, char => spelling.is_number(char) or char is '.' | ',')
   "{unicode.trim_where(numeral, char => not spelling.is_number(char))}"
 }
+
+// The last run of letters before the first invisible character. It's empty if there are no letters
+// before it.
+pub fn Verse.letters_before_invisible(self) -> Text? {
+  text = @plain()
+  (before, rest) = unicode.split_prefix_where(text, char => not spelling.is_invisible(char))
+  if rest.is_empty() { return none }
+
+  // An emoji can end in an accent, which is no letter by itself.
+  runs = unicode.split_where(before, char => not spelling.is_letter(char))
+  "{runs.last_where(run => run.chars.any(char => not spelling.is_accent(char))) else ""}"
+}

@@ -11,6 +11,7 @@ pub table Scrap | text: Str {
   com           | "com"
   digit         | "7"
   fraction      | "½"
+  soft_hyphen   | "\u{ad}"
   space         | " "
   comma         | ", "
   hyphen        | "-"

@@ -134,7 +134,9 @@ spec fn is_countable(line: Verse) -> Bool {
 }
 
 spec fn is_spelled_out(line: Verse) -> Bool {
-  every char in line.plain().char_list() { not spelling.stands_for_words(char) and not spelling.is_hidden_break(char) }
+  every char in line.plain().char_list() {
+    not spelling.stands_for_words(char) and not spelling.is_hidden_break(char)
+  }
 }
 
 spec fn has_clear_end(line: Verse) -> Bool {

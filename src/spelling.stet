@@ -50,8 +50,11 @@ pub fn needs_spelling_out(char: Char) -> Bool {
   is_number(char) or char is '&' | '%' | '@' or unicode.category(char) is :currency_symbol
 }
 
+// A soft hyphen, a zero-width space, and the separators of lines and paragraphs.
+pub fn is_invisible(char: Char) -> Bool { char is '\u{ad}' | '\u{200b}' | '\u{2028}' | '\u{2029}' }
+
 // A line that holds such a character gets no count.
-pub fn is_uncountable(char: Char) -> Bool { needs_spelling_out(char) }
+pub fn is_uncountable(char: Char) -> Bool { needs_spelling_out(char) or is_invisible(char) }
 
 // Whether it has an uncountable character that isn't taken for a letter, such as ½ or &.
 pub fn has_sign(text: Str) -> Bool {

@@ -69,7 +69,7 @@ test "whatever is accepted keeps its words, and reads back from its marks" (scra
     expect parse(verse.marked()) == verse
     for syllable in verse.syllables {
       expect syllable.letters.chars.any(
-        char => unicode.is_letter(char) or unicode.is_digit(char) or char == '½'
+        char => unicode.is_letter(char) or unicode.is_digit(char) or char is '½' | '\u{ad}'
       )
     }
   }

@@ -505,8 +505,11 @@ test "a numeral that's spelled out is counted" {
 }
 
 test "a line with no count lists no readings and can't be stepped, and its pick waits" {
-  (typed, verdict) =
-    each(("{peacock} & que/", "= needs retyping"), ("{peacock} que", "= needs a stress"))
+  (typed, verdict) = each(
+    ("{peacock} & que/", "= needs retyping"),
+    ("{peacock}\u{200b} que/", "= needs retyping"),
+    ("{peacock} que", "= needs a stress"),
+  )
   var desk = Desk.new("{peacock} que/")
   picked = desk.saved_after("n")
   expect picked[2] == "= picked"
@@ -536,4 +539,15 @@ test "a piece of a word that a soft hyphen cuts doesn't answer for a later line"
   var desk = Desk.new("*mar")
   lines = desk.saved_after("amar/\u{ad}*te/lo\ra*Mi/nha *ter/ra *já *só *tem mar\r")
   expect lines[5] == "= too long 8: Mi/nha /ter/ra /já /só /tem /mar"
+}
+
+test "the screen says where the first invisible character is" {
+  (typed, message) = each(
+    ("\u{200b}*Mar a/*zul", "An invisible character starts the line."),
+    ("o sa/bi/*a\u{301}, \u{2028}*can\u{ad}ta", "An invisible character follows \"sabia\u{301}\"."),
+    ("*mar ❤\u{fe0f}\u{200b}", "An invisible character follows \"mar\"."),
+    ("*mar\u{2029} & *sol", "\"&\" can't be counted. An invisible character follows \"mar\"."),
+  )
+  var desk = Desk.new(typed)
+  expect panel_rows(desk.press(""), "Count")[3] == message
 }

@@ -13,9 +13,20 @@ pub fn Word.marked(self) -> Text { @marks.marked() + (@only_before else "") }
 // Each word whose marks are known. Fixed joins belong to their line, so they are left out, as is a
 // closing / that a word has only for being last.
 pub fn Verse.known_words(self) -> List<Word> {
-  var words = List<Word>()
+  var words = List<Word>(), words_before_space = 0, is_garbled = false
   for at, syllable in @syllables {
-    if syllable.stress is :unknown { continue }
+    follows_space = at == 0 or syllable.lead.chars.any(char => char.is_space())
+    if follows_space { (words_before_space, is_garbled) = (words.size, false) }
+
+    // A marked sign or an invisible character hides where words begin and end, so nothing is
+    // learned between the spaces on either side of it.
+    is_cut = not follows_space and syllable.lead.chars.any(char => spelling.is_invisible(char))
+    if is_cut or spelling.has_sign(syllable.letters) {
+      is_garbled = true
+      words.truncate(words_before_space)
+    }
+
+    if is_garbled or syllable.stress is :unknown { continue }
     if @starts_word(at) {
       words.push(Word { marks: Verse { syllables: [], tail: "" } })
     }
@@ -29,8 +40,6 @@ pub fn Verse.known_words(self) -> List<Word> {
     }
   }
 
-  // Without its marks, a sign is no part of a word, so a word with one couldn't be recalled.
-  words.retain(word => not spelling.has_sign(word.marked()))
   words
 }
 
