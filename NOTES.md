@@ -1,8 +1,6 @@
 # Notes
 
 ## Open questions about the spec
-- Should a key give up any pick? Today only going back with `p` does. So a pick of a line's only reading
-  stays until she undoes it or changes a syllable.
 - Should other spoken signs (`§`, `°`, `×`, `#`) and invisible characters (U+200C, U+200D, U+2060, U+FEFF)
   need retyping too? Taken as no: each is punctuation, so it separates words and isn't counted.
 - Does a line of nothing but spaces, U+200B, U+2028 or U+2029 need retyping? Taken as no: it's blank.
@@ -23,6 +21,7 @@
 10. A line is never said to fit while I haven't said whether its last word is stressed, or while it
     holds a number character, `&`, `%`, `@`, a currency sign, U+00AD, U+200B, U+2028 or U+2029.
 11. A stanza or a list of words that opens today will still open after the program changes.
+12. `x` changes nothing but that line's pick.
 
 ## Other rules
 - Vowels meet when a syllable ends in a vowel and the next starts with one. An h is silent, `com` may

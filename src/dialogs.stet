@@ -30,6 +30,7 @@ const help: [(Str, Str)] = [
   ("← →", "choose a junction, where two vowels meet"),
   ("j s f", "fix it joined, fix it separate, or free it"),
   ("n p", "take the next or the previous reading that fits"),
+  ("x", "give up the line's pick"),
   ("space r", "count the line a step at a time, or let it run"),
   ("a i", "add a verse below, or insert one above"),
   ("e d u", "edit the line, delete it, or undo"),

@@ -149,6 +149,23 @@ pub fn Editor.pick(edit self, take reading: List<Choice>?) {
   @commit_line(Line { ..line, picked: reading })
 }
 
+// Returns false if the current line has no pick, shown or waiting.
+pub fn Editor.give_up_pick(edit self) -> Bool {
+  claim result == ((old self).line() is some(was) and was.picked is not none)
+  claim if @line() is some(line) { line.picked is none }
+
+  // Nothing else changes, apart from what can be undone.
+  claim if not result { identical(self, old self) }
+  claim @stanza.wishes == old @stanza.wishes and @stanza.rows.size == old @stanza.rows.size
+  claim every at, row in old @stanza.rows { at == @selected or @stanza.rows[at] == row }
+  claim @selected == old @selected and @junction == old @junction
+  claim identical(@words, old @words) and identical(@new_words, old @new_words)
+
+  has_pick = @line() is some(line) and line.picked is not none
+  if has_pick { @pick(none) }
+  has_pick
+}
+
 // Returns false if no reading fits on that side of the one that's shown.
 pub fn Editor.pick_neighbor(edit self, direction: Direction) -> Bool {
   line = @line() else return false
@@ -163,7 +180,7 @@ pub fn Editor.pick_neighbor(edit self, direction: Direction) -> Bool {
 
   reading = neighbor else return false
 
-  // Going back to the first reading is how the poet gives a pick up.
+  // Going back to the first reading gives the pick up.
   @pick(if reading == plan.best() { none } else { reading })
   true
 }

@@ -159,15 +159,22 @@ fn readings_panel(editor: Editor) {
         }
   }
 
-  claim before readings_title(total) {
-    editor.line() is some(line) and total == line.plan(editor.stanza.wishes).fitting_total()
+  claim before readings_title(total, is_picked) {
+    editor.line() is some(line)
+      and total == line.plan(editor.stanza.wishes).fitting_total()
+      and is_picked == line.scan(editor.stanza.wishes).is_picked
   }
 
   height: ui.Length = :fixed(listed_readings + 2)
   line = editor.line() else return ui.panel("Readings", height: height, () => {})
   found = line.scan(editor.stanza.wishes)
   plan = line.plan(editor.stanza.wishes)
-  title = if found.verdict.has_count() { readings_title(plan.fitting_total()) } else { "Readings" }
+  title = if found.verdict.has_count() {
+    readings_title(plan.fitting_total(), found.is_picked)
+  } else {
+    "Readings"
+  }
+
   ui.panel(title, height: height, padding: (1, 0), () => {
     if found.verdict is not :fits { return }
     for reading in readings_around(plan, found.reading) {
@@ -181,13 +188,15 @@ fn readings_panel(editor: Editor) {
   })
 }
 
-fn readings_title(total: Int?) -> Text {
-  match total {
+fn readings_title(total: Int?, is_picked: Bool) -> Text {
+  title: Text = match total {
     some(0) => "No reading fits"
     some(1) => "1 reading fits"
     some(many) => "{many.with_commas()} readings fit"
     none => "Countless readings fit"
   }
+
+  if is_picked { "{title} · picked" } else { title }
 }
 
 // A reading that fits, and enough of its neighbors to fill the list.

@@ -14,6 +14,8 @@ table Wording    | sound: Int | text: Str {
   punctuated     | 0          | "— De um  (po/*e/ta): a/*mi/go, e/*té/re/o! "
   capitals       | 0          | "de UM po/*e/ta a/*mi/go E/*TE\u{301}/RE/O"
   fixed          | 0          | "De +um po/*e/ta a/*mi/go e/*té/re/+o"
+  with_sign      | 0          | "De um po/*e/ta & a/*mi/go e/*té/re/o"
+  with_invisible | 0          | "De um po/*e/ta a/*mi/go\u{200b} e/*té/re/o"
   other_syllable | 1          | "De um po/*e/ta an/*ti/go e/*té/re/o"
   other_stress   | 2          | "De *um po/*e/ta a/*mi/go e/*té/re/o"
   other_break    | 3          | "De um po/*e/ta a/*mi/go e/*té/reo"
@@ -21,6 +23,7 @@ table Wording    | sound: Int | text: Str {
   weak_end_aside | 4          | "De um po/*e/ta (a/*mi/go) *vê (se (o/))"
   weak_end_fixed | 4          | "De um po/*e/ta a/*mi/go *vê-se-|o"
   weak_end_bare  | 4          | "De um poeta amigo vê-se-o"
+  weak_end_open  | 4          | "De um po/*e/ta (a/*mi/go) *vê (se (o))"
   later_stress   | 5          | "De um po/*e/ta a/*mi/go *vê-*se-o"
   earlier_stress | 6          | "De um po/*e/ta a/*mi/go e o mo/"
   strong_end     | 7          | "De um po/*e/ta a/*mi/go *é"
@@ -30,6 +33,7 @@ type Step =
   | next
   | previous
   | keep(Small)  // Enter, when a walk has reached this reading.
+  | give_up
   | fix(Small, Choice?)
   | retype(Wording)
   | prefer(between_words: Bool, habit: Habit)
@@ -41,17 +45,22 @@ type Step =
   | delete
 
 // One verse.
-type Model { sound: Int, pick: List<Choice>? = none }
+type Model { wording: Wording, pick: List<Choice>? = none }
+
+// No reading fits a line that can't be counted.
+fn Model.readings(self, plan: Plan) -> List<List<Choice>> {
+  if @wording is :with_sign | :with_invisible | :weak_end_open { [] } else { all_fitting(plan) }
+}
 
 // Where the pick is among the readings that fit, if it's one of them.
 fn Model.place(self, plan: Plan) -> Size? {
   pick = try @pick
-  all_fitting(plan).find_where(reading => reading[..plan.counted] == pick[..plan.counted])
+  @readings(plan).find_where(reading => reading[..plan.counted] == pick[..plan.counted])
 }
 
 // Returns none if no reading fits.
 fn Model.shown(self, plan: Plan) -> List<Choice>? {
-  if @place(plan) is none { return all_fitting(plan).first() }
+  if @place(plan) is none { return @readings(plan).first() }
   var reading = try @pick
   for at, rule in plan.rules {
     if rule.is_firm { reading[at] = rule.first }
@@ -63,6 +72,10 @@ fn Model.shown(self, plan: Plan) -> List<Choice>? {
 type Poem { verses: List<Model>, selected: Size = 0 }
 type Trial { editor: Editor, model: Poem, past: List<Poem> = [] }
 
+fn Poem.picks(self) -> List<(Int, List<Choice>?)> {
+  @verses.map(verse => (verse.wording.sound, verse.pick))
+}
+
 fn open(text: Str) -> Editor {
   Editor.new(Stanza.parse(text), Lexicon.parse("po/*e/ta a/*mi/go *vê"))
 }
@@ -71,7 +84,7 @@ fn open(text: Str) -> Editor {
 fn Trial.new(first: Wording) -> Trial {
   Trial {
     editor: open("# Título\n{first.text}"),
-    model: Poem { verses: [Model { sound: first.sound }] },
+    model: Poem { verses: [Model { wording: first }] },
   }
 }
 
@@ -87,7 +100,7 @@ fn Trial.play(edit self, step: Step) {
   (stanza_before, model_before) = (@editor.stanza, @model)
   at = @model.selected
   plan = @plan(at)
-  readings = all_fitting(plan)
+  readings = @model.verses[at].readings(plan)
   place = @model.verses[at].place(plan) else 0
   var wishes = @editor.stanza.wishes
   match step {
@@ -105,6 +118,10 @@ fn Trial.play(edit self, step: Step) {
       @editor.pick(readings[number % readings.size])
       @model.verses[at].pick = readings[number % readings.size]
     }
+    :give_up => {
+      expect @editor.give_up_pick() == (@model.verses[at].pick is not none)
+      @model.verses[at].pick = none
+    }
     :fix(junction, choice) => {
       @editor.select(at + 1)
       for _ in 0..junction { @editor.move_junction(:forward) }
@@ -112,9 +129,8 @@ fn Trial.play(edit self, step: Step) {
     }
     :retype(wording) => {
       @editor.enter([Row.parse(wording.text)], :instead)
-      if wording.sound != @model.verses[at].sound {
-        @model.verses[at] = Model { sound: wording.sound }
-      }
+      if wording.sound != @model.verses[at].wording.sound { @model.verses[at].pick = none }
+      @model.verses[at].wording = wording
     }
     :prefer(between_words, habit) => {
       wishes.set_habit(if between_words { Kind.weak_weak } else { :inside_word }, habit)
@@ -137,7 +153,7 @@ fn Trial.play(edit self, step: Step) {
     :add(wording, is_above) => {
       @editor.enter([Row.parse(wording.text)], if is_above { :above } else { :below })
       if not is_above { @model.selected += 1 }
-      @model.verses.insert(@model.selected, Model { sound: wording.sound })
+      @model.verses.insert(@model.selected, Model { wording })
     }
     :delete => if @model.verses.size > 1 {
       @editor.delete_row()
@@ -146,7 +162,7 @@ fn Trial.play(edit self, step: Step) {
     }
   }
 
-  if @editor.stanza != stanza_before or @model.verses != model_before.verses {
+  if @editor.stanza != stanza_before or @model.picks() != model_before.picks() {
     @past.push(model_before)
   }
 }

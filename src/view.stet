@@ -75,6 +75,14 @@ fn browsing(edit app: App, places: Places) {
     app.notice = "No earlier reading fits."
   }
 
+  if ui.is_pressed(:char('x')) {
+    app.notice = if app.editor.give_up_pick() {
+      "Gave up the pick."
+    } else {
+      "There's no pick to give up."
+    }
+  }
+
   if ui.is_pressed(:char('a')) { app.start_typing(:below) }
   if ui.is_pressed(:char('i')) { app.start_typing(:above) }
   if ui.is_pressed(:char('e')) { app.start_typing(:instead) }

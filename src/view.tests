@@ -166,6 +166,7 @@ table Keys    | bytes: Str {
   free        | "f"
   next        | "n"
   previous    | "p"
+  give_up     | "x"
   steps       | "    "
   enter       | "\r"
   escape      | "\x1b"
@@ -550,4 +551,33 @@ test "the screen says where the first invisible character is" {
   )
   var desk = Desk.new(typed)
   expect panel_rows(desk.press(""), "Count")[3] == message
+}
+
+test "x gives up the pick of a line's only reading, and u brings it back" {
+  var desk = Desk.new(example)
+  desk.expect_after("{" ".repeat(8)}\r", ["1 reading fits · picked"])
+  picked = desk.saved_after("")
+  expect not desk.press("x").contains("picked")
+  expect desk.saved_after("") + ["= picked"] == picked
+
+  desk.expect_after("x", ["There's no pick"])
+  expect desk.app.is_saved()
+  desk.expect_after("u", ["1 reading fits · picked"])
+  desk.expect_after("?", ["x              give up"])
+}
+
+test "x gives up a pick that's waiting" {
+  var desk = Desk.new(peacock)
+  expect not desk.press("nj").contains("picked")
+  if each(true, false) {
+    expect desk.saved_after("xf") == [peacock, "= fits 7: {reading_a}"]
+  } else {
+    expect desk.saved_after("f") == [peacock, "= fits 7: {reading_b}", "= picked"]
+  }
+}
+
+test "x finds no pick where there's no verse" {
+  var desk = Desk.new(each("", "# Título"))
+  desk.expect_after("x", ["There's no pick"])
+  desk.expect_after("u", ["nothing to undo"])
 }

@@ -63,6 +63,8 @@ fn main() {
   _ = play("= syllables: 1000\n{"a ".repeat(2000)}*é", [
     ("", "Countless readings fit"),
     ("n", "(not saved)"),
+    ("x", "Gave up the pick"),
+    ("u", "fit · picked"),
     ("w", "Saved"),
   ])
 }
