@@ -54,7 +54,10 @@
   `a/d/vo/*ga/do`, but it can't be only punctuation.
 - A marked sign such as `*½` or `*&` is accepted, and needs retyping. A word with one isn't remembered,
   and nor are the pieces of a word that an invisible character cuts. The line's other words are.
-- A line with both a numeral and an invisible character has both named on the screen.
+- A line with both a numeral and an invisible character has both named on the screen. An invisible
+  character with no letter before it is said to start the line.
+- A mistake in the marks is refused even in a line that needs retyping. So is a `+` or `|` where a marked
+  sign or invisible character comes between the two vowels, as in `de +*&a`.
 - `/ * + | ‿` are always marks, so a verse can't use them as punctuation. Nor can it start with `=`.
 - A hyphen separates words, and an apostrophe between letters doesn't. ´, ‘ and a backtick are
   apostrophes too, unless `*`, `+` or `|` comes next.
