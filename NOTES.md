@@ -52,8 +52,8 @@
 - A line with no stress at all gets no count, even with a closing `/`.
 - A syllable that has a consonant between two vowels is refused. One with no vowel is allowed, as in
   `a/d/vo/*ga/do`, but it can't be only punctuation.
-- A marked sign such as `*½` or `*&` is accepted, and needs retyping. A word with one isn't remembered,
-  and nor are the pieces of a word that an invisible character cuts. The line's other words are.
+- A marked sign such as `*½` or `*&` is accepted, and needs retyping. Nothing is remembered between
+  the spaces around one, or around an invisible character that cuts a word. The line's other words are.
 - A line with both a numeral and an invisible character has both named on the screen. An invisible
   character with no letter before it is said to start the line.
 - A mistake in the marks is refused even in a line that needs retyping. So is a `+` or `|` where a marked
