@@ -71,7 +71,8 @@ type FewWords = List<Word> where it.size <= 3
 
 fn expect_to_need_retyping(typed: Str) {
   lines = saved(typed)
-  expect verse.parse(lines[0]) == verse.parse(typed) and lines[1] == "= needs retyping"
+  recalled = Lexicon.parse(typed).fill_in(verse.parse(typed))
+  expect verse.parse(lines[0]) == recalled and lines[1] == "= needs retyping"
   expect saved(lines.join("\n")) == lines and saved("# {typed}") == ["# {typed}"]
 }
 
@@ -93,6 +94,10 @@ test "a stray sign needs retyping wherever it lands among the marks" (words: Few
       expect_to_need_retyping("{marked[..at]}{stray.text}{marked[at..]}")
     }
   }
+}
+
+test "a bare word is recalled even in a line that needs retyping" {
+  expect saved("*eu *m½eu") == ["*eu *m½*eu", "= needs retyping"]
 }
 
 test "wherever a hidden break lands, no piece of a word is remembered" (ending: Ending) {
