@@ -1,9 +1,10 @@
 # Notes
 
 ## Open questions about the spec
-- Should other spoken signs (`§`, `°`, `×`, `#`) and invisible characters (U+200C, U+200D, U+2060, U+FEFF)
-  need retyping too? Taken as no: each is punctuation, so it separates words and isn't counted.
-- Does a line of nothing but spaces, U+200B, U+2028 or U+2029 need retyping? Taken as no: it's blank.
+- Does an accent on a consonant bear on a proposal's stress? Taken as yes, since the rule speaks of the
+  syllable. So a Spanish name comes out as `Es/pa/*ña`.
+- Should a row that she adds in the box during a round be offered in that round? Taken as yes: if it
+  needs marks, it comes next.
 
 ## Rules that must always hold
 1. A line is said to fit only when the reading that I'm shown has exactly the count that I asked for.
@@ -22,6 +23,11 @@
     holds a number character, `&`, `%`, `@`, a currency sign, U+00AD, U+200B, U+2028 or U+2029.
 11. A stanza or a list of words that opens today will still open after the program changes.
 12. `x` changes nothing but that line's pick.
+13. Until I accept a proposed mark, it's never remembered, saved as a verse's mark, or used to say
+    that a line fits.
+14. A proposal never changes my words, my own marks or my fixed joins, and never overrides a
+    remembered word.
+15. A proposal that I accept untouched is never refused, and gives the count that I was shown.
 
 ## Other rules
 - Vowels meet when a syllable ends in a vowel and the next starts with one. An h is silent, `com` may
@@ -45,8 +51,27 @@
 - A saved reading shows only the last stress, so a pick outlasts a hand edit of an earlier one.
 - A verse that's retyped bare, on the screen or in the file, keeps its pick if the remembered words give
   it the same syllables and stresses.
-- Breaks and stresses are never guessed. A line with an unmarked word that isn't remembered
+- Only `m` proposes breaks and stresses. A line with an unmarked word that isn't remembered
   gets no count. Before the last word, one with breaks but no `*` is unstressed.
+- `m` starts a round at the first line that needs marks, from the current one down and then from the
+  top. Enter accepts the box as after `e`, and opens the next. Each line is offered once at most, even if
+  it still needs marks. Esc ends the round, on the line that was open.
+- In the box, a bare word is marked as it's remembered, or else by its spelling. It stays bare if it has
+  no vowel, or if its remembered breaks would leave a fixed join with no vowels to hold.
+- A proposal ignores capitals, apostrophes and how accents are stored, and takes each part of a
+  hyphenated word alone. An apostrophe stays with the letter before it.
+  - The vowels are a, e, i, o, u and y, accented or not. `ch`, `lh` and `nh` are one consonant each, as
+    are `qu`, `gu`, `qü` and `gü` before a vowel. `ç` isn't c, nor `ñ` n.
+  - The last consonant between two vowels starts the next syllable. The last two do if they're b, c, d,
+    f, g, p, t or v, and then l or r.
+  - Neighboring vowels are split, except, from the left and two at most, `ão`, `ãe`, `õe`, and a vowel
+    with a different, unaccented i, u or y after it. That one is still split off before `nh`, before an l,
+    m, n, r or z that doesn't start the next syllable and isn't `rr`, or if it begins a final `iu`.
+  - The stress is on the last syllable with an acute or a circumflex. Or else it's on the next to last,
+    if the last has no tilde and the word ends in a, e, o, as, es, os, am, em or ens. Or else it's on the
+    last. A grave or a diaeresis doesn't change an ending.
+- Signs such as `§`, `°`, `×` and `#`, and U+200C, U+200D, U+2060 and U+FEFF, are punctuation: they
+  separate words and aren't counted. A line of only spaces, U+200B, U+2028 or U+2029 is blank.
 - A closing `/` has to be on the last word itself, so `pa/ra/-te` is counted and `pa/ra-te/` isn't. It
   stays there even if the word is stressed. On any other word it's dropped, unless it's needed, as in `mo/`.
 - A line with no stress at all gets no count, even with a closing `/`.
@@ -72,4 +97,5 @@
   The list of words can't be opened as a stanza.
 - Saving asks first if something else has changed the file, and `q` asks about unsaved changes.
 - After Ctrl-C or a signal, an unsaved stanza is written beside the remembered words, as
-  `unsaved-….txt`. Whatever is still being typed comes last in it, with `#` before each row.
+  `unsaved-….txt`. Whatever is still being typed comes last in it, with `#` before each row. A
+  proposal that she hasn't touched is left out.
