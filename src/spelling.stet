@@ -1,6 +1,8 @@
 // What Portuguese spelling says about sounds.
 import unicode
 
+part syllabify
+
 const vowels = ascii_set("aeiouy")
 
 // Articles, clitic pronouns, prepositions and conjunctions of one syllable.
