@@ -57,11 +57,14 @@ pub fn Lexicon.changes_to(self, older: Lexicon) -> Lexicon {
   changes
 }
 
+// The latest marks that hold before `rest`, which is the rest of the word's compound.
+pub fn Lexicon.recall(self, letters: Str, rest: Text?) -> Verse? {
+  ways = try @by_key.get(spelling.key(letters))
+  ways.last_where(way => way.only_before is none or way.only_before == rest)?.marks
+}
+
 pub fn Lexicon.fill_in(self, line: Verse) -> Verse {
-  line.filled_in((letters, rest) => {
-    ways = try @by_key.get(spelling.key(letters))
-    ways.last_where(way => way.only_before is none or way.only_before == rest)?.marks
-  })
+  line.filled_in((letters, rest) => @recall(letters, rest))
 }
 
 // One marked word on each line.

@@ -1,9 +1,10 @@
 // One line of the poet's words, cut into written syllables.
 import unicode
+import ./lexicon { Lexicon }
 import ./meter { Choice }
 import ./spelling
 
-part last_word, notation, retyping, words
+part last_word, notation, proposal, retyping, words
 
 // A word whose marks aren't known is kept whole, as one syllable whose stress is `unknown`.
 pub type Stress = stressed | unstressed | unknown
