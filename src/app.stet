@@ -6,11 +6,13 @@ import ./preferences { Habit, Kind }
 import ./scansion { is_plan_of }
 import ./stanza { Row, Stanza }
 import ./storage { Places }
+import ./verse { Proposal }
 import ./walk { Walk }
 
-part saving
+part round, saving
 
-pub data Draft { placement: Placement, text: Text }
+// A draft has an offer if it began as a proposal.
+pub data Draft { placement: Placement, text: Text, offer: Offer? = none }
 
 // A walk that's running steps by itself, until it finds a reading or gives up.
 pub data Recital { walk: Walk, is_running: Bool = false }
@@ -86,9 +88,11 @@ pub fn App.finish_typing(edit self, places: Places) {
     return
   }
 
+  waiting = draft.offer.map(offer => offer.waiting_after(@editor.selected, rows)) else []
   @editor.enter(rows, draft.placement)
   @remember_words(places)
   @mode = :browsing
+  _ = @offer_first(waiting)
 }
 
 // Moves the habit for a kind of junction by `step`, or with none, the length. Each stops at its

@@ -34,6 +34,7 @@ const help: [(Str, Str)] = [
   ("space r", "count the line a step at a time, or let it run"),
   ("a i", "add a verse below, or insert one above"),
   ("e d u", "edit the line, delete it, or undo"),
+  ("m", "propose marks for each line that needs them"),
   ("o", "set the length, and how you prefer to read"),
   ("w q", "save, or quit"),
   ("", ""),

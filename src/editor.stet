@@ -4,6 +4,7 @@ import ./meter { Choice }
 import ./preferences { Preferences }
 import ./scansion { Line }
 import ./stanza { Row, Stanza }
+import ./verse { Proposal }
 
 pub type Direction = back | forward
 
@@ -187,6 +188,13 @@ pub fn Editor.pick_neighbor(edit self, direction: Direction) -> Bool {
 
 pub fn Editor.set_wishes(edit self, take wishes: Preferences) {
   @commit(Stanza { wishes, rows: @stanza.rows })
+}
+
+// Returns none unless that row is a verse that needs marks.
+pub fn Editor.proposal(self, row: Size) -> Proposal? {
+  :line(line) = @stanza.rows[row].value else return none
+  if line.scan(@stanza.wishes).verdict is not :needs_marks { return none }
+  line.verse.proposal(@words.value)
 }
 
 // Where typed rows go, beside the current one.

@@ -11,6 +11,7 @@ const reading_keys: [Hint] = [
   ("s", "separate"),
   ("f", "free"),
   ("n p", "other readings"),
+  ("m", "propose"),
 ]
 
 const general_keys: [Hint] = [

@@ -233,6 +233,21 @@ test "nothing is kept if nothing has changed" with scenarios {
   })
 }
 
+test "a proposal that's cut short is kept only if she has typed in it, and as a note"
+    with scenarios {
+  added = each("", "!")
+  with_verso(() => {
+    write_file("poem.txt", "Vou cantar")
+    verso = open("poem.txt")
+    press(verso, "m{added}", "*Vou can/*tar{added}")
+    verso.type_text("\x03")
+    expect verso.wait_for_exit(5s) == 130
+    kept = "= format: 2\n= syllables: 7\nVou cantar\n= needs marks\n# *Vou can/*tar!\n"
+    expect rescued(verso) == if added == "" { none } else { some(kept) }
+    expect read_file("poem.txt") == "Vou cantar" and read_file(words_file) is none
+  })
+}
+
 test "unsaved changes outlive a hangup or Ctrl-C" with scenarios {
   is_hangup = each(true, false)
   with_verso(() => {

@@ -108,6 +108,10 @@ fn retyping_text(line: Verse) -> Text {
 fn advice(line: Verse, verdict: Verdict) -> Text {
   if line.first_to_spell_out() is not none { return "Press e, and spell it out." }
   if verdict is :needs_retyping { return "Press e, and retype that part of the line." }
+  if verdict is :needs_marks {
+    return "Press m to have marks proposed, or e to type your own: pal/*mei/ras, *mar"
+  }
+
   if verdict is :needs_stress and line.doubtful_word() is some(word) {
     return "Put * before its stress, or end it with / if it's unstressed: {joined(word, "/")}/"
   }

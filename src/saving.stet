@@ -24,8 +24,12 @@ pub fn App.unsaved_text(self) -> Text? {
 
 fn App.changed_draft(self) -> Text? {
   :typing(draft) = @mode else return none
-  is_untouched =
+  is_untouched = if draft.offer is some(offer) {
+    offer.proposal.verse.marked() == draft.text
+  } else {
     draft.placement is :instead and @editor.row() is some(row) and row.marked() == draft.text
+  }
+
   if is_untouched { none } else { draft.text }
 }
 

@@ -581,3 +581,113 @@ test "x finds no pick where there's no verse" {
   desk.expect_after("x", ["There's no pick"])
   desk.expect_after("u", ["nothing to undo"])
 }
+
+const autopsychography = """
+  O poeta é um fingidor.
+  Finge tão completamente
+  Que chega a fingir que é dor
+  A dor que deveras sente.
+  """
+
+// Returns what the box holds after these keys, or none if it's closed.
+fn Desk.box_after(edit self, keys: Str) -> Text? {
+  screen = @press(keys)
+  if screen.contains("╭ Verse ") { panel_rows(screen, "Verse").join("\n") } else { none }
+}
+
+fn remembered() -> Text { test_places().load_words().text() }
+
+test "m offers each bare line in turn, and Enter accepts it" {
+  var desk = Desk.new(autopsychography)
+  expect desk.box_after("m") == "O po/*e/ta *é um fin/gi/*dor."
+  desk.expect_after("", ["0 of 4 fit"])
+  expect desk.box_after("\r") == "*Fin/ge *tão com/ple/ta/*men/te"
+  expect desk.box_after("\r") == "Que *che/ga a fin/*gir que *é *dor"
+  expect desk.box_after("\r") == "A *dor que de/*ve/ras *sen/te."
+  expect desk.box_after("\r") is none
+  desk.expect_after("m", ["4 of 4 fit", "No line needs marks."])
+  desk.expect_after("u", ["3 of 4 fit", "› ?     A dor"])
+}
+
+test "Esc ends the round on its line, and the lines that were accepted stay" {
+  var desk = Desk.new(autopsychography)
+  desk.expect_after("m\r{escape}", ["› ?     Finge"])
+  expect desk.saved_after("")[..4] == [
+    "O po/*e/ta *é um fin/gi/*dor.",
+    "= fits 7: O /po/e/ta ‿é ‿um /fin/gi/dor.",
+    "Finge tão completamente",
+    "= needs marks",
+  ]
+  expect remembered() == "fin/gi/*dor\npo/*e/ta\n*é\n"
+}
+
+test "m and Esc alone change nothing" {
+  var desk = Desk.new(autopsychography)
+  _ = desk.press("m{escape}")
+  desk.expect_after("u", ["nothing to undo"])
+  expect not desk.press("q").contains("Save the stanza")
+  expect remembered() == "" and desk.app.editor.new_words.value.size() == 0
+}
+
+test "a round wraps to the top, and passes over lines that need something else" {
+  var desk = Desk.new("Minha terra já só tem um\n# Título\nCusta 10 réis\nPst, a lua vai cair")
+  expect desk.box_after("{down.repeat(3)}m") == "Pst, a *lu/a *vai ca/*ir"
+  expect desk.box_after("\r") == "*Mi/nha *ter/ra *já *só *tem um"
+  expect desk.box_after("\r") is none
+  expect desk.saved_after("") == [
+    "*Mi/nha *ter/ra *já *só *tem um",
+    "= needs a stress",
+    "# Título",
+    "Custa 10 réis",
+    "= needs retyping",
+    "Pst, a *lu/a *vai ca/*ir",
+    "= needs marks",
+  ]
+  expect desk.box_after("m") == "Pst, a *lu/a *vai ca/*ir"
+}
+
+test "only m proposes, and what she accepts is filled in elsewhere" {
+  is_typed = each(true, false)
+  var desk = Desk.new(if is_typed { "" } else { "Onde canta o sabiá" })
+  expect desk.saved_after(if is_typed { "aOnde canta o sabiá\r" } else { "" })
+    == ["Onde canta o sabiá", "= needs marks"]
+  expect desk.box_after("e") == "Onde canta o sabiá"
+  expect desk.box_after("\r") is none
+  expect desk.saved_after("m\r")[1] == "= fits 7: On/de /can/ta ‿o /sa/bi/á"
+
+  desk = Desk.new("Canta o sabiá")
+  desk.expect_after("", ["✗  6  Canta o sabiá"])
+}
+
+test "a line that an accepted one fills in isn't offered, and one u undoes both" {
+  var desk = Desk.new("mar azul\nazul mar")
+  expect desk.box_after("m\r") is none
+  expect desk.saved_after("u") == ["mar azul", "= needs marks", "azul mar", "= needs marks"]
+}
+
+test "a mistake keeps the round on its line" {
+  var desk = Desk.new("mar\nsol")
+  desk.expect_after("m*\r", ["Misplaced *"])
+  expect desk.box_after("\x7f\r") == "*sol"
+}
+
+test "rows that she adds in the box come next, and no line is skipped or offered twice" {
+  var desk = Desk.new("Pst 1\nPst mar\nPst sol\nPst céu")
+  expect desk.box_after("{down}{down}m") == "Pst *sol"
+  expect desk.box_after("\x15\x1b[200~luz\nPst *sol\n# nota\npaz\x1b[201~\r") == "*luz"
+  for box in ["*paz", "Pst *céu", "Pst *mar"] { expect desk.box_after("\r") == box }
+  expect desk.box_after("\r") is none
+}
+
+test "m finds nothing where there's no verse" {
+  var desk = Desk.new(each("", "# Título"))
+  desk.expect_after("m", ["No line needs marks."])
+}
+
+test "the help, the keys at the foot and the hint on a bare line mention m" {
+  var desk = Desk.new(autopsychography)
+  screen = desk.press("")
+  expect screen.lines()[22].contains("m propose") and screen.lines()[23].contains("q quit")
+  expect panel_rows(screen, "Count")[4].starts_with("Press m ")
+  desk.expect_after("?", ["m              propose marks"])
+}
