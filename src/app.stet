@@ -14,6 +14,11 @@ part round, saving
 // A draft has an offer if it began as a proposal.
 pub data Draft { placement: Placement, text: Text, offer: Offer? = none }
 
+// There are several if they were pasted.
+pub fn Draft.rows(self) -> List<Row> {
+  @text.trim_suffix("\n").split('\n').map(typed => Row.parse(typed))
+}
+
 // A walk that's running steps by itself, until it finds a reading or gives up.
 pub data Recital { walk: Walk, is_running: Bool = false }
 
@@ -80,10 +85,10 @@ pub fn App.start_typing(edit self, placement: Placement) {
   })
 }
 
-// A draft has several rows if they were pasted. One with a mistake stays open, to be mended.
+// A draft with a mistake stays open, to be mended.
 pub fn App.finish_typing(edit self, places: Places) {
   :typing(draft) = @mode else return
-  rows = draft.text.trim_suffix("\n").split('\n').map(typed => Row.parse(typed)) catch e {
+  rows = draft.rows() catch e {
     @notice = e.reason
     return
   }

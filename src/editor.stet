@@ -228,6 +228,20 @@ pub fn Editor.enter(edit self, rows: [Row], placement: Placement) {
   @select(at)
 }
 
+// These rows as they'd be once entered instead of the current one, apart from any pick. This runs
+// for each frame, so it copies neither the stanza nor the lexicon.
+pub fn Editor.preview(self, rows: [Row]) -> List<Row> {
+  learned = newly_marked(rows, @line())
+  rows.map(row => {
+    :line(line) = row else return row
+    Row.line(Line {
+      verse: line.verse.filled_in((letters, rest) => {
+        learned.recall(letters, rest) else @words.value.recall(letters, rest)
+      }),
+    })
+  })
+}
+
 // Marks that an edited line had already aren't new, and may have been corrected elsewhere since.
 fn newly_marked(rows: [Row], replaced: Line?) -> Lexicon {
   var typed = Lexicon.new(), earlier = Lexicon.new()

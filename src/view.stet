@@ -2,7 +2,7 @@
 import unicode
 import extra/term_ui as ui
 import extra/tui { Run, Style }
-import ./app { App, Recital }
+import ./app { App, Draft, Recital }
 import ./editor { Editor }
 import ./meter { Choice, Plan }
 import ./preferences { Kind, Preferences, kind_at }
@@ -15,7 +15,7 @@ import ./strip
 import ./verse { Syllable, Verse }
 import ./walk { Status, Walk }
 
-part dialogs, footer, panels, walking
+part dialogs, footer, panels, preview, walking
 
 const example = "*Mi/nha *ter/ra *tem pal/*mei/ras"
 
@@ -43,7 +43,12 @@ pub fn show(edit app: App, places: Places) {
 
   // This step keeps the proof quick.
   prove if (old app).is_walk_current() { app.is_walk_current() }
-  line_panel(app)
+  if app.mode is :typing(draft) and draft.offer is some(offer) {
+    preview_panel(app.editor, draft, offer.proposal.words)
+  } else {
+    line_panel(app)
+  }
+
   if app.mode is not :typing(_) { readings_panel(app.editor) }
   match app.mode {
     :browsing => browsing(edit app, places)

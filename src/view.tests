@@ -691,3 +691,64 @@ test "the help, the keys at the foot and the hint on a bare line mention m" {
   expect panel_rows(screen, "Count")[4].starts_with("Press m ")
   desk.expect_after("?", ["m              propose marks"])
 }
+
+// Returns what's said above the box after these keys.
+fn Desk.preview_after(edit self, keys: Str) -> List<Text> {
+  panel_rows(@press(keys), "Proposal").filter(row => not row.is_empty())
+}
+
+test "the screen names the proposed words, and says what Enter would give" {
+  var desk = Desk.new(autopsychography)
+  expect desk.preview_after("m") == [
+    "Proposed from the spelling: poeta, é, fingidor",
+    "This would fit, at 7.",
+    "O /po/e/ta ‿é ‿um /fin/gi/dor.",
+  ]
+  screen = desk.press("")
+  expect not screen.contains("✓") and not screen.contains("Fits")
+  expect desk.preview_after("\r\r\r")[0] == "Proposed from the spelling: deveras, sente"
+}
+
+test "she corrects a proposal, and her correction is remembered through an undo" {
+  var desk = Desk.new("Vou reunir meus irmãos")
+  expect desk.box_after("m") == "*Vou reu/*nir *meus ir/*mãos"
+  expect desk.preview_after("")[1] == "This would be too short, at 6."
+  expect desk.preview_after("{left.repeat(21)}/")[1..]
+    == ["This would fit, at 7.", "Vou /re/u/nir /meus /ir/mãos"]
+  desk.expect_after("\r", ["✓  7  Vou reunir"])
+  expect desk.saved_after("u") == ["Vou reunir meus irmãos", "= needs marks"]
+  expect desk.box_after("m") == "*Vou re/u/*nir *meus ir/*mãos"
+  expect desk.preview_after("")[0] == "No word is proposed."
+}
+
+test "a proposal keeps her fixed join and her own marks, though the line is then too long" {
+  var desk = Desk.new("Da |aurora da mi/nha vida")
+  reading = "Da /au/ro/ra /da /mi/nha /vi/(da)"
+  expect desk.box_after("m") == "Da |au/*ro/ra da mi/nha *vi/da"
+  expect desk.preview_after("")[1..] == ["This would be too long, at 8.", reading]
+  expect desk.saved_after("\r")[1] == "= too long 8: {reading}"
+}
+
+test "what would get no count shows none, and says why" {
+  (typed, keys, said) = each(
+    ("Pst, a lua vai cair", "", "This would still need marks: Pst"),
+    ("Minha terra já só tem um", "", "This would need a stress, or a closing /, on \"um\"."),
+    ("mar", "\x15mo/", "This would need a stress."),
+    ("mar", " 10", "This would need retyping. \"10\" can't be counted."),
+    ("mar", "\x15", "This row wouldn't be counted."),
+    ("mar", "es", "Enter would be refused. \"mares\" is more than one syllable, so it needs a /."),
+  )
+  var desk = Desk.new(typed)
+  expect desk.preview_after("m{keys}")[1..] == [said]
+}
+
+test "a word that she types bare is previewed with the marks that Enter would give it" {
+  var desk = Desk.new("mar\nsau/*da/de *sol")
+  expect desk.preview_after("m mar sol saudade sa/u/*da/de")[2]
+    == "mar /mar /sol /sa‿u/da/de /sa‿u/da/(de)"
+}
+
+test "a long list of proposed words leaves room for the count" {
+  var desk = Desk.new(List.filled_by(60, size => "ba".repeat(size + 1)).join(" "))
+  desk.expect_after("m", ["This would be too long", "enter done"])
+}
