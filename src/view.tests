@@ -752,3 +752,95 @@ test "a long list of proposed words leaves room for the count" {
   var desk = Desk.new(List.filled_by(60, size => "ba".repeat(size + 1)).join(" "))
   desk.expect_after("m", ["This would be too long", "enter done"])
 }
+
+// These share their words, so that accepting one fills in another.
+table Pasted | text: Str {
+  heading    | "# Título"
+  short      | "Vou reunir"
+  fitting    | "Vou reunir os irmãos"
+  fixed      | "de |amor, de +hoje"
+  half       | "sa/u/*da/de de amor"
+  compound   | "beija-flor beija"
+  vowelless  | "Pst, saudade"
+  unanswered | "hoje um"
+  numeral    | "10 irmãos"
+  marked     | "*mar"
+}
+
+// What she types in the box, and then whether she presses Enter or Esc.
+table Answer | keys: Str                 | is_entered: Bool {
+  accept     | ""                        | true
+  refuse     | ""                        | false
+  close      | "/"                       | true
+  add_bare   | " irmãos"                 | true
+  add_marked | " re/u/*nir bei/ja-*flor" | true
+  mistake    | "**"                      | true
+  abandon    | " h/*o/je"                | false
+}
+
+type FewPasted = List<Pasted> where 1 <= it.size <= 5
+type FewAnswers = List<Answer> where it.size <= 6
+
+// The verdict that a save gives each row, which is empty for a note.
+fn Desk.verdicts(self) -> List<Text> {
+  lines = @app.editor.stanza.value.text().lines()[2..]
+  lines
+    .filter_map(line => if line.starts_with("#") { some("") } else { line.strip_prefix("= ") })
+    .map(verdict => "{verdict}")
+}
+
+// What the screen has to have said of a line that's then saved with this verdict.
+fn promise_of(verdict: Str) -> Text {
+  (status, some(reading)) = verdict.cut_text(": ") else {
+    return if verdict == "needs marks" {
+      "This would still need marks"
+    } else {
+      "This would need a stress"
+    }
+  }
+
+  (title, count) = status.cut_last(' ')
+  "This would {if title == "fits" { "fit" } else { "be {title}" }}, at {count else ""}.\n{reading}"
+}
+
+test "a round goes in order, changes nothing until Enter, and then gives what it showed" (
+  rows: FewPasted,
+  start: Small,
+  answers: FewAnswers,
+  is_undone: Bool,
+) {
+  var desk = Desk.new(rows.map(row => row.text).join("\n"))
+  if is_undone { _ = desk.press("m\r{escape}") + desk.press("u") }
+  _ = desk.press(down.repeat(start))
+  var unseen = List<Int>()
+  for answer in answers {
+    is_new_round = desk.app.mode is :browsing
+    if is_new_round {
+      unseen = List.filled_by(rows.size, step => (desk.app.editor.selected + step) % rows.size)
+    }
+
+    (stanza, words, verdicts) = (desk.app.editor.stanza, remembered(), desk.verdicts())
+    box = desk.box_after(if is_new_round { "m" } else { "" })
+    next = unseen.find_where(row => verdicts[row] == "needs marks") else {
+      expect box is none and is_new_round
+      return
+    }
+
+    row = unseen[next]
+    unseen = unseen[next + 1..]
+    expect box is not none and desk.app.editor.selected == row
+    shown = desk.preview_after(answer.keys)[1..].join("\n")
+    expect desk.app.editor.stanza == stanza and remembered() == words
+
+    if not answer.is_entered or shown.starts_with("Enter would be refused") {
+      expect answer is not :accept
+      if answer.is_entered { expect desk.box_after("\r") is not none }
+      expect desk.box_after(escape) is none and desk.app.editor.selected == row
+      expect desk.app.editor.stanza == stanza and remembered() == words
+    } else {
+      is_open = desk.box_after("\r") is not none
+      expect shown.starts_with(promise_of(desk.verdicts()[row]))
+      expect is_open == unseen.any(later => desk.verdicts()[later] == "needs marks")
+    }
+  }
+}

@@ -59,6 +59,15 @@ fn main() {
     ("w", "Saved"),
   ])
 
+  // The same, pasted bare. Accepting the first line fills in all but the last.
+  _ = play("{"Minha terra tem palmeiras\n".repeat(8815)}As aves que aqui gorjeiam", [
+    ("", "0 of 8816 fit"),
+    ("m", "This would fit, at 7."),
+    ("\r", "8815 of 8816 fit"),
+    ("\r", "8816 of 8816 fit"),
+    ("w", "Saved"),
+  ])
+
   // Trying each reading of this line in turn would never end.
   _ = play("= syllables: 1000\n{"a ".repeat(2000)}*é", [
     ("", "Countless readings fit"),
