@@ -55,6 +55,15 @@ pub fn Editor.new(take stanza: Stanza, take words: Lexicon) -> Editor {
   editor
 }
 
+// Nothing that's saved, tallied, remembered or undone differs between the two.
+pub spec fn Editor.has_same_marks(self, other: Editor) -> Bool {
+  identical(@stanza, other.stanza)
+    and @tally == other.tally
+    and identical(@words, other.words)
+    and identical(@new_words, other.new_words)
+    and identical(@past, other.past)
+}
+
 pub fn Editor.row(self) -> Row? { (try @stanza.rows.get(@selected)).value }
 
 pub fn Editor.line(self) -> Line? {

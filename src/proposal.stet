@@ -6,10 +6,13 @@ pub data Proposal { verse: Verse, words: Set<Text> }
 
 pub fn Verse.proposal(self, remembered: Lexicon) -> Proposal {
   claim result.verse.wording() == @wording()
+  claim result.verse.syllables
+    == range_list(0, @syllables.size).flat_map(at => @proposal_at(at, remembered).0)
 
   var syllables = List<Syllable>(), words = Set<Text>()
   for at, syllable in @syllables {
     invariant spelled(syllables) == spelled(@syllables[..at])
+    invariant syllables == range_list(0, at).flat_map(done => @proposal_at(done, remembered).0)
 
     (pieces, is_proposed) = @proposal_at(at, remembered)
     syllables.append(pieces)
@@ -22,6 +25,19 @@ pub fn Verse.proposal(self, remembered: Lexicon) -> Proposal {
 
 // The syllables that take this one's place, and whether they come from its spelling.
 fn Verse.proposal_at(self, at: Size, remembered: Lexicon) -> (List<Syllable>, Bool) {
+  require at < @syllables.size
+  spec own = @syllables[at]
+  claim spelled(result.0) == spelled([own])
+
+  // Her own marks and fixed joins stay, and no join is fixed for her.
+  claim if own.stress is not :unknown { result.0 == [own] }
+  claim keeps_fix(own, result.0)
+
+  // A word that's remembered gets those marks, or none.
+  claim if remembered.recall(own.letters, @rest_of_compound(at)) is some(pattern) {
+    not result.1 and (result.0 == [own] or is_stressed_like(result.0, pattern.syllables))
+  }
+
   word = @syllables[at]
   if word.stress is not :unknown { return ([word], false) }
 
@@ -32,9 +48,19 @@ fn Verse.proposal_at(self, at: Size, remembered: Lexicon) -> (List<Syllable>, Bo
 }
 
 fn cut_as_spelled(word: Syllable) -> List<Syllable>? {
+  claim if result is some(pieces) {
+    spelled(pieces) == spelled([word]) and keeps_fix(word, pieces)
+  }
+
   found = try spelling.syllabify(word.letters)
   var pieces = List<Syllable>()
   for at, letters in found.syllables {
+    invariant pieces.size == at and (at == 0 or keeps_fix(word, pieces))
+    invariant if at > 0 {
+      spelled(pieces)
+        == utf8_chars(word.lead) + found.syllables[..at].flat_map(done => utf8_chars(done))
+    }
+
     stress: Stress = if at == found.stressed { :stressed } else { :unstressed }
     pieces.push(
       if at == 0 {
@@ -54,4 +80,15 @@ fn Verse.keeps_joins(self, at: Size, pieces: [Syllable]) -> Bool {
   keeps_next = @syllables.get(at + 1)?.fixed is none
     or spelling.ending(pieces[pieces.size - 1].letters) is not :consonant
   keeps_own and keeps_next
+}
+
+spec fn keeps_fix(word: Syllable, pieces: [Syllable]) -> Bool {
+  pieces.size > 0
+    and pieces[0].lead == word.lead
+    and pieces[0].fixed == word.fixed
+    and every at in 1..pieces.size { pieces[at].fixed is none }
+}
+
+spec fn is_stressed_like(pieces: [Syllable], pattern: [Syllable]) -> Bool {
+  pieces.size == pattern.size and every at, piece in pieces { piece.stress == pattern[at].stress }
 }

@@ -6,6 +6,8 @@ part of app
 pub data Offer { proposal: Proposal, waiting: List<Size> }
 
 pub fn App.start_round(edit self) {
+  claim @editor.has_same_marks(old @editor)
+
   size = @editor.stanza.rows.size
   if not @offer_first(List.filled_by(size, step => (@editor.selected + step) % size)) {
     @notice = "No line needs marks."
@@ -14,6 +16,9 @@ pub fn App.start_round(edit self) {
 
 // Opens the first of these rows that needs marks. Returns false if none does.
 fn App.offer_first(edit self, rows: [Size]) -> Bool {
+  claim @editor.has_same_marks(old @editor)
+  claim if result { @mode is :typing(_) } else { identical(self, old self) }
+
   for at, row in rows {
     proposal = @editor.proposal(row) else continue
     @editor.select(row)

@@ -14,6 +14,11 @@ pub data Syllabified { syllables: List<Text>, stressed: Size }
 
 // Returns none if the word has no vowel.
 pub fn syllabify(word: Str) -> Syllabified? {
+  claim if result is some(found) {
+    found.stressed < found.syllables.size
+      and found.syllables.flat_map(syllable => utf8_chars(syllable)) == utf8_chars(word)
+  }
+
   sounds = sounds_of(word)
   last_vowel = try sounds.find_last_where(sound => sound.is_vowel)
   syllables = cut_at(word, breaks(sounds))
@@ -24,13 +29,20 @@ pub fn syllabify(word: Str) -> Syllabified? {
 }
 
 fn cut_at(word: Str, offsets: [Size]) -> List<Text> {
-  var pieces = List<Text>(), start = 0
+  claim result.size > 0 and result.flat_map(piece => utf8_chars(piece)) == utf8_chars(word)
+
+  var pieces = List<Text>(), rest = word
   for end in offsets {
-    pieces.push(word[start..end])
-    start = end
+    invariant pieces.flat_map(piece => utf8_chars(piece)) + utf8_chars(rest) == utf8_chars(word)
+
+    size = end - (word.size - rest.size)
+    piece = rest[..size]
+    proof utf8_chars_cut(rest, size)
+    pieces.push(piece)
+    rest = rest[size..]
   }
 
-  pieces.push(word[start..])
+  pieces.push(rest)
   pieces
 }
 

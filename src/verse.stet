@@ -81,6 +81,10 @@ pub fn Verse.is_junction(self, at: Size) -> Bool { is_junction(@syllables, at) }
 
 // The first syllable that's fixed though it's not at a junction.
 fn stray_fix(syllables: [Syllable]) -> Size? {
+  claim if result is none {
+    every at, syllable in syllables { syllable.fixed is none or is_junction(syllables, at) }
+  }
+
   for at, syllable in syllables {
     if syllable.fixed is not none and not is_junction(syllables, at) { return at }
   }

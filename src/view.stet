@@ -107,6 +107,10 @@ fn browsing(edit app: App, places: Places) {
 }
 
 fn typing(edit app: App, places: Places) {
+  // What's in the box, a proposal included, reaches the stanza and the lexicon only by Enter.
+  claim before App.finish_typing(_, _) { ui.text_input returned true }
+  claim app.editor.has_same_marks(old app.editor) or App.finish_typing called
+
   ui.panel("Verse", padding: (1, 0), () => {
     if edit app.mode is :typing(draft)
         and ui.text_input("verse", edit draft.text, placeholder: example, max_rows: 3) {

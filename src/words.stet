@@ -86,6 +86,9 @@ pub fn Verse.filled_in(self, recall: fn(Str, Text?) -> Verse?) -> Verse {
 // are stored stay as they were. Returns none if the two don't line up.
 fn cut_like(word: Syllable, pattern: Verse) -> List<Syllable>? {
   claim if result is some(pieces) { spelled(pieces) == spelled([word]) }
+  claim if result is some(pieces) {
+    keeps_fix(word, pieces) and is_stressed_like(pieces, pattern.syllables)
+  }
 
   var pieces = List<Syllable>(), rest = word.letters[..]
   for at, model in pattern.syllables {
@@ -94,6 +97,9 @@ fn cut_like(word: Syllable, pattern: Verse) -> List<Syllable>? {
     } else {
       spelled(pieces) + utf8_chars(rest) == spelled([word])
     }
+
+    invariant at == 0 or keeps_fix(word, pieces)
+    invariant is_stressed_like(pieces, pattern.syllables[..at])
 
     letters = unicode.first_graphemes(rest, unicode.grapheme_count(model.letters))
     if letters.is_empty() { return none }
