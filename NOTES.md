@@ -5,6 +5,10 @@
   syllable. So a Spanish name comes out as `Es/pa/*ña`.
 - Should a row that she adds in the box during a round be offered in that round? Taken as yes: if it
   needs marks, it comes next.
+- What should `f` do to `com´+a/*mor`, where only the `+` parts the words at a makeshift apostrophe?
+  Today it leaves `com´a/*mor`, which Enter refuses and which, if saved, has to be mended by hand before
+  the file opens. That breaks rule 7, and rule 15 if the line also has a bare word. The marks have no
+  way to write it, so `f` could be refused there.
 
 ## Rules that must always hold
 1. A line is said to fit only when the reading that I'm shown has exactly the count that I asked for.

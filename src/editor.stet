@@ -203,7 +203,10 @@ pub fn Editor.set_wishes(edit self, take wishes: Preferences) {
 pub fn Editor.proposal(self, row: Size) -> Proposal? {
   :line(line) = @stanza.rows[row].value else return none
   if line.scan(@stanza.wishes).verdict is not :needs_marks { return none }
-  line.verse.proposal(@words.value)
+
+  // Enter reads the box's text, in which com´+amor is one word once its join has been freed.
+  written = verse.parse(line.verse.marked()) catch _ { line.verse }
+  written.proposal(@words.value)
 }
 
 // Where typed rows go, beside the current one.

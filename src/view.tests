@@ -844,3 +844,9 @@ test "a round goes in order, changes nothing until Enter, and then gives what it
     }
   }
 }
+
+test "a proposal is accepted where a freed join had parted two words at an apostrophe" {
+  var desk = Desk.new("com´+amor")
+  expect desk.box_after("fm") == "co/m´a/*mor"
+  expect desk.box_after("\r") is none
+}
