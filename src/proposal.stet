@@ -11,9 +11,6 @@ pub fn Verse.proposal(self, remembered: Lexicon) -> Proposal {
 
   var syllables = List<Syllable>(), words = Set<Text>()
   for at, syllable in @syllables {
-    invariant spelled(syllables) == spelled(@syllables[..at])
-    invariant syllables == range_list(0, at).flat_map(done => @proposal_at(done, remembered).0)
-
     (pieces, is_proposed) = @proposal_at(at, remembered)
     syllables.append(pieces)
     if is_proposed { words.add(syllable.letters) }

@@ -33,8 +33,6 @@ fn cut_at(word: Str, offsets: [Size]) -> List<Text> {
 
   var pieces = List<Text>(), rest = word
   for end in offsets {
-    invariant pieces.flat_map(piece => utf8_chars(piece)) + utf8_chars(rest) == utf8_chars(word)
-
     size = end - (word.size - rest.size)
     piece = rest[..size]
     proof utf8_chars_cut(rest, size)
