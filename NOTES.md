@@ -1,14 +1,11 @@
 # Notes
 
 ## Open questions about the spec
-- Does an accent on a consonant bear on a proposal's stress? Taken as yes, since the rule speaks of the
-  syllable. So a Spanish name comes out as `Es/pa/*ña`.
-- Should a row that she adds in the box during a round be offered in that round? Taken as yes: if it
-  needs marks, it comes next.
-- What should `f` do to `com´+a/*mor`, where only the `+` parts the words at a makeshift apostrophe?
-  Today it leaves `com´a/*mor`, which Enter refuses and which, if saved, has to be mended by hand before
-  the file opens. That breaks rule 7, and rule 15 if the line also has a bare word. The marks have no
-  way to write it, so `f` could be refused there.
+- What should `c` do where the new marks have no place for a fixed join? Rule 2 comes first, so
+  `sau/*da/de` leaves `sa/|u/*da/de` as it is, and the screen says so. It does correct `sa/+u/*da/de`,
+  whose joined vowels are then in one syllable, and the `+` goes with the break.
+- Should `f` also be refused on the bare `com´+amor`? Taken as yes, since `com´amor` reads back as one
+  word and not two.
 
 ## Rules that must always hold
 1. A line is said to fit only when the reading that I'm shown has exactly the count that I asked for.
@@ -32,6 +29,8 @@
 14. A proposal never changes my words, my own marks or my fixed joins, and never overrides a
     remembered word.
 15. A proposal that I accept untouched is never refused, and gives the count that I was shown.
+16. `c` changes the breaks and stresses of no other word.
+17. One `u` puts every line back as it was before `c`, picks included.
 
 ## Other rules
 - Vowels meet when a syllable ends in a vowel and the next starts with one. An h is silent, `com` may
@@ -59,7 +58,8 @@
   gets no count. Before the last word, one with breaks but no `*` is unstressed.
 - `m` starts a round at the first line that needs marks, from the current one down and then from the
   top. Enter accepts the box as after `e`, and opens the next. Each line is offered once at most, even if
-  it still needs marks. Esc ends the round, on the line that was open.
+  it still needs marks. A row that she adds in the box comes next, if it needs marks. Esc ends the
+  round, on the line that was open.
 - In the box, a bare word is marked as it's remembered, or else by its spelling. It stays bare if it has
   no vowel, or if its remembered breaks would leave a fixed join with no vowels to hold.
 - A proposal ignores capitals, apostrophes and how accents are stored, and takes each part of a
@@ -73,7 +73,17 @@
     m, n, r or z that doesn't start the next syllable and isn't `rr`, or if it begins a final `iu`.
   - The stress is on the last syllable with an acute or a circumflex. Or else it's on the next to last,
     if the last has no tilde and the word ends in a, e, o, as, es, os, am, em or ens. Or else it's on the
-    last. A grave or a diaeresis doesn't change an ending.
+    last. A grave or a diaeresis doesn't change an ending. An accent on a consonant counts, as in
+    `Es/pa/*ña`.
+- `c` refuses a numeral, as it does any word that would need retyping. An apostrophe before or after
+  the word is allowed, and is no part of it, as in a verse.
+- `c` keeps a line's closing `/`, and a fixed join stays between the same two vowels.
+- `c` corrects a line that has no count too, but not a piece of a word that an invisible character cuts.
+- `c` leaves a word as it is where the new marks would lose a fixed join, or run two words together at a
+  makeshift apostrophe, as `al/*ma` would in `*minh´*al/ma`. The word's other places are corrected, and
+  the screen gives the first such line's number, counting every row of the stanza.
+- `f` is refused where only the `+` or `|` parts two words at a makeshift apostrophe, as in
+  `com´+a/*mor`, since the line would no longer read back.
 - Signs such as `§`, `°`, `×` and `#`, and U+200C, U+200D, U+2060 and U+FEFF, are punctuation: they
   separate words and aren't counted. A line of only spaces, U+200B, U+2028 or U+2029 is blank.
 - A closing `/` has to be on the last word itself, so `pa/ra/-te` is counted and `pa/ra-te/` isn't. It
@@ -93,7 +103,7 @@
 - A word with no stress before a hyphen, as in `bei/ja-*flor`, is remembered only for that compound.
 - Words are matched whatever their capitals, but not whatever their accents.
 - Words are remembered as soon as a verse is entered or a file is opened, and undo doesn't forget
-  them. The latest marks win, and lines that already have marks keep theirs.
+  them. The latest marks win. Lines that already have marks keep theirs, unless she uses `c`.
 - An edit teaches only the marks that it changes, and a file only those that the program has never seen.
   But a word that's bare in a file takes that file's own marks first.
 - A stress on a word such as `que` holds only in its own line, as does a fixed join.
