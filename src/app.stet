@@ -1,7 +1,7 @@
 // The program's state. This module knows nothing about the screen.
 import ./editor { Editor, Placement }
 import ./lexicon { Lexicon }
-import ./meter { Length }
+import ./meter { Choice, Length }
 import ./preferences { Habit, Kind }
 import ./scansion { is_plan_of }
 import ./stanza { Row, Stanza }
@@ -62,6 +62,12 @@ pub fn App.select(edit self, row: Size) {
   if @mode is :typing(_) { return }
   @mode = :browsing
   @editor.select(row)
+}
+
+pub fn App.fix(edit self, choice: Choice?) {
+  if not @editor.fix(choice) {
+    @notice = "Not freed: only this mark parts the two words, so the line wouldn't read back."
+  }
 }
 
 pub fn App.start_walking(edit self, is_running: Bool) {

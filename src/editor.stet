@@ -128,13 +128,17 @@ fn Editor.commit_line(edit self, take line: Line) {
   @commit(next)
 }
 
-// Fixes the current junction, or with none, frees it.
-pub fn Editor.fix(edit self, choice: Choice?) {
-  claim if old @junction is some(at) {
+// Fixes the current junction, or with none, frees it. Returns false if the line would then no
+// longer read back.
+pub fn Editor.fix(edit self, choice: Choice?) -> Bool {
+  claim if result and old @junction is some(at) {
     @line() is some(line)
       and line.verse.syllables.get(at) is some(syllable)
       and syllable.fixed == choice
   }
+
+  // Only freeing is ever refused, and then nothing changes.
+  claim if not result { choice is none and identical(self, old self) }
 
   // Every other join that she has fixed stays, in this line and in the rest.
   claim @selected == old @selected and @stanza.rows.size == old @stanza.rows.size
@@ -147,10 +151,12 @@ pub fn Editor.fix(edit self, choice: Choice?) {
       }
   }
 
-  at = @junction else return
+  at = @junction else return true
   var line = @line() else panic("only a verse has a junction")
   line.verse.fix(at, choice)  // allow(slow-guard): it reads two syllables, once for each key.
+  if line.verse.syllables[at].runs_on(at) { return false }
   @commit_line(line)
+  true
 }
 
 // Picks a reading for the current line, or with none, leaves it to the preferences.
@@ -203,10 +209,7 @@ pub fn Editor.set_wishes(edit self, take wishes: Preferences) {
 pub fn Editor.proposal(self, row: Size) -> Proposal? {
   :line(line) = @stanza.rows[row].value else return none
   if line.scan(@stanza.wishes).verdict is not :needs_marks { return none }
-
-  // Enter reads the box's text, in which com´+amor is one word once its join has been freed.
-  written = verse.parse(line.verse.marked()) catch _ { line.verse }
-  written.proposal(@words.value)
+  line.verse.proposal(@words.value)
 }
 
 // Where typed rows go, beside the current one.

@@ -1,4 +1,4 @@
-import ./samples { Word }
+import ./samples { Scrap, Word }
 
 fn editor_of(text: Str) -> Editor { Editor.new(Stanza.parse(text), Lexicon.new()) }
 fn Editor.marked(self) -> List<Text> { @stanza.rows.map(row => row.value.marked()) }
@@ -20,9 +20,9 @@ test "marking a word anew leaves earlier lines alone" {
 
 test "joins are fixed at the cursor, and undone in turn" {
   var editor = editor_of("*On/de *can/ta o Sa/bi/*á")
-  editor.fix(:separate)
+  expect editor.fix(:separate)
   for _ in 0..3 { editor.move_junction(:forward) }
-  editor.fix(:separate)
+  expect editor.fix(:separate)
   expect editor.marked() == ["*On/de *can/ta |o Sa/bi/|*á"] and editor.tally == (0, 1)
   expect editor.undo()
   expect editor.marked() == ["*On/de *can/ta |o Sa/bi/*á"] and editor.tally == (1, 1)
@@ -78,4 +78,32 @@ test "joins that are fixed between bare words stay when the words are marked" (w
   var editor = editor_of(marked.replace("/", "").replace("*", ""))
   editor.enter([Row.parse(marked.replace("+", "").replace("|", ""))], :below)
   expect editor.marked()[0] == marked
+}
+
+test "freeing a join is refused exactly where the line wouldn't read back" (
+  before: List<Scrap>,
+  after: List<Scrap>,
+) {
+  pair = each("com´+a/*mor", "de`|o", "com‘+*al/ma", "*lá´ +o", "*lá´´+o", "*a´/+e", "mo/´+amor")
+  var typed: Text = pair
+  for scrap in before {
+    _ = verse.parse(scrap.text + typed) catch _ { continue }
+    typed = scrap.text + typed
+  }
+
+  for scrap in after {
+    _ = verse.parse(typed + scrap.text) catch _ { continue }
+    typed += scrap.text
+  }
+
+  var editor = editor_of(typed)
+  for at in editor.junctions() {
+    was = (editor.line() else panic("it's a verse")).verse
+    var freed = copy was
+    freed.fix(at, none)
+    reads_back = (verse.parse(freed.marked()) == freed) catch _ { false }
+    expect editor.fix(none) == reads_back
+    expect editor.line()?.verse == if reads_back { freed } else { was }
+    editor.move_junction(:forward)
+  }
 }

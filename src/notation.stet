@@ -74,6 +74,16 @@ fn is_in_word(glyphs: [Glyph], at: Int) -> Bool {
   is_letter_at(glyphs, at)
 }
 
+// Whether this syllable, written at that place, would be read as part of the word before it. Only a
+// mark parts two words at a makeshift apostrophe, as in com´+a/*mor.
+pub fn Syllable.runs_on(self, at: Size) -> Bool {
+  at > 0
+    and @lead.char_list() is [sign]
+    and spelling.is_makeshift_apostrophe(sign)
+    and @fixed is none
+    and @stress is not :stressed
+}
+
 // Older files have an accent with no letter as an unstressed word. Its closing / is passed over.
 fn closes_lone_accent(glyphs: [Glyph], at: Int, marks: Str) -> Bool {
   marks == "/" and glyphs.get(at - 1) is some(glyph) and spelling.is_accent(glyph.char)

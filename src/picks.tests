@@ -125,7 +125,7 @@ fn Trial.play(edit self, step: Step) {
     :fix(junction, choice) => {
       @editor.select(at + 1)
       for _ in 0..junction { @editor.move_junction(:forward) }
-      @editor.fix(choice)
+      expect @editor.fix(choice)
     }
     :retype(wording) => {
       @editor.enter([Row.parse(wording.text)], :instead)

@@ -69,9 +69,9 @@ fn browsing(edit app: App, places: Places) {
 
   if ui.is_pressed(:left) { app.editor.move_junction(:back) }
   if ui.is_pressed(:right) { app.editor.move_junction(:forward) }
-  if ui.is_pressed(:char('j')) { app.editor.fix(:join) }
-  if ui.is_pressed(:char('s')) { app.editor.fix(:separate) }
-  if ui.is_pressed(:char('f')) { app.editor.fix(none) }
+  if ui.is_pressed(:char('j')) { app.fix(:join) }
+  if ui.is_pressed(:char('s')) { app.fix(:separate) }
+  if ui.is_pressed(:char('f')) { app.fix(none) }
   if ui.is_pressed(:char('n')) and not app.editor.pick_neighbor(:forward) {
     app.notice = "No later reading fits."
   }

@@ -845,8 +845,18 @@ test "a round goes in order, changes nothing until Enter, and then gives what it
   }
 }
 
-test "a proposal is accepted where a freed join had parted two words at an apostrophe" {
+test "f is refused where only the join parts two words at an apostrophe" {
+  var desk = Desk.new("*Vi/vo com´+a/*mor")
+  desk.expect_after("f", ["wouldn't read back", "joined by your ear"])
+  expect desk.app.is_saved()
+  desk.expect_after("u", ["nothing to undo"])
+  desk.reopen_after("s")
+  expect desk.box_after("e") == "*Vi/vo com´|a/*mor"
+}
+
+test "f is refused there on a bare word too, and its proposal is accepted" {
   var desk = Desk.new("com´+amor")
-  expect desk.box_after("fm") == "co/m´a/*mor"
+  desk.expect_after("f", ["wouldn't read back"])
+  expect desk.box_after("m") == "com´+a/*mor"
   expect desk.box_after("\r") is none
 }
