@@ -4,7 +4,7 @@ import ./lexicon { Lexicon }
 import ./meter { Choice }
 import ./spelling
 
-part last_word, notation, proposal, retyping, words
+part correction, last_word, notation, proposal, retyping, words
 
 // A word whose marks aren't known is kept whole, as one syllable whose stress is `unknown`.
 pub type Stress = stressed | unstressed | unknown
