@@ -40,7 +40,7 @@ fn Verse.proposal_at(self, at: Size, remembered: Lexicon) -> (List<Syllable>, Bo
 
   recalled = remembered.recall(word.letters, @rest_of_compound(at))
   cut = if recalled is some(pattern) { cut_like(word, pattern) } else { cut_as_spelled(word) }
-  if cut is some(pieces) and @keeps_joins(at, pieces) { return (pieces, recalled is none) }
+  if cut is some(pieces) and @keeps_joins(at, at + 1, pieces) { return (pieces, recalled is none) }
   ([word], false)
 }
 
@@ -72,9 +72,9 @@ fn cut_as_spelled(word: Syllable) -> List<Syllable>? {
 }
 
 // An odd break that's remembered, such as "h/oje", could leave a fixed join with no vowels to hold.
-fn Verse.keeps_joins(self, at: Size, pieces: [Syllable]) -> Bool {
-  keeps_own = @syllables[at].fixed is none or spelling.starts_with_vowel(pieces[0].letters)
-  keeps_next = @syllables.get(at + 1)?.fixed is none
+fn Verse.keeps_joins(self, start: Size, end: Size, pieces: [Syllable]) -> Bool {
+  keeps_own = @syllables[start].fixed is none or spelling.starts_with_vowel(pieces[0].letters)
+  keeps_next = @syllables.get(end)?.fixed is none
     or spelling.ending(pieces[pieces.size - 1].letters) is not :consonant
   keeps_own and keeps_next
 }

@@ -127,6 +127,10 @@ pub fn vowels_meet(left: Str, right: Str) -> Bool {
   starts_with_vowel(right) and ending(left) is not :consonant
 }
 
+pub fn vowel_count(syllable: Str) -> Int {
+  bare(syllable).bytes.count(letter => vowels.has(letter))
+}
+
 // Vowels with a consonant between them can't be in one syllable.
 pub fn needs_break(syllable: Str) -> Bool {
   letters = bare(syllable)
