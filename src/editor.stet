@@ -4,7 +4,7 @@ import ./meter { Choice }
 import ./preferences { Preferences }
 import ./scansion { Line }
 import ./stanza { Row, Stanza }
-import ./verse { Proposal }
+import ./verse { Correction, Proposal }
 
 pub type Direction = back | forward
 
@@ -32,7 +32,7 @@ pub type Editor {
   }
 
   // Picking a reading or changing a preference leaves every fixed join as it was.
-  claim every method except [fix, enter, delete_row, undo, commit, commit_line] {
+  claim every method except [fix, correct, enter, delete_row, undo, commit, commit_line] {
     @stanza.value.verses() == (old @stanza).value.verses()
   }
 
@@ -278,6 +278,31 @@ fn pass_on_pick(replaced: Line, edit rows: [Frozen<Row>]) {
       return
     }
   }
+}
+
+// How many lines a correction changed, and the rows where the word had to stay as it was.
+pub data Outcome { changed: Size, held: List<Size> }
+
+// Remembers the word, and corrects it in every verse. No other word is filled in.
+pub fn Editor.correct(edit self, correction: Correction) -> Outcome {
+  @words.edit_value(words => words.learn(correction.marks))
+  @new_words.edit_value(words => words.learn(correction.marks))
+
+  var next = @stanza.value, outcome = Outcome { changed: 0, held: [] }
+  for at, row in @stanza.rows {
+    :line(line) = row.value else continue
+    corrected = line.verse.corrected(correction)
+    if corrected.is_held { outcome.held.push(at) }
+    if corrected.verse == line.verse { continue }
+    picked = if corrected.verse.sounds_like(line.verse) { line.picked } else { none }
+    next.rows[at] = Frozen.of(Row.line(Line { verse: corrected.verse, picked }))
+    outcome.changed += 1
+  }
+
+  was = @row()
+  @commit(next)
+  if @row() != was { @select(@selected) }  // Its junctions may have moved.
+  outcome
 }
 
 pub fn Editor.delete_row(edit self) {

@@ -107,3 +107,26 @@ test "freeing a join is refused exactly where the line wouldn't read back" (
     editor.move_junction(:forward)
   }
 }
+
+test "a correction fills in no other word, even one that's remembered" {
+  var editor = editor_of("mar azul")
+  editor.enter([Row.parse("*mar")], :below)
+  expect editor.undo()
+  expect editor.correct(Correction.parse("a/*zul")) == Outcome { changed: 1, held: [] }
+  expect editor.marked() == ["mar a/*zul"]
+}
+
+test "the cursor stays at its junction unless its line is corrected" {
+  var editor = editor_of("*can/ta o sa/bi/*á\n*mar")
+  editor.move_junction(:forward)
+  expect editor.correct(Correction.parse("*ma/r")).changed == 1 and editor.junction == 5
+  expect editor.correct(Correction.parse("sa/*biá")).changed == 1 and editor.junction == 2
+  expect editor.undo() and editor.junction == 5
+}
+
+test "a line keeps its pick if only an apostrophe changes sides" {
+  var editor = editor_of("= syllables: 2\nco'/*a")
+  editor.pick([:separate, :separate])
+  expect editor.correct(Correction.parse("co/*'a")).changed == 1
+  expect editor.marked() == ["co/*'a"] and editor.picks() == [true]
+}

@@ -7,6 +7,7 @@ import ./model { Small, all_fitting }
 import ./preferences { Habit, Kind }
 import ./scansion { Line }
 import ./stanza { Row, Stanza }
+import ./verse { Correction }
 
 // Wordings have the same `sound` if they have the same syllables and stresses.
 table Wording    | sound: Int | text: Str {
@@ -43,6 +44,7 @@ type Step =
   | select(Small)
   | add(Wording, is_above: Bool)
   | delete
+  | correct  // Gives "amigo" another stress, and undoes that.
 
 // One verse.
 type Model { wording: Wording, pick: List<Choice>? = none }
@@ -155,6 +157,7 @@ fn Trial.play(edit self, step: Step) {
       if not is_above { @model.selected += 1 }
       @model.verses.insert(@model.selected, Model { wording })
     }
+    :correct => return @correct_and_undo()
     :delete => if @model.verses.size > 1 {
       @editor.delete_row()
       _ = @model.verses.remove(at)
@@ -165,6 +168,20 @@ fn Trial.play(edit self, step: Step) {
   if @editor.stanza != stanza_before or @model.picks() != model_before.picks() {
     @past.push(model_before)
   }
+}
+
+fn Trial.correct_and_undo(edit self) {
+  before = @editor.stanza
+  changed = @editor.correct(Correction.parse("*a/mi/go")).changed
+  expect changed == @model.verses.count(verse => verse.wording is not :other_syllable)
+  for at, verse in @model.verses {
+    expect @line(at).picked == if verse.wording is :other_syllable { verse.pick } else { none }
+  }
+
+  if changed > 0 { expect @editor.undo() }
+
+  // This changes no line, but puts back what a bare "amigo" gets.
+  expect @editor.correct(Correction.parse("a/*mi/go")).changed == 0 and @editor.stanza == before
 }
 
 // Only the picks that are shown are saved.
