@@ -1,12 +1,12 @@
 // The program's state. This module knows nothing about the screen.
-import ./editor { Editor, Placement }
+import ./editor { Editor, Outcome, Placement }
 import ./lexicon { Lexicon }
 import ./meter { Choice, Length }
 import ./preferences { Habit, Kind }
 import ./scansion { is_plan_of }
 import ./stanza { Row, Stanza }
 import ./storage { Places }
-import ./verse { Proposal }
+import ./verse { Correction, Proposal }
 import ./walk { Walk }
 
 part round, saving
@@ -30,11 +30,14 @@ pub fn Recital.step(edit self) {
 pub type Mode =
   | browsing
   | typing(Draft)
+  | correcting(word: Text)
   | walking(Recital)
   | choosing(row: Size)  // The preferences are open.
   | helping
   | confirming_overwrite
   | confirming_quit
+
+pub fn Mode.has_box(self) -> Bool { self is :typing(_) | :correcting(_) }
 
 pub data App {
   editor: Editor,
@@ -57,9 +60,9 @@ pub spec fn App.is_walk_current(self) -> Bool {
 }
 
 // A draft and a walk each belong to the current row. So a draft holds it, and leaving it ends a
-// walk.
+// walk. A correction that's being typed holds it too.
 pub fn App.select(edit self, row: Size) {
-  if @mode is :typing(_) { return }
+  if @mode.has_box() { return }
   @mode = :browsing
   @editor.select(row)
 }
@@ -104,6 +107,27 @@ pub fn App.finish_typing(edit self, places: Places) {
   @remember_words(places)
   @mode = :browsing
   _ = @offer_first(waiting)
+}
+
+// A word that's refused stays open, to be mended.
+pub fn App.finish_correcting(edit self, places: Places) {
+  :correcting(typed) = @mode else return
+  correction = Correction.parse(typed) catch e {
+    @notice = e.reason
+    return
+  }
+
+  outcome = @editor.correct(correction)
+  @remember_words(places)
+  @notice = "{outcome_text(outcome)} {@notice}".trim()
+  @mode = :browsing
+}
+
+fn outcome_text(outcome: Outcome) -> Text {
+  changed = "{outcome.changed.with_noun("line", "lines")} changed."
+  [first, ..] = outcome.held else return changed
+  others = if outcome.held.size > 1 { " and {outcome.held.size - 1} more" } else { "" }
+  "{changed} A fixed join or apostrophe holds the word in row {first + 1}{others}."
 }
 
 // Moves the habit for a kind of junction by `step`, or with none, the length. Each stops at its

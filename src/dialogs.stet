@@ -35,6 +35,7 @@ const help: [(Str, Str)] = [
   ("a i", "add a verse below, or insert one above"),
   ("e d u", "edit the line, delete it, or undo"),
   ("m", "propose marks for each line that needs them"),
+  ("c", "correct a word's marks in every verse"),
   ("o", "set the length, and how you prefer to read"),
   ("w q", "save, or quit"),
   ("", ""),

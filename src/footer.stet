@@ -43,7 +43,7 @@ fn footer(app: App) {
 
   match app.mode {
     :browsing => hints(general_keys)
-    :typing(_) => hints(typing_keys)
+    :typing(_) | :correcting(_) => hints(typing_keys)
     :walking(recital) => {
       pace = if recital.is_running { "pause" } else { "run" }
       hints([("space →", "step"), ("←", "step back"), ("r", pace), ("esc", "stop")])

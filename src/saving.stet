@@ -23,6 +23,7 @@ pub fn App.unsaved_text(self) -> Text? {
 }
 
 fn App.changed_draft(self) -> Text? {
+  if @mode is :correcting(word) { return word }
   :typing(draft) = @mode else return none
   is_untouched = if draft.offer is some(offer) {
     offer.proposal.verse.marked() == draft.text

@@ -49,10 +49,11 @@ pub fn show(edit app: App, places: Places) {
     line_panel(app)
   }
 
-  if app.mode is not :typing(_) { readings_panel(app.editor) }
+  if not app.mode.has_box() { readings_panel(app.editor) }
   match app.mode {
     :browsing => browsing(edit app, places)
     :typing(_) => typing(edit app, places)
+    :correcting(_) => correcting(edit app, places)
     :walking(_) => walking(edit app)
     :choosing(row) => preferences_dialog(edit app, row)
     :helping => help_dialog(edit app)
@@ -92,6 +93,7 @@ fn browsing(edit app: App, places: Places) {
   if ui.is_pressed(:char('i')) { app.start_typing(:above) }
   if ui.is_pressed(:char('e')) { app.start_typing(:instead) }
   if ui.is_pressed(:char('m')) { app.start_round() }
+  if ui.is_pressed(:char('c')) { app.mode = :correcting("") }
   if ui.is_pressed(:char('d')) { app.editor.delete_row() }
   if ui.is_pressed(:char('u')) and not app.editor.undo() { app.notice = "There's nothing to undo." }
   if ui.is_pressed(:char('o')) { app.mode = :choosing(0) }
@@ -115,6 +117,16 @@ fn typing(edit app: App, places: Places) {
     if edit app.mode is :typing(draft)
         and ui.text_input("verse", edit draft.text, placeholder: example, max_rows: 3) {
       app.finish_typing(places)
+    }
+  })
+
+  if ui.is_pressed(:escape) { app.mode = :browsing }
+}
+
+fn correcting(edit app: App, places: Places) {
+  ui.panel("Word to correct in every verse", padding: (1, 0), () => {
+    if edit app.mode is :correcting(word) and ui.text_input("word", edit word) {
+      app.finish_correcting(places)
     }
   })
 

@@ -860,3 +860,116 @@ test "f is refused there on a bare word too, and its proposal is accepted" {
   expect desk.box_after("m") == "com´+a/*mor"
   expect desk.box_after("\r") is none
 }
+
+const gathering = """
+  *Vou reu/*nir *meus ir/*mãos
+  Pra reu/*nir o ser/*tão
+  Reu/*nir *é *meu des/*ti/no
+  *Que/ro o *po/vo reu/*nir
+  """
+
+const word_box = "Word to correct in every verse"
+
+fn Desk.marks(self) -> List<Text> { @app.editor.stanza.rows.map(row => row.value.marked()) }
+
+test "c corrects a word in every line, and the current line stays" {
+  var desk = Desk.new(gathering)
+  desk.expect_after(down, ["1 of 4 fit"])
+  expect panel_rows(desk.press("c"), word_box) == [""]
+  desk.expect_after("re/u/{each("", down)}*nir\r", [
+    "4 lines changed.",
+    "4 of 4 fit",
+    "› ✓  7  Pra reunir",
+  ])
+  expect desk.saved_after("")[4..] == [
+    "Re/u/*nir *é *meu des/*ti/no",
+    "= fits 7: Re/u/nir /é /meu /des/ti/(no)",
+    "*Que/ro o *po/vo re/u/*nir",
+    "= fits 7: Que/ro ‿o /po/vo /re/u/nir",
+  ]
+}
+
+test "one u undoes a correction, and the word stays remembered" {
+  var desk = Desk.new(gathering)
+  desk.expect_after("{down}cre/u/*nir\ru", ["1 of 4 fit"])
+  expect desk.marks().join("\n") == gathering
+  if each(false, true) { desk.reopen_after("") }
+  expect desk.box_after("aVou reunir\re") == "*Vou re/u/*nir"
+}
+
+test "c matches whatever the capitals but not the accents, and leaves notes alone" {
+  var desk = Desk.new("# A sábia\nA *sá/bi/a *não sa/*bi/a\n*SÁ/BI/A, *sá/bi/a, sa/bi/*á")
+  desk.expect_after("c*Sá/bia\r", ["2 lines changed."])
+  expect desk.saved_after("") == [
+    "# A sábia",
+    "A *sá/bia *não sa/*bi/a",
+    "= too short 6: A /sá/bia /não /sa/bi/(a)",
+    "*SÁ/BIA, *sá/bia, sa/bi/*á",
+    "= fits 7: SÁ/BIA, /sá/bia, /sa/bi/á",
+  ]
+}
+
+test "a correction drops a pick only if it changes the line, and u brings it back" {
+  var desk = Desk.new(peacock)
+  desk.expect_after("ncpa/*vão\r", ["0 lines changed.", "› {reading_b}", "· picked"])
+  expect desk.saved_after("cmis/te/*rio/so\r")
+    == ["De um pa/*vão mis/te/*rio/so", "= fits 7: De /um /pa/vão /mis/te/rio/(so)"]
+  expect desk.saved_after("u") == [peacock, "= fits 7: {reading_b}", "= picked"]
+}
+
+test "a correction that changes no line is only remembered" {
+  var desk = Desk.new(each("Quero reunir-me", "# saudade", ""))
+  desk.expect_after("csa/u/*da/de\r", ["0 lines changed."])
+  desk.expect_after("u", ["nothing to undo"])
+  expect not desk.press("q").contains("Save the stanza")
+  expect remembered() == "sa/u/*da/de\n"
+}
+
+test "c marks a bare part of a hyphenated word" {
+  var desk = Desk.new("Quero reunir-me")
+  desk.expect_after("c re/u/*nir \r", ["1 line changed."])
+  expect desk.saved_after("") == ["Quero re/u/*nir-me", "= needs marks"]
+}
+
+test "a word that's refused stays in the box, and Esc changes nothing" {
+  (typed, reason) = each(
+    ("", "Type a word"),
+    ("reunir", "Put * before"),
+    ("re/u/nir", "Put * before"),
+    ("*reunir", "needs a /"),
+    ("re/u/*nir/", "closing /"),
+    ("re/u/*nir,", "punctuation"),
+    ("re/u/*nir *já", "just one word"),
+    ("*bei/ja-*flor", "just one word"),
+    ("*que", "needs no marks"),
+  )
+  var desk = Desk.new(gathering)
+  words = remembered()
+  screen = desk.press("c{typed}\r")
+  expect screen.contains(reason) and panel_rows(screen, word_box) == [typed]
+  expect not desk.press(escape).contains(word_box)
+  expect desk.app.is_saved() and remembered() == words
+  expect panel_rows(desk.press("c"), word_box) == [""]
+}
+
+test "Esc drops even a word that Enter would take" {
+  var desk = Desk.new(gathering)
+  words = remembered()
+  _ = desk.press("cre/u/*nir{escape}")
+  expect desk.app.is_saved() and remembered() == words
+  expect desk.box_after("areunir\re") == "reu/*nir"
+}
+
+test "the screen says where a fixed join holds the word" {
+  held = "sa/|u/*da/de"
+  var desk = Desk.new("# Título\nsa/u/*da/de\n{held}\n{held}")
+  desk.expect_after("csau/*da/de\r", [
+    "1 line changed. A fixed join or apostrophe holds the word in row 3 and 1 more.",
+  ])
+  expect desk.marks() == ["# Título", "sau/*da/de", held, held]
+}
+
+test "the help mentions c" {
+  var desk = Desk.new()
+  desk.expect_after("?", ["c              correct a word"])
+}
