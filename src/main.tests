@@ -290,3 +290,25 @@ test "no key that's pressed with Alt closes the input box or changes the stanza"
     }
   })
 }
+
+test "a word that's still in the box of c outlives Ctrl-C, as a note" with scenarios {
+  typed = each("", "*can/")
+  with_verso(() => {
+    verso = open("poem.txt")
+    press(verso, "c{typed}", "enter done")
+    verso.type_text("\x03")
+    expect verso.wait_for_exit(5s) == 130
+    expect rescued(verso)?.ends_with("\n# *can/\n") == if typed == "" { none } else { some(true) }
+  })
+}
+
+test "a correction on a full disk says both things, and is remembered later" with scenarios {
+  with_verso(() => {
+    verso = open("poem.txt")
+    set_disk_fault(:full)
+    press(verso, "csa/*biá\r", "1 line changed. The new words aren't saved")
+    set_disk_fault(:ok)
+    quit(verso, "qn")
+    expect read_file(words_file) is some(words) and words.ends_with("sa/*biá\n")
+  })
+}

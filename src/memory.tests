@@ -18,6 +18,7 @@ table Marks | text: Str {
 type Step =
   | add(Marks)
   | mark_again(row: Small, marks: Marks)
+  | correct(marks: Marks, is_undone: Bool)
   | add_comma(row: Small)
   | delete(row: Small)
   | open(is_first: Bool)
@@ -52,6 +53,17 @@ test "a bare word gets the marks that she gave it last" (given: (Marks, Marks), 
       :mark_again(row, marks) => if choose(edit app, row) is some(text) {
         enter(edit app, places, :instead, marks.text)
         if not text.starts_with(marks.text) { latest = marks }
+      }
+      :correct(marks, is_undone) => {
+        before = app.editor.stanza
+        app.mode = :correcting(marks.text)
+        app.finish_correcting(places)
+        expect app.editor.stanza.rows.all(row => row.value.marked().starts_with(marks.text))
+        if is_undone and app.editor.stanza != before {
+          expect app.editor.undo() and app.editor.stanza == before
+        }
+
+        latest = marks
       }
       :add_comma(row) => if choose(edit app, row) is some(text) {
         enter(edit app, places, :instead, "{text},")

@@ -56,6 +56,8 @@ fn main() {
   _ = play(verse.repeat(8816), [
     ("", "8816 of 8816 fit"),
     ("d", "8815 of 8815 fit"),
+    ("c*Sa/bi/á\r", "8,815 lines changed"),
+    ("u", "8815 of 8815 fit"),
     ("w", "Saved"),
   ])
 
