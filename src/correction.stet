@@ -2,14 +2,14 @@
 part of verse
 
 // One word, with its breaks and stresses and nothing else.
-pub type Correction { pub readonly marks: Verse }
+pub type Correction { pub readonly marks: Verse, key: Text }
 
 pub data InvalidWord { reason: Text }
 
 pub fn Correction.parse(typed: Str) -> Correction {
   word = parse(unicode.trim(typed)) catch e { fail InvalidWord { reason: e.message() } }
   if word.objection() is some(reason) { fail InvalidWord { reason } }
-  Correction { marks: word }
+  Correction { key: spelling.key(letters_in(word.syllables)), marks: word }
 }
 
 // Why this can't be a correction, if it can't.
@@ -41,25 +41,31 @@ fn Verse.objection(self) -> Text? {
 }
 
 fn letters_in(syllables: [Syllable]) -> Text {
-  syllables.map(syllable => syllable.letters).join("")
+  claim utf8_chars(result) == syllables.flat_map(syllable => utf8_chars(syllable.letters))
+
+  var letters = ""
+  for syllable in syllables { letters.add(syllable.letters) }
+  letters
 }
 
 // `is_held` says that the word had to stay as it was, in at least one place.
 pub data Corrected { verse: Verse, is_held: Bool }
 
 pub fn Verse.corrected(self, correction: Correction) -> Corrected {
-  key = spelling.key(letters_in(correction.marks.syllables))
+  claim result.verse.wording() == @wording()
+  claim is_same_but_for_closings(
+    result.verse.syllables,
+    @word_spans().flat_map(span => @corrected_word(span.0, span.1, correction).0),
+  )
+
   var syllables = List<Syllable>(), is_held = false
-  for (start, end) in @word_spans() {
-    own = @syllables[start..end]
-    if spelling.key(letters_in(own)) != key or @is_cut_at(start) or @is_cut_at(end) {
-      syllables.extend(own)
-    } else if @recut(start, end, correction.marks) is some(pieces) {
-      syllables.append(pieces)
-    } else {
-      syllables.extend(own)
-      is_held = true
-    }
+  spans = @word_spans()
+  for at, span in spans {
+    invariant spelled(syllables) == spelled(@syllables[..end_of(spans[..at])])
+
+    (pieces, holds) = @corrected_word(span.0, span.1, correction)
+    syllables.append(pieces)
+    if holds { is_held = true }
   }
 
   drop_idle_closings(edit syllables)
@@ -69,8 +75,16 @@ pub fn Verse.corrected(self, correction: Correction) -> Corrected {
 
 // Where each word's syllables start and end.
 fn Verse.word_spans(self) -> List<(Size, Size)> {
+  claim end_of(result) == @syllables.size
+  claim every at, span in result { span.0 == end_of(result[..at]) and @is_word(span.0, span.1) }
+
   var spans = List<(Size, Size)>(), start = 0
   for end in 1..@syllables.size + 1 {
+    invariant start == end_of(spans) and 0 <= start < end
+    invariant start == @syllables.size or (end <= @syllables.size and @starts_word(start))
+    invariant every at in start + 1..end { @syllables[at].lead == "" }
+    invariant every at, span in spans { span.0 == end_of(spans[..at]) and @is_word(span.0, span.1) }
+
     if end == @syllables.size or @starts_word(end) {
       spans.push((start, end))
       start = end
@@ -78,6 +92,35 @@ fn Verse.word_spans(self) -> List<(Size, Size)> {
   }
 
   spans
+}
+
+// The syllables that take this word's place, and whether it had to stay as it was.
+fn Verse.corrected_word(
+  self,
+  start: Size,
+  end: Size,
+  correction: Correction,
+) -> (List<Syllable>, Bool) {
+  require start < end <= @syllables.size
+  spec word = @syllables[start..end]
+  claim if @is_word(start, end) { spelled(result.0) == spelled(word) }
+
+  // Any other word stays as it is, and this one gets the correction's stresses or stays.
+  spec is_match = spelling.key(letters_in(word)) == correction.key
+  claim if not is_match or result.1 { result.0 == word }
+  claim if is_match and not result.1 and not @is_cut_at(start) and not @is_cut_at(end) {
+    is_stressed_like(result.0, correction.marks.syllables)
+  }
+
+  // A join that's fixed before a word stays there.
+  claim result.0.size > 0 and result.0[0].fixed == word[0].fixed
+
+  own = @syllables[start..end]
+  if spelling.key(letters_in(own)) != correction.key or @is_cut_at(start) or @is_cut_at(end) {
+    return (own, false)
+  }
+
+  if @recut(start, end, correction.marks) is some(pieces) { (pieces, false) } else { (own, true) }
 }
 
 // Whether only invisible characters come between this syllable and the one before. What's on either
@@ -90,8 +133,18 @@ fn Verse.is_cut_at(self, at: Size) -> Bool {
 // join, or the line wouldn't read back.
 fn Verse.recut(self, start: Size, end: Size, pattern: Verse) -> List<Syllable>? {
   require start < end <= @syllables.size
+  claim if result is some(pieces) and @is_word(start, end) {
+    spelled(pieces) == spelled(@syllables[start..end])
+  }
+
+  claim if result is some(pieces) {
+    pieces.size > 0
+      and pieces[0].fixed == @syllables[start].fixed
+      and is_stressed_like(pieces, pattern.syllables)
+  }
 
   own = @syllables[start..end]
+  proof if @is_word(start, end) { word_is_its_letters(own) }
   var pieces = try cut_like(Syllable { ..own[0], letters: letters_in(own) }, pattern)
   pieces[pieces.size - 1].is_closed = own[own.size - 1].is_closed
   if pieces[0].runs_on(start) or not @keeps_joins(start, end, pieces) { return none }
@@ -101,6 +154,12 @@ fn Verse.recut(self, start: Size, end: Size, pattern: Verse) -> List<Syllable>? 
 // A join that's fixed inside a word stays between the same two vowels. If those now share a
 // syllable they're joined for good, so they can't be fixed apart.
 fn with_inner_joins(own: [Syllable], take pieces: List<Syllable>) -> List<Syllable>? {
+  claim if result is some(joined) {
+    spelled(joined) == spelled(old pieces)
+      and is_stressed_like(joined, old pieces)
+      and joined.first() == (old pieces).first()
+  }
+
   old_breaks = vowels_before_breaks(own)
   new_breaks = vowels_before_breaks(pieces)
   for at, vowels in old_breaks {
@@ -124,4 +183,23 @@ fn vowels_before_breaks(word: [Syllable]) -> List<Int> {
   }
 
   counts
+}
+
+spec fn end_of(spans: [(Size, Size)]) -> Int {
+  if spans.last() is some(span) { span.1 } else { 0 }
+}
+
+spec fn Verse.is_word(self, start: Int, end: Int) -> Bool {
+  0 <= start < end <= @syllables.size
+    and (start == 0 or @syllables[start].lead != "")
+    and (every at in start + 1..end { @syllables[at].lead == "" })
+    and (end == @syllables.size or @syllables[end].lead != "")
+}
+
+proof fn word_is_its_letters(word: [Syllable]) {
+  require word.size > 0 and every at in 1..word.size { word[at].lead == "" }
+  claim spelled(word)
+    == utf8_chars(word[0].lead) + word.flat_map(syllable => utf8_chars(syllable.letters))
+
+  if word.size > 1 { word_is_its_letters(word[..word.size - 1]) }
 }

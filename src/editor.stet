@@ -114,8 +114,13 @@ fn Editor.commit(edit self, take next: Stanza) {
   @tally = @stanza.value.tally()
 }
 
+// The stanza that the next undo brings back.
+spec fn Editor.undone(self) -> Stanza? { @past.last()?.stanza.value }
+
 // Returns false if there's nothing to undo.
 pub fn Editor.undo(edit self) -> Bool {
+  claim if (old self).undone() is some(earlier) { result and @stanza.value == earlier }
+
   version = @past.pop() else return false
   (@stanza, @selected, @junction) = (version.stanza, version.selected, version.junction)
   @tally = @stanza.value.tally()
@@ -285,11 +290,27 @@ pub data Outcome { changed: Size, held: List<Size> }
 
 // Remembers the word, and corrects it in every verse. No other word is filled in.
 pub fn Editor.correct(edit self, correction: Correction) -> Outcome {
+  spec before = (old @stanza).value
+  claim @stanza.wishes == before.wishes and @selected == old @selected
+  claim @stanza.rows.size == before.rows.size
+  claim every at, row in before.rows { is_corrected(row.value, @stanza.rows[at].value, correction) }
+
+  // It's one step to undo, or none if no line changed.
+  claim if result.changed == 0 {
+    @stanza.value == before and identical(@past, old @past)
+  } else {
+    @undone() == before
+  }
+
   @words.edit_value(words => words.learn(correction.marks))
   @new_words.edit_value(words => words.learn(correction.marks))
 
   var next = @stanza.value, outcome = Outcome { changed: 0, held: [] }
   for at, row in @stanza.rows {
+    invariant next.rows.size == before.rows.size
+    invariant every later in at..before.rows.size { next.rows[later] == before.rows[later] }
+    invariant (outcome.changed == 0) == (next.rows == before.rows)
+
     :line(line) = row.value else continue
     corrected = line.verse.corrected(correction)
     if corrected.is_held { outcome.held.push(at) }
@@ -303,6 +324,14 @@ pub fn Editor.correct(edit self, correction: Correction) -> Outcome {
   @commit(next)
   if @row() != was { @select(@selected) }  // Its junctions may have moved.
   outcome
+}
+
+// A note stays, and a verse keeps its pick just if it keeps its syllables and stresses.
+spec fn is_corrected(before: Row, after: Row, correction: Correction) -> Bool {
+  :line(was) = before else return after == before
+  after is :line(line)
+    and line.verse == was.verse.corrected(correction).verse
+    and line.picked == if line.verse.sounds_like(was.verse) { was.picked } else { none }
 }
 
 pub fn Editor.delete_row(edit self) {

@@ -32,6 +32,7 @@ pub fn Verse.doubtful_word(self) -> [Syllable]? {
 // A closing / is kept only on the last word, and where a word couldn't be read back without it.
 fn drop_idle_closings(edit syllables: [Syllable]) {
   claim spelled(syllables) == spelled(old syllables)
+  claim is_same_but_for_closings(syllables, old syllables)
 
   (_, last) = last_word(syllables) else return
   for at in 0..syllables.size {
@@ -45,6 +46,11 @@ pub spec fn Verse.ends_in_doubt(self) -> Bool {
   last_word(@syllables) is some((first, last))
     and not @syllables[last].is_closed
     and every at in first..last + 1 { @syllables[at].stress is not :stressed }
+}
+
+spec fn is_same_but_for_closings(one: [Syllable], other: [Syllable]) -> Bool {
+  one.size == other.size
+    and every at, own in one { own == Syllable { ..other[at], is_closed: own.is_closed } }
 }
 
 spec fn is_last_word(syllables: [Syllable], first: Int, last: Int) -> Bool {

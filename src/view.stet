@@ -124,6 +124,9 @@ fn typing(edit app: App, places: Places) {
 }
 
 fn correcting(edit app: App, places: Places) {
+  claim before App.finish_correcting(_, _) { ui.text_input returned true }
+  claim app.editor.has_same_marks(old app.editor) or App.finish_correcting called
+
   ui.panel("Word to correct in every verse", padding: (1, 0), () => {
     if edit app.mode is :correcting(word) and ui.text_input("word", edit word) {
       app.finish_correcting(places)
