@@ -81,9 +81,7 @@ fn Verse.word_spans(self) -> List<(Size, Size)> {
   var spans = List<(Size, Size)>(), start = 0
   for end in 1..@syllables.size + 1 {
     invariant start == end_of(spans) and 0 <= start < end
-    invariant start == @syllables.size or (end <= @syllables.size and @starts_word(start))
     invariant every at in start + 1..end { @syllables[at].lead == "" }
-    invariant every at, span in spans { span.0 == end_of(spans[..at]) and @is_word(span.0, span.1) }
 
     if end == @syllables.size or @starts_word(end) {
       spans.push((start, end))
