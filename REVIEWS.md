@@ -64,3 +64,54 @@ These follow README.md and NOTES.md, or aren't ruled out there, but could hurt.
   stressed words, and Enter remembers `*pa` and `*la/vra`. A soft hyphen there would need retyping.
 - **If a proposal has a word twice and she corrects only the first, the other is remembered.** Accepting
   `Re/u/*nir, reu/*nir` gives `reu/*nir` to the poem's other bare lines.
+
+## 2027-01-08, of 8122cde
+
+The code is as it was for the review above, so its three bugs stand. I looked elsewhere, all on the built
+program in a terminal:
+- **Files:** hand edits of `words.txt` and of a saved stanza, two runs at once, a stanza cut short, and a
+  rescued one reopened. Also CRLF, pipes, devices, odd names, a linked list of words and a linked folder.
+- **Keys:** Ctrl-Z with `fg`, a kill or a closed terminal while suspended, SIGQUIT, a paste with no box
+  open, control characters in a note, and stepping back past the start.
+- **Size:** 8,816 marked lines that differ, opened and pasted, a list of 122,000 words, and `m` on one line
+  of 15,000 characters. Opening, entering and saving each took under a second.
+- **At random:** 600 runs of 80 actions, which mixed joins, picks, walks, preferences, edits, rounds, undo
+  and resizing. Each was saved, reopened and saved again. I saw no panic, no lost pick and no miscount.
+
+### Bugs, worst first
+
+**4. A correction made by hand in `words.txt` is undone by just opening an older stanza.**
+- Input: with no remembered words, open a file that has `*Vou reu/*nir *meus ir/*mãos`, and quit. In
+  `words.txt`, change the line `reu/*nir` to `re/u/*nir`. Open that file again, and quit at once. Then open
+  another that has the bare `Vou reunir meus irmãos`, and save.
+- Right answer: `re/u/*nir`, and the line fits at 7. README.md says that she can edit the list by hand.
+  NOTES.md says that the latest marks win, and that a file teaches only marks that the program has never
+  seen. She does get that answer if she doesn't reopen the older stanza, or if she leaves the wrong line
+  in the list and adds hers below it.
+- What it did: reopening the older stanza put `reu/*nir` back at the end of the list, with no message. The
+  new line was saved as `*Vou reu/*nir *meus ir/*mãos`, above `= too short 6: Vou /reu/nir /meus /ir/mãos`.
+
+**5. With two stanzas open, a word that's corrected in one is ignored in the other, and then overridden.**
+- Input: with no remembered words, open `a.txt`, which has the bare `Vou reunir meus irmãos`. In a second
+  terminal open `b.txt`, press `c`, enter `re/u/*nir`, and quit. Back in the first, press `m` and Enter.
+- Right answer: the box has `re/u/*nir`, and the line fits at 7, as it does if `a.txt` is opened afterwards.
+  README.md says that a marked word is remembered "in this stanza or another", and rule 14 of NOTES.md
+  says that a proposal never overrides a remembered word.
+- What it did: it proposed `reu/*nir` from the spelling, and called the line too short at 6. Enter added
+  that to `words.txt` after her correction, so a third stanza, opened later, got `reu/*nir` too.
+- It also happens without `m`. If `a.txt` has `*Vou reu/*nir` instead, then adding
+  `Vou reunir *meus ir/*mãos` after the correction gives `reu/*nir` and "too short 6". The list keeps her
+  correction in that case.
+
+### For the owner to decide
+
+- **A `#` line in `words.txt` isn't a note, though it is in a stanza.** With `# errado: reu/*nir` below
+  `re/u/*nir`, a bare `reunir` gets `reu/*nir`.
+- **A Roman numeral is counted as it's spelled.** After `m` and Enter, `No reino de Pedro I` fits at 7, with
+  `*I`. Said aloud, as "Primeiro", it has 8. `XIX` is proposed as one syllable. A digit there would need
+  retyping.
+- **A verse that's typed into the file, right below a picked one, costs that pick.** It comes between the
+  verse and its `= fits` and `= picked` lines. The file opens, and the next save drops the pick.
+- **The program won't start if `words.txt` is a link to another folder,** as it might be for a list that's
+  shared between computers. The message tells her to change `package.stet`. Linking the whole `verso`
+  folder works.
