@@ -1,11 +1,7 @@
 # Notes
 
 ## Open questions about the spec
-- What should `c` do where the new marks have no place for a fixed join? Rule 2 comes first, so
-  `sau/*da/de` leaves `sa/|u/*da/de` as it is, and the screen says so. It does correct `sa/+u/*da/de`,
-  whose joined vowels are then in one syllable, and the `+` goes with the break.
-- Should `f` also be refused on the bare `com´+amor`? Taken as yes, since `com´amor` reads back as one
-  word and not two.
+None.
 
 ## Rules that must always hold
 1. A line is said to fit only when the reading that I'm shown has exactly the count that I asked for.
@@ -81,9 +77,10 @@
 - `c` corrects a line that has no count too, but not a piece of a word that an invisible character cuts.
 - `c` leaves a word as it is where the new marks would lose a fixed join, or run two words together at a
   makeshift apostrophe, as `al/*ma` would in `*minh´*al/ma`. The word's other places are corrected, and
-  the screen gives the first such line's number, counting every row of the stanza.
+  the screen gives the first such line's number, counting every row of the stanza. So `sau/*da/de` leaves
+  `sa/|u/*da/de`, but it corrects `sa/+u/*da/de`, whose `+` goes with its break.
 - `f` is refused where only the `+` or `|` parts two words at a makeshift apostrophe, as in
-  `com´+a/*mor`, since the line would no longer read back.
+  `com´+a/*mor` or the bare `com´+amor`, since the line would no longer read back.
 - Signs such as `§`, `°`, `×` and `#`, and U+200C, U+200D, U+2060 and U+FEFF, are punctuation: they
   separate words and aren't counted. A line of only spaces, U+200B, U+2028 or U+2029 is blank.
 - A closing `/` has to be on the last word itself, so `pa/ra/-te` is counted and `pa/ra-te/` isn't. It
