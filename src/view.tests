@@ -1,4 +1,5 @@
 // A Session runs the view with no terminal.
+import io
 import system { FakeDisk, FakeLog }
 import ./ear
 import ./model { Small }
@@ -972,4 +973,46 @@ test "the screen says where a fixed join holds the word" {
 test "the help mentions c" {
   var desk = Desk.new()
   desk.expect_after("?", ["c              correct a word"])
+}
+
+fn write_list(words: Str) {
+  io.make_private_folders("verso")
+  io.save("verso/words.txt", words)
+}
+
+test "a remembered tem/ doesn't close a line that ends in a bare tem" {
+  typed = "*Tu/do *quan/to a *nos/sa *gen/te tem"
+  var desk = Desk.new("*Mi/nha *ter/ra tem/ pal/*mei/ras")
+  desk.expect_after("a{typed}\r", ["1 of 2 fit"])
+  expect desk.saved_after("")[2..] == [typed, "= needs a stress"]
+  desk.reopen_after("")
+  expect desk.saved_after("")[2..] == [typed, "= needs a stress"]
+
+  closed = ["{typed}/", "= fits 7: Tu/do /quan/to ‿a /nos/sa /gen/(te /tem)"]
+  expect desk.saved_after("{down}e/\r")[2..] == closed
+  desk.reopen_after("")
+  expect desk.saved_after("")[2..] == closed
+
+  stressed = typed.replace("tem", "*tem")
+  expect desk.saved_after(down + retype(stressed))[2..]
+    == [stressed, "= too long 9: Tu/do /quan/to ‿a /nos/sa /gen/te /tem"]
+}
+
+test "a proposal leaves a last tem bare, but it's closed earlier in a line or after a hyphen" {
+  proposed = "*Tu/do *quan/to a *nos/sa *gen/te tem"
+  write_list("tem/\nmo/\n")
+  var desk = Desk.new("Tudo quanto a nossa gente tem")
+  expect desk.box_after("m") == proposed
+  expect desk.preview_after("")[1] == "This would need a stress, or a closing /, on \"tem\"."
+  expect desk.saved_after(
+    "\raTem pal/*mei/ras *mi/nha *ter/ra\ra*Es/se *li/vro, a/*mi/go, *dá-mo\r"
+  )
+    == [
+      proposed,
+      "= needs a stress",
+      "Tem/ pal/*mei/ras *mi/nha *ter/ra",
+      "= fits 7: Tem /pal/mei/ras /mi/nha /ter/(ra)",
+      "*Es/se *li/vro, a/*mi/go, *dá-mo/",
+      "= fits 7: Es/se /li/vro, ‿a/mi/go, /dá-/(mo)",
+    ]
 }
