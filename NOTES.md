@@ -27,6 +27,7 @@ None.
 15. A proposal that I accept untouched is never refused, and gives the count that I was shown.
 16. `c` changes the breaks and stresses of no other word.
 17. One `u` puts every line back as it was before `c`, picks included.
+18. The program never closes a line's last word with `/` for me.
 
 ## Other rules
 - Vowels meet when a syllable ends in a vowel and the next starts with one. An h is silent, `com` may
@@ -73,7 +74,8 @@ None.
     `Es/pa/*ña`.
 - `c` refuses a numeral, as it does any word that would need retyping. An apostrophe before or after
   the word is allowed, and is no part of it, as in a verse.
-- `c` keeps a line's closing `/`, and a fixed join stays between the same two vowels.
+- `c` keeps the closing `/` on a line's last word, but not that of a part that was passed over, as in
+  `*dá-mo/`. A fixed join stays between the same two vowels.
 - `c` corrects a line that has no count too, but not a piece of a word that an invisible character cuts.
 - `c` leaves a word as it is where the new marks would lose a fixed join, or run two words together at a
   makeshift apostrophe, as `al/*ma` would in `*minh´*al/ma`. The word's other places are corrected, and
@@ -85,6 +87,8 @@ None.
   separate words and aren't counted. A line of only spaces, U+200B, U+2028 or U+2029 is blank.
 - A closing `/` has to be on the last word itself, so `pa/ra/-te` is counted and `pa/ra-te/` isn't. It
   stays there even if the word is stressed. On any other word it's dropped, unless it's needed, as in `mo/`.
+- A last word that's left bare, though it's remembered as `tem/`, is still a bare word. It teaches
+  nothing, and gets `*tem` once that's remembered. `m` doesn't open a line for it alone.
 - A line with no stress at all gets no count, even with a closing `/`.
 - A syllable that has a consonant between two vowels is refused. One with no vowel is allowed, as in
   `a/d/vo/*ga/do`, but it can't be only punctuation.

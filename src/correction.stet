@@ -69,6 +69,7 @@ pub fn Verse.corrected(self, correction: Correction) -> Corrected {
   }
 
   drop_idle_closings(edit syllables)
+  close_recalled_words(edit syllables)
   if stray_fix(syllables) is not none { panic("each word's marks keep its fixed joins") }
   Corrected { verse: Verse { syllables, tail: @tail }, is_held }
 }
@@ -144,7 +145,10 @@ fn Verse.recut(self, start: Size, end: Size, pattern: Verse) -> List<Syllable>? 
   own = @syllables[start..end]
   proof if @is_word(start, end) { word_is_its_letters(own) }
   var pieces = try cut_like(Syllable { ..own[0], letters: letters_in(own) }, pattern)
-  pieces[pieces.size - 1].is_closed = own[own.size - 1].is_closed
+
+  // A part that was passed over, as in "dá-mo/", becomes the last word, which she hasn't closed.
+  was_last = last_word(@syllables) == (start, end - 1)
+  pieces[pieces.size - 1].is_closed = was_last and own[own.size - 1].is_closed
   if pieces[0].runs_on(start) or not @keeps_joins(start, end, pieces) { return none }
   with_inner_joins(own, pieces)
 }

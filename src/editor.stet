@@ -42,8 +42,7 @@ pub fn Editor.new(take stanza: Stanza, take words: Lexicon) -> Editor {
   own_words = stanza.marked_words()
   new_words = own_words.without(words)
   words.learn_all(new_words)
-  stanza.fill_in(own_words)
-  stanza.fill_in(words)
+  stanza.fill_in(words.overlaid_with(own_words))
   var editor = Editor {
     tally: stanza.tally(),
     stanza: Frozen.of(stanza),

@@ -42,6 +42,32 @@ fn drop_idle_closings(edit syllables: [Syllable]) {
   }
 }
 
+// A word that's recalled as unstressed gets the closing / that it needs to be read back, unless
+// it's the last. Only the poet can close that one.
+fn close_recalled_words(edit syllables: [Syllable]) {
+  claim spelled(syllables) == spelled(old syllables)
+  claim is_same_but_for_closings(syllables, old syllables)
+  claim every at, was in old syllables {
+    syllables[at].is_closed == was.is_closed or is_left_open(old syllables, at)
+  }
+
+  (_, last) = last_word(syllables) else return
+  for at in 0..syllables.size {
+    if at != last and is_left_open(syllables, at) { syllables[at].is_closed = true }
+  }
+}
+
+// Whether this is a word such as "tem" that's remembered as unstressed, and has no closing /.
+fn is_left_open(syllables: [Syllable], at: Size) -> Bool {
+  syllable = syllables[at]
+  ends_word = at + 1 == syllables.size or not syllables[at + 1].lead.is_empty()
+  syllable.stress is :unstressed
+    and not syllable.is_closed
+    and ends_word
+    and (at == 0 or not syllable.lead.is_empty())
+    and not spelling.is_unstressed_word(syllable.letters)
+}
+
 pub spec fn Verse.ends_in_doubt(self) -> Bool {
   last_word(@syllables) is some((first, last))
     and not @syllables[last].is_closed

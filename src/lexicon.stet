@@ -32,6 +32,12 @@ pub fn Lexicon.learn_all(edit self, newer: Lexicon) {
   }
 }
 
+pub fn Lexicon.overlaid_with(self, newer: Lexicon) -> Lexicon {
+  var both = self
+  both.learn_all(newer)
+  both
+}
+
 // Leaves out each way of marking a word that the other lexicon has, however old.
 pub fn Lexicon.without(self, other: Lexicon) -> Lexicon {
   var rest = Lexicon.new()

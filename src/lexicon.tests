@@ -34,7 +34,11 @@ test "recalling never alters a word, and what's saved reads back" (scraps: List<
     lexicon.learn(line)
     filled = lexicon.fill_in(verse.parse(line.plain()))
     expect filled.plain() == line.plain()
-    expect verse.parse(filled.marked()) == filled
+
+    // A last word that's left bare is known to be unstressed only from the lexicon.
+    reread = verse.parse(filled.marked())
+    is_left_bare = filled.doubtful_word() is some([word]) and word.stress is :unstressed
+    expect filled == if is_left_bare { lexicon.fill_in(reread) } else { reread }
   }
 
   expect Lexicon.parse(lexicon.text()) == lexicon
@@ -86,10 +90,17 @@ test "every kind of apostrophe is read and recalled alike" (scraps: List<Scrap>)
   }
 }
 
-test "only a word that's remembered as mo/ brings its closing / along" {
+test "a closing / is remembered only for a word such as mo/, and isn't given to a last word" {
   expect Lexicon.parse("pa/ra/\num/\nmo/\n*mar/").text() == "*mar\nmo/\npa/ra\n"
   expect recalled("pa/ra/", "*dá para") == "*dá pa/ra"
-  expect recalled("mo/ *dá", "*dá mo") == "*dá mo/"
+  expect recalled("mo/ *dá", "mo *dá mo") == "mo/ *dá mo"
+}
+
+test "a last word that's left bare teaches nothing, and follows what's remembered later" {
+  line = Lexicon.parse("tem/").fill_in(verse.parse("que tem"))
+  expect line.unknown_words().is_empty() and line.known_words().size == 1
+  expect Lexicon.parse("*tem").fill_in(line).marked() == "que *tem"
+  expect Lexicon.new().fill_in(line).unknown_words() == ["tem"]
 }
 
 test "a closing / stays only if its word is still last once the rest is recalled" {

@@ -6,8 +6,11 @@ pub data Proposal { verse: Verse, words: Set<Text> }
 
 pub fn Verse.proposal(self, remembered: Lexicon) -> Proposal {
   claim result.verse.wording() == @wording()
-  claim result.verse.syllables
-    == range_list(0, @syllables.size).flat_map(at => @proposal_at(at, remembered).0)
+  spec marked = range_list(0, @syllables.size).flat_map(at => @proposal_at(at, remembered).0)
+  claim is_same_but_for_closings(result.verse.syllables, marked)
+  claim every at, own in marked {
+    result.verse.syllables[at].is_closed == own.is_closed or is_left_open(marked, at)
+  }
 
   var syllables = List<Syllable>(), words = Set<Text>()
   for at, syllable in @syllables {
@@ -16,6 +19,7 @@ pub fn Verse.proposal(self, remembered: Lexicon) -> Proposal {
     if is_proposed { words.add(syllable.letters) }
   }
 
+  close_recalled_words(edit syllables)
   if stray_fix(syllables) is not none { panic("each word's marks keep its fixed joins") }
   Proposal { verse: Verse { syllables, tail: @tail }, words }
 }
@@ -27,7 +31,7 @@ fn Verse.proposal_at(self, at: Size, remembered: Lexicon) -> (List<Syllable>, Bo
   claim spelled(result.0) == spelled([own])
 
   // Her own marks and fixed joins stay, and no join is fixed for her.
-  claim if own.stress is not :unknown { result.0 == [own] }
+  claim if not @is_bare(at) { result.0 == [own] }
   claim keeps_fix(own, result.0)
 
   // A word that's remembered gets those marks, or none.
@@ -36,7 +40,7 @@ fn Verse.proposal_at(self, at: Size, remembered: Lexicon) -> (List<Syllable>, Bo
   }
 
   word = @syllables[at]
-  if word.stress is not :unknown { return ([word], false) }
+  if not @is_bare(at) { return ([word], false) }
 
   recalled = remembered.recall(word.letters, @rest_of_compound(at))
   cut = if recalled is some(pattern) { cut_like(word, pattern) } else { cut_as_spelled(word) }

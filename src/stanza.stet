@@ -64,9 +64,7 @@ pub fn Row.marked(self) -> Text {
   }
 }
 
-fn Row.has_unknown_words(self) -> Bool {
-  self is :line(line) and not line.verse.unknown_words().is_empty()
-}
+fn Row.has_bare_words(self) -> Bool { self is :line(line) and line.verse.has_bare_words() }
 
 fn Row.filled_in(self, words: Lexicon) -> Row {
   if self is :line(line) { :line(Line { verse: words.fill_in(line.verse) }) } else { self }
@@ -81,12 +79,12 @@ pub fn Stanza.marked_words(self) -> Lexicon {
   words
 }
 
-// Gives unknown words the marks that the lexicon has for them.
+// Gives bare words the marks that the lexicon has for them.
 pub fn Stanza.fill_in(edit self, words: Lexicon) {
   claim @wording() == (old self).wording()
 
   for edit row in @rows {
-    if row.value.has_unknown_words() { row = Frozen.of(row.value.filled_in(words)) }
+    if row.value.has_bare_words() { row = Frozen.of(row.value.filled_in(words)) }
   }
 }
 
@@ -178,12 +176,11 @@ pub fn Stanza.parse(text: Str, remembered: Lexicon = Lexicon.new()) -> Stanza {
 // A picked verse that was retyped bare needs its marks before its pick can be matched to it.
 fn Stanza.fill_in_picked(edit self, saved_readings: Map<Int, SavedReading>, remembered: Lexicon) {
   bare_rows = saved_readings.filter_map((at, saved) => {
-    if saved.is_picked and @rows[at].value.has_unknown_words() { some(at) } else { none }
+    if saved.is_picked and @rows[at].value.has_bare_words() { some(at) } else { none }
   })
 
   if bare_rows.is_empty() { return }
-  var words = copy remembered
-  words.learn_all(@marked_words())
+  words = remembered.overlaid_with(@marked_words())
   for at in bare_rows { @rows[at] = Frozen.of(@rows[at].value.filled_in(words)) }
 }
 

@@ -92,6 +92,19 @@ fn stray_fix(syllables: [Syllable]) -> Size? {
   none
 }
 
+// Whether this is a word that needs marks, and is written with none.
+fn Verse.is_bare(self, at: Size) -> Bool {
+  @syllables[at].stress is :unknown or is_left_open(@syllables, at)
+}
+
+pub fn Verse.has_bare_words(self) -> Bool {
+  for at in 0..@syllables.size {
+    if @is_bare(at) { return true }
+  }
+
+  false
+}
+
 pub fn Verse.unknown_words(self) -> List<Text> {
   @syllables.filter(syllable => syllable.stress is :unknown).map(syllable => syllable.letters)
 }

@@ -26,7 +26,7 @@ pub fn Verse.known_words(self) -> List<Word> {
       words.truncate(words_before_space)
     }
 
-    if is_garbled or syllable.stress is :unknown { continue }
+    if is_garbled or @is_bare(at) { continue }
     if @starts_word(at) {
       words.push(Word { marks: Verse { syllables: [], tail: "" } })
     }
@@ -59,7 +59,7 @@ fn Verse.rest_of_compound(self, at: Size) -> Text? {
   if rest.is_empty() { none } else { spelling.key(rest) }
 }
 
-// Gives each unknown word the marks that `recall` finds for it and the rest of its compound.
+// Gives each bare word the marks that `recall` finds for it and the rest of its compound.
 pub fn Verse.filled_in(self, recall: fn(Str, Text?) -> Verse?) -> Verse {
   claim result.wording() == @wording()
 
@@ -67,23 +67,25 @@ pub fn Verse.filled_in(self, recall: fn(Str, Text?) -> Verse?) -> Verse {
   for at, syllable in @syllables {
     invariant spelled(syllables) == spelled(@syllables[..at])
 
-    if syllable.stress is :unknown
-        and recall(syllable.letters, @rest_of_compound(at)) is some(pattern)
+    if not @is_bare(at) {
+      syllables.push(syllable)
+    } else if recall(syllable.letters, @rest_of_compound(at)) is some(pattern)
         and cut_like(syllable, pattern) is some(pieces) {
       syllables.append(pieces)
     } else {
-      syllables.push(syllable)
+      syllables.push(Syllable { ..syllable, stress: :unknown })
     }
   }
 
   drop_idle_closings(edit syllables)
+  close_recalled_words(edit syllables)
 
   // An odd break, such as "h/oje", could leave a fixed join with no vowels to hold.
   if stray_fix(syllables) is none { Verse { syllables, tail: @tail } } else { self }
 }
 
 // The letters come from the word and not from the pattern, so its capitals and the way its accents
-// are stored stay as they were. Returns none if the two don't line up.
+// are stored stay as they were. No closing / comes along. Returns none if the two don't line up.
 fn cut_like(word: Syllable, pattern: Verse) -> List<Syllable>? {
   claim if result is some(pieces) { spelled(pieces) == spelled([word]) }
   claim if result is some(pieces) {
@@ -106,12 +108,12 @@ fn cut_like(word: Syllable, pattern: Verse) -> List<Syllable>? {
     proof utf8_chars_cut(rest, letters.size)
     prove utf8_chars(rest) == utf8_chars(letters) + utf8_chars(rest[letters.size..])
     rest = rest[letters.size..]
-    (stress, is_closed) = (model.stress, model.is_closed)
+    stress = model.stress
     pieces.push(
       if at == 0 {
-        Syllable { ..word, letters, stress, is_closed }
+        Syllable { ..word, letters, stress, is_closed: false }
       } else {
-        Syllable { lead: "", letters, stress, is_closed }
+        Syllable { lead: "", letters, stress }
       }
     )
   }
