@@ -312,3 +312,35 @@ test "a correction on a full disk says both things, and is remembered later" wit
     expect read_file(words_file) is some(words) and words.ends_with("sa/*biá\n")
   })
 }
+
+// Opens a new file that holds `text`, saves it, and returns what's below the format and the length.
+fn resaved(text: Str) -> List<Text> {
+  write_file("other.txt", text)
+  verso = open("other.txt")
+  press(verso, "w", "Saved")
+  quit(verso)
+  verses_in("other.txt")
+}
+
+fn verses_in(file: Str) -> List<Text> {
+  text = read_file(file) else panic("it wasn't saved")
+  text.lines()[2..].map(line => "{line}")
+}
+
+test "a word that's mended is remembered, though its line had those marks already" with scenarios {
+  with_verso(() => {
+    write_file("poem.txt", "Sau/*da/de, *quan/ta *sau/da/de")
+    verso = open("poem.txt")
+    press(verso, "e{"\x7f".repeat(10)}sau/*da/de\ra*Eu *te/nho *tan/ta saudade\rw", "Saved")
+    quit(verso)
+    expect verses_in("poem.txt")[2..]
+      == ["*Eu *te/nho *tan/ta sau/*da/de", "= fits 7: Eu /te/nho /tan/ta /sau/da/(de)"]
+    expect resaved("saudade")[0] == "sau/*da/de"
+
+    write_file("third.txt", "*Sau/da/de, *quan/ta *sau/da/de")
+    third = open("third.txt")
+    press(third, "e\x15*Quan/ta *sau/da/de!\rw", "Saved")
+    quit(third)
+    expect resaved("saudade")[0] == "sau/*da/de"
+  })
+}
