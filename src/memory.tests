@@ -81,3 +81,44 @@ test "a bare word gets the marks that she gave it last" (given: (Marks, Marks), 
     app.editor.delete_row()
   }
 }
+
+type Sequence = List<Marks> where 1 <= it.size <= 4
+
+fn line_of(words: [Marks], separator: Str = ", ") -> Text {
+  words.map(marks => marks.text).join(separator)
+}
+
+// What a bare word gets in a new stanza, opened now.
+fn remembered(word: Str) -> Text {
+  places = Places { stanza: "probe.txt", folder: "verso" }
+  io.save(places.stanza, word)
+  App.open(places).editor.stanza.rows[0].value.marked()
+}
+
+test "an edit teaches the last marks that its line has more often than before" (
+  before: Sequence,
+  after: Sequence,
+  given: Marks,
+  is_split: Bool,
+) {
+  places = places_of(true)
+  io.save(places.stanza, "{line_of(before)}\n{given.text}")
+  var app = App.open(places)
+  enter(edit app, places, :instead, line_of(after, if is_split { "\n" } else { " " }))
+
+  latest = after.last_where(marks => {
+    after.count(other => other == marks) > before.count(other => other == marks)
+  }) else given
+
+  expect remembered("saudade") == latest.text
+}
+
+test "only moving or deleting words teaches nothing, even in a compound" (order: List<Small>) {
+  places = places_of(true)
+  io.save(places.stanza, "guar/da-*chu/va *sau/da/de\n*guar/da sau/*da/de")
+  var app = App.open(places), words: List<Text> = ["guar/da", "*chu/va", "*sau/da/de"], kept = ""
+  list = io.read_text("verso/words.txt")
+  for at in order.first_items(3) { kept.add("{words.remove(at % words.size)} ") }
+  enter(edit app, places, :instead, kept)
+  expect io.read_text("verso/words.txt") == list
+}
