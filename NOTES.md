@@ -105,7 +105,10 @@ None.
 - Words are matched whatever their capitals, but not whatever their accents.
 - Words are remembered as soon as a verse is entered or a file is opened, and undo doesn't forget
   them. The latest marks win. Lines that already have marks keep theirs, unless she uses `c`.
-- An edit teaches only the marks that it changes, and a file only those that the program has never seen.
+- An edit teaches a word's marks when the line, or all the rows that replace it, then have them more often
+  than before. Of two such ways, the later in the line wins. Moving or deleting words teaches nothing,
+  except that a new compound is remembered.
+- A file teaches only marks that the program has never seen.
   But a word that's bare in a file takes that file's own marks first.
 - A stress on a word such as `que` holds only in its own line, as does a fixed join.
 - A stanza or a list of words that can't be read stops the program, which names the line at fault.

@@ -4,7 +4,7 @@ import ./meter { Choice }
 import ./preferences { Preferences }
 import ./scansion { Line }
 import ./stanza { Row, Stanza }
-import ./verse { Correction, Proposal }
+import ./verse { Correction, Proposal, Verse }
 
 pub type Direction = back | forward
 
@@ -235,7 +235,7 @@ pub fn Editor.enter(edit self, rows: [Row], placement: Placement) {
   for offset, row in rows { next.rows.insert(at + offset, Frozen.of(row)) }
 
   replaced = if placement is :instead { @line() } else { none }
-  learned = newly_marked(rows, replaced)
+  learned = newly_marked(rows, replaced?.verse)
   @words.edit_value(words => words.learn_all(learned))
   @new_words.edit_value(words => words.learn_all(learned))
 
@@ -250,7 +250,7 @@ pub fn Editor.enter(edit self, rows: [Row], placement: Placement) {
 // These rows as they'd be once entered instead of the current one, apart from any pick. This runs
 // for each frame, so it copies neither the stanza nor the lexicon.
 pub fn Editor.preview(self, rows: [Row]) -> List<Row> {
-  learned = newly_marked(rows, @line())
+  learned = newly_marked(rows, @line()?.verse)
   rows.map(row => {
     :line(line) = row else return row
     Row.line(Line {
@@ -261,15 +261,9 @@ pub fn Editor.preview(self, rows: [Row]) -> List<Row> {
   })
 }
 
-// Marks that an edited line had already aren't new, and may have been corrected elsewhere since.
-fn newly_marked(rows: [Row], replaced: Line?) -> Lexicon {
-  var typed = Lexicon.new(), earlier = Lexicon.new()
-  for row in rows {
-    if row is :line(line) { typed.learn(line.verse) }
-  }
-
-  if replaced is some(line) { earlier.learn(line.verse) }
-  typed.without(earlier)
+fn newly_marked(rows: [Row], replaced: Verse?) -> Lexicon {
+  typed = rows.filter_map(row => if row is :line(line) { some(line.verse) } else { none })
+  Lexicon.newly_marked(typed, replaced)
 }
 
 // An edited line's pick goes to the first of the new rows that has its syllables and stresses.

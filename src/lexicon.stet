@@ -1,6 +1,6 @@
 // The words that the poet has marked, so that she needn't mark them again.
 import ./spelling
-import ./verse { Verse, Word }
+import ./verse { Sounds, Verse, Word }
 
 // Each way that a word has been marked, the latest last. The earlier ones are kept so that they
 // aren't taken for new when an older stanza is opened.
@@ -18,12 +18,40 @@ fn Lexicon.add(edit self, key: Str, take word: Word) {
   ways.push(word)
 }
 
-// The latest marks win. But a stress on a word such as "que" is meant for its own line only.
-pub fn Lexicon.learn(edit self, line: Verse) {
-  for word in line.known_words() {
+// Each marked word, and its key. A stress on a word such as "que" is meant for its own line only.
+fn entries(line: Verse) -> List<(Text, Word)> {
+  line.known_words().filter_map(word => {
     letters = word.marks.plain()
-    if not spelling.is_unstressed_word(letters) { @add(spelling.key(letters), word) }
+    if spelling.is_unstressed_word(letters) { none } else { some((spelling.key(letters), word)) }
+  })
+}
+
+// The latest marks win.
+pub fn Lexicon.learn(edit self, line: Verse) {
+  for (key, word) in entries(line) { @add(key, word) }
+}
+
+// The marks that the typed lines have more often than the line that they replace. The others aren't
+// new, and may have been corrected elsewhere since.
+pub fn Lexicon.newly_marked(typed: [Verse], replaced: Verse?) -> Lexicon {
+  after = typed.flat_map(line => entries(line))
+  before = replaced.map(line => entries(line)) else []
+  var gains = Map<(Text, Sounds), Int>(), gains_in_place = Map<(Text, (Sounds, Text?)), Int>()
+  for (words, step) in [(after[..], 1), (before[..], -1)] {
+    for (key, word) in words {
+      gains.get_or_insert((key, word.marks.sounds()), 0) += step
+      gains_in_place.get_or_insert((key, word.sounds()), 0) += step
+    }
   }
+
+  var learned = Lexicon.new()
+  for (key, word) in after {
+    // What's left of a compound, such as the "guar/da" of "guar/da-*chu/va", isn't marked anew.
+    is_left_over = word.only_before is none and gains[(key, word.marks.sounds())] <= 0
+    if gains_in_place[(key, word.sounds())] > 0 and not is_left_over { learned.add(key, word) }
+  }
+
+  learned
 }
 
 pub fn Lexicon.learn_all(edit self, newer: Lexicon) {

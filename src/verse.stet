@@ -66,7 +66,9 @@ pub fn Verse.plain(self) -> Text {
 // capitals and fixed joins.
 pub fn Verse.sounds_like(self, other: Verse) -> Bool { @sounds() == other.sounds() }
 
-fn Verse.sounds(self) -> List<(Text, Stress)> {
+pub type Sounds = List<(Text, Stress)>
+
+pub fn Verse.sounds(self) -> Sounds {
   @syllables.map(syllable => (spelling.syllable_key(syllable.letters), syllable.stress))
 }
 

@@ -5,7 +5,7 @@ part of verse
 // its marks hold only before the rest of that compound.
 pub data Word { marks: Verse, only_before: Text? = none }
 
-pub fn Word.sounds(self) -> (List<(Text, Stress)>, Text?) { (@marks.sounds(), @only_before) }
+pub fn Word.sounds(self) -> (Sounds, Text?) { (@marks.sounds(), @only_before) }
 
 // A text whose only known word is this one.
 pub fn Word.marked(self) -> Text { @marks.marked() + (@only_before else "") }
