@@ -344,3 +344,24 @@ test "a word that's mended is remembered, though its line had those marks alread
     expect resaved("saudade")[0] == "sau/*da/de"
   })
 }
+
+const old_gathering = "*Vou reu/*nir *meus ir/*mãos"
+const new_gathering = "*Vou re/u/*nir *meus ir/*mãos"
+const bare_gathering = "Vou reunir meus irmãos"
+
+test "opening an older stanza leaves a correction that she made in the list" with scenarios {
+  with_verso(() => {
+    write_file("poem.txt", old_gathering)
+    quit(open("poem.txt"))
+    list = (read_file(words_file) else panic("there's no list")).replace("reu/*nir", "re/u/*nir")
+    write_file(words_file, list)
+
+    verso = open("poem.txt")
+    shown = screen(verso)
+    press(verso, "w", "Saved")
+    quit(verso)
+    expect read_file(words_file) == list and verses_in("poem.txt")[0] == old_gathering
+    expect shown.contains("\"reunir\"") and shown.contains("Press c to settle it.")
+    expect resaved(bare_gathering) == [new_gathering, "= fits 7: Vou /re/u/nir /meus /ir/mãos"]
+  })
+}

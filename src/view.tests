@@ -1016,3 +1016,12 @@ test "a proposal leaves a last tem bare, but it's closed earlier in a line or af
       "= fits 7: Es/se /li/vro, ‿a/mi/go, /dá-/(mo)",
     ]
 }
+
+test "a file's own marks hold in that file alone, until c settles them" {
+  write_list("reu/*nir\n")
+  var desk = Desk.new("*Vou re/u/*nir *meus ir/*mãos\nPra reunir o ser/*tão")
+  expect desk.marks()[1] == "Pra re/u/*nir o ser/*tão"
+  expect remembered() == "ir/*mãos\n*meus\nreu/*nir\nser/*tão\n*Vou\n"
+  desk.expect_after("cre/u/*nir\r", ["0 lines changed."])
+  expect Desk.new("reunir").marks() == ["re/u/*nir"]
+}
