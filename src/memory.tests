@@ -4,8 +4,10 @@ import io
 import system { FakeDisk, FakeLog }
 import ./app { App, Draft }
 import ./editor { Placement }
+import ./lexicon { Lexicon }
 import ./model { Small }
 import ./storage { Places }
+import ./verse
 
 with Fs, Disk, FileInfo, FileControl = FakeDisk.new(), Log = FakeLog.new()
 
@@ -121,4 +123,56 @@ test "only moving or deleting words teaches nothing, even in a compound" (order:
   for at in order.first_items(3) { kept.add("{words.remove(at % words.size)} ") }
   enter(edit app, places, :instead, kept)
   expect io.read_text("verso/words.txt") == list
+}
+
+// Words that are marked in several ways, alone and in compounds.
+table Entry  | text: Str     | word: Str | marks: Str {
+  usual      | "sau/*da/de"  | "saudade" | "sau/*da/de"
+  split      | "sa/u/*da/de" | "saudade" | "sa/u/*da/de"
+  weak       | "tem/"        | "tem"     | "tem/"
+  strong     | "*tem"        | "tem"     | "*tem"
+  alone      | "*bei/ja"     | "beija"   | "*bei/ja"
+  unstressed | "bei/ja"      | "beija"   | "bei/ja"
+  leaning    | "bei/ja-flor" | "beija"   | "bei/ja"
+  particle   | "*que"        | "que"     | ""
+}
+
+const probes: [Str] = ["saudade", "tem", "beija", "beija-flor"]
+
+fn write_list(text: Str) {
+  io.make_private_folders("verso")
+  io.save("verso/words.txt", text)
+}
+
+fn lines_of(entries: [Entry]) -> Text { entries.map(entry => "{entry.text}\n").join("") }
+
+// What each probe gets from such a list, in the middle of a line.
+fn recalled_from(list: Str) -> List<Text> {
+  words = Lexicon.parse(list)
+  probes.map(probe => words.fill_in(verse.parse("{probe} que")).marked())
+}
+
+test "opening a file teaches just the words that aren't remembered, and names the first to differ" (
+  listed: List<Entry>,
+  in_file: List<Entry>,
+) {
+  places = places_of(true)
+  write_list(lines_of(listed))
+  io.save(places.stanza, lines_of(in_file))
+  app = App.open(places)
+
+  list = io.read_text("verso/words.txt")
+  (before, own) = (recalled_from(lines_of(listed)), recalled_from(lines_of(in_file)))
+  for at, marks in recalled_from(list) {
+    expect marks == if before[at] == "{probes[at]} que" { own[at] } else { before[at] }
+  }
+
+  differing = in_file.first_where(entry => {
+    not list.lines().any(line => line.trim_suffix("-flor") == entry.marks)
+      and entry is not :particle
+  })
+
+  expect app.notice.split('"').get(1) == differing?.word
+  _ = App.open(places)
+  expect io.read_text("verso/words.txt") == list and list.starts_with(lines_of(listed))
 }
