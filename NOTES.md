@@ -28,6 +28,7 @@ None.
 16. `c` changes the breaks and stresses of no other word.
 17. One `u` puts every line back as it was before `c`, picks included.
 18. The program never closes a line's last word with `/` for me.
+19. A remembered word's marks change only when I mark it anew, in a box or in the list itself.
 
 ## Other rules
 - Vowels meet when a syllable ends in a vowel and the next starts with one. An h is silent, `com` may
@@ -104,12 +105,13 @@ None.
 - A word with no stress before a hyphen, as in `bei/ja-*flor`, is remembered only for that compound.
 - Words are matched whatever their capitals, but not whatever their accents.
 - Words are remembered as soon as a verse is entered or a file is opened, and undo doesn't forget
-  them. The latest marks win. Lines that already have marks keep theirs, unless she uses `c`.
+  them. The latest marks that she gives win. Lines that already have marks keep theirs, unless she uses `c`.
 - An edit teaches a word's marks when the line, or all the rows that replace it, then have them more often
   than before. Of two such ways, the later in the line wins. Moving or deleting words teaches nothing,
   except that a new compound is remembered.
-- A file teaches only marks that the program has never seen.
-  But a word that's bare in a file takes that file's own marks first.
+- A file teaches a word only if a bare one would get no marks there. So with `*guar/da` remembered,
+  `guar/da-*chu/va` teaches only "chuva". With only `bei/ja-flor`, `*bei/ja` is taught, and the compound
+  keeps its marks.
 - A stress on a word such as `que` holds only in its own line, as does a fixed join.
 - A stanza or a list of words that can't be read stops the program, which names the line at fault.
   The list of words can't be opened as a stanza.

@@ -1,6 +1,6 @@
 // The program's state. This module knows nothing about the screen.
 import ./editor { Editor, Outcome, Placement }
-import ./lexicon { Lexicon }
+import ./lexicon { NewWords }
 import ./meter { Choice, Length }
 import ./preferences { Habit, Kind }
 import ./scansion { is_plan_of }

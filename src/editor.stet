@@ -1,5 +1,5 @@
 // The stanza that's being worked on, the poet's place in it, and every change that she can make.
-import ./lexicon { Lexicon }
+import ./lexicon { Lexicon, NewWords }
 import ./meter { Choice }
 import ./preferences { Preferences }
 import ./scansion { Line }
@@ -19,9 +19,9 @@ pub type Editor {
   pub readonly junction: Size? = none,
   // How many verses fit, and how many there are. A long poem is too slow to scan for each frame.
   pub readonly tally: (Int, Int),
-  // The words that have been marked since the lexicon was last saved.
-  pub new_words: Frozen<Lexicon>,
-  words: Frozen<Lexicon>,
+  // The words that have been learned since the lexicon was last saved.
+  pub new_words: Frozen<NewWords>,
+  pub readonly words: Frozen<Lexicon>,
   past: List<Version> = [],
 }
   claim @tally == @stanza.value.tally()
@@ -40,14 +40,14 @@ pub fn Editor.new(take stanza: Stanza, take words: Lexicon) -> Editor {
   claim result.stanza.value.wording() == (old stanza).wording()
 
   own_words = stanza.marked_words()
-  new_words = own_words.without(words)
-  words.learn_all(new_words)
+  met = own_words.unknown_to(words)
+  words.learn_all(met)
   stanza.fill_in(words.overlaid_with(own_words))
   var editor = Editor {
     tally: stanza.tally(),
     stanza: Frozen.of(stanza),
     words: Frozen.of(words),
-    new_words: Frozen.of(new_words),
+    new_words: Frozen.of(NewWords { met }),
   }
 
   editor.select(editor.stanza.rows.find_where(row => row.value is :line(_)) else 0)
@@ -237,7 +237,7 @@ pub fn Editor.enter(edit self, rows: [Row], placement: Placement) {
   replaced = if placement is :instead { @line() } else { none }
   learned = newly_marked(rows, replaced?.verse)
   @words.edit_value(words => words.learn_all(learned))
-  @new_words.edit_value(words => words.learn_all(learned))
+  @new_words.edit_value(words => words.marked.learn_all(learned))
 
   // Words that were typed bare need their marks before their syllables can be compared.
   next.fill_in(@words.value)
@@ -296,7 +296,7 @@ pub fn Editor.correct(edit self, correction: Correction) -> Outcome {
   }
 
   @words.edit_value(words => words.learn(correction.marks))
-  @new_words.edit_value(words => words.learn(correction.marks))
+  @new_words.edit_value(words => words.marked.learn(correction.marks))
 
   var next = @stanza.value, outcome = Outcome { changed: 0, held: [] }
   for at, row in @stanza.rows {

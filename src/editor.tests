@@ -8,7 +8,7 @@ test "a word that's marked once is filled in above and below" {
   editor.enter([Row.parse("*ter/ra")], :below)
   editor.enter([Row.parse("TERRA!")], :above)
   expect editor.marked() == ["a *Ter/ra", "*TER/RA!", "*ter/ra"]
-  expect editor.new_words.value.text() == "*ter/ra\n"
+  expect editor.new_words.value.marked.text() == "*ter/ra\n"
 }
 
 test "marking a word anew leaves earlier lines alone" {

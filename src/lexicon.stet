@@ -2,9 +2,17 @@
 import ./spelling
 import ./verse { Sounds, Verse, Word }
 
-// Each way that a word has been marked, the latest last. The earlier ones are kept so that they
-// aren't taken for new when an older stanza is opened.
+// Each way that a word has been marked, the latest last. The earlier ones are kept so that an older
+// stanza that has them isn't said to differ.
 pub type Lexicon { by_key: Map<Text, List<Word>> = Map() }
+
+// Words that have yet to be added to the list.
+pub data NewWords {
+  // The poet has marked these anew, so they win over whatever the list has.
+  marked: Lexicon = Lexicon.new(),
+  // These were only met with, as in a file, so they never change a word that the list has by then.
+  met: Lexicon = Lexicon.new(),
+}
 
 pub data InvalidEntry { line_number: Int, mistake: verse.Mistake }
 
@@ -66,22 +74,34 @@ pub fn Lexicon.overlaid_with(self, newer: Lexicon) -> Lexicon {
   both
 }
 
-// Leaves out each way of marking a word that the other lexicon has, however old.
-pub fn Lexicon.without(self, other: Lexicon) -> Lexicon {
+// What the other lexicon can learn of this one, with no change to anything that it recalls.
+pub fn Lexicon.unknown_to(self, other: Lexicon) -> Lexicon {
   var rest = Lexicon.new()
   for key, ways in @by_key {
-    for word in ways {
-      is_known =
-        other.by_key.get(key) is some(known) and known.any(way => way.sounds() == word.sounds())
-      if not is_known { rest.add(key, word) }
+    unknown = ways.filter(way => other.latest(key, way.only_before) is none)
+    for word in unknown { rest.add(key, word) }
+
+    // A word's own marks would win over those that it has in a compound, unless those come again.
+    if unknown.any(way => way.only_before is none) and other.by_key.get(key) is some(compounds) {
+      for word in compounds { rest.add(key, word) }
     }
   }
 
   rest
 }
 
+// The first word in the line whose marks aren't here at all, however old.
+pub fn Lexicon.first_lacking(self, line: Verse) -> Text? {
+  for (key, word) in entries(line) {
+    is_here = @by_key.get(key) is some(ways) and ways.any(way => way.marks.sounds_like(word.marks))
+    if not is_here { return word.marks.plain() }
+  }
+
+  none
+}
+
 // The words that an older lexicon would gain anything from.
-pub fn Lexicon.changes_to(self, older: Lexicon) -> Lexicon {
+fn Lexicon.changes_to(self, older: Lexicon) -> Lexicon {
   var changes = self
   changes.by_key.retain((key, ways) => {
     known = older.by_key.get(key) else return true
@@ -93,12 +113,23 @@ pub fn Lexicon.changes_to(self, older: Lexicon) -> Lexicon {
 
 // The latest marks that hold before `rest`, which is the rest of the word's compound.
 pub fn Lexicon.recall(self, letters: Str, rest: Text?) -> Verse? {
-  ways = try @by_key.get(spelling.key(letters))
-  ways.last_where(way => way.only_before is none or way.only_before == rest)?.marks
+  @latest(spelling.key(letters), rest)?.marks
+}
+
+fn Lexicon.latest(self, key: Str, rest: Text?) -> read Word? {
+  ways = try @by_key.get(key)
+  ways.last_where(way => way.only_before is none or way.only_before == rest)
 }
 
 pub fn Lexicon.fill_in(self, line: Verse) -> Verse {
   line.filled_in((letters, rest) => @recall(letters, rest))
+}
+
+pub fn NewWords.is_empty(self) -> Bool { @marked.size() == 0 and @met.size() == 0 }
+
+// What the list has to learn, in order to have these words.
+pub fn NewWords.additions_to(self, list: Lexicon) -> Lexicon {
+  @met.unknown_to(list).overlaid_with(@marked).changes_to(list)
 }
 
 // One marked word on each line.

@@ -66,7 +66,7 @@ fn main() -> u8 {
   if ending is :interrupted and app.unsaved_text() is some(text) { rescue(text, places) }
 
   app.remember_words(places)
-  if app.editor.new_words.value.size() > 0 { return complain(app.notice) }
+  if not app.editor.new_words.value.is_empty() { return complain(app.notice) }
   match ending {
     :quit => 0
     :interrupted => 130  // as a shell reports Ctrl-C

@@ -365,3 +365,16 @@ test "opening an older stanza leaves a correction that she made in the list" wit
     expect resaved(bare_gathering) == [new_gathering, "= fits 7: Vou /re/u/nir /meus /ir/mãos"]
   })
 }
+
+test "a file's words that couldn't be saved at first don't undo a later correction" with scenarios {
+  with_verso(() => {
+    write_file("poem.txt", old_gathering)
+    set_disk_fault(:full)
+    verso = open("poem.txt")
+    press(verso, "", "The new words aren't saved")
+    set_disk_fault(:ok)
+    write_file(words_file, "re/u/*nir\n")
+    quit(verso)
+    expect read_file(words_file) == "re/u/*nir\nir/*mãos\n*meus\n*Vou\n"
+  })
+}

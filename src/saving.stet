@@ -9,6 +9,11 @@ pub fn App.open(places: Places) -> App {
   opened = Editor.new(loaded, words)
   var app = App { saved: opened.stanza, editor: opened, file_text }
   app.remember_words(places)
+  if loaded.first_word_lacking_in(app.editor.words.value) is some(word) {
+    settle = "\"{word}\" is remembered with other marks. Press c to settle it."
+    app.notice = "{settle} {app.notice}".trim()
+  }
+
   app
 }
 
@@ -65,5 +70,5 @@ pub fn App.remember_words(edit self, places: Places) {
     return
   }
 
-  @editor.new_words = Frozen.of(Lexicon.new())
+  @editor.new_words = Frozen.of(NewWords {})
 }

@@ -79,6 +79,15 @@ pub fn Stanza.marked_words(self) -> Lexicon {
   words
 }
 
+// The first word whose marks here are nowhere in the lexicon.
+pub fn Stanza.first_word_lacking_in(self, words: Lexicon) -> Text? {
+  for row in @rows {
+    if row.value is :line(line) and words.first_lacking(line.verse) is some(word) { return word }
+  }
+
+  none
+}
+
 // Gives bare words the marks that the lexicon has for them.
 pub fn Stanza.fill_in(edit self, words: Lexicon) {
   claim @wording() == (old self).wording()

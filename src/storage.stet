@@ -1,6 +1,6 @@
 // The files: the stanza that was named, and the remembered words, which all stanzas share.
 import io
-import ./lexicon { Lexicon }
+import ./lexicon { Lexicon, NewWords }
 import ./stanza { Stanza }
 
 pub data Places {
@@ -68,12 +68,12 @@ fn Places.parse_words(self, contents: [u8]) -> Lexicon {
 pub fn Places.load_words(self) -> Lexicon { @parse_words(read_if_present(@words()) else "") }
 
 // Only adds to what the file holds now, since the poet or another run may have written there.
-pub fn Places.add_words(self, new_words: Lexicon) {
-  if new_words.size() == 0 { return }
+pub fn Places.add_words(self, new_words: NewWords) {
+  if new_words.is_empty() { return }
   io.make_private_folders(@folder) catch e { fail Failure { message: "{e}" } }
   io.update(@words(), contents => {
     held = contents else []
-    added = new_words.changes_to(@parse_words(held)).text()
+    added = new_words.additions_to(@parse_words(held)).text()
     needs_newline = not added.is_empty() and held.last() is some(last) and last != '\n'
     concat([held, if needs_newline { "\n" } else { "" }, added])
   }) catch io.Error(e) {

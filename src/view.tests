@@ -627,7 +627,7 @@ test "m and Esc alone change nothing" {
   _ = desk.press("m{escape}")
   desk.expect_after("u", ["nothing to undo"])
   expect not desk.press("q").contains("Save the stanza")
-  expect remembered() == "" and desk.app.editor.new_words.value.size() == 0
+  expect remembered() == "" and desk.app.editor.new_words.value.is_empty()
 }
 
 test "a round wraps to the top, and passes over lines that need something else" {
