@@ -378,3 +378,65 @@ test "a file's words that couldn't be saved at first don't undo a later correcti
     expect read_file(words_file) == "re/u/*nir\nir/*mãos\n*meus\n*Vou\n"
   })
 }
+
+fn correct_elsewhere(word: Str) {
+  other = open("elsewhere.txt")
+  press(other, "c{word}\r", "0 lines changed.")
+  quit(other)
+}
+
+test "m takes a word from another run's correction" with scenarios {
+  with_verso(() => {
+    write_file("poem.txt", bare_gathering)
+    verso = open("poem.txt")
+    correct_elsewhere("re/u/*nir")
+    press(verso, "m", "This would fit, at 7.")
+    expect screen(verso).contains(new_gathering)
+    expect screen(verso).contains("Proposed from the spelling: Vou, meus, irmãos")
+  })
+}
+
+test "a verse that's added takes a word from another run's correction" with scenarios {
+  with_verso(() => {
+    write_file("poem.txt", "*Vou reu/*nir")
+    verso = open("poem.txt")
+    correct_elsewhere("re/u/*nir")
+    press(verso, "aVou reunir *meus ir/*mãos\rw", "Saved")
+    saved = verses_in("poem.txt")
+    expect saved[0] == "*Vou reu/*nir" and saved[2] == new_gathering
+  })
+}
+
+test "a proposal that's open gives what it showed, and leaves a correction" with scenarios {
+  with_verso(() => {
+    write_file("poem.txt", bare_gathering)
+    verso = open("poem.txt")
+    press(verso, "m", old_gathering)
+    correct_elsewhere("re/u/*nir")
+    press(verso, "\rw", "Saved")
+    quit(verso)
+    expect verses_in("poem.txt") == [old_gathering, "= too short 6: Vou /reu/nir /meus /ir/mãos"]
+    expect resaved(bare_gathering)[0] == new_gathering
+  })
+}
+
+test "a list that can't be read is named, and the words that are known are used" with scenarios {
+  keys = each("m", "asabiá *sol\r")
+  with_verso(() => {
+    write_file("poem.txt", "{exile}reunir")
+    verso = open("poem.txt")
+    write_file(words_file, "ma*r")
+    press(verso, keys, "Can't read the list of words: data/verso/words.txt, line 1")
+    if keys == "m" {
+      press(verso, "\x15sabiá reu/*nir *sol\r", "The new words aren't saved")
+    }
+
+    press(verso, "w", "Saved")
+    expect verses_in("poem.txt").any(line => line.starts_with("sa/bi/*á"))
+    expect read_file(words_file) == "ma*r"
+
+    write_file(words_file, "re/u/*nir\n")
+    quit(verso)
+    expect read_file(words_file) == "re/u/*nir\n*sol\n"
+  })
+}
