@@ -24,6 +24,8 @@ type Step =
   | add_comma(row: Small)
   | delete(row: Small)
   | open(is_first: Bool)
+  | teach_elsewhere(marks: Marks, is_by_hand: Bool)
+  | open_rewritten(Marks)
 
 fn places_of(is_first: Bool) -> Places {
   stanza: Path = if is_first { "first.txt" } else { "second.txt" }
@@ -33,6 +35,20 @@ fn places_of(is_first: Bool) -> Places {
 fn enter(edit app: App, places: Places, placement: Placement, text: Str) {
   app.mode = :typing(Draft { placement, text })
   app.finish_typing(places)
+}
+
+fn write_list(text: Str) {
+  io.make_private_folders("verso")
+  io.save("verso/words.txt", text)
+}
+
+// She rewrites the list by hand, or uses c in another run.
+fn teach_elsewhere(marks: Marks, is_by_hand: Bool) {
+  if is_by_hand { return write_list(marks.text) }
+  places = Places { stanza: "elsewhere.txt", folder: "verso" }
+  var other = App.open(places)
+  other.mode = :correcting(marks.text)
+  other.finish_correcting(places)
 }
 
 // Returns the row's text, or none if the stanza is empty.
@@ -74,6 +90,14 @@ test "a bare word gets the marks that she gave it last" (given: (Marks, Marks), 
       :open(is_first) => {
         expect app.save(places)
         places = places_of(is_first)
+        app = App.open(places)
+      }
+      :teach_elsewhere(marks, is_by_hand) => {
+        teach_elsewhere(marks, is_by_hand)
+        latest = marks
+      }
+      :open_rewritten(marks) => {
+        io.save(places.stanza, marks.text)
         app = App.open(places)
       }
     }
@@ -139,11 +163,6 @@ table Entry  | text: Str     | word: Str | marks: Str {
 
 const probes: [Str] = ["saudade", "tem", "beija", "beija-flor"]
 
-fn write_list(text: Str) {
-  io.make_private_folders("verso")
-  io.save("verso/words.txt", text)
-}
-
 fn lines_of(entries: [Entry]) -> Text { entries.map(entry => "{entry.text}\n").join("") }
 
 // What each probe gets from such a list, in the middle of a line.
@@ -175,4 +194,31 @@ test "opening a file teaches just the words that aren't remembered, and names th
   expect app.notice.split('"').get(1) == differing?.word
   _ = App.open(places)
   expect io.read_text("verso/words.txt") == list and list.starts_with(lines_of(listed))
+}
+
+test "a proposal has the latest marks, gives what it showed, and overrides only what she changed" (
+  earlier: Marks?,
+  meanwhile: Marks?,
+  retyped: Marks?,
+  is_by_hand: Bool,
+  is_retyped_bare: Bool,
+) {
+  places = places_of(true)
+  io.save(places.stanza, "saudade mar\nsaudade")
+  var app = App.open(places)
+  if earlier is some(marks) { teach_elsewhere(marks, is_by_hand) }
+
+  app.start_round()
+  proposed = earlier else :usual
+  shown = retyped else proposed
+  :typing(draft) = edit app.mode else panic("no line was opened")
+  expect draft.text == "{proposed.text} *mar"
+  is_bare = is_retyped_bare and earlier == shown
+  draft.text = "{if is_bare { "saudade" } else { shown.text }} *mar"
+  if meanwhile is some(marks) { teach_elsewhere(marks, is_by_hand) }
+  app.finish_typing(places)
+
+  latest = if shown != proposed { shown } else { meanwhile else proposed }
+  expect app.editor.stanza.rows.map(row => row.value.marked()) == ["{shown.text} *mar", latest.text]
+  expect remembered("saudade mar") == "{latest.text} *mar"
 }
