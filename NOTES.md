@@ -112,6 +112,12 @@ None.
 - A file teaches a word only if a bare one would get no marks there. So with `*guar/da` remembered,
   `guar/da-*chu/va` teaches only "chuva". With only `bei/ja-flor`, `*bei/ja` is taught, and the compound
   keeps its marks.
+- A word that she takes out of the list by hand is forgotten at the next verse or `m`, and a list that's
+  missing is empty. Words that this run couldn't save yet are kept. Once they can be saved, those that
+  she marked in a box win over the list's.
+- Accepting a proposal teaches a word whose marks she changed in the box as an edit would, and any other
+  only if it isn't remembered by then. The line's bare words get what the screen showed, and the other
+  lines' get what the list has.
 - A stress on a word such as `que` holds only in its own line, as does a fixed join.
 - A stanza or a list of words that can't be read stops the program, which names the line at fault.
   The list of words can't be opened as a stanza.

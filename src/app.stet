@@ -1,11 +1,11 @@
 // The program's state. This module knows nothing about the screen.
-import ./editor { Editor, Outcome, Placement }
+import ./editor { Accepted, Editor, Outcome, Placement }
 import ./lexicon { NewWords }
 import ./meter { Choice, Length }
 import ./preferences { Habit, Kind }
 import ./scansion { is_plan_of }
 import ./stanza { Row, Stanza }
-import ./storage { Places }
+import ./storage { Places, WordList }
 import ./verse { Correction, Proposal }
 import ./walk { Walk }
 
@@ -44,6 +44,8 @@ pub data App {
   // The stanza as it was opened or last saved, and the text that its file held then.
   saved: Frozen<Stanza>,
   file_text: Text?,
+  // The text that the list of words held when the editor last took its words from there.
+  list_text: Frozen<Text>,
   mode: Mode = :browsing,
   // What to tell the poet until her next key.
   notice: Text = "",
@@ -96,15 +98,23 @@ pub fn App.start_typing(edit self, placement: Placement) {
 
 // A draft with a mistake stays open, to be mended.
 pub fn App.finish_typing(edit self, places: Places) {
-  :typing(draft) = @mode else return
+  :typing(draft) = copy @mode else return
   rows = draft.rows() catch e {
     @notice = e.reason
     return
   }
 
   waiting = draft.offer.map(offer => offer.waiting_after(@editor.selected, rows)) else []
-  @editor.enter(rows, draft.placement)
-  @remember_words(places)
+  accepted =
+    draft.offer.map(offer => Accepted { proposed: offer.proposal.verse, words: @editor.words })
+  is_list_read = @reread_words(places)
+  @editor.enter(rows, draft.placement, accepted)
+  if is_list_read {
+    @remember_words(places)
+  } else if not @editor.new_words.value.is_empty() {
+    @notice = "The new words aren't saved. {@notice}"
+  }
+
   @mode = :browsing
   _ = @offer_first(waiting)
 }

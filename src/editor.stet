@@ -56,9 +56,13 @@ pub fn Editor.new(take stanza: Stanza, take words: Lexicon) -> Editor {
 
 // Nothing that's saved, tallied, remembered or undone differs between the two.
 pub spec fn Editor.has_same_marks(self, other: Editor) -> Bool {
+  @has_same_work(other) and identical(@words, other.words)
+}
+
+// The same, but one may have read the list of words more recently.
+pub spec fn Editor.has_same_work(self, other: Editor) -> Bool {
   identical(@stanza, other.stanza)
     and @tally == other.tally
-    and identical(@words, other.words)
     and identical(@new_words, other.new_words)
     and identical(@past, other.past)
 }
@@ -219,8 +223,11 @@ pub fn Editor.proposal(self, row: Size) -> Proposal? {
 // Where typed rows go, beside the current one.
 pub type Placement = above | below | instead
 
+// The proposal that some rows began as, and the words that were remembered while they were shown.
+pub data Accepted { proposed: Verse, words: Frozen<Lexicon> }
+
 // Their marked words are learned, and filled in wherever the stanza lacks them.
-pub fn Editor.enter(edit self, rows: [Row], placement: Placement) {
+pub fn Editor.enter(edit self, rows: [Row], placement: Placement, accepted: Accepted? = none) {
   // The new rows have the words that were typed, and every other row keeps its own.
   spec before = (old @stanza).value.wording()
   spec start = old @selected + Int(placement is :below and before.size > 0)
@@ -229,33 +236,57 @@ pub fn Editor.enter(edit self, rows: [Row], placement: Placement) {
     @stanza.value.wording() == before[..start] + rows.map(row => row.wording()) + before[end..]
   }
 
-  var next = @stanza.value
-  at = if placement is :below and not next.rows.is_empty() { @selected + 1 } else { @selected }
-  if placement is :instead { _ = next.rows.remove(at) }
-  for offset, row in rows { next.rows.insert(at + offset, Frozen.of(row)) }
-
   replaced = if placement is :instead { @line() } else { none }
   learned = newly_marked(rows, replaced?.verse)
-  @words.edit_value(words => words.learn_all(learned))
-  @new_words.edit_value(words => words.marked.learn_all(learned))
+  entered = filled_in(rows, learned, (accepted?.words else @words).value)
+  if accepted is some(proposal) {
+    // She has marked anew only the words that she changed in the box.
+    changed = newly_marked(rows, proposal.proposed)
+    @learn(NewWords { marked: learned.limited_to(changed), met: learned.unknown_to(@words.value) })
+  } else {
+    @learn(NewWords { marked: learned })
+  }
 
-  // Words that were typed bare need their marks before their syllables can be compared.
+  var next = @stanza.value
   next.fill_in(@words.value)
+  at = if placement is :below and not next.rows.is_empty() { @selected + 1 } else { @selected }
+  if placement is :instead { _ = next.rows.remove(at) }
+  for offset, row in entered { next.rows.insert(at + offset, Frozen.of(row)) }
   if replaced is some(line) { pass_on_pick(line, edit next.rows[at..at + rows.size]) }
 
   @commit(next)
   @select(at)
 }
 
+fn Editor.learn(edit self, learned: NewWords) {
+  @words.edit_value(words => words.learn_all(learned.additions_to(words)))
+  @new_words.edit_value(words => {
+    words.marked.learn_all(learned.marked)
+    words.met.learn_all(learned.met)
+  })
+}
+
+// Remembers just the list's words, and those that have yet to be added to it.
+pub fn Editor.use_words(edit self, take list: Lexicon) {
+  list.learn_all(@new_words.value.additions_to(list))
+  @words = Frozen.of(list)
+}
+
 // These rows as they'd be once entered instead of the current one, apart from any pick. This runs
 // for each frame, so it copies neither the stanza nor the lexicon.
 pub fn Editor.preview(self, rows: [Row]) -> List<Row> {
-  learned = newly_marked(rows, @line()?.verse)
+  filled_in(rows, newly_marked(rows, @line()?.verse), @words.value)
+}
+
+// A bare word takes the marks that the rows themselves teach, or else the remembered ones.
+fn filled_in(rows: [Row], learned: Lexicon, remembered: Lexicon) -> List<Row> {
+  claim result.map(row => row.wording()) == rows.map(row => row.wording())
+
   rows.map(row => {
     :line(line) = row else return row
     Row.line(Line {
       verse: line.verse.filled_in((letters, rest) => {
-        learned.recall(letters, rest) else @words.value.recall(letters, rest)
+        learned.recall(letters, rest) else remembered.recall(letters, rest)
       }),
     })
   })

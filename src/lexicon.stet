@@ -90,6 +90,13 @@ pub fn Lexicon.unknown_to(self, other: Lexicon) -> Lexicon {
   rest
 }
 
+// Leaves out the words that the other lexicon doesn't have.
+pub fn Lexicon.limited_to(self, other: Lexicon) -> Lexicon {
+  var rest = self
+  rest.by_key.retain((key, _) => other.by_key.has(key))
+  rest
+}
+
 // The first word in the line whose marks aren't here at all, however old.
 pub fn Lexicon.first_lacking(self, line: Verse) -> Text? {
   for (key, word) in entries(line) {

@@ -426,7 +426,8 @@ test "a list that can't be read is named, and the words that are known are used"
     write_file("poem.txt", "{exile}reunir")
     verso = open("poem.txt")
     write_file(words_file, "ma*r")
-    press(verso, keys, "Can't read the list of words: data/verso/words.txt, line 1")
+    press(verso, keys, "Can't read the list of words: data/verso/words.txt")
+    expect screen(verso).replace("\n", " ").contains("words.txt, line 1: Misplaced *")
     if keys == "m" {
       press(verso, "\x15sabiá reu/*nir *sol\r", "The new words aren't saved")
     }

@@ -208,7 +208,7 @@ test "a proposal has the latest marks, gives what it showed, and overrides only 
   var app = App.open(places)
   if earlier is some(marks) { teach_elsewhere(marks, is_by_hand) }
 
-  app.start_round()
+  app.start_round(places)
   proposed = earlier else :usual
   shown = retyped else proposed
   :typing(draft) = edit app.mode else panic("no line was opened")

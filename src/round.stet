@@ -5,9 +5,12 @@ part of app
 // `waiting` has the rows that the round has yet to look at, in order.
 pub data Offer { proposal: Proposal, waiting: List<Size> }
 
-pub fn App.start_round(edit self) {
-  claim @editor.has_same_marks(old @editor)
+pub fn App.start_round(edit self, places: Places) {
+  // The remembered words are read again, but none is taught.
+  claim @editor.has_same_work(old @editor)
+  claim Places.add_words never called
 
+  _ = @reread_words(places)
   size = @editor.stanza.rows.size
   if not @offer_first(List.filled_by(size, step => (@editor.selected + step) % size)) {
     @notice = "No line needs marks."

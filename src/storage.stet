@@ -11,6 +11,9 @@ pub data Places {
 
 fn Places.words(self) -> Path { "{@folder}/words.txt" }
 
+// What the list's file holds, and the words in it.
+pub data WordList { text: Text = "", words: Lexicon = Lexicon.new() }
+
 pub data Failure { message: Text }
 
 // The stanza's file no longer holds what this run last saw there.
@@ -58,25 +61,40 @@ pub fn Places.rescue(self, text: Str) -> Path {
   path
 }
 
-fn Places.parse_words(self, contents: [u8]) -> Lexicon {
-  text = contents.utf8() else fail Failure { message: "{@words().display()} isn't UTF-8" }
+fn Places.parse_words(self, text: Str) -> Lexicon {
   Lexicon.parse(text) catch e {
     fail Failure { message: "{@words().display()}, line {e.line_number}: {e.mistake.message()}" }
   }
 }
 
-pub fn Places.load_words(self) -> Lexicon { @parse_words(read_if_present(@words()) else "") }
+// Returns none if the file still holds `last_seen`, since a long list is slow to parse.
+pub fn Places.load_words(self, last_seen: Str = "") -> WordList? {
+  text = read_if_present(@words()) else ""
+  if text == last_seen { return none }
+  WordList { words: @parse_words(text), text }
+}
 
 // Only adds to what the file holds now, since the poet or another run may have written there.
-pub fn Places.add_words(self, new_words: NewWords) {
-  if new_words.is_empty() { return }
+// Returns the list as it's left.
+pub fn Places.add_words(self, new_words: NewWords) -> WordList {
+  var list = WordList {}
   io.make_private_folders(@folder) catch e { fail Failure { message: "{e}" } }
   io.update(@words(), contents => {
-    held = contents else []
-    added = new_words.additions_to(@parse_words(held)).text()
-    needs_newline = not added.is_empty() and held.last() is some(last) and last != '\n'
-    concat([held, if needs_newline { "\n" } else { "" }, added])
+    held = (contents else []).utf8()
+      else fail Failure { message: "{@words().display()} isn't UTF-8" }
+    list = WordList { words: @parse_words(held), text: held }
+    list.add(new_words)
+    copy list.text.bytes
   }) catch io.Error(e) {
     fail Failure { message: "{e}" }
   }
+
+  list
+}
+
+fn WordList.add(edit self, new_words: NewWords) {
+  added = new_words.additions_to(@words)
+  if added.size() > 0 and not @text.is_empty() and not @text.ends_with("\n") { @text.add("\n") }
+  @text.add(added.text())
+  @words.learn_all(added)
 }

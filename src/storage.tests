@@ -22,11 +22,12 @@ test "whatever the list holds, new words are added once and nothing else changes
   io.save(places.words(), by_hand)
 
   typed = "*mar " + words.map(word => word.text.replace("+", "").replace("|", "")).join("")
-  places.add_words(NewWords { marked: Lexicon.parse(typed) })
+  list = places.add_words(NewWords { marked: Lexicon.parse(typed) })
   saved = io.read_text(places.words())
   expect saved.starts_with(by_hand)
-  expect places.load_words().fill_in(verse.parse(verse.parse(typed).plain())).marked() == typed
+  expect places.load_words() == list and list.text == saved
+  expect list.words.fill_in(verse.parse(verse.parse(typed).plain())).marked() == typed
 
-  places.add_words(NewWords { marked: Lexicon.parse(typed) })
+  _ = places.add_words(NewWords { marked: Lexicon.parse(typed) })
   expect io.read_text(places.words()) == saved
 }

@@ -92,7 +92,7 @@ fn browsing(edit app: App, places: Places) {
   if ui.is_pressed(:char('a')) { app.start_typing(:below) }
   if ui.is_pressed(:char('i')) { app.start_typing(:above) }
   if ui.is_pressed(:char('e')) { app.start_typing(:instead) }
-  if ui.is_pressed(:char('m')) { app.start_round() }
+  if ui.is_pressed(:char('m')) { app.start_round(places) }
   if ui.is_pressed(:char('c')) { app.mode = :correcting("") }
   if ui.is_pressed(:char('d')) { app.editor.delete_row() }
   if ui.is_pressed(:char('u')) and not app.editor.undo() { app.notice = "There's nothing to undo." }

@@ -596,7 +596,7 @@ fn Desk.box_after(edit self, keys: Str) -> Text? {
   if screen.contains("╭ Verse ") { panel_rows(screen, "Verse").join("\n") } else { none }
 }
 
-fn remembered() -> Text { test_places().load_words().text() }
+fn remembered() -> Text { test_places().load_words()?.words.text() else "" }
 
 test "m offers each bare line in turn, and Enter accepts it" {
   var desk = Desk.new(autopsychography)
@@ -1015,6 +1015,28 @@ test "a proposal leaves a last tem bare, but it's closed earlier in a line or af
       "*Es/se *li/vro, a/*mi/go, *dá-mo/",
       "= fits 7: Es/se /li/vro, ‿a/mi/go, /dá-/(mo)",
     ]
+}
+
+test "a last word that was shown bare stays so, even if it's stressed elsewhere meanwhile" {
+  write_list("tem/\n")
+  var desk = Desk.new("Tudo quanto a nossa gente tem\nque tem")
+  desk.expect_after("m", ["This would need a stress"])
+  write_list("*tem\n")
+  expect desk.saved_after("\r")[..3]
+    == ["*Tu/do *quan/to a *nos/sa *gen/te tem", "= needs a stress", "que *tem"]
+}
+
+test "a word is forgotten once she takes it out of the list" {
+  var desk = Desk.new("")
+  _ = desk.press("a*mar\r")
+  write_list("")
+  expect desk.box_after("amar\re") == "mar"
+}
+
+test "if a proposal has a word twice and she changes the first, the later still wins" {
+  var desk = Desk.new("Reunir, reunir")
+  _ = desk.press("m\x15Re/u/*nir, reu/*nir\r")
+  expect desk.box_after("areunir\re") == "reu/*nir"
 }
 
 test "a file's own marks hold in that file alone, until c settles them" {
