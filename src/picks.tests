@@ -27,6 +27,7 @@ table Wording    | sound: Int | text: Str {
   weak_end_open  | 4          | "De um po/*e/ta (a/*mi/go) *vê (se (o))"
   later_stress   | 5          | "De um po/*e/ta a/*mi/go *vê-*se-o"
   earlier_stress | 6          | "De um po/*e/ta a/*mi/go e o mo/"
+  earlier_bare   | 6          | "De um po/*e/ta a/*mi/go e o mo"
   strong_end     | 7          | "De um po/*e/ta a/*mi/go *é"
 }
 
@@ -51,7 +52,11 @@ type Model { wording: Wording, pick: List<Choice>? = none }
 
 // No reading fits a line that can't be counted.
 fn Model.readings(self, plan: Plan) -> List<List<Choice>> {
-  if @wording is :with_sign | :with_invisible | :weak_end_open { [] } else { all_fitting(plan) }
+  if @wording is :with_sign | :with_invisible | :weak_end_open | :earlier_bare {
+    []
+  } else {
+    all_fitting(plan)
+  }
 }
 
 // Where the pick is among the readings that fit, if it's one of them.
@@ -79,7 +84,7 @@ fn Poem.picks(self) -> List<(Int, List<Choice>?)> {
 }
 
 fn open(text: Str) -> Editor {
-  Editor.new(Stanza.parse(text), Lexicon.parse("po/*e/ta a/*mi/go *vê"))
+  Editor.new(Stanza.parse(text), Lexicon.parse("po/*e/ta a/*mi/go *vê mo/"))
 }
 
 // The stanza has a title, so each verse's row is one past its place in the model.

@@ -66,8 +66,11 @@ pub fn Row.marked(self) -> Text {
 
 fn Row.has_bare_words(self) -> Bool { self is :line(line) and line.verse.has_bare_words() }
 
+// A line that gains no marks keeps its pick.
 fn Row.filled_in(self, words: Lexicon) -> Row {
-  if self is :line(line) { :line(Line { verse: words.fill_in(line.verse) }) } else { self }
+  :line(line) = self else return self
+  filled = words.fill_in(line.verse)
+  if filled == line.verse { self } else { :line(Line { verse: filled }) }
 }
 
 pub fn Stanza.marked_words(self) -> Lexicon {

@@ -1026,6 +1026,12 @@ test "a last word that was shown bare stays so, even if it's stressed elsewhere 
     == ["*Tu/do *quan/to a *nos/sa *gen/te tem", "= needs a stress", "que *tem"]
 }
 
+test "a pick waits on a last word that's left bare, while other verses are entered" {
+  var desk = Desk.new("{peacock} mo/")
+  desk.expect_after("ne\x7f\r", ["0 of 1 fit"])
+  desk.expect_after("i*mar\r{down}e/\r", ["· picked"])
+}
+
 test "a word is forgotten once she takes it out of the list" {
   var desk = Desk.new("")
   _ = desk.press("a*mar\r")
