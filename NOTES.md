@@ -29,6 +29,7 @@ None.
 17. One `u` puts every line back as it was before `c`, picks included.
 18. The program never closes a line's last word with `/` for me.
 19. A remembered word's marks change only when I mark it anew, in a box or in the list itself.
+20. Undo goes all the way back, and each step restores the stanza exactly.
 
 ## Other rules
 - Vowels meet when a syllable ends in a vowel and the next starts with one. An h is silent, `com` may

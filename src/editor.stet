@@ -2,14 +2,20 @@
 import ./lexicon { Lexicon, NewWords }
 import ./meter { Choice }
 import ./preferences { Preferences }
+import ./reversal { Reversal }
 import ./scansion { Line }
 import ./stanza { Row, Stanza }
 import ./verse { Correction, Proposal, Verse }
 
 pub type Direction = back | forward
 
-// Versions share their rows, so they're cheap to keep.
-type Version { stanza: Frozen<Stanza>, selected: Size, junction: Size? }
+// The program keeps only the way back to a version's stanza, from the one that came next.
+type Version {
+  stanza: ProofOnly<Stanza>,
+  way_back: Frozen<Reversal>,
+  selected: Size,
+  junction: Size?,
+}
 
 pub type Editor {
   pub readonly stanza: Frozen<Stanza>,
@@ -25,6 +31,20 @@ pub type Editor {
   past: List<Version> = [],
 }
   claim @tally == @stanza.value.tally()
+  claim every at, version in @past {
+    next = if at + 1 < @past.size { @past[at + 1].stanza } else { @stanza.value }
+    version.way_back.value.leads(next, version.stanza)
+  }
+
+  // Each change to the stanza is one more step to undo, and no earlier step is lost.
+  claim every method except [undo] {
+    if @stanza.value == (old @stanza).value {
+      identical(@past, old @past)
+    } else {
+      @past.last()?.stanza == (old @stanza).value
+        and identical(@past[..@past.size - 1], (old @past)[..])
+    }
+  }
 
   // Only typing, deleting and undoing change the poet's words. The two commits are private helpers.
   claim every method except [enter, delete_row, undo, commit, commit_line] {
@@ -112,20 +132,28 @@ fn Editor.commit(edit self, take next: Stanza) {
   claim @stanza.rows == (old next).rows and @selected == old @selected
 
   if next == @stanza.value { return }
-  @past.push(Version { stanza: @stanza, selected: @selected, junction: @junction })
+  @past.push(Version {
+    stanza: proof_only(@stanza.value),
+    way_back: Frozen.of(Reversal.new(@stanza.value, next, @selected)),
+    selected: @selected,
+    junction: @junction,
+  })
+
   @stanza = Frozen.of(next)
   @tally = @stanza.value.tally()
 }
 
 // The stanza that the next undo brings back.
-spec fn Editor.undone(self) -> Stanza? { @past.last()?.stanza.value }
+spec fn Editor.undone(self) -> Stanza? { @past.last()?.stanza }
 
 // Returns false if there's nothing to undo.
 pub fn Editor.undo(edit self) -> Bool {
   claim if (old self).undone() is some(earlier) { result and @stanza.value == earlier }
+  claim if result { identical(@past[..], (old @past)[..old @past.size - 1]) }
 
   version = @past.pop() else return false
-  (@stanza, @selected, @junction) = (version.stanza, version.selected, version.junction)
+  @stanza = Frozen.of(version.way_back.value.applied_to(@stanza.value))
+  (@selected, @junction) = (version.selected, version.junction)
   @tally = @stanza.value.tally()
   true
 }

@@ -130,3 +130,34 @@ test "a line keeps its pick if only an apostrophe changes sides" {
   expect editor.correct(Correction.parse("co/*'a")).changed == 1
   expect editor.marked() == ["co/*'a"] and editor.picks() == [true]
 }
+
+type Change = enter(Placement, List<Word>) | delete | select(Size) | join | correct | lengthen
+
+test "undo goes all the way back, and each step restores the stanza exactly" (
+  changes: List<Change>,
+) {
+  var editor = editor_of("terra o\n# Título\nalma\nterra o\nmeu sabiá")
+  var stanzas: List<Frozen<Stanza>> = [editor.stanza]
+  for change in changes {
+    match change {
+      :enter(placement, words) => {
+        rows = [Row.parse("terra")] + words.map(word => Row.parse(word.text))
+        editor.enter(rows, if editor.row() is none { :below } else { placement })
+      }
+      :delete => editor.delete_row()
+      :select(row) => editor.select(row % max(editor.stanza.rows.size, 1))
+      :join => _ = editor.fix(:join)
+      :correct => _ = editor.correct(Correction.parse("ter/*ra"))
+      :lengthen => {
+        var wishes = editor.stanza.wishes
+        wishes.length += 1
+        editor.set_wishes(wishes)
+      }
+    }
+
+    if stanzas.last() != editor.stanza { stanzas.push(editor.stanza) }
+  }
+
+  for stanza in stanzas.reversed()[1..] { expect editor.undo() and editor.stanza == stanza }
+  expect not editor.undo()
+}
