@@ -147,8 +147,8 @@ fn Verse.recut(self, start: Size, end: Size, pattern: Verse) -> List<Syllable>? 
   var pieces = try cut_like(Syllable { ..own[0], letters: letters_in(own) }, pattern)
 
   // A part that was passed over, as in "dá-mo/", becomes the last word, which she hasn't closed.
-  was_last = last_word(@syllables) == (start, end - 1)
-  pieces[pieces.size - 1].is_closed = was_last and own[own.size - 1].is_closed
+  is_closed = own[own.size - 1].is_closed and last_word(@syllables)?.0 == start
+  pieces[pieces.size - 1].is_closed = is_closed
   if pieces[0].runs_on(start) or not @keeps_joins(start, end, pieces) { return none }
   with_inner_joins(own, pieces)
 }

@@ -62,7 +62,7 @@ pub fn Editor.new(take stanza: Stanza, take words: Lexicon) -> Editor {
   own_words = stanza.marked_words()
   met = own_words.unknown_to(words)
   words.learn_all(met)
-  stanza.fill_in(words.overlaid_with(own_words))
+  stanza.fill_in(words, preferred: own_words)
   var editor = Editor {
     tally: stanza.tally(),
     stanza: Frozen.of(stanza),
@@ -266,7 +266,8 @@ pub fn Editor.enter(edit self, rows: [Row], placement: Placement, accepted: Acce
 
   replaced = if placement is :instead { @line() } else { none }
   learned = newly_marked(rows, replaced?.verse)
-  entered = filled_in(rows, learned, (accepted?.words else @words).value)
+  remembered = accepted?.words else @words
+  entered = rows.map(row => row.filled_in(remembered.value, learned))
   if accepted is some(proposal) {
     // She has marked anew only the words that she changed in the box.
     changed = newly_marked(rows, proposal.proposed)
@@ -303,21 +304,8 @@ pub fn Editor.use_words(edit self, take list: Lexicon) {
 // These rows as they'd be once entered instead of the current one, apart from any pick. This runs
 // for each frame, so it copies neither the stanza nor the lexicon.
 pub fn Editor.preview(self, rows: [Row]) -> List<Row> {
-  filled_in(rows, newly_marked(rows, @line()?.verse), @words.value)
-}
-
-// A bare word takes the marks that the rows themselves teach, or else the remembered ones.
-fn filled_in(rows: [Row], learned: Lexicon, remembered: Lexicon) -> List<Row> {
-  claim result.map(row => row.wording()) == rows.map(row => row.wording())
-
-  rows.map(row => {
-    :line(line) = row else return row
-    Row.line(Line {
-      verse: line.verse.filled_in((letters, rest) => {
-        learned.recall(letters, rest) else remembered.recall(letters, rest)
-      }),
-    })
-  })
+  learned = newly_marked(rows, @line()?.verse)
+  rows.map(row => row.filled_in(@words.value, learned))
 }
 
 fn newly_marked(rows: [Row], replaced: Verse?) -> Lexicon {

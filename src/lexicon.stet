@@ -68,12 +68,6 @@ pub fn Lexicon.learn_all(edit self, newer: Lexicon) {
   }
 }
 
-pub fn Lexicon.overlaid_with(self, newer: Lexicon) -> Lexicon {
-  var both = self
-  both.learn_all(newer)
-  both
-}
-
 // What the other lexicon can learn of this one, with no change to anything that it recalls.
 pub fn Lexicon.unknown_to(self, other: Lexicon) -> Lexicon {
   var rest = Lexicon.new()
@@ -128,15 +122,18 @@ fn Lexicon.latest(self, key: Str, rest: Text?) -> read Word? {
   ways.last_where(way => way.only_before is none or way.only_before == rest)
 }
 
-pub fn Lexicon.fill_in(self, line: Verse) -> Verse {
-  line.filled_in((letters, rest) => @recall(letters, rest))
+// A word takes the marks that `preferred` has for it, if any.
+pub fn Lexicon.fill_in(self, line: Verse, preferred: Lexicon = Lexicon.new()) -> Verse {
+  line.filled_in((letters, rest) => preferred.recall(letters, rest) else @recall(letters, rest))
 }
 
 pub fn NewWords.is_empty(self) -> Bool { @marked.size() == 0 and @met.size() == 0 }
 
 // What the list has to learn, in order to have these words.
 pub fn NewWords.additions_to(self, list: Lexicon) -> Lexicon {
-  @met.unknown_to(list).overlaid_with(@marked).changes_to(list)
+  var learned = @met.unknown_to(list)
+  learned.learn_all(@marked)
+  learned.changes_to(list)
 }
 
 // One marked word on each line.

@@ -67,9 +67,9 @@ pub fn Row.marked(self) -> Text {
 fn Row.has_bare_words(self) -> Bool { self is :line(line) and line.verse.has_bare_words() }
 
 // A line that gains no marks keeps its pick.
-fn Row.filled_in(self, words: Lexicon) -> Row {
+pub fn Row.filled_in(self, words: Lexicon, preferred: Lexicon) -> Row {
   :line(line) = self else return self
-  filled = words.fill_in(line.verse)
+  filled = words.fill_in(line.verse, preferred)
   if filled == line.verse { self } else { :line(Line { verse: filled }) }
 }
 
@@ -91,12 +91,12 @@ pub fn Stanza.first_word_lacking_in(self, words: Lexicon) -> Text? {
   none
 }
 
-// Gives bare words the marks that the lexicon has for them.
-pub fn Stanza.fill_in(edit self, words: Lexicon) {
+// Gives bare words the marks that `preferred` has for them, or else those that `words` has.
+pub fn Stanza.fill_in(edit self, words: Lexicon, preferred: Lexicon = Lexicon.new()) {
   claim @wording() == (old self).wording()
 
   for edit row in @rows {
-    if row.value.has_bare_words() { row = Frozen.of(row.value.filled_in(words)) }
+    if row.value.has_bare_words() { row = Frozen.of(row.value.filled_in(words, preferred)) }
   }
 }
 
@@ -192,8 +192,10 @@ fn Stanza.fill_in_picked(edit self, saved_readings: Map<Int, SavedReading>, reme
   })
 
   if bare_rows.is_empty() { return }
-  words = remembered.overlaid_with(@marked_words())
-  for at in bare_rows { @rows[at] = Frozen.of(@rows[at].value.filled_in(words)) }
+  own_words = @marked_words()
+  for at in bare_rows {
+    @rows[at] = Frozen.of(@rows[at].value.filled_in(remembered, own_words))
+  }
 }
 
 fn Stanza.read_row(edit self, typed: Str, edit saved_readings: Map<Int, SavedReading>) {
