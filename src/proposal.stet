@@ -19,6 +19,7 @@ pub fn Verse.proposal(self, remembered: Lexicon) -> Proposal {
     if is_proposed { words.add(syllable.letters) }
   }
 
+  prove syllables == marked
   close_recalled_words(edit syllables)
   if stray_fix(syllables) is not none { panic("each word's marks keep its fixed joins") }
   Proposal { verse: Verse { syllables, tail: @tail }, words }
