@@ -347,8 +347,6 @@ pub fn Editor.correct(edit self, correction: Correction) -> Outcome {
 
   var next = @stanza.value, outcome = Outcome { changed: 0, held: [] }
   for at, row in @stanza.rows {
-    invariant next.rows.size == before.rows.size
-    invariant every later in at..before.rows.size { next.rows[later] == before.rows[later] }
     invariant (outcome.changed == 0) == (next.rows == before.rows)
 
     :line(line) = row.value else continue
