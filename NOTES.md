@@ -1,7 +1,11 @@
 # Notes
 
 ## Open questions about the spec
-None.
+- What should a bare last `tem` get on opening, if the list has `tem/` but that file's latest is `*tem`?
+  Taken as `*tem`, since a file's own marks come first. The other way round, it stays bare.
+- Is a compound's unstressed part the same word as the one that stands alone? Taken as yes for what a file
+  teaches, so with `*guar/da` remembered, a file's `guar/da-*chu/va` is named on opening and holds in that
+  file alone. Typing it in a box teaches it.
 
 ## Rules that must always hold
 1. A line is said to fit only when the reading that I'm shown has exactly the count that I asked for.
@@ -106,13 +110,13 @@ None.
 - A word with no stress before a hyphen, as in `bei/ja-*flor`, is remembered only for that compound.
 - Words are matched whatever their capitals, but not whatever their accents.
 - Words are remembered as soon as a verse is entered or a file is opened, and undo doesn't forget
-  them. The latest marks that she gives win. Lines that already have marks keep theirs, unless she uses `c`.
+  them. The latest marks that she gives win. Lines that already have marks keep theirs, unless she uses
+  `c`.
 - An edit teaches a word's marks when the line, or all the rows that replace it, then have them more often
   than before. Of two such ways, the later in the line wins. Moving or deleting words teaches nothing,
   except that a new compound is remembered.
-- A file teaches a word only if a bare one would get no marks there. So with `*guar/da` remembered,
-  `guar/da-*chu/va` teaches only "chuva". With only `bei/ja-flor`, `*bei/ja` is taught, and the compound
-  keeps its marks.
+- A file teaches a word only if a bare one would get no marks there. So with only `bei/ja-flor`
+  remembered, `*bei/ja` is taught, and the compound keeps its marks.
 - A word that she takes out of the list by hand is forgotten at the next verse or `m`, and a list that's
   missing is empty. Words that this run couldn't save yet are kept. Once they can be saved, those that
   she marked in a box win over the list's.
