@@ -101,7 +101,7 @@ test "freeing a join is refused exactly where the line wouldn't read back" (
     was = (editor.line() else panic("it's a verse")).verse
     var freed = copy was
     freed.fix(at, none)
-    reads_back = (verse.parse(freed.marked()) == freed) catch _ { false }
+    reads_back = (editor_of(freed.marked()).line()?.verse == freed) catch _ { false }
     expect editor.fix(none) == reads_back
     expect editor.line()?.verse == if reads_back { freed } else { was }
     editor.move_junction(:forward)
