@@ -1,13 +1,13 @@
-// Marks 2,000 bare lines that all differ, and undoes that, within 100 MB.
+// Marks bare lines that all differ, and undoes that, within 100 MB. slow/ has a longer poem.
 import ./player { play }
 import ./poems { bare_poem }
-
-const size = 2000
 
 // The keys come in batches, so that no wait is long.
 const batch = 100
 
-fn main() {
+fn main() { mark_and_undo(1000) }
+
+pub fn mark_and_undo(size: Size) {
   var steps: List<(Str, Str)> = [("m", "Proposal")]
   (enters, undos) = ("\r".repeat(batch), "u".repeat(batch))
   marked = List.filled_by(size / batch, done => " {(done + 1) * batch} of {size} fit")
