@@ -1,12 +1,5 @@
 # Notes
 
-## Open questions about the spec
-- What should a bare last `tem` get on opening, if the list has `tem/` but that file's latest is `*tem`?
-  Taken as `*tem`, since a file's own marks come first. The other way round, it stays bare.
-- Is a compound's unstressed part the same word as the one that stands alone? Taken as yes for what a file
-  teaches, so with `*guar/da` remembered, a file's `guar/da-*chu/va` is named on opening and holds in that
-  file alone. Typing it in a box teaches it.
-
 ## Rules that must always hold
 1. A line is said to fit only when the reading that I'm shown has exactly the count that I asked for.
 2. Every join that I fix, together or apart, is honored in every reading, whatever my preferences.
@@ -116,7 +109,10 @@
   than before. Of two such ways, the later in the line wins. Moving or deleting words teaches nothing,
   except that a new compound is remembered.
 - A file teaches a word only if a bare one would get no marks there. So with only `bei/ja-flor`
-  remembered, `*bei/ja` is taught, and the compound keeps its marks.
+  remembered, `*bei/ja` is taught, and the compound keeps its marks. With `*guar/da` remembered, a file's
+  `guar/da-*chu/va` is named on opening and holds in that file alone, though typing it in a box teaches it.
+- On opening, a file's own marks come first even for a last word. So if the list has `tem/` and the file's
+  latest is `*tem`, a bare last `tem` gets `*tem`.
 - A word that she takes out of the list by hand is forgotten at the next verse or `m`, and a list that's
   missing is empty. Words that this run couldn't save yet are kept. Once they can be saved, those that
   she marked in a box win over the list's.
@@ -125,8 +121,14 @@
   lines' get what the list has.
 - A stress on a word such as `que` holds only in its own line, as does a fixed join.
 - A stanza or a list of words that can't be read stops the program, which names the line at fault.
-  The list of words can't be opened as a stanza.
+  The list of words is refused as a stanza, but only once it exists.
 - Saving asks first if something else has changed the file, and `q` asks about unsaved changes.
 - After Ctrl-C or a signal, an unsaved stanza is written beside the remembered words, as
   `unsaved-….txt`. Whatever is still being typed comes last in it, with `#` before each row. A
   proposal that she hasn't touched is left out.
+- The list can't be a link to another folder, though its folder can be a link. A `#` line in it still
+  teaches its marks.
+- If a proposal has a word twice and she corrects only the first, the later one is remembered.
+- A Roman numeral is counted as it's spelled. A syllable with no vowel counts, as in `d/’ a/*mor`.
+- A verse that's typed into the file between a picked verse and its reading costs that pick. Of two
+  `= syllables` lines, the last wins.
