@@ -441,3 +441,54 @@ test "a list that can't be read is named, and the words that are known are used"
     expect read_file(words_file) == "re/u/*nir\n*sol\n"
   })
 }
+
+test "a verse is inserted above, and is saved on quitting only if she says so" with scenarios {
+  (title, first) = ("# Título", "*Mi/nha *ter/ra *tem pal/*mei/ras")
+  with_verso(() => {
+    write_file("poem.txt", "{title}\n{first}\n")
+    verso = open("poem.txt")
+    press(verso, "iTem palmeiras minha terra\r", "› ✓  7  Tem palmeiras minha terra")
+    expect screen(verso).contains("2 of 2 fit")
+
+    press(verso, "q", "Save the stanza before you go?")
+    press(verso, "\x1b", "q quit")
+    expect screen(verso).contains("(not saved)") and read_file("poem.txt") == "{title}\n{first}\n"
+
+    quit(verso, "qy")
+    expect verses_in("poem.txt").filter(line => not line.starts_with("="))
+      == [title, "*Tem pal/*mei/ras *mi/nha *ter/ra", first]
+  })
+}
+
+test "a walk can be paused and stepped, and q ends it but not the program" with scenarios {
+  with_verso(() => {
+    write_file("poem.txt", "*Mi/nha *ter/ra *tem a *lá/gri/ma")
+    verso = open("poem.txt")
+    press(verso, "r", "r pause")
+    expect screen(verso).contains("Counting: 1 of 7.")
+    press(verso, "r", "r run")
+    scenarios.wait(2s)
+    expect screen(verso).contains("Counting: 1 of 7.")
+
+    press(verso, " ".repeat(7), "Past the last stress, so still 7 of 7.")
+    press(verso, " ", "Fits: 7 at the last stress.")
+    press(verso, "q", "q quit")
+    expect not screen(verso).contains("picked") and not screen(verso).contains("not saved")
+    quit(verso)
+  })
+}
+
+test "with only HOME set, the words are kept under it" with scenarios {
+  scenarios.run(main, autostart: false, settings: ["HOME=poet"], () => {
+    write_file("poem.txt", "*mar")
+    quit(open("poem.txt"))
+    expect read_file("poet/.local/share/verso/words.txt") == "*mar\n"
+  })
+}
+
+test "with no folder for the words, it stops and names HOME" with scenarios {
+  scenarios.run(main, autostart: false, () => {
+    result = run_command("poem.txt")
+    expect result.exit_code == 2 and result.stderr.contains("HOME")
+  })
+}

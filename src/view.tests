@@ -1053,3 +1053,61 @@ test "a file's own marks hold in that file alone, until c settles them" {
   desk.expect_after("cre/u/*nir\r", ["0 lines changed."])
   expect Desk.new("reunir").marks() == ["re/u/*nir"]
 }
+
+test "a join after the last stress is shown, fixed and saved, and adds nothing" {
+  var desk = Desk.new("*Mi/nha *ter/ra *tem ma/*gi/a")
+  desk.expect_after("", [`"gi" and "a": separated past the last stress (inside a word).`])
+  desk.expect_after("j", ["joined by your ear"])
+  expect desk.saved_after("")
+    == ["*Mi/nha *ter/ra *tem ma/*gi/+a", "= fits 7: Mi/nha /ter/ra /tem /ma/gi‿(a)"]
+}
+
+test "a habit that's changed is saved at the top, and comes back" {
+  typed = "*Meu a/*mor *mo/ra na ci/*da/de"
+  saved = """
+    = format: 2
+    = syllables: 7
+    = after a diphthong: rather separate
+    {typed}
+    = fits 7: Meu ‿a/mor /mo/ra /na /ci/da/(de)
+
+    """
+  var desk = Desk.new(typed)
+  desk.expect_after("", ["Too long by 1"])
+  for keys in ["o{down.repeat(7)}{left}o", ""] {
+    desk.reopen_after(keys)
+    expect desk.app.file_text == saved
+  }
+}
+
+test "a file's own *tem marks its bare last word, though the list has tem/" {
+  write_list("tem/\n")
+  var desk = Desk.new("{example}\n*Tu/do *quan/to a *nos/sa *gen/te tem")
+  desk.expect_after("", ["\"tem\" is remembered with other marks"])
+  expect desk.saved_after("")[2..] == [
+    "*Tu/do *quan/to a *nos/sa *gen/te *tem",
+    "= too long 9: Tu/do /quan/to ‿a /nos/sa /gen/te /tem",
+  ]
+  expect Desk.new("tem palmeiras").marks() == ["tem/ pal/*mei/ras"]
+}
+
+test "a file's compound holds there alone if its part is remembered, but typing it teaches it" {
+  write_list("*guar/da\n")
+  var desk = Desk.new("*Meu guar/da-*chu/va\nO guarda-chuva")
+  desk.expect_after("", ["\"guarda\" is remembered with other marks"])
+  expect desk.marks()[1] == "O guar/da-*chu/va"
+
+  desk = Desk.new("O guarda-chuva")
+  expect desk.marks() == ["O *guar/da-*chu/va"]
+  _ = desk.press("aguar/da-*chu/va\r")
+  expect Desk.new("O guarda-chuva, o guarda").marks() == ["O guar/da-*chu/va, o *guar/da"]
+}
+
+test "a list that's deleted is empty, and begins again with the next word" {
+  var desk = Desk.new(example)
+  io.remove("verso/words.txt")
+  desk.expect_after("aMinha terra\r", ["Not marked yet: Minha, terra"])
+  expect desk.marks() == [example, "Minha terra"]
+  _ = desk.press("a*mar\r")
+  expect io.read_text("verso/words.txt") == "*mar\n"
+}
