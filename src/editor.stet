@@ -60,7 +60,7 @@ pub fn Editor.new(take stanza: Stanza, take words: Lexicon) -> Editor {
   claim result.stanza.value.wording() == (old stanza).wording()
 
   own_words = stanza.marked_words()
-  met = own_words.unknown_to(words)
+  met = own_words.without_words_recalled_by(words)
   words.learn_all(met)
   stanza.fill_in(words, preferred: own_words)
   var editor = Editor {
@@ -75,12 +75,12 @@ pub fn Editor.new(take stanza: Stanza, take words: Lexicon) -> Editor {
 }
 
 // Nothing that's saved, tallied, remembered or undone differs between the two.
-pub spec fn Editor.has_same_marks(self, other: Editor) -> Bool {
-  @has_same_work(other) and identical(@words, other.words)
+pub spec fn Editor.is_same_but_for_cursor(self, other: Editor) -> Bool {
+  @is_same_but_for_cursor_and_list(other) and identical(@words, other.words)
 }
 
 // The same, but one may have read the list of words more recently.
-pub spec fn Editor.has_same_work(self, other: Editor) -> Bool {
+pub spec fn Editor.is_same_but_for_cursor_and_list(self, other: Editor) -> Bool {
   identical(@stanza, other.stanza)
     and @tally == other.tally
     and identical(@new_words, other.new_words)
@@ -271,7 +271,10 @@ pub fn Editor.enter(edit self, rows: [Row], placement: Placement, accepted: Acce
   if accepted is some(proposal) {
     // She has marked anew only the words that she changed in the box.
     changed = newly_marked(rows, proposal.proposed)
-    @learn(NewWords { marked: learned.limited_to(changed), met: learned.unknown_to(@words.value) })
+    @learn(NewWords {
+      marked: learned.with_only_words_in(changed),
+      met: learned.without_words_recalled_by(@words.value),
+    })
   } else {
     @learn(NewWords { marked: learned })
   }
@@ -288,7 +291,7 @@ pub fn Editor.enter(edit self, rows: [Row], placement: Placement, accepted: Acce
 }
 
 fn Editor.learn(edit self, learned: NewWords) {
-  @words.edit_value(words => words.learn_all(learned.additions_to(words)))
+  @words.edit_value(words => words.learn_all(learned.still_to_add_to(words)))
   @new_words.edit_value(words => {
     words.marked.learn_all(learned.marked)
     words.met.learn_all(learned.met)
@@ -297,7 +300,7 @@ fn Editor.learn(edit self, learned: NewWords) {
 
 // Remembers just the list's words, and those that have yet to be added to it.
 pub fn Editor.use_words(edit self, take list: Lexicon) {
-  list.learn_all(@new_words.value.additions_to(list))
+  list.learn_all(@new_words.value.still_to_add_to(list))
   @words = Frozen.of(list)
 }
 

@@ -69,7 +69,7 @@ pub fn Lexicon.learn_all(edit self, newer: Lexicon) {
 }
 
 // What the other lexicon can learn of this one, with no change to anything that it recalls.
-pub fn Lexicon.unknown_to(self, other: Lexicon) -> Lexicon {
+pub fn Lexicon.without_words_recalled_by(self, other: Lexicon) -> Lexicon {
   var rest = Lexicon.new()
   for key, ways in @by_key {
     unknown = ways.filter(way => other.latest(key, way.only_before) is none)
@@ -85,7 +85,7 @@ pub fn Lexicon.unknown_to(self, other: Lexicon) -> Lexicon {
 }
 
 // Leaves out the words that the other lexicon doesn't have.
-pub fn Lexicon.limited_to(self, other: Lexicon) -> Lexicon {
+pub fn Lexicon.with_only_words_in(self, other: Lexicon) -> Lexicon {
   var rest = self
   rest.by_key.retain((key, _) => other.by_key.has(key))
   rest
@@ -101,8 +101,8 @@ pub fn Lexicon.first_lacking(self, line: Verse) -> Text? {
   none
 }
 
-// The words that an older lexicon would gain anything from.
-fn Lexicon.changes_to(self, older: Lexicon) -> Lexicon {
+// Leaves out each word whose marks here are already the older lexicon's latest.
+fn Lexicon.without_marks_current_in(self, older: Lexicon) -> Lexicon {
   var changes = self
   changes.by_key.retain((key, ways) => {
     known = older.by_key.get(key) else return true
@@ -130,10 +130,10 @@ pub fn Lexicon.fill_in(self, line: Verse, preferred: Lexicon = Lexicon.new()) ->
 pub fn NewWords.is_empty(self) -> Bool { @marked.size() == 0 and @met.size() == 0 }
 
 // What the list has to learn, in order to have these words.
-pub fn NewWords.additions_to(self, list: Lexicon) -> Lexicon {
-  var learned = @met.unknown_to(list)
+pub fn NewWords.still_to_add_to(self, list: Lexicon) -> Lexicon {
+  var learned = @met.without_words_recalled_by(list)
   learned.learn_all(@marked)
-  learned.changes_to(list)
+  learned.without_marks_current_in(list)
 }
 
 // One marked word on each line.

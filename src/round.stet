@@ -7,7 +7,7 @@ pub data Offer { proposal: Proposal, waiting: List<Size> }
 
 pub fn App.start_round(edit self, places: Places) {
   // The remembered words are read again, but none is taught.
-  claim @editor.has_same_work(old @editor)
+  claim @editor.is_same_but_for_cursor_and_list(old @editor)
   claim Places.add_words never called
 
   _ = @reread_words(places)
@@ -19,7 +19,7 @@ pub fn App.start_round(edit self, places: Places) {
 
 // Opens the first of these rows that needs marks. Returns false if none does.
 fn App.offer_first(edit self, rows: [Size]) -> Bool {
-  claim @editor.has_same_marks(old @editor)
+  claim @editor.is_same_but_for_cursor(old @editor)
   claim if result { @mode is :typing(_) } else { identical(self, old self) }
 
   for at, row in rows {

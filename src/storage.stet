@@ -93,7 +93,7 @@ pub fn Places.add_words(self, new_words: NewWords) -> WordList {
 }
 
 fn WordList.add(edit self, new_words: NewWords) {
-  added = new_words.additions_to(@words)
+  added = new_words.still_to_add_to(@words)
   if added.size() > 0 and not @text.is_empty() and not @text.ends_with("\n") { @text.add("\n") }
   @text.add(added.text())
   @words.learn_all(added)

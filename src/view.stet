@@ -111,7 +111,7 @@ fn browsing(edit app: App, places: Places) {
 fn typing(edit app: App, places: Places) {
   // What's in the box, a proposal included, reaches the stanza and the lexicon only by Enter.
   claim before App.finish_typing(_, _) { ui.text_input returned true }
-  claim app.editor.has_same_marks(old app.editor) or App.finish_typing called
+  claim app.editor.is_same_but_for_cursor(old app.editor) or App.finish_typing called
 
   ui.panel("Verse", padding: (1, 0), () => {
     if edit app.mode is :typing(draft)
@@ -125,7 +125,7 @@ fn typing(edit app: App, places: Places) {
 
 fn correcting(edit app: App, places: Places) {
   claim before App.finish_correcting(_, _) { ui.text_input returned true }
-  claim app.editor.has_same_marks(old app.editor) or App.finish_correcting called
+  claim app.editor.is_same_but_for_cursor(old app.editor) or App.finish_correcting called
 
   ui.panel("Word to correct in every verse", padding: (1, 0), () => {
     if edit app.mode is :correcting(word) and ui.text_input("word", edit word) {
