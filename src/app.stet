@@ -1,11 +1,10 @@
 // The program's state. This module knows nothing about the screen.
 import ./editor { Accepted, Editor, Outcome, Placement }
-import ./lexicon { NewWords }
 import ./meter { Choice, Length }
 import ./preferences { Habit, Kind }
 import ./scansion { is_plan_of }
 import ./stanza { Row, Stanza }
-import ./storage { Places, WordList }
+import ./storage { Failure, Places }
 import ./verse { Correction, Proposal }
 import ./walk { Walk }
 
@@ -44,8 +43,6 @@ pub data App {
   // The stanza as it was opened or last saved, and the text that its file held then.
   saved: Frozen<Stanza>,
   file_text: Text?,
-  // The text that the list of words held when the editor last took its words from there.
-  list_text: Frozen<Text>,
   mode: Mode = :browsing,
   // What to tell the poet until her next key.
   notice: Text = "",
@@ -59,6 +56,12 @@ pub spec fn App.is_walk_current(self) -> Bool {
   } else {
     true
   }
+}
+
+// Adds a sentence to whatever this key has already given her to read.
+fn App.tell(edit self, sentence: Str) {
+  if not @notice.is_empty() { @notice.add(" ") }
+  @notice.add(sentence)
 }
 
 // A draft and a walk each belong to the current row. So a draft holds it, and leaving it ends a
@@ -105,14 +108,19 @@ pub fn App.finish_typing(edit self, places: Places) {
   }
 
   waiting = draft.offer.map(offer => offer.waiting_after(@editor.selected, rows)) else []
-  accepted =
-    draft.offer.map(offer => Accepted { proposed: offer.proposal.verse, words: @editor.words })
-  is_list_read = @reread_words(places)
+  accepted = draft.offer.map(offer => Accepted {
+    proposed: offer.proposal.verse,
+    words: @editor.words.known,
+  })
+
+  var unread: Failure? = none
+  @editor.words.reread(places) catch e { unread = e }
   @editor.enter(rows, draft.placement, accepted)
-  if is_list_read {
-    @remember_words(places)
-  } else if not @editor.new_words.value.is_empty() {
-    @notice = "The new words aren't saved. {@notice}"
+  if unread is some(failure) {
+    if @editor.words.has_unsaved() { @tell("The new words aren't saved.") }
+    @tell(failure.message)
+  } else {
+    @save_words(places)
   }
 
   @mode = :browsing
@@ -127,9 +135,8 @@ pub fn App.finish_correcting(edit self, places: Places) {
     return
   }
 
-  outcome = @editor.correct(correction)
-  @remember_words(places)
-  @notice = "{outcome_text(outcome)} {@notice}".trim()
+  @tell(outcome_text(@editor.correct(correction)))
+  @save_words(places)
   @mode = :browsing
 }
 

@@ -1,7 +1,7 @@
 // However a line's bare words come by their marks, only the poet closes its last word with /.
 import ./editor { Editor }
-import ./lexicon { Lexicon }
-import ./stanza { Row, Stanza }
+import ./helpers { editor_of }
+import ./stanza { Row }
 import ./verse { Correction }
 
 // A weak word is one unstressed syllable, which is passed over after a hyphen.
@@ -43,8 +43,6 @@ fn expect_marks(editor: Editor, parts: [Part]) {
   expect (saved[1] == "= needs a stress") == (last is some(at) and parts[at].word is not :mar)
 }
 
-fn open(text: Str, list: Str) -> Editor { Editor.new(Stanza.parse(text), Lexicon.parse(list)) }
-
 test "bare words are marked as they're known, and the last is never closed" (
   parts: Parts,
   known_first: List<Known>,
@@ -52,11 +50,11 @@ test "bare words are marked as they're known, and the last is never closed" (
 ) {
   (typed, list) = (bare_line(parts), Known.all.map(word => word.marked).join("\n"))
   var editor = match route {
-    :list => open(typed, list)
-    :own_file => open("{typed}\n{list}", "*tem *mo *pa/ra")
-    :entering => open("", list)
-    :later | :proposal => open(typed, known_first.map(word => word.marked).join("\n"))
-    :correction => open(typed, list.replace("*mar", "mar/"))
+    :list => editor_of(typed, list)
+    :own_file => editor_of("{typed}\n{list}", "*tem *mo *pa/ra")
+    :entering => editor_of("", list)
+    :later | :proposal => editor_of(typed, known_first.map(word => word.marked).join("\n"))
+    :correction => editor_of(typed, list.replace("*mar", "mar/"))
   }
 
   if route is :correction { _ = editor.correct(Correction.parse("*mar")) }
@@ -70,5 +68,5 @@ test "bare words are marked as they're known, and the last is never closed" (
   }
 
   expect_marks(editor, parts)
-  expect_marks(open(editor.stanza.value.text(), list), parts)
+  expect_marks(editor_of(editor.stanza.value.text(), list), parts)
 }

@@ -2,9 +2,11 @@
 import ./lexicon { Lexicon, NewWords }
 import ./meter { Choice }
 import ./preferences { Preferences }
+import ./remembered { RememberedWords }
 import ./reversal { Reversal }
 import ./scansion { Line }
 import ./stanza { Row, Stanza }
+import ./storage { WordList }
 import ./verse { Correction, Proposal, Verse }
 
 pub type Direction = back | forward
@@ -25,9 +27,7 @@ pub type Editor {
   pub readonly junction: Size? = none,
   // How many verses fit, and how many there are. A long poem is too slow to scan for each frame.
   pub readonly tally: (Int, Int),
-  // The words that have been learned since the lexicon was last saved.
-  pub new_words: Frozen<NewWords>,
-  pub readonly words: Frozen<Lexicon>,
+  pub words: RememberedWords,
   past: List<Version> = [],
 }
   claim @tally == @stanza.value.tally()
@@ -56,20 +56,14 @@ pub type Editor {
     @stanza.value.verses() == (old @stanza).value.verses()
   }
 
-pub fn Editor.new(take stanza: Stanza, take words: Lexicon) -> Editor {
+pub fn Editor.new(take stanza: Stanza, take list: WordList) -> Editor {
   claim result.stanza.value.wording() == (old stanza).wording()
 
   own_words = stanza.marked_words()
-  met = own_words.without_words_recalled_by(words)
-  words.learn_all(met)
-  stanza.fill_in(words, preferred: own_words)
-  var editor = Editor {
-    tally: stanza.tally(),
-    stanza: Frozen.of(stanza),
-    words: Frozen.of(words),
-    new_words: Frozen.of(NewWords { met }),
-  }
-
+  var words = RememberedWords.new(list)
+  words.learn_from_file(own_words)
+  stanza.fill_in(words.known.value, preferred: own_words)
+  var editor = Editor { tally: stanza.tally(), stanza: Frozen.of(stanza), words }
   editor.select(editor.stanza.rows.find_where(row => row.value is :line(_)) else 0)
   editor
 }
@@ -83,7 +77,7 @@ pub spec fn Editor.is_same_but_for_cursor(self, other: Editor) -> Bool {
 pub spec fn Editor.is_same_but_for_cursor_and_list(self, other: Editor) -> Bool {
   identical(@stanza, other.stanza)
     and @tally == other.tally
-    and identical(@new_words, other.new_words)
+    and @words.is_same_but_for_list(other.words)
     and identical(@past, other.past)
 }
 
@@ -211,7 +205,7 @@ pub fn Editor.give_up_pick(edit self) -> Bool {
   claim @stanza.wishes == old @stanza.wishes and @stanza.rows.size == old @stanza.rows.size
   claim every at, row in old @stanza.rows { at == @selected or @stanza.rows[at] == row }
   claim @selected == old @selected and @junction == old @junction
-  claim identical(@words, old @words) and identical(@new_words, old @new_words)
+  claim identical(@words, old @words)
 
   has_pick = @line() is some(line) and line.picked is not none
   if has_pick { @pick(none) }
@@ -245,7 +239,7 @@ pub fn Editor.set_wishes(edit self, take wishes: Preferences) {
 pub fn Editor.proposal(self, row: Size) -> Proposal? {
   :line(line) = @stanza.rows[row].value else return none
   if line.scan(@stanza.wishes).verdict is not :needs_marks { return none }
-  line.verse.proposal(@words.value)
+  line.verse.proposal(@words.known.value)
 }
 
 // Where typed rows go, beside the current one.
@@ -266,21 +260,18 @@ pub fn Editor.enter(edit self, rows: [Row], placement: Placement, accepted: Acce
 
   replaced = if placement is :instead { @line() } else { none }
   learned = newly_marked(rows, replaced?.verse)
-  remembered = accepted?.words else @words
+  remembered = accepted?.words else @words.known
   entered = rows.map(row => row.filled_in(remembered.value, learned))
   if accepted is some(proposal) {
     // She has marked anew only the words that she changed in the box.
     changed = newly_marked(rows, proposal.proposed)
-    @learn(NewWords {
-      marked: learned.with_only_words_in(changed),
-      met: learned.without_words_recalled_by(@words.value),
-    })
+    @words.learn_from_box(NewWords { marked: learned.with_only_words_in(changed), met: learned })
   } else {
-    @learn(NewWords { marked: learned })
+    @words.learn_from_box(NewWords { marked: learned })
   }
 
   var next = @stanza.value
-  next.fill_in(@words.value)
+  next.fill_in(@words.known.value)
   at = if placement is :below and not next.rows.is_empty() { @selected + 1 } else { @selected }
   if placement is :instead { _ = next.rows.remove(at) }
   for offset, row in entered { next.rows.insert(at + offset, Frozen.of(row)) }
@@ -290,25 +281,11 @@ pub fn Editor.enter(edit self, rows: [Row], placement: Placement, accepted: Acce
   @select(at)
 }
 
-fn Editor.learn(edit self, learned: NewWords) {
-  @words.edit_value(words => words.learn_all(learned.still_to_add_to(words)))
-  @new_words.edit_value(words => {
-    words.marked.learn_all(learned.marked)
-    words.met.learn_all(learned.met)
-  })
-}
-
-// Remembers just the list's words, and those that have yet to be added to it.
-pub fn Editor.use_words(edit self, take list: Lexicon) {
-  list.learn_all(@new_words.value.still_to_add_to(list))
-  @words = Frozen.of(list)
-}
-
 // These rows as they'd be once entered instead of the current one, apart from any pick. This runs
 // for each frame, so it copies neither the stanza nor the lexicon.
 pub fn Editor.preview(self, rows: [Row]) -> List<Row> {
   learned = newly_marked(rows, @line()?.verse)
-  rows.map(row => row.filled_in(@words.value, learned))
+  rows.map(row => row.filled_in(@words.known.value, learned))
 }
 
 fn newly_marked(rows: [Row], replaced: Verse?) -> Lexicon {
@@ -345,8 +322,7 @@ pub fn Editor.correct(edit self, correction: Correction) -> Outcome {
     @undone() == before
   }
 
-  @words.edit_value(words => words.learn(correction.marks))
-  @new_words.edit_value(words => words.marked.learn(correction.marks))
+  @words.learn_from_correction(correction)
 
   var next = @stanza.value, outcome = Outcome { changed: 0, held: [] }
   for at, row in @stanza.rows {

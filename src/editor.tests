@@ -1,15 +1,7 @@
+import ./helpers { editor_of }
 import ./samples { Scrap, Word }
 
-fn editor_of(text: Str) -> Editor { Editor.new(Stanza.parse(text), Lexicon.new()) }
 fn Editor.marked(self) -> List<Text> { @stanza.rows.map(row => row.value.marked()) }
-
-test "a word that's marked once is filled in above and below" {
-  var editor = editor_of("a Terra")
-  editor.enter([Row.parse("*ter/ra")], :below)
-  editor.enter([Row.parse("TERRA!")], :above)
-  expect editor.marked() == ["a *Ter/ra", "*TER/RA!", "*ter/ra"]
-  expect editor.new_words.value.marked.text() == "*ter/ra\n"
-}
 
 test "marking a word anew leaves earlier lines alone" {
   var editor = editor_of("saudade\nsau/*da/de")

@@ -65,8 +65,7 @@ fn main() -> u8 {
 
   if ending is :interrupted and app.unsaved_text() is some(text) { rescue(text, places) }
 
-  app.remember_words(places)
-  if not app.editor.new_words.value.is_empty() { return complain(app.notice) }
+  app.editor.words.save(places) catch e { return complain(e.message) }
   match ending {
     :quit => 0
     :interrupted => 130  // as a shell reports Ctrl-C

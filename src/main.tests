@@ -492,3 +492,14 @@ test "with no folder for the words, it stops and names HOME" with scenarios {
     expect result.exit_code == 2 and result.stderr.contains("HOME")
   })
 }
+
+test "words that still can't be saved at the end are reported, as a failure" with scenarios {
+  with_verso(() => {
+    verso = open("poem.txt")
+    set_disk_fault(:full)
+    press(verso, "a*mar\r", "The new words aren't saved")
+    verso.type_text("qn")
+    expect verso.wait_for_exit(5s) == 1
+    expect verso.terminal_output().contains("verso: The new words aren't saved: ")
+  })
+}

@@ -1,12 +1,12 @@
 // Whatever the poet does, each line shows her pick while it fits, and otherwise her preferences'
 // reading. The model here keeps picks of its own, to compare with the program's.
 import ./editor { Editor }
-import ./lexicon { Lexicon }
+import ./helpers { editor_of }
 import ./meter { Choice, Plan }
 import ./model { Small, all_fitting }
 import ./preferences { Habit, Kind }
 import ./scansion { Line }
-import ./stanza { Row, Stanza }
+import ./stanza { Row }
 import ./verse { Correction }
 
 // Wordings have the same `sound` if they have the same syllables and stresses.
@@ -83,14 +83,12 @@ fn Poem.picks(self) -> List<(Int, List<Choice>?)> {
   @verses.map(verse => (verse.wording.sound, verse.pick))
 }
 
-fn open(text: Str) -> Editor {
-  Editor.new(Stanza.parse(text), Lexicon.parse("po/*e/ta a/*mi/go *vê mo/"))
-}
+const listed_words = "po/*e/ta a/*mi/go *vê mo/"
 
 // The stanza has a title, so each verse's row is one past its place in the model.
 fn Trial.new(first: Wording) -> Trial {
   Trial {
-    editor: open("# Título\n{first.text}"),
+    editor: editor_of("# Título\n{first.text}", listed_words),
     model: Poem { verses: [Model { wording: first }] },
   }
 }
@@ -198,7 +196,7 @@ fn Trial.reopen(edit self) {
 
   text = @editor.stanza.value.text()
   expect text.count("\n= picked\n") == @model.verses.count(verse => verse.pick is not none)
-  @editor = open(text)
+  @editor = editor_of(text, listed_words)
   @model.selected = 0
   @past.clear()
 }

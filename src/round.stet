@@ -10,7 +10,7 @@ pub fn App.start_round(edit self, places: Places) {
   claim @editor.is_same_but_for_cursor_and_list(old @editor)
   claim Places.add_words never called
 
-  _ = @reread_words(places)
+  @editor.words.reread(places) catch e { @notice = e.message }
   size = @editor.stanza.rows.size
   if not @offer_first(List.filled_by(size, step => (@editor.selected + step) % size)) {
     @notice = "No line needs marks."

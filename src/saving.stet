@@ -4,16 +4,15 @@ part of app
 pub fn App.open(places: Places) -> App {
   claim if succeeds { result.is_walk_current() }
 
-  list = places.load_words() else WordList {}
+  list = places.load_word_list()
   (loaded, file_text) = places.load_stanza(list.words)
-  opened = Editor.new(loaded, list.words)
-  var app = App { saved: opened.stanza, editor: opened, file_text, list_text: Frozen.of(list.text) }
-  app.remember_words(places)
-  if loaded.first_word_lacking_in(app.editor.words.value) is some(word) {
-    settle = "\"{word}\" is remembered with other marks. Press c to settle it."
-    app.notice = "{settle} {app.notice}".trim()
+  opened = Editor.new(loaded, list)
+  var app = App { saved: opened.stanza, editor: opened, file_text }
+  if loaded.first_word_lacking_in(app.editor.words.known.value) is some(word) {
+    app.tell("\"{word}\" is remembered with other marks. Press c to settle it.")
   }
 
+  app.save_words(places)
   app
 }
 
@@ -63,31 +62,6 @@ pub fn App.save(edit self, places: Places, may_overwrite: Bool = false) -> Bool 
   true
 }
 
-// Takes up whatever another run, or the poet's own hand, has done to the list. Returns false if it
-// can't be read.
-fn App.reread_words(edit self, places: Places) -> Bool {
-  changed = places.load_words(@list_text.value) catch e {
-    @notice = "Can't read the list of words: {e.message}"
-    return false
-  }
-
-  if take changed is some(list) { @use_list(list) }
-  true
-}
-
-fn App.use_list(edit self, take list: WordList) {
-  @list_text = Frozen.of(take list.text)
-  @editor.use_words(take list.words)
-}
-
-// Words that can't be written are kept for the next try.
-pub fn App.remember_words(edit self, places: Places) {
-  if @editor.new_words.value.is_empty() { return }
-  list = places.add_words(@editor.new_words.value) catch e {
-    @notice = "The new words aren't saved: {e.message}"
-    return
-  }
-
-  @editor.new_words = Frozen.of(NewWords {})
-  @use_list(list)
+fn App.save_words(edit self, places: Places) {
+  @editor.words.save(places) catch e { @tell(e.message) }
 }

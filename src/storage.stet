@@ -61,18 +61,18 @@ pub fn Places.rescue(self, text: Str) -> Path {
   path
 }
 
-fn Places.parse_words(self, text: Str) -> Lexicon {
-  Lexicon.parse(text) catch e {
+// A missing list is empty.
+pub fn Places.read_word_list(self) -> Text { read_if_present(@words()) else "" }
+
+pub fn Places.parse_word_list(self, take text: Text) -> WordList {
+  words = Lexicon.parse(text) catch e {
     fail Failure { message: "{@words().display()}, line {e.line_number}: {e.mistake.message()}" }
   }
+
+  WordList { text, words }
 }
 
-// Returns none if the file still holds `last_seen`, since a long list is slow to parse.
-pub fn Places.load_words(self, last_seen: Str = "") -> WordList? {
-  text = read_if_present(@words()) else ""
-  if text == last_seen { return none }
-  WordList { words: @parse_words(text), text }
-}
+pub fn Places.load_word_list(self) -> WordList { @parse_word_list(@read_word_list()) }
 
 // Only adds to what the file holds now, since the poet or another run may have written there.
 // Returns the list as it's left.
@@ -82,7 +82,7 @@ pub fn Places.add_words(self, new_words: NewWords) -> WordList {
   io.update(@words(), contents => {
     held = (contents else []).utf8()
       else fail Failure { message: "{@words().display()} isn't UTF-8" }
-    list = WordList { words: @parse_words(held), text: held }
+    list = @parse_word_list(held)
     list.add(new_words)
     copy list.text.bytes
   }) catch io.Error(e) {

@@ -25,7 +25,7 @@ test "whatever the list holds, new words are added once and nothing else changes
   list = places.add_words(NewWords { marked: Lexicon.parse(typed) })
   saved = io.read_text(places.words())
   expect saved.starts_with(by_hand)
-  expect places.load_words() == list and list.text == saved
+  expect places.load_word_list() == list and list.text == saved
   expect list.words.fill_in(verse.parse(verse.parse(typed).plain())).marked() == typed
 
   _ = places.add_words(NewWords { marked: Lexicon.parse(typed) })

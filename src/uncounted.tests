@@ -1,15 +1,13 @@
 // A line gets no count while some of what the poet would say aloud might be left out of it.
 import unicode
-import ./editor { Editor }
+import ./helpers { editor_of }
 import ./lexicon { Lexicon }
 import ./samples { Word }
-import ./stanza { Stanza }
 import ./verse
 
 // The lines that are saved for a verse, after it's opened with this list of words.
 fn saved(typed: Str, words: Str = "") -> List<Text> {
-  editor = Editor.new(Stanza.parse(typed), Lexicon.parse(words))
-  editor.stanza.value.text().lines()[2..].map(line => "{line}")
+  editor_of(typed, words).stanza.value.text().lines()[2..].map(line => "{line}")
 }
 
 // `is_answered` is whether she has said if the last word is stressed.

@@ -596,7 +596,7 @@ fn Desk.box_after(edit self, keys: Str) -> Text? {
   if screen.contains("╭ Verse ") { panel_rows(screen, "Verse").join("\n") } else { none }
 }
 
-fn remembered() -> Text { test_places().load_words()?.words.text() else "" }
+fn remembered() -> Text { test_places().load_word_list().words.text() }
 
 test "m offers each bare line in turn, and Enter accepts it" {
   var desk = Desk.new(autopsychography)
@@ -627,7 +627,7 @@ test "m and Esc alone change nothing" {
   _ = desk.press("m{escape}")
   desk.expect_after("u", ["nothing to undo"])
   expect not desk.press("q").contains("Save the stanza")
-  expect remembered() == "" and desk.app.editor.new_words.value.is_empty()
+  expect remembered() == "" and not desk.app.editor.words.has_unsaved()
 }
 
 test "a round wraps to the top, and passes over lines that need something else" {
