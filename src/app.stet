@@ -1,5 +1,5 @@
 // The program's state. This module knows nothing about the screen.
-import ./editor { Accepted, Editor, Outcome, Placement }
+import ./editor { Editor, Outcome, Placement }
 import ./meter { Choice, Length }
 import ./preferences { Habit, Kind }
 import ./scansion { is_plan_of }
@@ -108,14 +108,12 @@ pub fn App.finish_typing(edit self, places: Places) {
   }
 
   waiting = draft.offer.map(offer => offer.waiting_after(@editor.selected, rows)) else []
-  accepted = draft.offer.map(offer => Accepted {
-    proposed: offer.proposal.verse,
-    words: @editor.words.known,
-  })
 
+  // A proposal gives what it showed, so its rows are filled in before the list is read again.
+  shown = draft.offer.map(offer => @editor.entry_from_proposal(rows, offer.proposal.verse))
   var unread: Failure? = none
   @editor.words.reread(places) catch e { unread = e }
-  @editor.enter(rows, draft.placement, accepted)
+  @editor.enter(shown else @editor.entry(rows, draft.placement))
   if unread is some(failure) {
     if @editor.words.has_unsaved() { @tell("The new words aren't saved.") }
     @tell(failure.message)

@@ -1,7 +1,6 @@
 // However a line's bare words come by their marks, only the poet closes its last word with /.
 import ./editor { Editor }
-import ./helpers { editor_of }
-import ./stanza { Row }
+import ./helpers { editor_of, type_in }
 import ./verse { Correction }
 
 // A weak word is one unstressed syllable, which is passed over after a hyphen.
@@ -58,12 +57,12 @@ test "bare words are marked as they're known, and the last is never closed" (
   }
 
   if route is :correction { _ = editor.correct(Correction.parse("*mar")) }
-  if route is :entering { editor.enter([Row.parse(typed)], :below) }
-  if route is :later | :proposal { editor.enter([Row.parse(list.replace("\n", " "))], :below) }
+  if route is :entering { type_in(edit editor, typed, :below) }
+  if route is :later | :proposal { type_in(edit editor, list.replace("\n", " "), :below) }
   if route is :proposal {
     _ = editor.undo()  // The words stay remembered.
     if editor.proposal(0) is some(proposal) {
-      editor.enter([Row.parse(proposal.verse.marked())], :instead)
+      type_in(edit editor, proposal.verse.marked(), :instead)
     }
   }
 

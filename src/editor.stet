@@ -9,6 +9,8 @@ import ./stanza { Row, Stanza }
 import ./storage { WordList }
 import ./verse { Correction, Proposal, Verse }
 
+part entering
+
 pub type Direction = back | forward
 
 // The program keeps only the way back to a version's stanza, from the one that came next.
@@ -240,69 +242,6 @@ pub fn Editor.proposal(self, row: Size) -> Proposal? {
   :line(line) = @stanza.rows[row].value else return none
   if line.scan(@stanza.wishes).verdict is not :needs_marks { return none }
   line.verse.proposal(@words.known.value)
-}
-
-// Where typed rows go, beside the current one.
-pub type Placement = above | below | instead
-
-// The proposal that some rows began as, and the words that were remembered while they were shown.
-pub data Accepted { proposed: Verse, words: Frozen<Lexicon> }
-
-// Their marked words are learned, and filled in wherever the stanza lacks them.
-pub fn Editor.enter(edit self, rows: [Row], placement: Placement, accepted: Accepted? = none) {
-  // The new rows have the words that were typed, and every other row keeps its own.
-  spec before = (old @stanza).value.wording()
-  spec start = old @selected + Int(placement is :below and before.size > 0)
-  spec end = if placement is :instead { start + 1 } else { start }
-  claim if end <= before.size {
-    @stanza.value.wording() == before[..start] + rows.map(row => row.wording()) + before[end..]
-  }
-
-  replaced = if placement is :instead { @line() } else { none }
-  learned = newly_marked(rows, replaced?.verse)
-  remembered = accepted?.words else @words.known
-  entered = rows.map(row => row.filled_in(remembered.value, learned))
-  if accepted is some(proposal) {
-    // She has marked anew only the words that she changed in the box.
-    changed = newly_marked(rows, proposal.proposed)
-    @words.learn_from_box(NewWords { marked: learned.with_only_words_in(changed), met: learned })
-  } else {
-    @words.learn_from_box(NewWords { marked: learned })
-  }
-
-  var next = @stanza.value
-  next.fill_in(@words.known.value)
-  at = if placement is :below and not next.rows.is_empty() { @selected + 1 } else { @selected }
-  if placement is :instead { _ = next.rows.remove(at) }
-  for offset, row in entered { next.rows.insert(at + offset, Frozen.of(row)) }
-  if replaced is some(line) { pass_on_pick(line, edit next.rows[at..at + rows.size]) }
-
-  @commit(next)
-  @select(at)
-}
-
-// These rows as they'd be once entered instead of the current one, apart from any pick. This runs
-// for each frame, so it copies neither the stanza nor the lexicon.
-pub fn Editor.preview(self, rows: [Row]) -> List<Row> {
-  learned = newly_marked(rows, @line()?.verse)
-  rows.map(row => row.filled_in(@words.known.value, learned))
-}
-
-fn newly_marked(rows: [Row], replaced: Verse?) -> Lexicon {
-  typed = rows.filter_map(row => if row is :line(line) { some(line.verse) } else { none })
-  Lexicon.newly_marked(typed, replaced)
-}
-
-// An edited line's pick goes to the first of the new rows that has its syllables and stresses.
-fn pass_on_pick(replaced: Line, edit rows: [Frozen<Row>]) {
-  claim every at, row in rows { row.value.wording() == (old rows)[at].value.wording() }
-
-  for edit row in rows {
-    if row.value is :line(line) and line.verse.sounds_like(replaced.verse) {
-      row = Frozen.of(Row.line(Line { verse: copy line.verse, picked: replaced.picked }))
-      return
-    }
-  }
 }
 
 // How many lines a correction changed, and the rows where the word had to stay as it was.

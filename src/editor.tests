@@ -1,4 +1,4 @@
-import ./helpers { editor_of }
+import ./helpers { editor_of, type_in }
 import ./samples { Scrap, Word }
 
 fn Editor.marked(self) -> List<Text> { @stanza.rows.map(row => row.value.marked()) }
@@ -6,7 +6,7 @@ fn Editor.marked(self) -> List<Text> { @stanza.rows.map(row => row.value.marked(
 test "marking a word anew leaves earlier lines alone" {
   var editor = editor_of("saudade\nsau/*da/de")
   editor.select(1)
-  editor.enter([Row.parse("sa/u/*da/de")], :instead)
+  type_in(edit editor, "sa/u/*da/de", :instead)
   expect editor.marked() == ["sau/*da/de", "sa/u/*da/de"]
 }
 
@@ -40,7 +40,7 @@ test "a pick follows its verse among pasted rows, even if that's typed bare" {
   var editor = editor_of("*On/de *can/ta o Sa/bi/*á")
   expect editor.pick_neighbor(:forward)
   pasted = ["# Título", "canta onde o sabiá", "onde canta o sabiá", "onde canta o sabiá"]
-  editor.enter(pasted.map(typed => Row.parse(typed)), :instead)
+  type_in(edit editor, pasted.join("\n"), :instead)
   expect editor.picks() == [false, false, true, false]
 }
 
@@ -48,10 +48,10 @@ test "a pick doesn't pass to another copy of its verse" {
   refrain = "*On/de *can/ta o Sa/bi/*á"
   var editor = editor_of(refrain)
   expect editor.pick_neighbor(:forward)
-  editor.enter([Row.parse(refrain)], :below)
+  type_in(edit editor, refrain, :below)
   expect editor.picks() == [true, false]
   editor.select(0)
-  editor.enter([Row.parse("*mar")], :instead)
+  type_in(edit editor, "*mar", :instead)
   expect editor.picks() == [false, false]
 }
 
@@ -68,7 +68,7 @@ test "joins that are fixed between bare words stay when the words are marked" (w
   // A join inside a word can't be written without its break.
   marked = ("*mar " + words.map(word => word.text).join("")).replace("/+", "/").replace("/|", "/")
   var editor = editor_of(marked.replace("/", "").replace("*", ""))
-  editor.enter([Row.parse(marked.replace("+", "").replace("|", ""))], :below)
+  type_in(edit editor, marked.replace("+", "").replace("|", ""), :below)
   expect editor.marked()[0] == marked
 }
 
@@ -102,7 +102,7 @@ test "freeing a join is refused exactly where the line wouldn't read back" (
 
 test "a correction fills in no other word, even one that's remembered" {
   var editor = editor_of("mar azul")
-  editor.enter([Row.parse("*mar")], :below)
+  type_in(edit editor, "*mar", :below)
   expect editor.undo()
   expect editor.correct(Correction.parse("a/*zul")) == Outcome { changed: 1, held: [] }
   expect editor.marked() == ["mar a/*zul"]
@@ -133,8 +133,8 @@ test "undo goes all the way back, and each step restores the stanza exactly" (
   for change in changes {
     match change {
       :enter(placement, words) => {
-        rows = [Row.parse("terra")] + words.map(word => Row.parse(word.text))
-        editor.enter(rows, if editor.row() is none { :below } else { placement })
+        typed = "terra" + words.map(word => "\n{word.text}").join("")
+        type_in(edit editor, typed, if editor.row() is none { :below } else { placement })
       }
       :delete => editor.delete_row()
       :select(row) => editor.select(row % max(editor.stanza.rows.size, 1))

@@ -1,12 +1,11 @@
 // Whatever the poet does, each line shows her pick while it fits, and otherwise her preferences'
 // reading. The model here keeps picks of its own, to compare with the program's.
 import ./editor { Editor }
-import ./helpers { editor_of }
+import ./helpers { editor_of, type_in }
 import ./meter { Choice, Plan }
 import ./model { Small, all_fitting }
 import ./preferences { Habit, Kind }
 import ./scansion { Line }
-import ./stanza { Row }
 import ./verse { Correction }
 
 // Wordings have the same `sound` if they have the same syllables and stresses.
@@ -133,7 +132,7 @@ fn Trial.play(edit self, step: Step) {
       expect @editor.fix(choice)
     }
     :retype(wording) => {
-      @editor.enter([Row.parse(wording.text)], :instead)
+      type_in(edit @editor, wording.text, :instead)
       if wording.sound != @model.verses[at].wording.sound { @model.verses[at].pick = none }
       @model.verses[at].wording = wording
     }
@@ -156,7 +155,7 @@ fn Trial.play(edit self, step: Step) {
       @editor.select(@model.selected + 1)
     }
     :add(wording, is_above) => {
-      @editor.enter([Row.parse(wording.text)], if is_above { :above } else { :below })
+      type_in(edit @editor, wording.text, if is_above { :above } else { :below })
       if not is_above { @model.selected += 1 }
       @model.verses.insert(@model.selected, Model { wording })
     }

@@ -12,7 +12,7 @@ fn preview_panel(editor: Editor, draft: Draft, proposed: Set<Text>) {
       return ui.text("Enter would be refused. {e.reason}", style: failure)
     }
 
-    for row in editor.preview(rows) {
+    for row in editor.entry(rows, draft.placement).rows {
       match row {
         :line(line) => line_preview(line, editor.stanza.wishes)
         :note(_) => ui.label("This row wouldn't be counted.", style: muted)
