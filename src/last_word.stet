@@ -57,17 +57,6 @@ fn close_recalled_words(edit syllables: [Syllable]) {
   }
 }
 
-// Whether this is a word such as "tem" that's remembered as unstressed, and has no closing /.
-fn is_left_open(syllables: [Syllable], at: Size) -> Bool {
-  syllable = syllables[at]
-  ends_word = at + 1 == syllables.size or not syllables[at + 1].lead.is_empty()
-  syllable.stress is :unstressed
-    and not syllable.is_closed
-    and ends_word
-    and (at == 0 or not syllable.lead.is_empty())
-    and not spelling.is_unstressed_word(syllable.letters)
-}
-
 pub spec fn Verse.ends_in_doubt(self) -> Bool {
   last_word(@syllables) is some((first, last))
     and not @syllables[last].is_closed

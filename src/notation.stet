@@ -120,10 +120,8 @@ fn close_word(edit syllables: List<Syllable>, marks: Str) {
   if marks is not "" | "/" { fail Mistake.misplaced_mark(marks) }
 
   at = syllables.size - 1
-  edit last = syllables[at]
-  last.is_closed = marks == "/"
-  is_bare = (at == 0 or not last.lead.is_empty()) and last.stress is :unstressed and marks == ""
-  if is_bare and not spelling.is_unstressed_word(last.letters) { last.stress = :unknown }
+  syllables[at].is_closed = marks == "/"
+  if is_left_open(syllables, at) { syllables[at].stress = :unknown }
 }
 
 // Returns the syllables, and the text after the last of them.
@@ -227,11 +225,5 @@ fn Verse.write_syllable(self, edit text: Text, at: Size) {
 
 // Whether the word that ends at this syllable would be read differently without a closing /.
 fn needs_closing_mark(syllables: [Syllable], at: Size) -> Bool {
-  syllable = syllables[at]
-  if spelling.has_sign(syllable.letters) { return true }
-
-  is_whole_word = at == 0 or not syllable.lead.is_empty()
-  is_whole_word
-    and syllable.stress is :unstressed
-    and not spelling.is_unstressed_word(syllable.letters)
+  spelling.has_sign(syllables[at].letters) or looks_bare_unless_closed(syllables, at)
 }

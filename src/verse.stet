@@ -4,9 +4,10 @@ import ./lexicon { Lexicon }
 import ./meter { Choice }
 import ./spelling
 
-part correction, last_word, notation, proposal, retyping, words
+part bare_words, correction, last_word, notation, proposal, retyping, words
 
-// A word whose marks aren't known is kept whole, as one syllable whose stress is `unknown`.
+// A bare word is kept whole, as one syllable. Its stress is `unknown`, unless it's a last word
+// that's remembered as `unstressed`. See bare_words.stet.
 pub type Stress = stressed | unstressed | unknown
 
 pub data Syllable {
@@ -72,7 +73,11 @@ pub fn Verse.sounds(self) -> Sounds {
   @syllables.map(syllable => (spelling.syllable_key(syllable.letters), syllable.stress))
 }
 
-pub fn Verse.starts_word(self, at: Size) -> Bool { at == 0 or not @syllables[at].lead.is_empty() }
+fn starts_word(syllables: [Syllable], at: Size) -> Bool {
+  at == 0 or not syllables[at].lead.is_empty()
+}
+
+pub fn Verse.starts_word(self, at: Size) -> Bool { starts_word(@syllables, at) }
 
 // A junction is where a syllable's vowel meets that of the syllable before.
 fn is_junction(syllables: [Syllable], at: Size) -> Bool {
@@ -92,23 +97,6 @@ fn stray_fix(syllables: [Syllable]) -> Size? {
   }
 
   none
-}
-
-// Whether this is a word that needs marks, and is written with none.
-fn Verse.is_bare(self, at: Size) -> Bool {
-  @syllables[at].stress is :unknown or is_left_open(@syllables, at)
-}
-
-pub fn Verse.has_bare_words(self) -> Bool {
-  for at in 0..@syllables.size {
-    if @is_bare(at) { return true }
-  }
-
-  false
-}
-
-pub fn Verse.unknown_words(self) -> List<Text> {
-  @syllables.filter(syllable => syllable.stress is :unknown).map(syllable => syllable.letters)
 }
 
 // Fixes a junction, or with none, frees it.

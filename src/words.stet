@@ -59,31 +59,6 @@ fn Verse.rest_of_compound(self, at: Size) -> Text? {
   if rest.is_empty() { none } else { spelling.key(rest) }
 }
 
-// Gives each bare word the marks that `recall` finds for it and the rest of its compound.
-pub fn Verse.filled_in(self, recall: fn(Str, Text?) -> Verse?) -> Verse {
-  claim result.wording() == @wording()
-
-  var syllables = List<Syllable>()
-  for at, syllable in @syllables {
-    invariant spelled(syllables) == spelled(@syllables[..at])
-
-    if not @is_bare(at) {
-      syllables.push(syllable)
-    } else if recall(syllable.letters, @rest_of_compound(at)) is some(pattern)
-        and cut_like(syllable, pattern) is some(pieces) {
-      syllables.append(pieces)
-    } else {
-      syllables.push(Syllable { ..syllable, stress: :unknown })
-    }
-  }
-
-  drop_idle_closings(edit syllables)
-  close_recalled_words(edit syllables)
-
-  // An odd break, such as "h/oje", could leave a fixed join with no vowels to hold.
-  if stray_fix(syllables) is none { Verse { syllables, tail: @tail } } else { self }
-}
-
 // The letters come from the word and not from the pattern, so its capitals and the way its accents
 // are stored stay as they were. No closing / comes along. Returns none if the two don't line up.
 fn cut_like(word: Syllable, pattern: Verse) -> List<Syllable>? {
