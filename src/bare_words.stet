@@ -53,9 +53,6 @@ pub fn Verse.filled_in(self, recall: fn(Str, Text?) -> Verse?) -> Verse {
     }
   }
 
-  drop_idle_closings(edit syllables)
-  close_recalled_words(edit syllables)
-
   // An odd break, such as "h/oje", could leave a fixed join with no vowels to hold.
-  if stray_fix(syllables) is none { Verse { syllables, tail: @tail } } else { self }
+  @with_syllables(syllables, :drop) else self
 }

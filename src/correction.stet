@@ -68,10 +68,8 @@ pub fn Verse.corrected(self, correction: Correction) -> Corrected {
     if holds { is_held = true }
   }
 
-  drop_idle_closings(edit syllables)
-  close_recalled_words(edit syllables)
-  if stray_fix(syllables) is not none { panic("each word's marks keep its fixed joins") }
-  Corrected { verse: Verse { syllables, tail: @tail }, is_held }
+  verse = @with_syllables(syllables, :drop) else panic("each word's marks keep its fixed joins")
+  Corrected { verse, is_held }
 }
 
 // Where each word's syllables start and end.

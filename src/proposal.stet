@@ -20,9 +20,10 @@ pub fn Verse.proposal(self, remembered: Lexicon) -> Proposal {
   }
 
   prove syllables == marked
-  close_recalled_words(edit syllables)
-  if stray_fix(syllables) is not none { panic("each word's marks keep its fixed joins") }
-  Proposal { verse: Verse { syllables, tail: @tail }, words }
+
+  // A proposal never changes her own marks, so even a closing / that's now idle stays.
+  verse = @with_syllables(syllables, :keep) else panic("each word's marks keep its fixed joins")
+  Proposal { verse, words }
 }
 
 // The syllables that take this one's place, and whether they come from its spelling.
@@ -74,23 +75,4 @@ fn cut_as_spelled(word: Syllable) -> List<Syllable>? {
   }
 
   pieces
-}
-
-// An odd break that's remembered, such as "h/oje", could leave a fixed join with no vowels to hold.
-fn Verse.keeps_joins(self, start: Size, end: Size, pieces: [Syllable]) -> Bool {
-  keeps_own = @syllables[start].fixed is none or spelling.starts_with_vowel(pieces[0].letters)
-  keeps_next = @syllables.get(end)?.fixed is none
-    or spelling.ending(pieces[pieces.size - 1].letters) is not :consonant
-  keeps_own and keeps_next
-}
-
-spec fn keeps_fix(word: Syllable, pieces: [Syllable]) -> Bool {
-  pieces.size > 0
-    and pieces[0].lead == word.lead
-    and pieces[0].fixed == word.fixed
-    and every at in 1..pieces.size { pieces[at].fixed is none }
-}
-
-spec fn is_stressed_like(pieces: [Syllable], pattern: [Syllable]) -> Bool {
-  pieces.size == pattern.size and every at, piece in pieces { piece.stress == pattern[at].stress }
 }

@@ -58,40 +58,3 @@ fn Verse.rest_of_compound(self, at: Size) -> Text? {
 
   if rest.is_empty() { none } else { spelling.key(rest) }
 }
-
-// The letters come from the word and not from the pattern, so its capitals and the way its accents
-// are stored stay as they were. No closing / comes along. Returns none if the two don't line up.
-fn cut_like(word: Syllable, pattern: Verse) -> List<Syllable>? {
-  claim if result is some(pieces) { spelled(pieces) == spelled([word]) }
-  claim if result is some(pieces) {
-    keeps_fix(word, pieces) and is_stressed_like(pieces, pattern.syllables)
-  }
-
-  var pieces = List<Syllable>(), rest = word.letters[..]
-  for at, model in pattern.syllables {
-    invariant if at == 0 {
-      pieces.size == 0 and rest == word.letters
-    } else {
-      spelled(pieces) + utf8_chars(rest) == spelled([word])
-    }
-
-    invariant at == 0 or keeps_fix(word, pieces)
-    invariant is_stressed_like(pieces, pattern.syllables[..at])
-
-    letters = unicode.first_graphemes(rest, unicode.grapheme_count(model.letters))
-    if letters.is_empty() { return none }
-    proof utf8_chars_cut(rest, letters.size)
-    prove utf8_chars(rest) == utf8_chars(letters) + utf8_chars(rest[letters.size..])
-    rest = rest[letters.size..]
-    stress = model.stress
-    pieces.push(
-      if at == 0 {
-        Syllable { ..word, letters, stress, is_closed: false }
-      } else {
-        Syllable { lead: "", letters, stress }
-      }
-    )
-  }
-
-  if rest.is_empty() and not pieces.is_empty() { pieces } else { none }
-}
