@@ -1,9 +1,11 @@
 // The program's state. This module knows nothing about the screen.
 import ./editor { Editor, Outcome, Placement }
 import ./meter { Choice, Length }
+import ./opening { Opened }
 import ./preferences { Habit, Kind }
 import ./scansion { is_plan_of }
 import ./stanza { Row, Stanza }
+import ./stanza_file
 import ./storage { Failure, Places }
 import ./verse { Correction, Proposal }
 import ./walk { Walk }

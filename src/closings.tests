@@ -1,6 +1,7 @@
 // However a line's bare words come by their marks, only the poet closes its last word with /.
 import ./editor { Editor }
 import ./helpers { editor_of, type_in }
+import ./stanza_file
 import ./verse { Correction }
 
 // A weak word is one unstressed syllable, which is passed over after a hyphen.
@@ -36,7 +37,7 @@ fn expect_marks(editor: Editor, parts: [Part]) {
   var words = parts.map(part => "{part.word.marked}")
   if last is some(at) { words[at] = "{parts[at].word.marked.trim_suffix("/")}" }
 
-  saved = editor.stanza.value.text().lines()[2..]
+  saved = stanza_file.text_of(editor.stanza.value).lines()[2..]
   expect saved[0] == written(parts, words)
   expect saved[1] != "= needs marks"
   expect (saved[1] == "= needs a stress") == (last is some(at) and parts[at].word is not :mar)
@@ -67,5 +68,5 @@ test "bare words are marked as they're known, and the last is never closed" (
   }
 
   expect_marks(editor, parts)
-  expect_marks(editor_of(editor.stanza.value.text(), list), parts)
+  expect_marks(editor_of(stanza_file.text_of(editor.stanza.value), list), parts)
 }

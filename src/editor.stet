@@ -6,7 +6,6 @@ import ./remembered { RememberedWords }
 import ./reversal { Reversal }
 import ./scansion { Line }
 import ./stanza { Row, Stanza }
-import ./storage { WordList }
 import ./verse { Correction, Proposal, Verse }
 
 part entering
@@ -58,13 +57,9 @@ pub type Editor {
     @stanza.value.verses() == (old @stanza).value.verses()
   }
 
-pub fn Editor.new(take stanza: Stanza, take list: WordList) -> Editor {
+pub fn Editor.new(take stanza: Stanza, take words: RememberedWords) -> Editor {
   claim result.stanza.value.wording() == (old stanza).wording()
 
-  own_words = stanza.marked_words()
-  var words = RememberedWords.new(list)
-  words.learn_from_file(own_words)
-  stanza.fill_in(words.known.value, preferred: own_words)
   var editor = Editor { tally: stanza.tally(), stanza: Frozen.of(stanza), words }
   editor.select(editor.stanza.rows.find_where(row => row.value is :line(_)) else 0)
   editor

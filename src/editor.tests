@@ -1,5 +1,6 @@
 import ./helpers { editor_of, type_in }
 import ./samples { Scrap, Word }
+import ./stanza_file
 
 fn Editor.marked(self) -> List<Text> { @stanza.rows.map(row => row.value.marked()) }
 
@@ -26,7 +27,7 @@ test "another reading can be picked, and given up" {
   var editor = editor_of("*On/de *can/ta o Sa/bi/*á")
   before = editor.stanza
   expect editor.pick_neighbor(:forward)
-  expect editor.stanza.value.text().contains("Sa/bi‿á")
+  expect stanza_file.text_of(editor.stanza.value).contains("Sa/bi‿á")
   expect not editor.pick_neighbor(:forward)
   expect editor.pick_neighbor(:back)
   expect editor.stanza == before

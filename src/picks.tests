@@ -6,6 +6,7 @@ import ./meter { Choice, Plan }
 import ./model { Small, all_fitting }
 import ./preferences { Habit, Kind }
 import ./scansion { Line }
+import ./stanza_file
 import ./verse { Correction }
 
 // Wordings have the same `sound` if they have the same syllables and stresses.
@@ -193,7 +194,7 @@ fn Trial.reopen(edit self) {
     @model.verses[at].pick = if verse.place(plan) is none { none } else { verse.shown(plan) }
   }
 
-  text = @editor.stanza.value.text()
+  text = stanza_file.text_of(@editor.stanza.value)
   expect text.count("\n= picked\n") == @model.verses.count(verse => verse.pick is not none)
   @editor = editor_of(text, listed_words)
   @model.selected = 0

@@ -5,10 +5,10 @@ pub fn App.open(places: Places) -> App {
   claim if succeeds { result.is_walk_current() }
 
   list = places.load_word_list()
-  (loaded, file_text) = places.load_stanza(list.words)
-  opened = Editor.new(loaded, list)
-  var app = App { saved: opened.stanza, editor: opened, file_text }
-  if loaded.first_word_lacking_in(app.editor.words.known.value) is some(word) {
+  (file, file_text) = places.load_stanza()
+  Opened { editor, differing_word } = take opening.open(file, list)
+  var app = App { saved: editor.stanza, editor, file_text }
+  if differing_word is some(word) {
     app.tell("\"{word}\" is remembered with other marks. Press c to settle it.")
   }
 
@@ -23,7 +23,7 @@ pub fn App.is_saved(self) -> Bool { @editor.stanza == @saved }
 pub fn App.unsaved_text(self) -> Text? {
   draft = @changed_draft() else ""
   if @is_saved() and draft.is_empty() { return none }
-  @editor.stanza.value.text() + draft.lines().map(row => "# {row}\n").join("")
+  stanza_file.text_of(@editor.stanza.value) + draft.lines().map(row => "# {row}\n").join("")
 }
 
 fn App.changed_draft(self) -> Text? {
@@ -40,7 +40,10 @@ fn App.changed_draft(self) -> Text? {
 
 // Returns whether the stanza was saved.
 pub fn App.save(edit self, places: Places, may_overwrite: Bool = false) -> Bool {
-  claim before Places.save_stanza(_, text, _, _) { text == (old self).editor.stanza.value.text() }
+  claim before Places.save_stanza(_, text, _, _) {
+    text == stanza_file.text_of((old self).editor.stanza.value)
+  }
+
   claim if result { Places.save_stanza returned _ }
 
   // A save that fails never makes the stanza look saved, so quitting still asks.
@@ -48,7 +51,7 @@ pub fn App.save(edit self, places: Places, may_overwrite: Bool = false) -> Bool 
   claim @saved == if result { @editor.stanza } else { old @saved }
 
   @mode = :browsing
-  text = @editor.stanza.value.text()
+  text = stanza_file.text_of(@editor.stanza.value)
   places.save_stanza(text, @file_text, may_overwrite) catch e {
     match e {
       storage.ChangedElsewhere(_) => @mode = :confirming_overwrite

@@ -1,7 +1,7 @@
 // The files: the stanza that was named, and the remembered words, which all stanzas share.
 import io
 import ./lexicon { Lexicon, NewWords }
-import ./stanza { Stanza }
+import ./stanza_file { StanzaFile }
 
 pub data Places {
   stanza: Path,
@@ -27,14 +27,14 @@ fn read_if_present(path: Path) -> Text? {
 }
 
 // Also returns the file's text. A missing file is an empty stanza.
-pub fn Places.load_stanza(self, words: Lexicon) -> (Stanza, Text?) {
+pub fn Places.load_stanza(self) -> (StanzaFile, Text?) {
   text = read_if_present(@stanza)
   is_word_list = io.is_same_file(@stanza, @words()) catch e { fail Failure { message: "{e}" } }
   if is_word_list {
     fail Failure { message: "{@stanza.display()} is the list of remembered words, not a stanza" }
   }
 
-  loaded = Stanza.parse(text else "", words) catch e {
+  loaded = stanza_file.parse(text else "") catch e {
     fail Failure { message: "{@stanza.display()}, line {e.line_number}: {e.reason}" }
   }
 

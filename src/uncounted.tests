@@ -3,11 +3,12 @@ import unicode
 import ./helpers { editor_of }
 import ./lexicon { Lexicon }
 import ./samples { Word }
+import ./stanza_file
 import ./verse
 
 // The lines that are saved for a verse, after it's opened with this list of words.
 fn saved(typed: Str, words: Str = "") -> List<Text> {
-  editor_of(typed, words).stanza.value.text().lines()[2..].map(line => "{line}")
+  stanza_file.text_of(editor_of(typed, words).stanza.value).lines()[2..].map(line => "{line}")
 }
 
 // `is_answered` is whether she has said if the last word is stressed.

@@ -3,6 +3,7 @@ import io
 import system { FakeDisk, FakeLog }
 import ./ear
 import ./model { Small }
+import ./stanza_file
 
 with Fs, Disk, FileInfo, FileControl = FakeDisk.new(), Log = FakeLog.new()
 
@@ -431,7 +432,7 @@ test "a free junction is put down to a pick exactly when the line shows one" (pr
     screen = desk.press(keys.bytes)
     if desk.app.mode is :browsing and not screen.contains("by your ear") {
       expect screen.contains("as you picked")
-        == desk.app.editor.stanza.value.text().contains("= picked")
+        == stanza_file.text_of(desk.app.editor.stanza.value).contains("= picked")
     }
   }
 }
@@ -784,7 +785,7 @@ type FewAnswers = List<Answer> where it.size <= 6
 
 // The verdict that a save gives each row, which is empty for a note.
 fn Desk.verdicts(self) -> List<Text> {
-  lines = @app.editor.stanza.value.text().lines()[2..]
+  lines = stanza_file.text_of(@app.editor.stanza.value).lines()[2..]
   lines
     .filter_map(line => if line.starts_with("#") { some("") } else { line.strip_prefix("= ") })
     .map(verdict => "{verdict}")

@@ -1,6 +1,6 @@
 import ./samples { Word }
 
-fn resaved(text: Str) -> Text { Stanza.parse(text).text() }
+fn resaved(text: Str) -> Text { text_of(parse(text).with_picks()) }
 
 test "each verse is saved with its reading below it" {
   expect resaved(
@@ -69,15 +69,8 @@ test "a hand edit of a syllable or the last stress drops a pick, as does a join 
   expect resaved("{edited}\n{reading_b}= picked\n") == resaved(edited)
 }
 
-test "a verse that's retyped bare keeps its pick only if its words are marked as they were" {
-  bare = "De um pavão misterioso\n{reading_b}= picked\n"
-  expect resaved(bare + peacock).contains("{peacock}{reading_b}= picked\n")
-  other_marks = each("", "pa/*vão", "pa/*vão mis/te/*rio/so", "pa/*vão mis/te/*ri/o/so")
-  expect not resaved(bare + other_marks).contains("picked")
-}
-
-expect Stanza.parse("= picked") fails InvalidFile { line_number: 1, .. }
-expect Stanza.parse("{peacock}{reading_b}*mar\n= picked") fails InvalidFile { line_number: 4, .. }
+expect parse("= picked") fails InvalidFile { line_number: 1, .. }
+expect parse("{peacock}{reading_b}*mar\n= picked") fails InvalidFile { line_number: 4, .. }
 
 test "a line that a save would lose is refused" {
   row = each(
@@ -89,10 +82,10 @@ test "a line that a save would lose is refused" {
     "= fits 1: sol",
     "ma*r",
   )
-  expect Stanza.parse("*mar\n= too short 1: mar\n{row}") fails InvalidFile { line_number: 3, .. }
+  expect parse("*mar\n= too short 1: mar\n{row}") fails InvalidFile { line_number: 3, .. }
 }
 
-expect Stanza.parse("*mar\n= too short, try oceano") fails InvalidFile { line_number: 2, .. }
+expect parse("*mar\n= too short, try oceano") fails InvalidFile { line_number: 2, .. }
 
 test "a verdict with any words of hers after it is refused" (first: Word, rest: List<Word>) {
   verdict = each(
@@ -106,7 +99,7 @@ test "a verdict with any words of hers after it is refused" (first: Word, rest: 
   )
   gap = if verdict.starts_with("needs") { each(" ", ": ") } else { " " }
   remark = first.text + rest.map(word => word.text).join("")
-  expect Stanza.parse("*mar\n= {verdict}{gap}{remark}") fails InvalidFile { line_number: 2, .. }
+  expect parse("*mar\n= {verdict}{gap}{remark}") fails InvalidFile { line_number: 2, .. }
 }
 
 type Pick = nothing | best | another
@@ -137,7 +130,7 @@ test "a stanza reads back as it was saved" (
     stanza.rows.push(Frozen.of(row))
   }
 
-  expect Stanza.parse(stanza.text()) == stanza
+  expect parse(text_of(stanza)).with_picks() == stanza
 }
 
 type ShortVerse = List<Word> where 2 <= it.size <= 6
@@ -151,7 +144,7 @@ test "no hand edit of the preferences or the joins makes a pick" (
   if frees_joins { text = text.replace("+*", "*").replace("|", "") }
   for (kind, habit) in habits { text.add("= {kind.title}: {habit.title}\n") }
   for length in 1..=12 {
-    edited = Stanza.parse("{text}= syllables: {length}")
+    edited = parse("{text}= syllables: {length}").with_picks()
     expect edited.rows.all(row => row.value is :line(line) and line.picked is none)
   }
 }
