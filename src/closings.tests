@@ -1,7 +1,6 @@
 // However a line's bare words come by their marks, only the poet closes its last word with /.
 import ./editor { Editor }
-import ./helpers { editor_of, type_in }
-import ./stanza_file
+import ./helpers { bare, below_header, editor_of, file_of, type_in }
 import ./verse { Correction }
 
 // A weak word is one unstressed syllable, which is passed over after a hyphen.
@@ -27,9 +26,7 @@ fn written(parts: [Part], words: [Text]) -> Text {
   text
 }
 
-fn bare_line(parts: [Part]) -> Text {
-  written(parts, parts.map(part => part.word.marked.replace("/", "").replace("*", "")))
-}
+fn bare_line(parts: [Part]) -> Text { written(parts, parts.map(part => bare(part.word.marked))) }
 
 // Expects each word to be marked as it's known, but for a / on the last.
 fn expect_marks(editor: Editor, parts: [Part]) {
@@ -37,7 +34,7 @@ fn expect_marks(editor: Editor, parts: [Part]) {
   var words = parts.map(part => "{part.word.marked}")
   if last is some(at) { words[at] = "{parts[at].word.marked.trim_suffix("/")}" }
 
-  saved = stanza_file.text_of(editor.stanza.value).lines()[2..]
+  saved = below_header(file_of(editor))
   expect saved[0] == written(parts, words)
   expect saved[1] != "= needs marks"
   expect (saved[1] == "= needs a stress") == (last is some(at) and parts[at].word is not :mar)
@@ -68,5 +65,5 @@ test "bare words are marked as they're known, and the last is never closed" (
   }
 
   expect_marks(editor, parts)
-  expect_marks(editor_of(stanza_file.text_of(editor.stanza.value), list), parts)
+  expect_marks(editor_of(file_of(editor), list), parts)
 }

@@ -1,4 +1,5 @@
 // Which words can be given as corrections, and what they do to a verse.
+import ./helpers { bare, grown_verse }
 import ./samples { Scrap }
 import ./verse { Correction }
 
@@ -100,19 +101,13 @@ type Piece = way(Way) | scrap(Scrap) | makeshift | join | apart
 
 test "any corrected verse reads back, and differs only in that word" (pieces: List<Piece>) {
   word = each("*aia", "*a/ia", "ai/*a", "a/*i/a")
-  var typed = ""
-  for piece in pieces {
-    added: Text = match piece {
-      :way(way) => way.text
-      :scrap(scrap) => scrap.text
-      :makeshift => "´*aia"
-      :join => " +aia "
-      :apart => " a/|i/*a "
-    }
-
-    _ = verse.parse(typed + added) catch _ { continue }
-    typed += added
-  }
+  typed = grown_verse(pieces.map(piece => match piece {
+    :way(way) => way.text
+    :scrap(scrap) => scrap.text
+    :makeshift => "´*aia"
+    :join => " +aia "
+    :apart => " a/|i/*a "
+  }))
 
   line = verse.parse(typed)
   (marked, is_held) = corrected(typed, word)
@@ -123,7 +118,7 @@ test "any corrected verse reads back, and differs only in that word" (pieces: Li
   (old_words, new_words) = (words_of(line), words_of(after))
   expect new_words.size == old_words.size
   for at, was in old_words {
-    is_the_word = was.replace("/", "").replace("*", "") == "aia"
+    is_the_word = bare(was) == "aia"
     if is_the_word and not is_held and not typed.contains("\u{ad}") {
       expect new_words[at] == word
     } else {

@@ -1,14 +1,11 @@
-import ./helpers { editor_of, type_in }
+import ./helpers { bare, editor_of, file_of, grown_verse, marks_of, type_in, unfixed }
 import ./samples { Scrap, Word }
-import ./stanza_file
-
-fn Editor.marked(self) -> List<Text> { @stanza.rows.map(row => row.value.marked()) }
 
 test "marking a word anew leaves earlier lines alone" {
   var editor = editor_of("saudade\nsau/*da/de")
   editor.select(1)
   type_in(edit editor, "sa/u/*da/de", :instead)
-  expect editor.marked() == ["sau/*da/de", "sa/u/*da/de"]
+  expect marks_of(editor) == ["sau/*da/de", "sa/u/*da/de"]
 }
 
 test "joins are fixed at the cursor, and undone in turn" {
@@ -16,9 +13,9 @@ test "joins are fixed at the cursor, and undone in turn" {
   expect editor.fix(:separate)
   for _ in 0..3 { editor.move_junction(:forward) }
   expect editor.fix(:separate)
-  expect editor.marked() == ["*On/de *can/ta |o Sa/bi/|*á"] and editor.tally == (0, 1)
+  expect marks_of(editor) == ["*On/de *can/ta |o Sa/bi/|*á"] and editor.tally == (0, 1)
   expect editor.undo()
-  expect editor.marked() == ["*On/de *can/ta |o Sa/bi/*á"] and editor.tally == (1, 1)
+  expect marks_of(editor) == ["*On/de *can/ta |o Sa/bi/*á"] and editor.tally == (1, 1)
   expect editor.undo()
   expect not editor.undo()
 }
@@ -27,7 +24,7 @@ test "another reading can be picked, and given up" {
   var editor = editor_of("*On/de *can/ta o Sa/bi/*á")
   before = editor.stanza
   expect editor.pick_neighbor(:forward)
-  expect stanza_file.text_of(editor.stanza.value).contains("Sa/bi‿á")
+  expect file_of(editor).contains("Sa/bi‿á")
   expect not editor.pick_neighbor(:forward)
   expect editor.pick_neighbor(:back)
   expect editor.stanza == before
@@ -60,7 +57,7 @@ test "rows can be deleted until there are none" {
   var editor = editor_of("*mar\n*sol")
   editor.select(1)
   editor.delete_row()
-  expect editor.marked() == ["*mar"] and editor.selected == 0
+  expect marks_of(editor) == ["*mar"] and editor.selected == 0
   for _ in 0..2 { editor.delete_row() }
   expect editor.row() is none and editor.tally == (0, 0)
 }
@@ -68,9 +65,9 @@ test "rows can be deleted until there are none" {
 test "joins that are fixed between bare words stay when the words are marked" (words: List<Word>) {
   // A join inside a word can't be written without its break.
   marked = ("*mar " + words.map(word => word.text).join("")).replace("/+", "/").replace("/|", "/")
-  var editor = editor_of(marked.replace("/", "").replace("*", ""))
-  type_in(edit editor, marked.replace("+", "").replace("|", ""), :below)
-  expect editor.marked()[0] == marked
+  var editor = editor_of(bare(marked))
+  type_in(edit editor, unfixed(marked), :below)
+  expect marks_of(editor)[0] == marked
 }
 
 test "freeing a join is refused exactly where the line wouldn't read back" (
@@ -78,18 +75,8 @@ test "freeing a join is refused exactly where the line wouldn't read back" (
   after: List<Scrap>,
 ) {
   pair = each("com´+a/*mor", "de`|o", "com‘+*al/ma", "*lá´ +o", "*lá´´+o", "*a´/+e", "mo/´+amor")
-  var typed: Text = pair
-  for scrap in before {
-    _ = verse.parse(scrap.text + typed) catch _ { continue }
-    typed = scrap.text + typed
-  }
-
-  for scrap in after {
-    _ = verse.parse(typed + scrap.text) catch _ { continue }
-    typed += scrap.text
-  }
-
-  var editor = editor_of(typed)
+  start = grown_verse(before.map(scrap => scrap.text), start: pair, is_backward: true)
+  var editor = editor_of(grown_verse(after.map(scrap => scrap.text), start))
   for at in editor.junctions() {
     was = (editor.line() else panic("it's a verse")).verse
     var freed = copy was
@@ -106,7 +93,7 @@ test "a correction fills in no other word, even one that's remembered" {
   type_in(edit editor, "*mar", :below)
   expect editor.undo()
   expect editor.correct(Correction.parse("a/*zul")) == Outcome { changed: 1, held: [] }
-  expect editor.marked() == ["mar a/*zul"]
+  expect marks_of(editor) == ["mar a/*zul"]
 }
 
 test "the cursor stays at its junction unless its line is corrected" {
@@ -121,7 +108,7 @@ test "a line keeps its pick if only an apostrophe changes sides" {
   var editor = editor_of("= syllables: 2\nco'/*a")
   editor.pick([:separate, :separate])
   expect editor.correct(Correction.parse("co/*'a")).changed == 1
-  expect editor.marked() == ["co/*'a"] and editor.picks() == [true]
+  expect marks_of(editor) == ["co/*'a"] and editor.picks() == [true]
 }
 
 type Change = enter(Placement, List<Word>) | delete | select(Size) | join | correct | lengthen

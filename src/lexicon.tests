@@ -1,3 +1,4 @@
+import ./helpers { growing_verses }
 import ./samples { Scrap }
 
 fn recalled(taught: Str, typed: Str) -> Text {
@@ -27,10 +28,9 @@ test "marks that would strand a fixed join aren't used" {
 expect Lexicon.parse("*mar\nma*r") fails InvalidEntry { line_number: 2, .. }
 
 test "recalling never alters a word, and what's saved reads back" (scraps: List<Scrap>) {
-  var typed = "", lexicon = Lexicon.new()
-  for scrap in scraps {
-    line = verse.parse(typed + scrap.text) catch _ { continue }
-    typed += scrap.text
+  var lexicon = Lexicon.new()
+  for typed in growing_verses(scraps.map(scrap => scrap.text)) {
+    line = verse.parse(typed)
     lexicon.learn(line)
     filled = lexicon.fill_in(verse.parse(line.plain()))
     expect filled.plain() == line.plain()
@@ -79,10 +79,8 @@ test "a recalled word has its own last stress, whatever else was marked" (taught
 
 test "every kind of apostrophe is read and recalled alike" (scraps: List<Scrap>) {
   sign = each("’", "‘", "´", "`")
-  var typed = "*d'á/gua "
-  for scrap in scraps {
-    line = verse.parse(typed + scrap.text) catch _ { continue }
-    typed += scrap.text
+  for typed in growing_verses(scraps.map(scrap => scrap.text), start: "*d'á/gua ") {
+    line = verse.parse(typed)
     other = verse.parse(typed.replace("'", sign))
     expect other.sounds_like(line)
     for at in 0..line.syllables.size { expect other.is_junction(at) == line.is_junction(at) }

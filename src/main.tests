@@ -3,6 +3,7 @@ import extra/tui
 import server/scenarios {
   HostProcess, becomes_true, read_file, run_command, set_disk_fault, start_command, write_file,
 }
+import ./helpers { below_header }
 
 const words_file = "data/verso/words.txt"
 const exile = "*On/de *can/ta o Sa/bi/*á;\n"
@@ -323,8 +324,7 @@ fn resaved(text: Str) -> List<Text> {
 }
 
 fn verses_in(file: Str) -> List<Text> {
-  text = read_file(file) else panic("it wasn't saved")
-  text.lines()[2..].map(line => "{line}")
+  below_header(read_file(file) else panic("it wasn't saved"))
 }
 
 test "a word that's mended is remembered, though its line had those marks already" with scenarios {

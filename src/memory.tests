@@ -4,6 +4,7 @@ import io
 import system { FakeDisk, FakeLog }
 import ./app { App, Draft }
 import ./editor { Placement }
+import ./helpers { marks_of, write_list }
 import ./lexicon { Lexicon }
 import ./model { Small }
 import ./storage { Places }
@@ -35,11 +36,6 @@ fn places_of(is_first: Bool) -> Places {
 fn enter(edit app: App, places: Places, placement: Placement, text: Str) {
   app.mode = :typing(Draft { placement, text })
   app.finish_typing(places)
-}
-
-fn write_list(text: Str) {
-  io.make_private_folders("verso")
-  io.save("verso/words.txt", text)
 }
 
 // She rewrites the list by hand, or uses c in another run.
@@ -219,6 +215,6 @@ test "a proposal has the latest marks, gives what it showed, and overrides only 
   app.finish_typing(places)
 
   latest = if shown != proposed { shown } else { meanwhile else proposed }
-  expect app.editor.stanza.rows.map(row => row.value.marked()) == ["{shown.text} *mar", latest.text]
+  expect marks_of(app.editor) == ["{shown.text} *mar", latest.text]
   expect remembered("saudade mar") == "{latest.text} *mar"
 }

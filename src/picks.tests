@@ -1,12 +1,11 @@
 // Whatever the poet does, each line shows her pick while it fits, and otherwise her preferences'
 // reading. The model here keeps picks of its own, to compare with the program's.
 import ./editor { Editor }
-import ./helpers { editor_of, type_in }
+import ./helpers { editor_of, file_of, type_in }
 import ./meter { Choice, Plan }
 import ./model { Small, all_fitting }
 import ./preferences { Habit, Kind }
 import ./scansion { Line }
-import ./stanza_file
 import ./verse { Correction }
 
 // Wordings have the same `sound` if they have the same syllables and stresses.
@@ -194,7 +193,7 @@ fn Trial.reopen(edit self) {
     @model.verses[at].pick = if verse.place(plan) is none { none } else { verse.shown(plan) }
   }
 
-  text = stanza_file.text_of(@editor.stanza.value)
+  text = file_of(@editor)
   expect text.count("\n= picked\n") == @model.verses.count(verse => verse.pick is not none)
   @editor = editor_of(text, listed_words)
   @model.selected = 0

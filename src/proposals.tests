@@ -1,5 +1,6 @@
 // The marks that are proposed for a line, given the words that are remembered.
 import unicode
+import ./helpers { bare, grown_verse }
 import ./lexicon { Lexicon }
 import ./samples { Scrap }
 import ./verse { Proposal, Verse }
@@ -9,8 +10,6 @@ fn proposal(typed: Str, taught: Str = "") -> Proposal {
 }
 
 fn proposed(typed: Str, taught: Str = "") -> Text { proposal(typed, taught).verse.marked() }
-
-fn bare(marked: Str) -> Text { marked.replace("/", "").replace("*", "") }
 
 test "each part of a hyphenated word is taken alone" {
   marked = each("*bei/ja-*flor", "di/*zer-te", "sa/*iu-se", "*bei/ja\u{2011}*flor")
@@ -68,20 +67,11 @@ table Letter  | text: Str {
 
 type Piece = letter(Letter) | scrap(Scrap)
 
-// Pieces that would be refused are left out, so that long verses are reached.
 fn verse_of(pieces: [Piece]) -> Verse {
-  var typed = ""
-  for piece in pieces {
-    added = match piece {
-      :letter(letter) => letter.text
-      :scrap(scrap) => scrap.text
-    }
-
-    _ = verse.parse(typed + added) catch _ { continue }
-    typed += added
-  }
-
-  verse.parse(typed)
+  verse.parse(grown_verse(pieces.map(piece => match piece {
+    :letter(letter) => letter.text
+    :scrap(scrap) => scrap.text
+  })))
 }
 
 test "any proposal is accepted, and only adds marks to bare words" (pieces: List<Piece>) {

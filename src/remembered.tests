@@ -1,10 +1,10 @@
-import ./helpers { editor_of, type_in }
+import ./helpers { editor_of, marks_of, type_in }
 
 test "a word that's marked once is filled in above and below" {
   var editor = editor_of("a Terra")
   type_in(edit editor, "*ter/ra", :below)
   type_in(edit editor, "TERRA!", :above)
-  expect editor.stanza.rows.map(row => row.value.marked()) == ["a *Ter/ra", "*TER/RA!", "*ter/ra"]
+  expect marks_of(editor) == ["a *Ter/ra", "*TER/RA!", "*ter/ra"]
   expect editor.words.unsaved.value.marked.text() == "*ter/ra\n"
 }
 

@@ -1,4 +1,9 @@
-// Pieces from which tests generate verses.
+// Verses that tests share, and pieces from which they generate others.
+
+// This verse has two readings of seven. The usual preferences give the first.
+pub const peacock = "De um pa/*vão mis/te/ri/*o/so"
+pub const reading_a = "De ‿um /pa/vão /mis/te/ri/o/(so)"
+pub const reading_b = "De /um /pa/vão /mis/te/ri‿o/(so)"
 
 // Any run of these, with or without spaces, makes awkward input.
 pub table Scrap | text: Str {

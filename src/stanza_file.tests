@@ -1,4 +1,4 @@
-import ./samples { Word }
+import ./samples { Word, peacock, reading_a, reading_b }
 
 fn resaved(text: Str) -> Text { text_of(parse(text).with_picks()) }
 
@@ -30,32 +30,29 @@ test "a saved reading is kept, unless it breaks a fixed join" {
   expect resaved("*On/de *can/ta +o Sa/bi/*á\n{reading}").ends_with("ta ‿o /Sa/bi/á\n")
 }
 
-const peacock = "De um pa/*vão mis/te/ri/*o/so\n"
-const reading_a = "= fits 7: De ‿um /pa/vão /mis/te/ri/o/(so)\n"
-const reading_b = "= fits 7: De /um /pa/vão /mis/te/ri‿o/(so)\n"
+const saved_a = "= fits 7: {reading_a}\n"
+const saved_b = "= fits 7: {reading_b}\n"
 
 test "a pick is saved as one, whichever reading it is" {
-  text = "= format: 2\n= syllables: 7\n{peacock}{each(reading_a, reading_b)}= picked\n"
+  text = "= format: 2\n= syllables: 7\n{peacock}\n{each(saved_a, saved_b)}= picked\n"
   expect resaved(text) == text
 }
 
 test "in an older file, a pick is a reading that the preferences wouldn't give" {
-  (wish, preferred, other) = each(
-    ("", reading_a, reading_b),
-    ("= unstressed + unstressed: rather separate\n", reading_b, reading_a),
-  )
-  start = "= syllables: 7\n{wish}{peacock}"
+  (wish, preferred, other) =
+    each(("", saved_a, saved_b), ("= unstressed + unstressed: rather separate\n", saved_b, saved_a))
+  start = "= syllables: 7\n{wish}{peacock}\n"
   expect resaved(start + preferred) == "= format: 2\n{start}{preferred}"
   expect resaved(start + other) == "= format: 2\n{start}{other}= picked\n"
 }
 
 test "a preference that's changed by hand makes no pick" {
   edited = "= unstressed + unstressed: rather separate\n{resaved(peacock)}"
-  expect resaved(edited).ends_with(peacock + reading_b)
+  expect resaved(edited).ends_with("{peacock}\n{saved_b}")
 }
 
 test "a pick lasts through a hand edit of punctuation, spacing, capitals or fixed joins" {
-  expect resaved("(DE  |um) pa/*vão, mis/te/ri/*o/so!\n{reading_b}= picked\n")
+  expect resaved("(DE  |um) pa/*vão, mis/te/ri/*o/so!\n{saved_b}= picked\n")
     .ends_with("= fits 7: (DE  /um) /pa/vão, /mis/te/ri‿o/(so)!\n= picked\n")
 }
 
@@ -66,11 +63,11 @@ test "a hand edit of a syllable or the last stress drops a pick, as does a join 
     "De um pa/*vão mis/te/*ri/o/so",
     "De +um pa/*vão mis/te/ri/*o/so",
   )
-  expect resaved("{edited}\n{reading_b}= picked\n") == resaved(edited)
+  expect resaved("{edited}\n{saved_b}= picked\n") == resaved(edited)
 }
 
 expect parse("= picked") fails InvalidFile { line_number: 1, .. }
-expect parse("{peacock}{reading_b}*mar\n= picked") fails InvalidFile { line_number: 4, .. }
+expect parse("{peacock}\n{saved_b}*mar\n= picked") fails InvalidFile { line_number: 4, .. }
 
 test "a line that a save would lose is refused" {
   row = each(

@@ -1,4 +1,5 @@
 import system { FakeDisk, FakeLog }
+import ./helpers { unfixed, write_list }
 import ./samples { Scrap, Word }
 import ./verse
 
@@ -18,10 +19,9 @@ test "whatever the list holds, new words are added once and nothing else changes
 
   by_hand = rows.join(if uses_crlf { "\r\n" } else { "\n" })
   places = Places { stanza: "poem.txt", folder: "verso" }
-  io.make_private_folders("verso")
-  io.save(places.words(), by_hand)
+  write_list(by_hand)
 
-  typed = "*mar " + words.map(word => word.text.replace("+", "").replace("|", "")).join("")
+  typed = "*mar " + words.map(word => unfixed(word.text)).join("")
   list = places.add_words(NewWords { marked: Lexicon.parse(typed) })
   saved = io.read_text(places.words())
   expect saved.starts_with(by_hand)

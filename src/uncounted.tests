@@ -1,14 +1,13 @@
 // A line gets no count while some of what the poet would say aloud might be left out of it.
 import unicode
-import ./helpers { editor_of }
+import ./helpers { below_header, editor_of, file_of, unfixed }
 import ./lexicon { Lexicon }
 import ./samples { Word }
-import ./stanza_file
 import ./verse
 
 // The lines that are saved for a verse, after it's opened with this list of words.
 fn saved(typed: Str, words: Str = "") -> List<Text> {
-  stanza_file.text_of(editor_of(typed, words).stanza.value).lines()[2..].map(line => "{line}")
+  below_header(file_of(editor_of(typed, words)))
 }
 
 // `is_answered` is whether she has said if the last word is stressed.
@@ -87,7 +86,7 @@ test "a stray character among the words needs retyping, marked or not, before al
 
 // A digit is left out, since it's a letter, and so 7*Ó has a misplaced mark.
 test "a stray sign needs retyping wherever it lands among the marks" (words: FewWords) {
-  marked = "*Ó " + words.map(word => word.text).join("").replace("+", "").replace("|", "")
+  marked = "*Ó " + unfixed(words.map(word => word.text).join(""))
   for stray in Stray.all.filter(stray => stray is not :digit | :arabic_digit) {
     for (at, _) in unicode.char_indices(marked) {
       expect_to_need_retyping("{marked[..at]}{stray.text}{marked[at..]}")

@@ -1,3 +1,4 @@
+import ./helpers { growing_verses, without_marks }
 import ./samples { Scrap }
 
 fn letters_of(typed: Str) -> List<Text> { parse(typed).syllables.map(syllable => syllable.letters) }
@@ -59,13 +60,9 @@ expect parse("+a/*zul") fails :no_vowels_meet("a")
 expect parse("a\x1b[2J") fails :control_character
 
 test "whatever is accepted keeps its words, and reads back from its marks" (scraps: List<Scrap>) {
-  // Scraps that would be refused are left out, so that long verses are reached.
-  var typed = ""
-  for scrap in scraps {
-    verse = parse(typed + scrap.text) catch _ { continue }
-    typed += scrap.text
-    expect verse.plain()
-      == typed.replace("/", "").replace("*", "").replace("+", "").replace("|", "")
+  for typed in growing_verses(scraps.map(scrap => scrap.text)) {
+    verse = parse(typed)
+    expect verse.plain() == without_marks(typed)
     expect parse(verse.marked()) == verse
     for syllable in verse.syllables {
       expect syllable.letters.chars.any(

@@ -2,8 +2,9 @@
 import io
 import system { FakeDisk, FakeLog }
 import ./ear
+import ./helpers { below_header, file_of, marks_of, without_marks, write_list }
 import ./model { Small }
-import ./stanza_file
+import ./samples { peacock, reading_a, reading_b }
 
 with Fs, Disk, FileInfo, FileControl = FakeDisk.new(), Log = FakeLog.new()
 
@@ -211,11 +212,6 @@ test "it opens on the first verse, and the panels keep their places" {
   expect desk.press(each("w", " ", "jq")).lines()[21] == before[21]
 }
 
-// This verse has two readings of seven. The usual preferences give the first.
-const peacock = "De um pa/*vão mis/te/ri/*o/so"
-const reading_a = "De ‿um /pa/vão /mis/te/ri/o/(so)"
-const reading_b = "De /um /pa/vão /mis/te/ri‿o/(so)"
-
 // These move "unstressed + unstressed" between "rather join" and "rather separate".
 const prefer_separate = "o{down}{right}o"
 const prefer_join = "o{down}{left}o"
@@ -388,7 +384,7 @@ test "the screen, a walk and the file agree with a scan by ear" (
     else => ("✗", "Too short by {length - shown.count},", "too short")
   }
 
-  plain = ear.typed(syllables).replace("/", "").replace("*", "").replace("+", "").replace("|", "")
+  plain = without_marks(ear.typed(syllables))
   expect panel_rows(screen, "Stanza")[0] == "› {badge} {"{shown.count}".pad_start(2)}  {plain}"
   expect panel_rows(screen, "Count")[3].starts_with(verdict)
   expect screen.contains("{min(total, 1)} of 1 fit")
@@ -431,8 +427,7 @@ test "a free junction is put down to a pick exactly when the line shows one" (pr
   for keys in presses {
     screen = desk.press(keys.bytes)
     if desk.app.mode is :browsing and not screen.contains("by your ear") {
-      expect screen.contains("as you picked")
-        == stanza_file.text_of(desk.app.editor.stanza.value).contains("= picked")
+      expect screen.contains("as you picked") == file_of(desk.app.editor).contains("= picked")
     }
   }
 }
@@ -440,8 +435,7 @@ test "a free junction is put down to a pick exactly when the line shows one" (pr
 // Saves the stanza after these keys, and returns the file's lines below the format and the length.
 fn Desk.saved_after(edit self, keys: Str) -> List<Text> {
   @expect_after("{keys}w", ["Saved"])
-  text = @app.file_text else panic("it wasn't saved")
-  text.lines()[2..].map(line => "{line}")
+  below_header(@app.file_text else panic("it wasn't saved"))
 }
 
 test "a line that ends in a bare um has no count until she stresses it" {
@@ -785,7 +779,7 @@ type FewAnswers = List<Answer> where it.size <= 6
 
 // The verdict that a save gives each row, which is empty for a note.
 fn Desk.verdicts(self) -> List<Text> {
-  lines = stanza_file.text_of(@app.editor.stanza.value).lines()[2..]
+  lines = below_header(file_of(@app.editor))
   lines
     .filter_map(line => if line.starts_with("#") { some("") } else { line.strip_prefix("= ") })
     .map(verdict => "{verdict}")
@@ -872,7 +866,7 @@ const gathering = """
 
 const word_box = "Word to correct in every verse"
 
-fn Desk.marks(self) -> List<Text> { @app.editor.stanza.rows.map(row => row.value.marked()) }
+fn Desk.marks(self) -> List<Text> { marks_of(@app.editor) }
 
 test "c corrects a word in every line, and the current line stays" {
   var desk = Desk.new(gathering)
@@ -974,11 +968,6 @@ test "the screen says where a fixed join holds the word" {
 test "the help mentions c" {
   var desk = Desk.new()
   desk.expect_after("?", ["c              correct a word"])
-}
-
-fn write_list(words: Str) {
-  io.make_private_folders("verso")
-  io.save("verso/words.txt", words)
 }
 
 test "a remembered tem/ doesn't close a line that ends in a bare tem" {
