@@ -1,40 +1,14 @@
-// A Session runs the view with no terminal.
 import io
 import system { FakeDisk, FakeLog }
+import ./desk {
+  Desk, Keys, down, escape, exile, left, listed_words, panel_rows, retype, right, test_places,
+}
 import ./ear
 import ./helpers { below_header, file_of, marks_of, without_marks, write_list }
 import ./model { Small }
 import ./samples { peacock, reading_a, reading_b }
 
 with Fs, Disk, FileInfo, FileControl = FakeDisk.new(), Log = FakeLog.new()
-
-const down = "\x1b[B"
-const left = "\x1b[D"
-const right = "\x1b[C"
-const escape = "\x1b"
-const exile = "*On/de *can/ta o Sa/bi/*á;\n*Mi/nha *ter/ra *tem pal/*mei/ras,\nAs aves\n"
-
-fn test_places() -> Places { Places { stanza: "poem.txt", folder: "verso" } }
-
-type Desk { app: App, session: ui.Session }
-
-fn Desk.new(text: Str = exile) -> Desk {
-  Fs.files["poem.txt"] = copy text.bytes
-  Desk { app: App.open(test_places()), session: ui.Session.new((80, 24)) }
-}
-
-// Returns the text on the screen after these keys are typed.
-fn Desk.press(edit self, keys: Str) -> Text {
-  @session.send_keys(keys)
-  @session
-    .render((edit provider) => with ui.View = edit provider { show(edit @app, test_places()) })
-    .text()
-}
-
-fn Desk.expect_after(edit self, keys: Str, texts: [Str]) {
-  screen = @press(keys)
-  for text in texts { expect screen.contains(text) }
-}
 
 test "the screen shows each verdict, and the current line's readings" {
   var desk = Desk.new()
@@ -159,26 +133,6 @@ test "? explains the keys and the marks" {
   expect not desk.press(escape).contains("Keys and marks")
 }
 
-table Keys    | bytes: Str {
-  up          | "\x1b[A"
-  down        | "\x1b[B"
-  left        | "\x1b[D"
-  right       | "\x1b[C"
-  join        | "j"
-  separate    | "s"
-  free        | "f"
-  next        | "n"
-  previous    | "p"
-  give_up     | "x"
-  steps       | "    "
-  enter       | "\r"
-  escape      | "\x1b"
-  undo        | "u"
-  preferences | "o"
-  save        | "w"
-  quit        | "q"
-}
-
 test "no key for reading alters a word, on a screen of any size" (
   presses: List<Keys>,
   columns: u8,
@@ -197,14 +151,6 @@ test "no key for reading alters a word, on a screen of any size" (
   expect desk.words() == words
 }
 
-fn Desk.words(self) -> List<Text> {
-  @app.editor.stanza.rows.map(row => if row.value is :line(line) {
-    line.verse.plain()
-  } else {
-    row.value.marked()
-  })
-}
-
 test "it opens on the first verse, and the panels keep their places" {
   var desk = Desk.new("# Título\n{exile}")
   before = desk.press("").lines()
@@ -219,14 +165,6 @@ const prefer_join = "o{down}{left}o"
 fn Desk.expect_reading(edit self, keys: Str, reading: Str) {
   @expect_after(keys, ["› {reading}", "Fits: 7"])
 }
-
-fn Desk.reopen_after(edit self, keys: Str) {
-  @expect_after("{keys}w", ["Saved"])
-  @app = App.open(test_places())
-}
-
-// The keys that replace the current verse. Ctrl-U clears the draft.
-fn retype(typed: Str) -> Text { "e\x15{typed}\r" }
 
 test "a pick lasts through an edit that changes nothing" {
   var desk = Desk.new(peacock)
@@ -332,15 +270,6 @@ test "odd characters in a file come through an edit" {
   expect desk.app.file_text is some(text) and text.lines()[2] == typed + added
 }
 
-// The rows inside the panel with this title.
-fn panel_rows(screen: Str, title: Str) -> List<Text> {
-  lines = screen.lines()
-  top = lines.find_where(line => line.starts_with("╭ {title} "))
-    else panic("no {title} in {screen}")
-  size = lines[top + 1..].find_where(line => line.starts_with("╰")) else panic("it has no end")
-  lines[top + 1..top + 1 + size].map(line => "{line.trim_prefix("│").trim_suffix("│").trim()}")
-}
-
 // What a reading and the spread-out line have in common: the syllables, and the joins between them.
 fn squeezed(text: Str) -> Text {
   text.replace(" ", "").replace("(", "").replace(")", "").replace("+", "‿").replace("|", "/")
@@ -430,12 +359,6 @@ test "a free junction is put down to a pick exactly when the line shows one" (pr
       expect screen.contains("as you picked") == file_of(desk.app.editor).contains("= picked")
     }
   }
-}
-
-// Saves the stanza after these keys, and returns the file's lines below the format and the length.
-fn Desk.saved_after(edit self, keys: Str) -> List<Text> {
-  @expect_after("{keys}w", ["Saved"])
-  below_header(@app.file_text else panic("it wasn't saved"))
 }
 
 test "a line that ends in a bare um has no count until she stresses it" {
@@ -585,14 +508,6 @@ const autopsychography = """
   A dor que deveras sente.
   """
 
-// Returns what the box holds after these keys, or none if it's closed.
-fn Desk.box_after(edit self, keys: Str) -> Text? {
-  screen = @press(keys)
-  if screen.contains("╭ Verse ") { panel_rows(screen, "Verse").join("\n") } else { none }
-}
-
-fn remembered() -> Text { test_places().load_word_list().words.text() }
-
 test "m offers each bare line in turn, and Enter accepts it" {
   var desk = Desk.new(autopsychography)
   expect desk.box_after("m") == "O po/*e/ta *é um fin/gi/*dor."
@@ -614,7 +529,7 @@ test "Esc ends the round on its line, and the lines that were accepted stay" {
     "Finge tão completamente",
     "= needs marks",
   ]
-  expect remembered() == "fin/gi/*dor\npo/*e/ta\n*é\n"
+  expect listed_words() == "fin/gi/*dor\npo/*e/ta\n*é\n"
 }
 
 test "m and Esc alone change nothing" {
@@ -622,7 +537,7 @@ test "m and Esc alone change nothing" {
   _ = desk.press("m{escape}")
   desk.expect_after("u", ["nothing to undo"])
   expect not desk.press("q").contains("Save the stanza")
-  expect remembered() == "" and not desk.app.editor.words.has_unsaved()
+  expect listed_words() == "" and not desk.app.editor.words.has_unsaved()
 }
 
 test "a round wraps to the top, and passes over lines that need something else" {
@@ -686,11 +601,6 @@ test "the help, the keys at the foot and the hint on a bare line mention m" {
   expect screen.lines()[22].contains("m propose") and screen.lines()[23].contains("q quit")
   expect panel_rows(screen, "Count")[4].starts_with("Press m ")
   desk.expect_after("?", ["m              propose marks"])
-}
-
-// Returns what's said above the box after these keys.
-fn Desk.preview_after(edit self, keys: Str) -> List<Text> {
-  panel_rows(@press(keys), "Proposal").filter(row => not row.is_empty())
 }
 
 test "the screen names the proposed words, and says what Enter would give" {
@@ -815,7 +725,7 @@ test "a round goes in order, changes nothing until Enter, and then gives what it
       unseen = List.filled_by(rows.size, step => (desk.app.editor.selected + step) % rows.size)
     }
 
-    (stanza, words, verdicts) = (desk.app.editor.stanza, remembered(), desk.verdicts())
+    (stanza, words, verdicts) = (desk.app.editor.stanza, listed_words(), desk.verdicts())
     box = desk.box_after(if is_new_round { "m" } else { "" })
     next = unseen.find_where(row => verdicts[row] == "needs marks") else {
       expect box is none and is_new_round
@@ -826,13 +736,13 @@ test "a round goes in order, changes nothing until Enter, and then gives what it
     unseen = unseen[next + 1..]
     expect box is not none and desk.app.editor.selected == row
     shown = desk.preview_after(answer.keys)[1..].join("\n")
-    expect desk.app.editor.stanza == stanza and remembered() == words
+    expect desk.app.editor.stanza == stanza and listed_words() == words
 
     if not answer.is_entered or shown.starts_with("Enter would be refused") {
       expect answer is not :accept
       if answer.is_entered { expect desk.box_after("\r") is not none }
       expect desk.box_after(escape) is none and desk.app.editor.selected == row
-      expect desk.app.editor.stanza == stanza and remembered() == words
+      expect desk.app.editor.stanza == stanza and listed_words() == words
     } else {
       is_open = desk.box_after("\r") is not none
       expect shown.starts_with(promise_of(desk.verdicts()[row]))
@@ -865,8 +775,6 @@ const gathering = """
   """
 
 const word_box = "Word to correct in every verse"
-
-fn Desk.marks(self) -> List<Text> { marks_of(@app.editor) }
 
 test "c corrects a word in every line, and the current line stays" {
   var desk = Desk.new(gathering)
@@ -918,7 +826,7 @@ test "a correction that changes no line is only remembered" {
   desk.expect_after("csa/u/*da/de\r", ["0 lines changed."])
   desk.expect_after("u", ["nothing to undo"])
   expect not desk.press("q").contains("Save the stanza")
-  expect remembered() == "sa/u/*da/de\n"
+  expect listed_words() == "sa/u/*da/de\n"
 }
 
 test "c marks a bare part of a hyphenated word" {
@@ -940,19 +848,19 @@ test "a word that's refused stays in the box, and Esc changes nothing" {
     ("*que", "needs no marks"),
   )
   var desk = Desk.new(gathering)
-  words = remembered()
+  words = listed_words()
   screen = desk.press("c{typed}\r")
   expect screen.contains(reason) and panel_rows(screen, word_box) == [typed]
   expect not desk.press(escape).contains(word_box)
-  expect desk.app.is_saved() and remembered() == words
+  expect desk.app.is_saved() and listed_words() == words
   expect panel_rows(desk.press("c"), word_box) == [""]
 }
 
 test "Esc drops even a word that Enter would take" {
   var desk = Desk.new(gathering)
-  words = remembered()
+  words = listed_words()
   _ = desk.press("cre/u/*nir{escape}")
-  expect desk.app.is_saved() and remembered() == words
+  expect desk.app.is_saved() and listed_words() == words
   expect desk.box_after("areunir\re") == "reu/*nir"
 }
 
@@ -1039,7 +947,7 @@ test "a file's own marks hold in that file alone, until c settles them" {
   write_list("reu/*nir\n")
   var desk = Desk.new("*Vou re/u/*nir *meus ir/*mãos\nPra reunir o ser/*tão")
   expect desk.marks()[1] == "Pra re/u/*nir o ser/*tão"
-  expect remembered() == "ir/*mãos\n*meus\nreu/*nir\nser/*tão\n*Vou\n"
+  expect listed_words() == "ir/*mãos\n*meus\nreu/*nir\nser/*tão\n*Vou\n"
   desk.expect_after("cre/u/*nir\r", ["0 lines changed."])
   expect Desk.new("reunir").marks() == ["re/u/*nir"]
 }
