@@ -1,4 +1,4 @@
-import ./helpers { bare, editor_of, file_of, grown_verse, marks_of, type_in, unfixed }
+import ./helpers { bare, editor_of, grown_verse, marks_of, type_in, unfixed }
 import ./samples { Scrap, Word }
 
 test "marking a word anew leaves earlier lines alone" {
@@ -18,39 +18,6 @@ test "joins are fixed at the cursor, and undone in turn" {
   expect marks_of(editor) == ["*On/de *can/ta |o Sa/bi/*á"] and editor.tally == (1, 1)
   expect editor.undo()
   expect not editor.undo()
-}
-
-test "another reading can be picked, and given up" {
-  var editor = editor_of("*On/de *can/ta o Sa/bi/*á")
-  before = editor.stanza
-  expect editor.pick_neighbor(:forward)
-  expect file_of(editor).contains("Sa/bi‿á")
-  expect not editor.pick_neighbor(:forward)
-  expect editor.pick_neighbor(:back)
-  expect editor.stanza == before
-}
-
-fn Editor.picks(self) -> List<Bool> {
-  @stanza.rows.map(row => row.value is :line(line) and line.picked is not none)
-}
-
-test "a pick follows its verse among pasted rows, even if that's typed bare" {
-  var editor = editor_of("*On/de *can/ta o Sa/bi/*á")
-  expect editor.pick_neighbor(:forward)
-  pasted = ["# Título", "canta onde o sabiá", "onde canta o sabiá", "onde canta o sabiá"]
-  type_in(edit editor, pasted.join("\n"), :instead)
-  expect editor.picks() == [false, false, true, false]
-}
-
-test "a pick doesn't pass to another copy of its verse" {
-  refrain = "*On/de *can/ta o Sa/bi/*á"
-  var editor = editor_of(refrain)
-  expect editor.pick_neighbor(:forward)
-  type_in(edit editor, refrain, :below)
-  expect editor.picks() == [true, false]
-  editor.select(0)
-  type_in(edit editor, "*mar", :instead)
-  expect editor.picks() == [false, false]
 }
 
 test "rows can be deleted until there are none" {
@@ -102,13 +69,6 @@ test "the cursor stays at its junction unless its line is corrected" {
   expect editor.correct(Correction.parse("*ma/r")).changed == 1 and editor.junction == 5
   expect editor.correct(Correction.parse("sa/*biá")).changed == 1 and editor.junction == 2
   expect editor.undo() and editor.junction == 5
-}
-
-test "a line keeps its pick if only an apostrophe changes sides" {
-  var editor = editor_of("= syllables: 2\nco'/*a")
-  editor.pick([:separate, :separate])
-  expect editor.correct(Correction.parse("co/*'a")).changed == 1
-  expect marks_of(editor) == ["co/*'a"] and editor.picks() == [true]
 }
 
 type Change = enter(Placement, List<Word>) | delete | select(Size) | join | correct | lengthen

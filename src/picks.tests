@@ -1,236 +1,208 @@
-// Whatever the poet does, each line shows her pick while it fits, and otherwise her preferences'
-// reading. The model here keeps picks of its own, to compare with the program's.
+// How a pick is made, kept and given up. picks_model.tests tries the same on generated runs, and
+// stanza_file.tests has picks in files that were edited by hand.
+import system { FakeDisk, FakeLog }
+import ./desk { Desk, Keys, down, left, retype, right }
 import ./editor { Editor }
-import ./helpers { editor_of, file_of, type_in }
-import ./meter { Choice, Plan }
-import ./model { Small, all_fitting }
-import ./preferences { Habit, Kind }
-import ./scansion { Line }
+import ./helpers { editor_of, file_of, marks_of, type_in }
+import ./samples { palms, peacock, reading_a, reading_b }
 import ./verse { Correction }
 
-// Wordings have the same `sound` if they have the same syllables and stresses.
-table Wording    | sound: Int | text: Str {
-  plain          | 0          | "De um po/*e/ta a/*mi/go e/*té/re/o"
-  punctuated     | 0          | "— De um  (po/*e/ta): a/*mi/go, e/*té/re/o! "
-  capitals       | 0          | "de UM po/*e/ta a/*mi/go E/*TE\u{301}/RE/O"
-  fixed          | 0          | "De +um po/*e/ta a/*mi/go e/*té/re/+o"
-  with_sign      | 0          | "De um po/*e/ta & a/*mi/go e/*té/re/o"
-  with_invisible | 0          | "De um po/*e/ta a/*mi/go\u{200b} e/*té/re/o"
-  other_syllable | 1          | "De um po/*e/ta an/*ti/go e/*té/re/o"
-  other_stress   | 2          | "De *um po/*e/ta a/*mi/go e/*té/re/o"
-  other_break    | 3          | "De um po/*e/ta a/*mi/go e/*té/reo"
-  weak_end       | 4          | "De um po/*e/ta a/*mi/go *vê-se-o"
-  weak_end_aside | 4          | "De um po/*e/ta (a/*mi/go) *vê (se (o/))"
-  weak_end_fixed | 4          | "De um po/*e/ta a/*mi/go *vê-se-|o"
-  weak_end_bare  | 4          | "De um poeta amigo vê-se-o"
-  weak_end_open  | 4          | "De um po/*e/ta (a/*mi/go) *vê (se (o))"
-  later_stress   | 5          | "De um po/*e/ta a/*mi/go *vê-*se-o"
-  earlier_stress | 6          | "De um po/*e/ta a/*mi/go e o mo/"
-  earlier_bare   | 6          | "De um po/*e/ta a/*mi/go e o mo"
-  strong_end     | 7          | "De um po/*e/ta a/*mi/go *é"
+with Fs, Disk, FileInfo, FileControl = FakeDisk.new(), Log = FakeLog.new()
+
+// These move "unstressed + unstressed" between "rather join" and "rather separate".
+const prefer_separate = "o{down}{right}o"
+const prefer_join = "o{down}{left}o"
+
+fn Desk.expect_reading(edit self, keys: Str, reading: Str) {
+  @expect_after(keys, ["› {reading}", "Fits: 7"])
 }
 
-type Step =
-  | next
-  | previous
-  | keep(Small)  // Enter, when a walk has reached this reading.
-  | give_up
-  | fix(Small, Choice?)
-  | retype(Wording)
-  | prefer(between_words: Bool, habit: Habit)
-  | change_length
-  | undo
-  | reopen
-  | select(Small)
-  | add(Wording, is_above: Bool)
-  | delete
-  | correct  // Gives "amigo" another stress, and undoes that.
+fn Editor.picks(self) -> List<Bool> {
+  @stanza.rows.map(row => row.value is :line(line) and line.picked is not none)
+}
 
-// One verse.
-type Model { wording: Wording, pick: List<Choice>? = none }
+// Making a pick.
 
-// No reading fits a line that can't be counted.
-fn Model.readings(self, plan: Plan) -> List<List<Choice>> {
-  if @wording is :with_sign | :with_invisible | :weak_end_open | :earlier_bare {
-    []
+test "n and p go through the readings" {
+  var desk = Desk.new()
+  desk.expect_after("nn", ["› On/de /can/ta /o /Sa/bi‿á;", "No later reading"])
+  desk.expect_after("p", ["› On/de /can/ta ‿o /Sa/bi/á;"])
+  expect desk.app.notice == ""
+}
+
+test "another reading can be picked, and given up" {
+  var editor = editor_of("*On/de *can/ta o Sa/bi/*á")
+  before = editor.stanza
+  expect editor.pick_neighbor(:forward)
+  expect file_of(editor).contains("Sa/bi‿á")
+  expect not editor.pick_neighbor(:forward)
+  expect editor.pick_neighbor(:back)
+  expect editor.stanza == before
+}
+
+test "Enter picks even the reading that the preferences give" {
+  var desk = Desk.new(peacock)
+  _ = desk.press("{" ".repeat(9)}\r")
+  if each(false, true) { desk.reopen_after("") }
+  desk.expect_reading(prefer_separate, reading_a)
+}
+
+test "a line with no pick follows the preferences" {
+  var desk = Desk.new(peacock)
+  _ = desk.press(each("", "np"))
+  if each(false, true) { desk.reopen_after("") }
+  desk.expect_reading(prefer_separate, reading_b)
+}
+
+test "a junction that she picked isn't blamed on the count" {
+  var desk = Desk.new(peacock)
+  desk.expect_after("n", ["\"De\" and \"um\": separated as you picked"])
+}
+
+test "a free junction is put down to a pick exactly when the line shows one" (presses: List<Keys>) {
+  var desk = Desk.new(peacock)
+  _ = desk.press(each("", "n", "{" ".repeat(9)}\r"))
+  for keys in presses {
+    screen = desk.press(keys.bytes)
+    if desk.app.mode is :browsing and not screen.contains("by your ear") {
+      expect screen.contains("as you picked") == file_of(desk.app.editor).contains("= picked")
+    }
+  }
+}
+
+// What a pick lasts through.
+
+test "a pick lasts through an edit that changes nothing" {
+  var desk = Desk.new(peacock)
+  desk.expect_reading("nwe\r", reading_b)
+  expect not desk.press("").contains("not saved")
+}
+
+test "a pick lasts through an added comma, and is saved with it" {
+  var desk = Desk.new(peacock)
+  desk.reopen_after("ne,\r")
+  desk.expect_reading("", "{reading_b},")
+  expect desk.app.file_text is some(text) and text.contains("= fits 7: {reading_b},\n")
+}
+
+test "a pick is saved though the preferences have come to agree with it" {
+  var desk = Desk.new(peacock)
+  desk.reopen_after("n{prefer_separate}")
+  desk.expect_reading(prefer_join, reading_b)
+}
+
+test "a pick lasts when a join after the last stress is fixed" {
+  var desk = Desk.new("{peacock} e/")
+  desk.expect_reading("n", "De /um /pa/vão /mis/te/ri‿o/(so ‿e)")
+  desk.expect_reading("{right}{right}s", "De /um /pa/vão /mis/te/ri‿o/(so /e)")
+}
+
+test "a pick lasts when its verse is retyped bare in the file" {
+  var desk = Desk.new(peacock)
+  desk.reopen_after("n")
+  saved = desk.app.file_text else panic("it wasn't saved")
+  desk =
+    Desk.new(saved.replace(peacock, each("De um pavão misterioso", "De um pavão mis/te/ri/*o/so")))
+  desk.expect_reading("", reading_b)
+}
+
+test "a pick follows its verse among pasted rows, even if that's typed bare" {
+  var editor = editor_of("*On/de *can/ta o Sa/bi/*á")
+  expect editor.pick_neighbor(:forward)
+  pasted = ["# Título", "canta onde o sabiá", "onde canta o sabiá", "onde canta o sabiá"]
+  type_in(edit editor, pasted.join("\n"), :instead)
+  expect editor.picks() == [false, false, true, false]
+}
+
+test "a line keeps its pick if only an apostrophe changes sides" {
+  var editor = editor_of("= syllables: 2\nco'/*a")
+  editor.pick([:separate, :separate])
+  expect editor.correct(Correction.parse("co/*'a")).changed == 1
+  expect marks_of(editor) == ["co/*'a"] and editor.picks() == [true]
+}
+
+// What drops a pick, or makes it wait.
+
+test "a pick gives way to a fixed join, an always or the length" {
+  (keys, reading) = each(
+    (retype("De +um pa/*vão mis/te/ri/*o/so"), reading_a),
+    ("o{down.repeat(5)}{right}o", reading_a),
+    ("o{right}o", "De /um /pa/vão /mis/te/ri/o/(so)"),
+  )
+  var desk = Desk.new(peacock)
+  desk.expect_after("n{keys}", ["› {reading}", "1 of 1 fit"])
+}
+
+test "a changed syllable drops a pick, and undo brings it back" {
+  var desk = Desk.new(peacock)
+  _ = desk.press("n")
+  desk.expect_reading(retype("De um ra/*paz mis/te/ri/*o/so"), "De ‿um /ra/paz /mis/te/ri/o/(so)")
+  desk.expect_reading("u", reading_b)
+}
+
+test "a correction drops a pick only if it changes the line, and u brings it back" {
+  var desk = Desk.new(peacock)
+  desk.expect_after("ncpa/*vão\r", ["0 lines changed.", "› {reading_b}", "· picked"])
+  expect desk.saved_after("cmis/te/*rio/so\r")
+    == ["De um pa/*vão mis/te/*rio/so", "= fits 7: De /um /pa/vão /mis/te/rio/(so)"]
+  expect desk.saved_after("u") == [peacock, "= fits 7: {reading_b}", "= picked"]
+}
+
+test "a pick doesn't pass to another copy of its verse" {
+  refrain = "*On/de *can/ta o Sa/bi/*á"
+  var editor = editor_of(refrain)
+  expect editor.pick_neighbor(:forward)
+  type_in(edit editor, refrain, :below)
+  expect editor.picks() == [true, false]
+  editor.select(0)
+  type_in(edit editor, "*mar", :instead)
+  expect editor.picks() == [false, false]
+}
+
+test "an older file's pick waits for its last word's closing /" {
+  reading = "= fits 7: De /um /pa/vão /mis/te/ri‿o/(so /que)"
+  var desk = Desk.new("= format: 2\n= syllables: 7\n{peacock} que\n{reading}\n= picked\n")
+  desk.expect_after("", ["?     De um pavão", "0 of 1 fit"])
+  if each(false, true) {
+    expect desk.saved_after("") == ["{peacock} que", "= needs a stress"]
+  }
+
+  expect desk.saved_after("e/\r") == ["{peacock} que/", reading, "= picked"]
+}
+
+test "a pick waits on a last word that's left bare, while other verses are entered" {
+  var desk = Desk.new("{peacock} mo/")
+  desk.expect_after("ne\x7f\r", ["0 of 1 fit"])
+  desk.expect_after("i*mar\r{down}e/\r", ["· picked"])
+}
+
+// Giving a pick up.
+
+test "x gives up the pick of a line's only reading, and u brings it back" {
+  var desk = Desk.new(palms)
+  desk.expect_after("{" ".repeat(8)}\r", ["1 reading fits · picked"])
+  picked = desk.saved_after("")
+  expect not desk.press("x").contains("picked")
+  expect desk.saved_after("") + ["= picked"] == picked
+
+  desk.expect_after("x", ["There's no pick"])
+  expect desk.app.is_saved()
+  desk.expect_after("u", ["1 reading fits · picked"])
+  desk.expect_after("?", ["x              give up"])
+}
+
+test "x gives up a pick that's waiting" {
+  var desk = Desk.new(peacock)
+  expect not desk.press("nj").contains("picked")
+  if each(true, false) {
+    expect desk.saved_after("xf") == [peacock, "= fits 7: {reading_a}"]
   } else {
-    all_fitting(plan)
+    expect desk.saved_after("f") == [peacock, "= fits 7: {reading_b}", "= picked"]
   }
 }
 
-// Where the pick is among the readings that fit, if it's one of them.
-fn Model.place(self, plan: Plan) -> Size? {
-  pick = try @pick
-  @readings(plan).find_where(reading => reading[..plan.counted] == pick[..plan.counted])
-}
-
-// Returns none if no reading fits.
-fn Model.shown(self, plan: Plan) -> List<Choice>? {
-  if @place(plan) is none { return @readings(plan).first() }
-  var reading = try @pick
-  for at, rule in plan.rules {
-    if rule.is_firm { reading[at] = rule.first }
-  }
-
-  reading
-}
-
-type Poem { verses: List<Model>, selected: Size = 0 }
-type Trial { editor: Editor, model: Poem, past: List<Poem> = [] }
-
-fn Poem.picks(self) -> List<(Int, List<Choice>?)> {
-  @verses.map(verse => (verse.wording.sound, verse.pick))
-}
-
-const listed_words = "po/*e/ta a/*mi/go *vê mo/"
-
-// The stanza has a title, so each verse's row is one past its place in the model.
-fn Trial.new(first: Wording) -> Trial {
-  Trial {
-    editor: editor_of("# Título\n{first.text}", listed_words),
-    model: Poem { verses: [Model { wording: first }] },
-  }
-}
-
-fn Trial.line(self, at: Size) -> Line {
-  :line(line) = @editor.stanza.rows[at + 1].value else panic("only the title isn't a verse")
-  line
-}
-
-fn Trial.plan(self, at: Size) -> Plan { @line(at).plan(@editor.stanza.wishes) }
-
-// Takes the step in both the program and the model.
-fn Trial.play(edit self, step: Step) {
-  (stanza_before, model_before) = (@editor.stanza, @model)
-  at = @model.selected
-  plan = @plan(at)
-  readings = @model.verses[at].readings(plan)
-  place = @model.verses[at].place(plan) else 0
-  var wishes = @editor.stanza.wishes
-  match step {
-    :next => {
-      expect @editor.pick_neighbor(:forward) == (place + 1 < readings.size)
-      if place + 1 < readings.size { @model.verses[at].pick = readings[place + 1] }
-    }
-    :previous => {
-      expect @editor.pick_neighbor(:back) == (place > 0)
-      if place > 0 {
-        @model.verses[at].pick = if place == 1 { none } else { readings[place - 1] }
-      }
-    }
-    :keep(number) => if not readings.is_empty() {
-      @editor.pick(readings[number % readings.size])
-      @model.verses[at].pick = readings[number % readings.size]
-    }
-    :give_up => {
-      expect @editor.give_up_pick() == (@model.verses[at].pick is not none)
-      @model.verses[at].pick = none
-    }
-    :fix(junction, choice) => {
-      @editor.select(at + 1)
-      for _ in 0..junction { @editor.move_junction(:forward) }
-      expect @editor.fix(choice)
-    }
-    :retype(wording) => {
-      type_in(edit @editor, wording.text, :instead)
-      if wording.sound != @model.verses[at].wording.sound { @model.verses[at].pick = none }
-      @model.verses[at].wording = wording
-    }
-    :prefer(between_words, habit) => {
-      wishes.set_habit(if between_words { Kind.weak_weak } else { :inside_word }, habit)
-      @editor.set_wishes(wishes)
-    }
-    :change_length => {
-      wishes.length = if wishes.length == 7 { 8 } else { 7 }
-      @editor.set_wishes(wishes)
-    }
-    :undo => {
-      expect @editor.undo() == not @past.is_empty()
-      @model = @past.pop() else @model
-      return
-    }
-    :reopen => return @reopen()
-    :select(number) => {
-      @model.selected = number % @model.verses.size
-      @editor.select(@model.selected + 1)
-    }
-    :add(wording, is_above) => {
-      type_in(edit @editor, wording.text, if is_above { :above } else { :below })
-      if not is_above { @model.selected += 1 }
-      @model.verses.insert(@model.selected, Model { wording })
-    }
-    :correct => return @correct_and_undo()
-    :delete => if @model.verses.size > 1 {
-      @editor.delete_row()
-      _ = @model.verses.remove(at)
-      @model.selected = min(at, @model.verses.size - 1)
-    }
-  }
-
-  if @editor.stanza != stanza_before or @model.picks() != model_before.picks() {
-    @past.push(model_before)
-  }
-}
-
-fn Trial.correct_and_undo(edit self) {
-  before = @editor.stanza
-  changed = @editor.correct(Correction.parse("*a/mi/go")).changed
-  expect changed == @model.verses.count(verse => verse.wording is not :other_syllable)
-  for at, verse in @model.verses {
-    expect @line(at).picked == if verse.wording is :other_syllable { verse.pick } else { none }
-  }
-
-  if changed > 0 { expect @editor.undo() }
-
-  // This changes no line, but puts back what a bare "amigo" gets.
-  expect @editor.correct(Correction.parse("a/*mi/go")).changed == 0 and @editor.stanza == before
-}
-
-// Only the picks that are shown are saved.
-fn Trial.reopen(edit self) {
-  for at in 0..@model.verses.size {
-    (verse, plan) = (@model.verses[at], @plan(at))
-    @model.verses[at].pick = if verse.place(plan) is none { none } else { verse.shown(plan) }
-  }
-
-  text = file_of(@editor)
-  expect text.count("\n= picked\n") == @model.verses.count(verse => verse.pick is not none)
-  @editor = editor_of(text, listed_words)
-  @model.selected = 0
-  @past.clear()
-}
-
-fn Trial.compare(self) {
-  expect @editor.stanza.rows.size == @model.verses.size + 1
-  expect @editor.selected == @model.selected + 1
-  for at, verse in @model.verses {
-    (line, plan) = (@line(at), @plan(at))
-    found = line.scan(@editor.stanza.wishes)
-    shown = if found.verdict is :fits { found.reading } else { none }
-    expect shown == verse.shown(plan)
-    expect found.is_picked == (verse.place(plan) is not none)
-
-    // A pick that's lost or made up needn't show until later.
-    expect line.picked == verse.pick
-  }
-}
-
-type OtherVerses = List<(Wording, Small?)> where it.size <= 3
-
-test "a pick changes only when the poet changes it" (
-  first: (Wording, Small?),
-  others: OtherVerses,
-  steps: List<Step>,
-) {
-  var trial = Trial.new(first.0)
-  if first.1 is some(number) { trial.play(:keep(number)) }
-  for (wording, pick) in others {
-    trial.play(:add(wording, false))
-    if pick is some(number) { trial.play(:keep(number)) }
-  }
-
-  for step in steps + [Step.reopen] {
-    trial.play(step)
-    trial.compare()
-  }
+test "x finds no pick where there's no verse" {
+  var desk = Desk.new(each("", "# Título"))
+  desk.expect_after("x", ["There's no pick"])
+  desk.expect_after("u", ["nothing to undo"])
 }

@@ -4,9 +4,9 @@ import ./desk {
   Desk, Keys, down, escape, exile, left, listed_words, panel_rows, retype, right, test_places,
 }
 import ./ear
-import ./helpers { below_header, file_of, marks_of, without_marks, write_list }
+import ./helpers { below_header, file_of, without_marks, write_list }
 import ./model { Small }
-import ./samples { peacock, reading_a, reading_b }
+import ./samples { palms, peacock }
 
 with Fs, Disk, FileInfo, FileControl = FakeDisk.new(), Log = FakeLog.new()
 
@@ -29,13 +29,6 @@ test "fixing joins changes the reading, and then the verdict" {
   desk.expect_after("s", ["✗  8  Onde", "Too long by 1", "No reading fits", "1 of 3 fit"])
   desk.expect_after("f", ["Fits: 7"])
   desk.expect_after("uuuu", ["joined as you prefer", "nothing to undo"])
-}
-
-test "n and p go through the readings" {
-  var desk = Desk.new()
-  desk.expect_after("nn", ["› On/de /can/ta /o /Sa/bi‿á;", "No later reading"])
-  desk.expect_after("p", ["› On/de /can/ta ‿o /Sa/bi/á;"])
-  expect desk.app.notice == ""
 }
 
 test "a verse is typed with marks, and its words then need none" {
@@ -158,79 +151,6 @@ test "it opens on the first verse, and the panels keep their places" {
   expect desk.press(each("w", " ", "jq")).lines()[21] == before[21]
 }
 
-// These move "unstressed + unstressed" between "rather join" and "rather separate".
-const prefer_separate = "o{down}{right}o"
-const prefer_join = "o{down}{left}o"
-
-fn Desk.expect_reading(edit self, keys: Str, reading: Str) {
-  @expect_after(keys, ["› {reading}", "Fits: 7"])
-}
-
-test "a pick lasts through an edit that changes nothing" {
-  var desk = Desk.new(peacock)
-  desk.expect_reading("nwe\r", reading_b)
-  expect not desk.press("").contains("not saved")
-}
-
-test "a pick lasts through an added comma, and is saved with it" {
-  var desk = Desk.new(peacock)
-  desk.reopen_after("ne,\r")
-  desk.expect_reading("", "{reading_b},")
-  expect desk.app.file_text is some(text) and text.contains("= fits 7: {reading_b},\n")
-}
-
-test "Enter picks even the reading that the preferences give" {
-  var desk = Desk.new(peacock)
-  _ = desk.press("{" ".repeat(9)}\r")
-  if each(false, true) { desk.reopen_after("") }
-  desk.expect_reading(prefer_separate, reading_a)
-}
-
-test "a pick is saved though the preferences have come to agree with it" {
-  var desk = Desk.new(peacock)
-  desk.reopen_after("n{prefer_separate}")
-  desk.expect_reading(prefer_join, reading_b)
-}
-
-test "a line with no pick follows the preferences" {
-  var desk = Desk.new(peacock)
-  _ = desk.press(each("", "np"))
-  if each(false, true) { desk.reopen_after("") }
-  desk.expect_reading(prefer_separate, reading_b)
-}
-
-test "a pick gives way to a fixed join, an always or the length" {
-  (keys, reading) = each(
-    (retype("De +um pa/*vão mis/te/ri/*o/so"), reading_a),
-    ("o{down.repeat(5)}{right}o", reading_a),
-    ("o{right}o", "De /um /pa/vão /mis/te/ri/o/(so)"),
-  )
-  var desk = Desk.new(peacock)
-  desk.expect_after("n{keys}", ["› {reading}", "1 of 1 fit"])
-}
-
-test "a changed syllable drops a pick, and undo brings it back" {
-  var desk = Desk.new(peacock)
-  _ = desk.press("n")
-  desk.expect_reading(retype("De um ra/*paz mis/te/ri/*o/so"), "De ‿um /ra/paz /mis/te/ri/o/(so)")
-  desk.expect_reading("u", reading_b)
-}
-
-test "a pick lasts when a join after the last stress is fixed" {
-  var desk = Desk.new("{peacock} e/")
-  desk.expect_reading("n", "De /um /pa/vão /mis/te/ri‿o/(so ‿e)")
-  desk.expect_reading("{right}{right}s", "De /um /pa/vão /mis/te/ri‿o/(so /e)")
-}
-
-test "a pick lasts when its verse is retyped bare in the file" {
-  var desk = Desk.new(peacock)
-  desk.reopen_after("n")
-  saved = desk.app.file_text else panic("it wasn't saved")
-  desk =
-    Desk.new(saved.replace(peacock, each("De um pavão misterioso", "De um pavão mis/te/ri/*o/so")))
-  desk.expect_reading("", reading_b)
-}
-
 // Characters that an input box or a file reader might be tempted to tidy.
 table Oddity       | text: Str {
   tab              | "\t"
@@ -345,22 +265,6 @@ test "the marks that she gave last outlive reopening, and a comma on another lin
   desk.expect_after("aA saudade\re", ["A sa/u/*da/de"])
 }
 
-test "a junction that she picked isn't blamed on the count" {
-  var desk = Desk.new(peacock)
-  desk.expect_after("n", ["\"De\" and \"um\": separated as you picked"])
-}
-
-test "a free junction is put down to a pick exactly when the line shows one" (presses: List<Keys>) {
-  var desk = Desk.new(peacock)
-  _ = desk.press(each("", "n", "{" ".repeat(9)}\r"))
-  for keys in presses {
-    screen = desk.press(keys.bytes)
-    if desk.app.mode is :browsing and not screen.contains("by your ear") {
-      expect screen.contains("as you picked") == file_of(desk.app.editor).contains("= picked")
-    }
-  }
-}
-
 test "a line that ends in a bare um has no count until she stresses it" {
   typed = "*Mi/nha *ter/ra *já *só *tem um."
   var desk = Desk.new("")
@@ -391,17 +295,6 @@ test "a closing / lasts through reopening and editing, and holds only in its own
   expect desk.saved_after("e\r") == [typed, reading]
   expect desk.saved_after("aMinha terra tem amor para\r")
     == [typed, reading, typed.trim_suffix("/"), "= needs a stress"]
-}
-
-test "an older file's pick waits for its last word's closing /" {
-  reading = "= fits 7: De /um /pa/vão /mis/te/ri‿o/(so /que)"
-  var desk = Desk.new("= format: 2\n= syllables: 7\n{peacock} que\n{reading}\n= picked\n")
-  desk.expect_after("", ["?     De um pavão", "0 of 1 fit"])
-  if each(false, true) {
-    expect desk.saved_after("") == ["{peacock} que", "= needs a stress"]
-  }
-
-  expect desk.saved_after("e/\r") == ["{peacock} que/", reading, "= picked"]
 }
 
 test "a line with a numeral or a spoken sign needs retyping" {
@@ -470,35 +363,6 @@ test "the screen says where the first invisible character is" {
   )
   var desk = Desk.new(typed)
   expect panel_rows(desk.press(""), "Count")[3] == message
-}
-
-test "x gives up the pick of a line's only reading, and u brings it back" {
-  var desk = Desk.new(example)
-  desk.expect_after("{" ".repeat(8)}\r", ["1 reading fits · picked"])
-  picked = desk.saved_after("")
-  expect not desk.press("x").contains("picked")
-  expect desk.saved_after("") + ["= picked"] == picked
-
-  desk.expect_after("x", ["There's no pick"])
-  expect desk.app.is_saved()
-  desk.expect_after("u", ["1 reading fits · picked"])
-  desk.expect_after("?", ["x              give up"])
-}
-
-test "x gives up a pick that's waiting" {
-  var desk = Desk.new(peacock)
-  expect not desk.press("nj").contains("picked")
-  if each(true, false) {
-    expect desk.saved_after("xf") == [peacock, "= fits 7: {reading_a}"]
-  } else {
-    expect desk.saved_after("f") == [peacock, "= fits 7: {reading_b}", "= picked"]
-  }
-}
-
-test "x finds no pick where there's no verse" {
-  var desk = Desk.new(each("", "# Título"))
-  desk.expect_after("x", ["There's no pick"])
-  desk.expect_after("u", ["nothing to undo"])
 }
 
 const autopsychography = """
@@ -813,14 +677,6 @@ test "c matches whatever the capitals but not the accents, and leaves notes alon
   ]
 }
 
-test "a correction drops a pick only if it changes the line, and u brings it back" {
-  var desk = Desk.new(peacock)
-  desk.expect_after("ncpa/*vão\r", ["0 lines changed.", "› {reading_b}", "· picked"])
-  expect desk.saved_after("cmis/te/*rio/so\r")
-    == ["De um pa/*vão mis/te/*rio/so", "= fits 7: De /um /pa/vão /mis/te/rio/(so)"]
-  expect desk.saved_after("u") == [peacock, "= fits 7: {reading_b}", "= picked"]
-}
-
 test "a correction that changes no line is only remembered" {
   var desk = Desk.new(each("Quero reunir-me", "# saudade", ""))
   desk.expect_after("csa/u/*da/de\r", ["0 lines changed."])
@@ -924,12 +780,6 @@ test "a last word that was shown bare stays so, even if it's stressed elsewhere 
     == ["*Tu/do *quan/to a *nos/sa *gen/te tem", "= needs a stress", "que *tem"]
 }
 
-test "a pick waits on a last word that's left bare, while other verses are entered" {
-  var desk = Desk.new("{peacock} mo/")
-  desk.expect_after("ne\x7f\r", ["0 of 1 fit"])
-  desk.expect_after("i*mar\r{down}e/\r", ["· picked"])
-}
-
 test "a word is forgotten once she takes it out of the list" {
   var desk = Desk.new("")
   _ = desk.press("a*mar\r")
@@ -980,7 +830,7 @@ test "a habit that's changed is saved at the top, and comes back" {
 
 test "a file's own *tem marks its bare last word, though the list has tem/" {
   write_list("tem/\n")
-  var desk = Desk.new("{example}\n*Tu/do *quan/to a *nos/sa *gen/te tem")
+  var desk = Desk.new("{palms}\n*Tu/do *quan/to a *nos/sa *gen/te tem")
   desk.expect_after("", ["\"tem\" is remembered with other marks"])
   expect desk.saved_after("")[2..] == [
     "*Tu/do *quan/to a *nos/sa *gen/te *tem",
@@ -1002,10 +852,10 @@ test "a file's compound holds there alone if its part is remembered, but typing 
 }
 
 test "a list that's deleted is empty, and begins again with the next word" {
-  var desk = Desk.new(example)
+  var desk = Desk.new(palms)
   io.remove("verso/words.txt")
   desk.expect_after("aMinha terra\r", ["Not marked yet: Minha, terra"])
-  expect desk.marks() == [example, "Minha terra"]
+  expect desk.marks() == [palms, "Minha terra"]
   _ = desk.press("a*mar\r")
   expect io.read_text("verso/words.txt") == "*mar\n"
 }
