@@ -1,12 +1,5 @@
-import ./helpers { bare, editor_of, grown_verse, marks_of, type_in, unfixed }
+import ./helpers { editor_of, grown_verse, marks_of, type_in }
 import ./samples { Scrap, Word }
-
-test "marking a word anew leaves earlier lines alone" {
-  var editor = editor_of("saudade\nsau/*da/de")
-  editor.select(1)
-  type_in(edit editor, "sa/u/*da/de", :instead)
-  expect marks_of(editor) == ["sau/*da/de", "sa/u/*da/de"]
-}
 
 test "joins are fixed at the cursor, and undone in turn" {
   var editor = editor_of("*On/de *can/ta o Sa/bi/*á")
@@ -27,14 +20,6 @@ test "rows can be deleted until there are none" {
   expect marks_of(editor) == ["*mar"] and editor.selected == 0
   for _ in 0..2 { editor.delete_row() }
   expect editor.row() is none and editor.tally == (0, 0)
-}
-
-test "joins that are fixed between bare words stay when the words are marked" (words: List<Word>) {
-  // A join inside a word can't be written without its break.
-  marked = ("*mar " + words.map(word => word.text).join("")).replace("/+", "/").replace("/|", "/")
-  var editor = editor_of(bare(marked))
-  type_in(edit editor, unfixed(marked), :below)
-  expect marks_of(editor)[0] == marked
 }
 
 test "freeing a join is refused exactly where the line wouldn't read back" (

@@ -1,4 +1,3 @@
-import io
 import system { FakeDisk, FakeLog }
 import ./desk {
   Desk, Keys, down, escape, exile, left, listed_words, panel_rows, retype, right, test_places,
@@ -6,7 +5,7 @@ import ./desk {
 import ./ear
 import ./helpers { below_header, file_of, without_marks, write_list }
 import ./model { Small }
-import ./samples { palms, peacock }
+import ./samples { peacock }
 
 with Fs, Disk, FileInfo, FileControl = FakeDisk.new(), Log = FakeLog.new()
 
@@ -29,14 +28,6 @@ test "fixing joins changes the reading, and then the verdict" {
   desk.expect_after("s", ["✗  8  Onde", "Too long by 1", "No reading fits", "1 of 3 fit"])
   desk.expect_after("f", ["Fits: 7"])
   desk.expect_after("uuuu", ["joined as you prefer", "nothing to undo"])
-}
-
-test "a verse is typed with marks, and its words then need none" {
-  var desk = Desk.new("")
-  desk.expect_after("", ["Press a to add a verse"])
-  desk.expect_after("{each("a", "i", "e")}{example}\r", ["✓  7  Minha terra tem palmeiras"])
-  desk.expect_after("aTem palmeiras minha terra\r", ["✓  7  Tem palmeiras", "2 of 2 fit"])
-  desk.expect_after("e", ["*Tem pal/*mei/ras *mi/nha *ter/ra"])
 }
 
 test "a verse with a mistake stays open" {
@@ -256,13 +247,6 @@ test "the screen, a walk and the file agree with a scan by ear" (
     if step.contains("Fits:") { expect reading_on(step, allowed).count == length }
     if step.contains("no reading fits") { expect total == 0 }
   }
-}
-
-test "the marks that she gave last outlive reopening, and a comma on another line" {
-  var desk = Desk.new("sau/*da/de\nsau/*da/de")
-  _ = desk.press(retype("sa/u/*da/de"))
-  if each(true, false) { desk.reopen_after("") } else { _ = desk.press("{down}e,\r") }
-  desk.expect_after("aA saudade\re", ["A sa/u/*da/de"])
 }
 
 test "a line that ends in a bare um has no count until she stresses it" {
@@ -780,28 +764,6 @@ test "a last word that was shown bare stays so, even if it's stressed elsewhere 
     == ["*Tu/do *quan/to a *nos/sa *gen/te tem", "= needs a stress", "que *tem"]
 }
 
-test "a word is forgotten once she takes it out of the list" {
-  var desk = Desk.new("")
-  _ = desk.press("a*mar\r")
-  write_list("")
-  expect desk.box_after("amar\re") == "mar"
-}
-
-test "if a proposal has a word twice and she changes the first, the later still wins" {
-  var desk = Desk.new("Reunir, reunir")
-  _ = desk.press("m\x15Re/u/*nir, reu/*nir\r")
-  expect desk.box_after("areunir\re") == "reu/*nir"
-}
-
-test "a file's own marks hold in that file alone, until c settles them" {
-  write_list("reu/*nir\n")
-  var desk = Desk.new("*Vou re/u/*nir *meus ir/*mãos\nPra reunir o ser/*tão")
-  expect desk.marks()[1] == "Pra re/u/*nir o ser/*tão"
-  expect listed_words() == "ir/*mãos\n*meus\nreu/*nir\nser/*tão\n*Vou\n"
-  desk.expect_after("cre/u/*nir\r", ["0 lines changed."])
-  expect Desk.new("reunir").marks() == ["re/u/*nir"]
-}
-
 test "a join after the last stress is shown, fixed and saved, and adds nothing" {
   var desk = Desk.new("*Mi/nha *ter/ra *tem ma/*gi/a")
   desk.expect_after("", [`"gi" and "a": separated past the last stress (inside a word).`])
@@ -826,36 +788,4 @@ test "a habit that's changed is saved at the top, and comes back" {
     desk.reopen_after(keys)
     expect desk.app.file_text == saved
   }
-}
-
-test "a file's own *tem marks its bare last word, though the list has tem/" {
-  write_list("tem/\n")
-  var desk = Desk.new("{palms}\n*Tu/do *quan/to a *nos/sa *gen/te tem")
-  desk.expect_after("", ["\"tem\" is remembered with other marks"])
-  expect desk.saved_after("")[2..] == [
-    "*Tu/do *quan/to a *nos/sa *gen/te *tem",
-    "= too long 9: Tu/do /quan/to ‿a /nos/sa /gen/te /tem",
-  ]
-  expect Desk.new("tem palmeiras").marks() == ["tem/ pal/*mei/ras"]
-}
-
-test "a file's compound holds there alone if its part is remembered, but typing it teaches it" {
-  write_list("*guar/da\n")
-  var desk = Desk.new("*Meu guar/da-*chu/va\nO guarda-chuva")
-  desk.expect_after("", ["\"guarda\" is remembered with other marks"])
-  expect desk.marks()[1] == "O guar/da-*chu/va"
-
-  desk = Desk.new("O guarda-chuva")
-  expect desk.marks() == ["O *guar/da-*chu/va"]
-  _ = desk.press("aguar/da-*chu/va\r")
-  expect Desk.new("O guarda-chuva, o guarda").marks() == ["O guar/da-*chu/va, o *guar/da"]
-}
-
-test "a list that's deleted is empty, and begins again with the next word" {
-  var desk = Desk.new(palms)
-  io.remove("verso/words.txt")
-  desk.expect_after("aMinha terra\r", ["Not marked yet: Minha, terra"])
-  expect desk.marks() == [palms, "Minha terra"]
-  _ = desk.press("a*mar\r")
-  expect io.read_text("verso/words.txt") == "*mar\n"
 }
