@@ -1,7 +1,14 @@
-// Which words can be given as corrections, and what they do to a verse.
-import ./helpers { bare, grown_verse }
+// Which words can be given as corrections, and what they do to a verse and to the stanza.
+import system { FakeDisk, FakeLog }
+import ./desk { Desk, down, escape, listed_words, panel_rows }
+import ./editor { Outcome }
+import ./helpers { bare, editor_of, grown_verse, marks_of, type_in }
 import ./samples { Scrap }
 import ./verse { Correction }
+
+with Fs, Disk, FileInfo, FileControl = FakeDisk.new(), Log = FakeLog.new()
+
+// Which words are taken.
 
 test "a correction is one word, with its breaks and a stress" {
   word = each("re/u/*nir", "*Sá/bia", "*mar", "*d’á/gua", "'*ta/va", "*so/*men/te")
@@ -35,6 +42,8 @@ test "anything else is refused, with the reason" {
   refusal = Correction.parse(typed).marks.marked() catch e { e.reason }
   expect refusal.contains(reason)
 }
+
+// What a correction does to a verse.
 
 // The line's marks afterward, and whether the word was held anywhere.
 fn corrected(typed: Str, word: Str) -> (Text, Bool) {
@@ -136,4 +145,125 @@ fn words_of(line: verse.Verse) -> List<Text> {
   }
 
   words
+}
+
+// What it does to the stanza, and on the screen.
+
+const gathering = """
+  *Vou reu/*nir *meus ir/*mãos
+  Pra reu/*nir o ser/*tão
+  Reu/*nir *é *meu des/*ti/no
+  *Que/ro o *po/vo reu/*nir
+  """
+
+const word_box = "Word to correct in every verse"
+
+test "c corrects a word in every line, and the current line stays" {
+  var desk = Desk.new(gathering)
+  desk.expect_after(down, ["1 of 4 fit"])
+  expect panel_rows(desk.press("c"), word_box) == [""]
+  desk.expect_after("re/u/{each("", down)}*nir\r", [
+    "4 lines changed.",
+    "4 of 4 fit",
+    "› ✓  7  Pra reunir",
+  ])
+  expect desk.saved_after("")[4..] == [
+    "Re/u/*nir *é *meu des/*ti/no",
+    "= fits 7: Re/u/nir /é /meu /des/ti/(no)",
+    "*Que/ro o *po/vo re/u/*nir",
+    "= fits 7: Que/ro ‿o /po/vo /re/u/nir",
+  ]
+}
+
+test "one u undoes a correction, and the word stays remembered" {
+  var desk = Desk.new(gathering)
+  desk.expect_after("{down}cre/u/*nir\ru", ["1 of 4 fit"])
+  expect desk.marks().join("\n") == gathering
+  if each(false, true) { desk.reopen_after("") }
+  expect desk.box_after("aVou reunir\re") == "*Vou re/u/*nir"
+}
+
+test "c matches whatever the capitals but not the accents, and leaves notes alone" {
+  var desk = Desk.new("# A sábia\nA *sá/bi/a *não sa/*bi/a\n*SÁ/BI/A, *sá/bi/a, sa/bi/*á")
+  desk.expect_after("c*Sá/bia\r", ["2 lines changed."])
+  expect desk.saved_after("") == [
+    "# A sábia",
+    "A *sá/bia *não sa/*bi/a",
+    "= too short 6: A /sá/bia /não /sa/bi/(a)",
+    "*SÁ/BIA, *sá/bia, sa/bi/*á",
+    "= fits 7: SÁ/BIA, /sá/bia, /sa/bi/á",
+  ]
+}
+
+test "a correction that changes no line is only remembered" {
+  var desk = Desk.new(each("Quero reunir-me", "# saudade", ""))
+  desk.expect_after("csa/u/*da/de\r", ["0 lines changed."])
+  desk.expect_after("u", ["nothing to undo"])
+  expect not desk.press("q").contains("Save the stanza")
+  expect listed_words() == "sa/u/*da/de\n"
+}
+
+test "c marks a bare part of a hyphenated word" {
+  var desk = Desk.new("Quero reunir-me")
+  desk.expect_after("c re/u/*nir \r", ["1 line changed."])
+  expect desk.saved_after("") == ["Quero re/u/*nir-me", "= needs marks"]
+}
+
+test "a correction fills in no other word, even one that's remembered" {
+  var editor = editor_of("mar azul")
+  type_in(edit editor, "*mar", :below)
+  expect editor.undo()
+  expect editor.correct(Correction.parse("a/*zul")) == Outcome { changed: 1, held: [] }
+  expect marks_of(editor) == ["mar a/*zul"]
+}
+
+test "the cursor stays at its junction unless its line is corrected" {
+  var editor = editor_of("*can/ta o sa/bi/*á\n*mar")
+  editor.move_junction(:forward)
+  expect editor.correct(Correction.parse("*ma/r")).changed == 1 and editor.junction == 5
+  expect editor.correct(Correction.parse("sa/*biá")).changed == 1 and editor.junction == 2
+  expect editor.undo() and editor.junction == 5
+}
+
+test "a word that's refused stays in the box, and Esc changes nothing" {
+  (typed, reason) = each(
+    ("", "Type a word"),
+    ("reunir", "Put * before"),
+    ("re/u/nir", "Put * before"),
+    ("*reunir", "needs a /"),
+    ("re/u/*nir/", "closing /"),
+    ("re/u/*nir,", "punctuation"),
+    ("re/u/*nir *já", "just one word"),
+    ("*bei/ja-*flor", "just one word"),
+    ("*que", "needs no marks"),
+  )
+  var desk = Desk.new(gathering)
+  words = listed_words()
+  screen = desk.press("c{typed}\r")
+  expect screen.contains(reason) and panel_rows(screen, word_box) == [typed]
+  expect not desk.press(escape).contains(word_box)
+  expect desk.app.is_saved() and listed_words() == words
+  expect panel_rows(desk.press("c"), word_box) == [""]
+}
+
+test "Esc drops even a word that Enter would take" {
+  var desk = Desk.new(gathering)
+  words = listed_words()
+  _ = desk.press("cre/u/*nir{escape}")
+  expect desk.app.is_saved() and listed_words() == words
+  expect desk.box_after("areunir\re") == "reu/*nir"
+}
+
+test "the screen says where a fixed join holds the word" {
+  held = "sa/|u/*da/de"
+  var desk = Desk.new("# Título\nsa/u/*da/de\n{held}\n{held}")
+  desk.expect_after("csau/*da/de\r", [
+    "1 line changed. A fixed join or apostrophe holds the word in row 3 and 1 more.",
+  ])
+  expect desk.marks() == ["# Título", "sau/*da/de", held, held]
+}
+
+test "the help mentions c" {
+  var desk = Desk.new()
+  desk.expect_after("?", ["c              correct a word"])
 }

@@ -40,22 +40,6 @@ test "freeing a join is refused exactly where the line wouldn't read back" (
   }
 }
 
-test "a correction fills in no other word, even one that's remembered" {
-  var editor = editor_of("mar azul")
-  type_in(edit editor, "*mar", :below)
-  expect editor.undo()
-  expect editor.correct(Correction.parse("a/*zul")) == Outcome { changed: 1, held: [] }
-  expect marks_of(editor) == ["mar a/*zul"]
-}
-
-test "the cursor stays at its junction unless its line is corrected" {
-  var editor = editor_of("*can/ta o sa/bi/*á\n*mar")
-  editor.move_junction(:forward)
-  expect editor.correct(Correction.parse("*ma/r")).changed == 1 and editor.junction == 5
-  expect editor.correct(Correction.parse("sa/*biá")).changed == 1 and editor.junction == 2
-  expect editor.undo() and editor.junction == 5
-}
-
 type Change = enter(Placement, List<Word>) | delete | select(Size) | join | correct | lengthen
 
 test "undo goes all the way back, and each step restores the stanza exactly" (
