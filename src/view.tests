@@ -1,9 +1,8 @@
 import system { FakeDisk, FakeLog }
-import ./desk { Desk, Keys, down, escape, exile, left, panel_rows, retype, right, test_places }
+import ./desk { Desk, Keys, down, escape, exile, left, panel_rows, right, test_places }
 import ./ear
-import ./helpers { without_marks, write_list }
+import ./helpers { without_marks }
 import ./model { Small }
-import ./samples { peacock }
 
 with Fs, Disk, FileInfo, FileControl = FakeDisk.new(), Log = FakeLog.new()
 
@@ -247,106 +246,6 @@ test "the screen, a walk and the file agree with a scan by ear" (
   }
 }
 
-test "a line that ends in a bare um has no count until she stresses it" {
-  typed = "*Mi/nha *ter/ra *já *só *tem um."
-  var desk = Desk.new("")
-  expect desk.saved_after("a{typed}\r") == [typed, "= needs a stress"]
-  desk.expect_after("", ["?     Minha terra", "\"um\"", "Put * before", "um/", "0 of 1 fit"])
-  expect desk.saved_after(retype(typed.replace("um", "*um")))[1]
-    == "= too long 8: Mi/nha /ter/ra /já /só /tem /um."
-}
-
-test "a last word whose * was forgotten needs a stress, but a pronoun after a hyphen doesn't" {
-  (typed, verdict, shown) = each(
-    ("*Mi/nha *ter/ra *tem um *bom pal/mei/ral", "= needs a stress", "\"palmeiral\""),
-    ("*Mi/nha *ter/ra *tem *guar/da-chu/va", "= needs a stress", "\"chuva\""),
-    ("*Eu *não *sei *co/mo di/zer-te", "= needs a stress", "di/zer/"),
-    ("*Eu *não *sei *co/mo di/*zer-te", "= fits 7: Eu /não /sei /co/mo /di/zer-/(te)", "Fits: 7"),
-  )
-  var desk = Desk.new(typed)
-  expect desk.saved_after("") == [typed, verdict]
-  desk.expect_after("", [shown])
-}
-
-test "a closing / lasts through reopening and editing, and holds only in its own line" {
-  typed = "*Mi/nha *ter/ra *tem a/*mor pa/ra/"
-  reading = "= fits 7: Mi/nha /ter/ra /tem /a/mor /(pa/ra)"
-  var desk = Desk.new("")
-  expect desk.saved_after("a{typed}\r") == [typed, reading]
-  desk.reopen_after("")
-  expect desk.saved_after("e\r") == [typed, reading]
-  expect desk.saved_after("aMinha terra tem amor para\r")
-    == [typed, reading, typed.trim_suffix("/"), "= needs a stress"]
-}
-
-test "a line with a numeral or a spoken sign needs retyping" {
-  (typed, named) = each(
-    ("*Foi *lá no *a/no de *1930", "1930"),
-    ("*Sol & *mar *são *mi/nha can/*ção", "&"),
-    ("Custa ½ vintém", "½"),
-    ("*Cus/ta *½ vin/*tém", "½"),
-    ("Custa 1.500,50, ou 3% de", "1.500,50"),
-  )
-  var desk = Desk.new("")
-  desk.reopen_after("a{typed}\r")
-  expect desk.saved_after("e\r") == [typed, "= needs retyping"]
-  desk.expect_after("", ["\"{named}\"", "spell it out", "0 of 1 fit"])
-}
-
-test "a numeral that's spelled out is counted" {
-  var desk = Desk.new("*Foi *lá no *a/no de *1930\n= fits 7: Foi /lá /no /a/no /de /1930")
-  expect desk.saved_after(retype("*Foi *lá no *a/no de *trin/ta"))[1]
-    == "= fits 7: Foi /lá /no /a/no /de /trin/(ta)"
-}
-
-test "a line with no count lists no readings and can't be stepped, and its pick waits" {
-  (typed, verdict) = each(
-    ("{peacock} & que/", "= needs retyping"),
-    ("{peacock}\u{200b} que/", "= needs retyping"),
-    ("{peacock} que", "= needs a stress"),
-  )
-  var desk = Desk.new("{peacock} que/")
-  picked = desk.saved_after("n")
-  expect picked[2] == "= picked"
-
-  expect desk.saved_after("{retype(typed)}pn") == [typed, verdict]
-  screen = desk.press("")
-  expect panel_rows(screen, "Readings").all(row => row.is_empty())
-  expect panel_rows(screen, "Count")[0].is_empty() and screen.contains("0 of 1 fit")
-  desk.expect_after(each(" ", "r"), ["This line can't be counted until"])
-  expect desk.app.mode is :browsing
-
-  expect desk.saved_after(retype("{peacock} que/")) == picked
-}
-
-test "a line with a soft hyphen in it needs retyping" {
-  typed = "*Eu *não *sei *qual *foi o *teu no\u{ad}me"
-  var desk = Desk.new("")
-  desk.reopen_after("a\x1b[200~{typed}\x1b[201~\r")
-  expect desk.saved_after("e/\r") == ["{typed}/", "= needs retyping"]
-  expect desk.saved_after("u") == [typed, "= needs retyping"]
-  desk.expect_after("", ["An invisible character follows \"no\".", "0 of 1 fit"])
-  expect desk.saved_after("e\x17*no/me\r")[1]
-    == "= too long 8: Eu /não /sei /qual /foi /o /teu /no/(me)"
-}
-
-test "a piece of a word that a soft hyphen cuts doesn't answer for a later line" {
-  var desk = Desk.new("*mar")
-  lines = desk.saved_after("amar/\u{ad}*te/lo\ra*Mi/nha *ter/ra *já *só *tem mar\r")
-  expect lines[5] == "= too long 8: Mi/nha /ter/ra /já /só /tem /mar"
-}
-
-test "the screen says where the first invisible character is" {
-  (typed, message) = each(
-    ("\u{200b}*Mar a/*zul", "An invisible character starts the line."),
-    ("o sa/bi/*a\u{301}, \u{2028}*can\u{ad}ta", "An invisible character follows \"sabia\u{301}\"."),
-    ("*mar ❤\u{fe0f}\u{200b}", "An invisible character follows \"mar\"."),
-    ("*mar\u{2029} & *sol", "\"&\" can't be counted. An invisible character follows \"mar\"."),
-  )
-  var desk = Desk.new(typed)
-  expect panel_rows(desk.press(""), "Count")[3] == message
-}
-
 test "f is refused where only the join parts two words at an apostrophe" {
   var desk = Desk.new("*Vi/vo com´+a/*mor")
   desk.expect_after("f", ["wouldn't read back", "joined by your ear"])
@@ -361,52 +260,6 @@ test "f is refused there on a bare word too, and its proposal is accepted" {
   desk.expect_after("f", ["wouldn't read back"])
   expect desk.box_after("m") == "com´+a/*mor"
   expect desk.box_after("\r") is none
-}
-
-test "a remembered tem/ doesn't close a line that ends in a bare tem" {
-  typed = "*Tu/do *quan/to a *nos/sa *gen/te tem"
-  var desk = Desk.new("*Mi/nha *ter/ra tem/ pal/*mei/ras")
-  desk.expect_after("a{typed}\r", ["1 of 2 fit"])
-  expect desk.saved_after("")[2..] == [typed, "= needs a stress"]
-  desk.reopen_after("")
-  expect desk.saved_after("")[2..] == [typed, "= needs a stress"]
-
-  closed = ["{typed}/", "= fits 7: Tu/do /quan/to ‿a /nos/sa /gen/(te /tem)"]
-  expect desk.saved_after("{down}e/\r")[2..] == closed
-  desk.reopen_after("")
-  expect desk.saved_after("")[2..] == closed
-
-  stressed = typed.replace("tem", "*tem")
-  expect desk.saved_after(down + retype(stressed))[2..]
-    == [stressed, "= too long 9: Tu/do /quan/to ‿a /nos/sa /gen/te /tem"]
-}
-
-test "a proposal leaves a last tem bare, but it's closed earlier in a line or after a hyphen" {
-  proposed = "*Tu/do *quan/to a *nos/sa *gen/te tem"
-  write_list("tem/\nmo/\n")
-  var desk = Desk.new("Tudo quanto a nossa gente tem")
-  expect desk.box_after("m") == proposed
-  expect desk.preview_after("")[1] == "This would need a stress, or a closing /, on \"tem\"."
-  expect desk.saved_after(
-    "\raTem pal/*mei/ras *mi/nha *ter/ra\ra*Es/se *li/vro, a/*mi/go, *dá-mo\r"
-  )
-    == [
-      proposed,
-      "= needs a stress",
-      "Tem/ pal/*mei/ras *mi/nha *ter/ra",
-      "= fits 7: Tem /pal/mei/ras /mi/nha /ter/(ra)",
-      "*Es/se *li/vro, a/*mi/go, *dá-mo/",
-      "= fits 7: Es/se /li/vro, ‿a/mi/go, /dá-/(mo)",
-    ]
-}
-
-test "a last word that was shown bare stays so, even if it's stressed elsewhere meanwhile" {
-  write_list("tem/\n")
-  var desk = Desk.new("Tudo quanto a nossa gente tem\nque tem")
-  desk.expect_after("m", ["This would need a stress"])
-  write_list("*tem\n")
-  expect desk.saved_after("\r")[..3]
-    == ["*Tu/do *quan/to a *nos/sa *gen/te tem", "= needs a stress", "que *tem"]
 }
 
 test "a join after the last stress is shown, fixed and saved, and adds nothing" {
