@@ -4,7 +4,7 @@ import ./lexicon { Lexicon }
 import ./meter { Choice }
 import ./spelling
 
-part bare_words, correction, last_word, notation, proposal, remarking, retyping, words
+part bare_words, correction, last_word, notation, proposal, remarking, retyping, verse_words
 
 // A bare word is kept whole, as one syllable. Its stress is `unknown`, unless it's a last word
 // that's remembered as `unstressed`. See bare_words.stet.

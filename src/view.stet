@@ -15,7 +15,7 @@ import ./strip
 import ./verse { Syllable, Verse }
 import ./walk { Status, Walk }
 
-part dialogs, footer, panels, preview, walking
+part dialogs, footer, panels, preview, walk_view
 
 const example = "*Mi/nha *ter/ra *tem pal/*mei/ras"
 

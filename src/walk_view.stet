@@ -1,4 +1,4 @@
-// Showing a walk along the current line.
+// What the screen shows during a walk, and what each key does then. walk.stet has the steps.
 part of view
 
 const beat = 450ms

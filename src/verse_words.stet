@@ -1,4 +1,4 @@
-// Carrying a word's marks from one verse to another.
+// Taking a verse apart into its marked words, which is what a lexicon learns from it.
 part of verse
 
 // A marked word. If it leans on the stress of a later part of its compound, as in "bei/ja-*flor",
