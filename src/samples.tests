@@ -1,6 +1,7 @@
 // Verses that tests share, and pieces from which they generate others.
 
 pub const palms = "*Mi/nha *ter/ra *tem pal/*mei/ras"
+pub const needs_backing_up = "*Can/ta a *a/ve no *mar"
 
 // This verse has two readings of seven. The usual preferences give the first.
 pub const peacock = "De um pa/*vão mis/te/ri/*o/so"

@@ -1,10 +1,15 @@
+// The screen as a whole, fixed joins and preferences. AGENTS.md says where the other keys are
+// tested.
 import system { FakeDisk, FakeLog }
 import ./desk { Desk, Keys, down, escape, exile, left, panel_rows, right, test_places }
 import ./ear
 import ./helpers { without_marks }
 import ./model { Small }
+import ./samples { needs_backing_up }
 
 with Fs, Disk, FileInfo, FileControl = FakeDisk.new(), Log = FakeLog.new()
+
+// What's always shown.
 
 test "the screen shows each verdict, and the current line's readings" {
   var desk = Desk.new()
@@ -18,6 +23,21 @@ test "the screen shows each verdict, and the current line's readings" {
   desk.expect_after(down, ["Not marked yet: aves"])
 }
 
+test "it opens on the first verse, and the panels keep their places" {
+  var desk = Desk.new("# Título\n{exile}")
+  before = desk.press("").lines()
+  expect before.any(line => line.contains("2 readings fit"))
+  expect desk.press(each("w", " ", "jq")).lines()[21] == before[21]
+}
+
+test "? explains the keys and the marks" {
+  var desk = Desk.new()
+  desk.expect_after("?", help.map(entry => entry.1))
+  expect not desk.press(escape).contains("Keys and marks")
+}
+
+// Fixing joins.
+
 test "fixing joins changes the reading, and then the verdict" {
   var desk = Desk.new()
   desk.expect_after("s", ["ta  | o  / Sa / bi ‿ á", "separated by your ear", "Fits: 7"])
@@ -27,79 +47,31 @@ test "fixing joins changes the reading, and then the verdict" {
   desk.expect_after("uuuu", ["joined as you prefer", "nothing to undo"])
 }
 
-test "a verse with a mistake stays open" {
-  var desk = Desk.new("")
-  desk.expect_after("apal*mei/ras\r", ["Misplaced *", "pal*mei/ras"])
-  desk.expect_after(escape, ["Press a to add a verse"])
+test "a join after the last stress is shown, fixed and saved, and adds nothing" {
+  var desk = Desk.new("*Mi/nha *ter/ra *tem ma/*gi/a")
+  desk.expect_after("", [`"gi" and "a": separated past the last stress (inside a word).`])
+  desk.expect_after("j", ["joined by your ear"])
+  expect desk.saved_after("")
+    == ["*Mi/nha *ter/ra *tem ma/*gi/+a", "= fits 7: Mi/nha /ter/ra /tem /ma/gi‿(a)"]
 }
 
-test "pasted lines become verses of their own" {
-  var desk = Desk.new("")
-  newline = each("\r", "\n", "\r\n")
-  desk.expect_after("a\x1b[200~*mar{newline}o mar{newline}\x1b[201~\r", [
-    "✗  1  mar", "✗  2  o mar",
-  ])
-  expect desk.app.editor.stanza.rows.size == 2
+test "f is refused where only the join parts two words at an apostrophe" {
+  var desk = Desk.new("*Vi/vo com´+a/*mor")
+  desk.expect_after("f", ["wouldn't read back", "joined by your ear"])
+  expect desk.app.is_saved()
+  desk.expect_after("u", ["nothing to undo"])
+  desk.reopen_after("s")
+  expect desk.box_after("e") == "*Vi/vo com´|a/*mor"
 }
 
-test "an edit replaces the row that it began on" {
-  var desk = Desk.new()
-  desk.expect_after("e{down}!\r", ["Onde canta o Sabiá;!", "Minha terra tem palmeiras,"])
+test "f is refused there on a bare word too, and its proposal is accepted" {
+  var desk = Desk.new("com´+amor")
+  desk.expect_after("f", ["wouldn't read back"])
+  expect desk.box_after("m") == "com´+a/*mor"
+  expect desk.box_after("\r") is none
 }
 
-test "d deletes just the current row, and u brings it back" {
-  var desk = Desk.new()
-  words = desk.words()
-  desk.expect_after("{down}d", ["1 of 2 fit"])
-  expect desk.words() == [words[0], words[2]]
-  desk.expect_after("u", ["2 of 3 fit"])
-  expect desk.words() == words
-}
-
-const needs_backing_up = "*Can/ta a *a/ve no *mar"
-
-test "space steps along the line, and backs up when the count fails" {
-  var desk = Desk.new(needs_backing_up)
-  desk.expect_after(" ", ["Counting: 1 of 7."])
-  desk.expect_after("  ", ["Counting: 2 of 7.", "joined as you prefer"])
-  desk.expect_after("    ", ["Only 5 of 7 at the last stress."])
-  desk.expect_after(" ", ["Backed up", "separated for the count"])
-  desk.expect_after(left, ["Only 5 of 7"])
-}
-
-test "a walk runs by itself until a reading fits" {
-  var desk = Desk.new(needs_backing_up)
-  _ = desk.press("r")
-  for _ in 0..60 {
-    desk.session.advance(beat)
-    _ = desk.press("")
-  }
-
-  desk.expect_after("", ["Fits: 7", "keep this reading"])
-  desk.expect_after(" ", ["no other reading fits"])
-}
-
-test "the reading that a walk finds can be kept" {
-  var desk = Desk.new()
-  desk.expect_after(" ".repeat(8), ["Fits: 7", "bi / á"])
-  desk.expect_after(" ".repeat(5), ["That makes 8, one too many."])
-  desk.expect_after(" ", ["Fits: 7", "bi ‿ á"])
-  desk.expect_after("\r", ["› On/de /can/ta /o /Sa/bi‿á;"])
-}
-
-test "a walk keeps a fixed join, and stops counting at the last stress" {
-  var desk = Desk.new("*On/de *can/ta o Sa/bi/*á se/")
-  desk.expect_after("s{" ".repeat(5)}", ["Counting: 5 of 7.", "separated by your ear"])
-  desk.expect_after(" ".repeat(3), ["That makes 8, one too many."])
-  desk.expect_after("  ", ["Fits: 7", "ta  | o  / Sa / bi ‿ á  / se"])
-  desk.expect_after(" ", ["no other reading fits"])
-}
-
-test "moving to another line ends a walk, and an unmarked line can't start one" {
-  var desk = Desk.new()
-  desk.expect_after(" {down}{down} ", ["can't be counted"])
-  expect desk.app.mode is :browsing
-}
+// Preferences.
 
 test "the length and the habits are changed in a dialog" {
   var desk = Desk.new()
@@ -108,11 +80,25 @@ test "the length and the habits are changed in a dialog" {
   desk.expect_after("o{left.repeat(9)}{down}{left.repeat(9)}", ["‹ 1 ›", "‹ always join ›"])
 }
 
-test "? explains the keys and the marks" {
-  var desk = Desk.new()
-  desk.expect_after("?", help.map(entry => entry.1))
-  expect not desk.press(escape).contains("Keys and marks")
+test "a habit that's changed is saved at the top, and comes back" {
+  typed = "*Meu a/*mor *mo/ra na ci/*da/de"
+  saved = """
+    = format: 2
+    = syllables: 7
+    = after a diphthong: rather separate
+    {typed}
+    = fits 7: Meu ‿a/mor /mo/ra /na /ci/da/(de)
+
+    """
+  var desk = Desk.new(typed)
+  desk.expect_after("", ["Too long by 1"])
+  for keys in ["o{down.repeat(7)}{left}o", ""] {
+    desk.reopen_after(keys)
+    expect desk.app.file_text == saved
+  }
 }
+
+// Generated runs.
 
 test "no key for reading alters a word, on a screen of any size" (
   presses: List<Keys>,
@@ -130,52 +116,6 @@ test "no key for reading alters a word, on a screen of any size" (
 
   desk.app = App.open(test_places())
   expect desk.words() == words
-}
-
-test "it opens on the first verse, and the panels keep their places" {
-  var desk = Desk.new("# Título\n{exile}")
-  before = desk.press("").lines()
-  expect before.any(line => line.contains("2 readings fit"))
-  expect desk.press(each("w", " ", "jq")).lines()[21] == before[21]
-}
-
-// Characters that an input box or a file reader might be tempted to tidy.
-table Oddity       | text: Str {
-  tab              | "\t"
-  spaces           | "   "
-  no_break_space   | "\u{a0}"
-  soft_hyphen      | "\u{ad}"
-  zero_width_space | "\u{200b}"
-  joiner           | "\u{200d}"
-  direction_mark   | "\u{200e}"
-  override         | "\u{202e}"
-  line_separator   | "\u{2028}"
-  byte_order_mark  | "\u{feff}"
-  loose_accent     | " a\u{300} "
-  quotes           | "«’…”»"
-  like_a_reading   | " = (#): "
-}
-
-test "odd characters come through typing, pasting, editing and reopening" {
-  odd = each(Oddity.all).text
-  typed = "{each("", "# ")}{odd}*Mar{odd}a/*zul{odd}"
-  var desk = Desk.new("")
-
-  // The Tab key isn't text, so a tab can only be pasted.
-  is_pasted = odd == "\t" or each(false, true)
-  desk.reopen_after(if is_pasted { "a\x1b[200~{typed}\x1b[201~\r" } else { "a{typed}\r" })
-  expect desk.app.file_text is some(text) and text.lines()[2] == typed
-  desk.reopen_after("e!\r")
-  expect desk.app.file_text is some(text) and text.lines()[2] == "{typed}!"
-}
-
-test "odd characters in a file come through an edit" {
-  odd = each(Oddity.all).text
-  typed = "{each("", "# ")}*Mar{odd}a/*zul{odd}"
-  var desk = Desk.new(typed)
-  added = each("", "!")
-  desk.reopen_after("e{added}\r")
-  expect desk.app.file_text is some(text) and text.lines()[2] == typed + added
 }
 
 // What a reading and the spread-out line have in common: the syllables, and the joins between them.
@@ -243,47 +183,5 @@ test "the screen, a walk and the file agree with a scan by ear" (
     step = desk.press(" ")
     if step.contains("Fits:") { expect reading_on(step, allowed).count == length }
     if step.contains("no reading fits") { expect total == 0 }
-  }
-}
-
-test "f is refused where only the join parts two words at an apostrophe" {
-  var desk = Desk.new("*Vi/vo com´+a/*mor")
-  desk.expect_after("f", ["wouldn't read back", "joined by your ear"])
-  expect desk.app.is_saved()
-  desk.expect_after("u", ["nothing to undo"])
-  desk.reopen_after("s")
-  expect desk.box_after("e") == "*Vi/vo com´|a/*mor"
-}
-
-test "f is refused there on a bare word too, and its proposal is accepted" {
-  var desk = Desk.new("com´+amor")
-  desk.expect_after("f", ["wouldn't read back"])
-  expect desk.box_after("m") == "com´+a/*mor"
-  expect desk.box_after("\r") is none
-}
-
-test "a join after the last stress is shown, fixed and saved, and adds nothing" {
-  var desk = Desk.new("*Mi/nha *ter/ra *tem ma/*gi/a")
-  desk.expect_after("", [`"gi" and "a": separated past the last stress (inside a word).`])
-  desk.expect_after("j", ["joined by your ear"])
-  expect desk.saved_after("")
-    == ["*Mi/nha *ter/ra *tem ma/*gi/+a", "= fits 7: Mi/nha /ter/ra /tem /ma/gi‿(a)"]
-}
-
-test "a habit that's changed is saved at the top, and comes back" {
-  typed = "*Meu a/*mor *mo/ra na ci/*da/de"
-  saved = """
-    = format: 2
-    = syllables: 7
-    = after a diphthong: rather separate
-    {typed}
-    = fits 7: Meu ‿a/mor /mo/ra /na /ci/da/(de)
-
-    """
-  var desk = Desk.new(typed)
-  desk.expect_after("", ["Too long by 1"])
-  for keys in ["o{down.repeat(7)}{left}o", ""] {
-    desk.reopen_after(keys)
-    expect desk.app.file_text == saved
   }
 }
