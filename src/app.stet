@@ -54,7 +54,7 @@ pub data App {
 pub spec fn App.is_walk_current(self) -> Bool {
   if @mode is :walking(recital) {
     @editor.line() is some(line)
-      and is_plan_of(line.verse, @editor.stanza.wishes, recital.walk.plan)
+      and is_plan_of(line.verse, @editor.stanza.preferences, recital.walk.plan)
   } else {
     true
   }
@@ -82,14 +82,14 @@ pub fn App.fix(edit self, choice: Choice?) {
 
 pub fn App.start_walking(edit self, is_running: Bool) {
   line = @editor.line() else return
-  verdict = line.scan(@editor.stanza.wishes).verdict
+  verdict = line.scan(@editor.stanza.preferences).verdict
   if not verdict.has_count() {
     mended = if verdict is :needs_retyping { "it's retyped" } else { "it has its marks" }
     @notice = "This line can't be counted until {mended}."
     return
   }
 
-  var recital = Recital { walk: Walk.new(line.plan(@editor.stanza.wishes)), is_running }
+  var recital = Recital { walk: Walk.new(line.plan(@editor.stanza.preferences)), is_running }
   recital.step()
   @mode = :walking(recital)
 }
@@ -150,13 +150,13 @@ fn outcome_text(outcome: Outcome) -> Text {
 // Moves the habit for a kind of junction by `step`, or with none, the length. Each stops at its
 // ends.
 pub fn App.adjust(edit self, junction: Kind?, step: Int) {
-  var wishes = @editor.stanza.wishes
+  var preferences = @editor.stanza.preferences
   if junction is some(kind) {
-    wishes.set_habit(kind, Habit.all.get(Int(wishes.habit(kind)) + step) else return)
+    preferences.set_habit(kind, Habit.all.get(Int(preferences.habit(kind)) + step) else return)
   } else {
-    length = wishes.length.checked_add(step) else return
-    wishes.length = Length.of(length) else return
+    length = preferences.length.checked_add(step) else return
+    preferences.length = Length.of(length) else return
   }
 
-  @editor.set_wishes(wishes)
+  @editor.set_preferences(preferences)
 }

@@ -3,11 +3,11 @@ part of view
 
 // Row 0 is the length, and each later row is a kind of junction.
 fn preferences_dialog(edit app: App, current: Size) {
-  wishes = copy app.editor.stanza.wishes
+  preferences = copy app.editor.stanza.preferences
   ui.dialog("preferences", "Preferences", width: :fixed(64), gap: 1, () => {
     rows = Kind.all.size + 1
     selected = ui.list("preferences", rows, current, height: :fixed(rows), row => {
-      ui.label(preference_text(wishes, Kind.all.get(row - 1)))
+      ui.label(preference_text(preferences, Kind.all.get(row - 1)))
     })
 
     if selected != current { app.mode = :choosing(selected) }
@@ -20,9 +20,9 @@ fn preferences_dialog(edit app: App, current: Size) {
   })
 }
 
-fn preference_text(wishes: Preferences, junction: Kind?) -> Text {
-  kind = junction else return " {"syllables in a line".pad_end(39)}‹ {wishes.length} ›"
-  " {kind.title.pad_end(26)}{kind.example.pad_end(13)}‹ {wishes.habit(kind).title} ›"
+fn preference_text(preferences: Preferences, junction: Kind?) -> Text {
+  kind = junction else return " {"syllables in a line".pad_end(39)}‹ {preferences.length} ›"
+  " {kind.title.pad_end(26)}{kind.example.pad_end(13)}‹ {preferences.habit(kind).title} ›"
 }
 
 const help: [(Str, Str)] = [

@@ -199,7 +199,8 @@ pub fn Editor.give_up_pick(edit self) -> Bool {
 
   // Nothing else changes, apart from what can be undone.
   claim if not result { identical(self, old self) }
-  claim @stanza.wishes == old @stanza.wishes and @stanza.rows.size == old @stanza.rows.size
+  claim @stanza.preferences == old @stanza.preferences
+    and @stanza.rows.size == old @stanza.rows.size
   claim every at, row in old @stanza.rows { at == @selected or @stanza.rows[at] == row }
   claim @selected == old @selected and @junction == old @junction
   claim identical(@words, old @words)
@@ -212,10 +213,10 @@ pub fn Editor.give_up_pick(edit self) -> Bool {
 // Returns false if no reading fits on that side of the one that's shown.
 pub fn Editor.pick_neighbor(edit self, direction: Direction) -> Bool {
   line = @line() else return false
-  shown = line.scan(@stanza.wishes)
+  shown = line.scan(@stanza.preferences)
   if shown.verdict is not :fits { return false }
 
-  plan = line.plan(@stanza.wishes)
+  plan = line.plan(@stanza.preferences)
   neighbor = match direction {
     :back => plan.reading_before(shown.reading)
     :forward => plan.reading_after(shown.reading)
@@ -228,14 +229,14 @@ pub fn Editor.pick_neighbor(edit self, direction: Direction) -> Bool {
   true
 }
 
-pub fn Editor.set_wishes(edit self, take wishes: Preferences) {
-  @commit(Stanza { wishes, rows: @stanza.rows })
+pub fn Editor.set_preferences(edit self, take preferences: Preferences) {
+  @commit(Stanza { preferences, rows: @stanza.rows })
 }
 
 // Returns none unless that row is a verse that needs marks.
 pub fn Editor.proposal(self, row: Size) -> Proposal? {
   :line(line) = @stanza.rows[row].value else return none
-  if line.scan(@stanza.wishes).verdict is not :needs_marks { return none }
+  if line.scan(@stanza.preferences).verdict is not :needs_marks { return none }
   line.verse.proposal(@words.known.value)
 }
 
@@ -245,7 +246,7 @@ pub data Outcome { changed: Size, held: List<Size> }
 // Remembers the word, and corrects it in every verse. No other word is filled in.
 pub fn Editor.correct(edit self, correction: Correction) -> Outcome {
   spec before = (old @stanza).value
-  claim @stanza.wishes == before.wishes and @selected == old @selected
+  claim @stanza.preferences == before.preferences and @selected == old @selected
   claim @stanza.rows.size == before.rows.size
   claim every at, row in before.rows { is_corrected(row.value, @stanza.rows[at].value, correction) }
 

@@ -58,9 +58,9 @@ test "undo goes all the way back, and each step restores the stanza exactly" (
       :join => _ = editor.fix(:join)
       :correct => _ = editor.correct(Correction.parse("ter/*ra"))
       :lengthen => {
-        var wishes = editor.stanza.wishes
-        wishes.length += 1
-        editor.set_wishes(wishes)
+        var preferences = editor.stanza.preferences
+        preferences.length += 1
+        editor.set_preferences(preferences)
       }
     }
 

@@ -11,7 +11,7 @@ table badge(verdict: Verdict) -> (Str, Style) {
 
 fn header(app: App, file: Path) {
   (fitting, verses) = app.editor.tally
-  length = app.editor.stanza.wishes.length.with_noun("syllable", "syllables")
+  length = app.editor.stanza.preferences.length.with_noun("syllable", "syllables")
   ui.row(gap: 1, padding: (1, 0), () => {
     ui.label(unicode.truncate_start(file.display(), 32), style: accent)
     if not app.is_saved() { ui.label("(not saved)", style: warning) }
@@ -25,19 +25,19 @@ fn stanza_panel(edit app: App) {
   ui.panel("Stanza", height: :fill, padding: (1, 0), () => {
     if shown.rows.is_empty() { return ui.text("Press a to add a verse, such as {example}") }
     selected = ui.list("rows", shown.rows.size, app.editor.selected, takes_focus: false, at => {
-      stanza_row(shown.rows[at].value, shown.wishes, at == app.editor.selected)
+      stanza_row(shown.rows[at].value, shown.preferences, at == app.editor.selected)
     })
 
     if selected != app.editor.selected { app.select(selected) }
   })
 }
 
-fn stanza_row(row: Row, wishes: Preferences, is_selected: Bool) {
+fn stanza_row(row: Row, preferences: Preferences, is_selected: Bool) {
   pointer = if is_selected { "›" } else { " " }
   match row {
     :note(text) => ui.label("{pointer}       {text}", style: muted)
     :line(line) => {
-      found = line.scan(wishes)
+      found = line.scan(preferences)
       (symbol, style) = badge(found.verdict)
       count = if found.verdict.has_count() { "{found.count}" } else { "" }
       status = Run { text: "{pointer} {symbol} {count.pad_start(2)}  ", style }
@@ -50,31 +50,31 @@ fn line_panel(app: App) {
   ui.panel("Count", height: :fixed(strip.height + 4), padding: (1, 0), () => {
     line = app.editor.line() else return
     if app.mode is :walking(recital) {
-      walk_details(line, app.editor.stanza.wishes, recital.walk)
+      walk_details(line, app.editor.stanza.preferences, recital.walk)
     } else {
-      line_details(line, app.editor.stanza.wishes, app.editor.junction)
+      line_details(line, app.editor.stanza.preferences, app.editor.junction)
     }
   })
 }
 
-fn line_details(line: Line, wishes: Preferences, junction: Size?) {
+fn line_details(line: Line, preferences: Preferences, junction: Size?) {
   claim before strip.draw(_, verse, reading, _, _) {
-    scanned = line.scan(wishes)
+    scanned = line.scan(preferences)
     verse == line.verse and if scanned.verdict.has_count() { reading == scanned.reading }
   }
 
-  found = line.scan(wishes)
+  found = line.scan(preferences)
   cursor = junction.map(at => strip.Cursor.junction(at))
   reading = if found.verdict.has_count() { found.reading } else { [] }
   ui.canvas(height: :fixed(strip.height), (edit frame) => {
-    strip.draw(edit frame, line.verse, reading, wishes.length, cursor)
+    strip.draw(edit frame, line.verse, reading, preferences.length, cursor)
   })
 
-  ui.label(verdict_text(line, found, wishes.length), style: badge(found.verdict).1)
+  ui.label(verdict_text(line, found, preferences.length), style: badge(found.verdict).1)
   if not found.verdict.has_count() {
     ui.label(advice(line.verse, found.verdict))
   } else if junction is some(at) {
-    ui.label(junction_text(line, found.reading[at], at, wishes, found.is_picked))
+    ui.label(junction_text(line, found.reading[at], at, preferences, found.is_picked))
   } else {
     ui.label("No vowels meet in this line.", style: muted)
   }
@@ -127,7 +127,7 @@ fn junction_text(
   line: Line,
   choice: Choice,
   at: Size,
-  wishes: Preferences,
+  preferences: Preferences,
   is_picked: Bool = false,
 ) -> Text {
   kind = kind_at(line.verse, at) else panic("the cursor rests only on junctions")
@@ -137,7 +137,7 @@ fn junction_text(
     "past the last stress"
   } else if is_picked {
     "as you picked"
-  } else if choice == wishes.habit(kind).rule.first {
+  } else if choice == preferences.habit(kind).rule.first {
     "as you prefer"
   } else {
     "for the count"
@@ -154,9 +154,9 @@ fn readings_panel(editor: Editor) {
     editor.line() is some(line)
       and last marked_reading(listed, reading) returned marked
       and listed == line.verse
-      and reading_fits(line.verse, editor.stanza.wishes, reading)
+      and reading_fits(line.verse, editor.stanza.preferences, reading)
       and text
-        == if reading == line.scan(editor.stanza.wishes).reading {
+        == if reading == line.scan(editor.stanza.preferences).reading {
           "› {marked}"
         } else {
           "  {marked}"
@@ -165,14 +165,14 @@ fn readings_panel(editor: Editor) {
 
   claim before readings_title(total, is_picked) {
     editor.line() is some(line)
-      and total == line.plan(editor.stanza.wishes).fitting_total()
-      and is_picked == line.scan(editor.stanza.wishes).is_picked
+      and total == line.plan(editor.stanza.preferences).fitting_total()
+      and is_picked == line.scan(editor.stanza.preferences).is_picked
   }
 
   height: ui.Length = :fixed(listed_readings + 2)
   line = editor.line() else return ui.panel("Readings", height: height, () => {})
-  found = line.scan(editor.stanza.wishes)
-  plan = line.plan(editor.stanza.wishes)
+  found = line.scan(editor.stanza.preferences)
+  plan = line.plan(editor.stanza.preferences)
   title = if found.verdict.has_count() {
     readings_title(plan.fitting_total(), found.is_picked)
   } else {

@@ -97,7 +97,7 @@ fn Trial.line(self, at: Size) -> Line {
   line
 }
 
-fn Trial.plan(self, at: Size) -> Plan { @line(at).plan(@editor.stanza.wishes) }
+fn Trial.plan(self, at: Size) -> Plan { @line(at).plan(@editor.stanza.preferences) }
 
 // Takes the step in both the program and the model.
 fn Trial.play(edit self, step: Step) {
@@ -106,7 +106,7 @@ fn Trial.play(edit self, step: Step) {
   plan = @plan(at)
   readings = @model.verses[at].readings(plan)
   place = @model.verses[at].place(plan) else 0
-  var wishes = @editor.stanza.wishes
+  var preferences = @editor.stanza.preferences
   match step {
     :next => {
       expect @editor.pick_neighbor(:forward) == (place + 1 < readings.size)
@@ -137,12 +137,12 @@ fn Trial.play(edit self, step: Step) {
       @model.verses[at].wording = wording
     }
     :prefer(between_words, habit) => {
-      wishes.set_habit(if between_words { Kind.weak_weak } else { :inside_word }, habit)
-      @editor.set_wishes(wishes)
+      preferences.set_habit(if between_words { Kind.weak_weak } else { :inside_word }, habit)
+      @editor.set_preferences(preferences)
     }
     :change_length => {
-      wishes.length = if wishes.length == 7 { 8 } else { 7 }
-      @editor.set_wishes(wishes)
+      preferences.length = if preferences.length == 7 { 8 } else { 7 }
+      @editor.set_preferences(preferences)
     }
     :undo => {
       expect @editor.undo() == not @past.is_empty()
@@ -205,7 +205,7 @@ fn Trial.compare(self) {
   expect @editor.selected == @model.selected + 1
   for at, verse in @model.verses {
     (line, plan) = (@line(at), @plan(at))
-    found = line.scan(@editor.stanza.wishes)
+    found = line.scan(@editor.stanza.preferences)
     shown = if found.verdict is :fits { found.reading } else { none }
     expect shown == verse.shown(plan)
     expect found.is_picked == (verse.place(plan) is not none)

@@ -14,7 +14,7 @@ fn preview_panel(editor: Editor, draft: Draft, proposed: Set<Text>) {
 
     for row in editor.entry(rows, draft.placement).rows {
       match row {
-        :line(line) => line_preview(line, editor.stanza.wishes)
+        :line(line) => line_preview(line, editor.stanza.preferences)
         :note(_) => ui.label("This row wouldn't be counted.", style: muted)
       }
     }
@@ -26,8 +26,8 @@ fn proposed_text(words: Set<Text>) -> Text {
   "Proposed from the spelling: {words.keys().join(", ")}"
 }
 
-fn line_preview(line: Line, wishes: Preferences) {
-  found = line.scan(wishes)
+fn line_preview(line: Line, preferences: Preferences) {
+  found = line.scan(preferences)
   ui.text(outcome_text(line.verse, found), style: badge(found.verdict).1)
   if found.verdict.has_count() { ui.text(marked_reading(line.verse, found.reading)) }
 }

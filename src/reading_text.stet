@@ -60,8 +60,8 @@ spec fn marks_in(codes: [Int]) -> [Int] { codes.filter(code => not is_own(code))
 
 // Someone who goes by the text alone reads the same joins, and its slashes up to the last stress
 // give the same count.
-pub proof fn text_has_the_reading(line: Verse, wishes: Preferences, reading: List<Choice>) {
-  require is_permitted(line, wishes, reading) and counted_syllables(line) > 0
+pub proof fn text_has_the_reading(line: Verse, preferences: Preferences, reading: List<Choice>) {
+  require is_permitted(line, preferences, reading) and counted_syllables(line) > 0
 
   spec marks = marks_in(spelled_reading(line, reading))
   claim marks == reading[1..].map(choice => sign_of(choice))
@@ -69,7 +69,7 @@ pub proof fn text_has_the_reading(line: Verse, wishes: Preferences, reading: Lis
     == poetic_syllables(line, reading)
 
   signs_are_the_choices(line.syllables, reading, counted_syllables(line))
-  prove is_permitted_at(line, wishes, 0, reading[0])
+  prove is_permitted_at(line, preferences, 0, reading[0])
   prove reading[0] is :separate
   spec counted = counted_syllables(line)
   prove marks.first_items(counted - 1) == reading[1..counted].map(choice => sign_of(choice))

@@ -4,7 +4,7 @@ import ./preferences { Preferences }
 import ./stanza { Row, Stanza }
 
 pub type Reversal {
-  wishes: Preferences,
+  preferences: Preferences,
   size: Size,
   // Where any rows were added or removed. The rows from here on keep their distance from the end.
   pivot: Size,
@@ -23,7 +23,7 @@ pub fn Reversal.new(earlier: Stanza, later: Stanza, pivot: Size) -> Reversal {
     if not is_kept { changed[at] = row }
   }
 
-  Reversal { wishes: earlier.wishes, size, pivot, changed }
+  Reversal { preferences: earlier.preferences, size, pivot, changed }
 }
 
 fn later_place(at: Size, pivot: Size, growth: Int) -> Int {
@@ -39,13 +39,15 @@ pub fn Reversal.applied_to(self, later: Stanza) -> Stanza {
     @changed.get(at) else later.rows[later_place(at, @pivot, later.rows.size - @size)]
   })
 
-  Stanza { wishes: @wishes, rows }
+  Stanza { preferences: @preferences, rows }
 }
 
 // Whether it says how to get from the later stanza to the earlier.
 pub spec fn Reversal.leads(self, later: Stanza, earlier: Stanza) -> Bool {
-  earlier.wishes == @wishes and earlier.rows.size == @size and every at, row in earlier.rows {
-    place = if at < @pivot { at } else { at + later.rows.size - @size }
-    if @changed.has(at) { @changed[at] == row } else { later.rows.get(place) == row }
-  }
+  earlier.preferences == @preferences
+    and earlier.rows.size == @size
+    and every at, row in earlier.rows {
+      place = if at < @pivot { at } else { at + later.rows.size - @size }
+      if @changed.has(at) { @changed[at] == row } else { later.rows.get(place) == row }
+    }
 }

@@ -27,10 +27,10 @@ pub fn Verdict.has_count(self) -> Bool { self is :fits | :too_long | :too_short 
 
 pub data Scansion { reading: List<Choice>, count: Int, verdict: Verdict, is_picked: Bool }
 
-fn rule_at(line: Verse, at: Size, wishes: Preferences) -> Rule {
+fn rule_at(line: Verse, at: Size, preferences: Preferences) -> Rule {
   if line.syllables[at].fixed is some(choice) { return only(choice) }
   kind = kind_at(line, at) else return only(:separate)
-  wishes.habit(kind).rule
+  preferences.habit(kind).rule
 }
 
 // How many written syllables reach up to the last stress.
@@ -41,11 +41,11 @@ pub fn counted_syllables(line: Verse) -> Size {
   last + 1
 }
 
-pub fn Line.plan(self, wishes: Preferences) -> Plan {
-  claim is_plan_of(@verse, wishes, result)
+pub fn Line.plan(self, preferences: Preferences) -> Plan {
+  claim is_plan_of(@verse, preferences, result)
 
-  rules = List.filled_by(@verse.syllables.size, at => rule_at(@verse, at, wishes))
-  Plan { rules, counted: counted_syllables(@verse), length: wishes.length }
+  rules = List.filled_by(@verse.syllables.size, at => rule_at(@verse, at, preferences))
+  Plan { rules, counted: counted_syllables(@verse), length: preferences.length }
 }
 
 // What the poet has to do before the line can be counted, if anything.
@@ -56,19 +56,19 @@ fn obstacle(line: Verse) -> Verdict? {
   none
 }
 
-pub fn Line.scan(self, wishes: Preferences) -> Scansion {
+pub fn Line.scan(self, preferences: Preferences) -> Scansion {
   // Every fixed join is honored, only vowels merge, and no "always" is broken.
-  claim is_permitted(@verse, wishes, result.reading)
+  claim is_permitted(@verse, preferences, result.reading)
   claim result.count == poetic_syllables(@verse, result.reading)
 
   // The verdict is about the reading that's shown, and is never a guess about a word.
-  claim (result.verdict is :fits) == (is_countable(@verse) and result.count == wishes.length)
+  claim (result.verdict is :fits) == (is_countable(@verse) and result.count == preferences.length)
   claim (result.verdict is :needs_retyping) == not is_spelled_out(@verse)
   claim (result.verdict is :needs_marks) == (is_spelled_out(@verse) and not is_marked(@verse))
   claim (result.verdict is :needs_stress)
     == (is_spelled_out(@verse) and is_marked(@verse) and not has_clear_end(@verse))
-  claim if result.verdict is :too_long { result.count > wishes.length }
-  claim if result.verdict is :too_short { result.count < wishes.length }
+  claim if result.verdict is :too_long { result.count > preferences.length }
+  claim if result.verdict is :too_short { result.count < preferences.length }
 
   // No count leaves out something that the poet would say.
   claim result.verdict.has_count() == is_countable(@verse)
@@ -76,14 +76,14 @@ pub fn Line.scan(self, wishes: Preferences) -> Scansion {
   // A reading is called picked exactly when the poet's pick fits, and then it's hers. On a
   // line with no count, a pick waits.
   claim result.is_picked
-    == (is_countable(@verse) and @picked is some(picked) and pick_fits(@verse, wishes, picked))
+    == (is_countable(@verse) and @picked is some(picked) and pick_fits(@verse, preferences, picked))
   claim if result.is_picked {
     @picked is some(picked) and is_same_to_last_stress(@verse, result.reading, picked)
   } else {
-    result.reading == @plan(wishes).best()
+    result.reading == @plan(preferences).best()
   }
 
-  plan = @plan(wishes)
+  plan = @plan(preferences)
   needed = obstacle(@verse)
   pick = if needed is none and @picked is some(picked) { plan.fitted(picked) } else { none }
   is_picked = pick is not none
@@ -103,24 +103,26 @@ pub fn Line.scan(self, wishes: Preferences) -> Scansion {
 }
 
 // The poet is never sent to mend a line that she could have read at its length.
-pub proof fn no_fit_is_missed(line: Line, wishes: Preferences, reading: List<Choice>) {
-  require is_countable(line.verse) and is_permitted(line.verse, wishes, reading)
-  require poetic_syllables(line.verse, reading) == wishes.length
-  claim line.scan(wishes).verdict is :fits
+pub proof fn no_fit_is_missed(line: Line, preferences: Preferences, reading: List<Choice>) {
+  require is_countable(line.verse) and is_permitted(line.verse, preferences, reading)
+  require poetic_syllables(line.verse, reading) == preferences.length
+  claim line.scan(preferences).verdict is :fits
 
-  meter.best_is_nearest(line.plan(wishes), reading)
+  meter.best_is_nearest(line.plan(preferences), reading)
 }
 
 // A pick is never replaced while it fits. `reading` is the pick, but for any choice after the last
 // stress that a fixed join or an "always" has taken from it.
-pub proof fn no_pick_is_passed_over(line: Line, wishes: Preferences, reading: List<Choice>) {
-  require is_countable(line.verse) and is_permitted(line.verse, wishes, reading)
-  require poetic_syllables(line.verse, reading) == wishes.length
+pub proof fn no_pick_is_passed_over(line: Line, preferences: Preferences, reading: List<Choice>) {
+  require is_countable(line.verse) and is_permitted(line.verse, preferences, reading)
+  require poetic_syllables(line.verse, reading) == preferences.length
   require line.picked is some(picked) and is_same_to_last_stress(line.verse, picked, reading)
-  claim is_same_to_last_stress(line.verse, line.scan(wishes).reading, reading)
-  claim if line.picked == reading { line.scan(wishes).reading == reading }
+  claim is_same_to_last_stress(line.verse, line.scan(preferences).reading, reading)
+  claim if line.picked == reading { line.scan(preferences).reading == reading }
 
-  if line.picked is some(picked) { meter.ending_is_ignored(line.plan(wishes), picked, reading) }
+  if line.picked is some(picked) {
+    meter.ending_is_ignored(line.plan(preferences), picked, reading)
+  }
 }
 
 spec fn is_same_to_last_stress(line: Verse, one: [Choice], other: [Choice]) -> Bool {
@@ -160,43 +162,50 @@ pub spec fn poetic_syllables(line: Verse, reading: [Choice]) -> Int {
 
 // The plan allows just what the verse and the preferences do, tries first what the poet would
 // rather hear, and counts to the verse's last stress.
-pub spec fn is_plan_of(line: Verse, wishes: Preferences, plan: Plan) -> Bool {
-  plan.length == wishes.length
+pub spec fn is_plan_of(line: Verse, preferences: Preferences, plan: Plan) -> Bool {
+  plan.length == preferences.length
     and ends_at_last_stress(line.syllables, plan.counted)
     and plan.rules.size == line.syllables.size
     and every at, rule in plan.rules {
-      rule.allows(:join) == is_permitted_at(line, wishes, at, :join)
-        and rule.allows(:separate) == is_permitted_at(line, wishes, at, :separate)
+      rule.allows(:join) == is_permitted_at(line, preferences, at, :join)
+        and rule.allows(:separate) == is_permitted_at(line, preferences, at, :separate)
         and if not rule.is_firm {
           junction_before(line.syllables, at) is some(kind)
-            and (rule.first is :join) == (wishes.habit(kind) is :rather_join)
+            and (rule.first is :join) == (preferences.habit(kind) is :rather_join)
         }
     }
 }
 
 // The reading honors every fixed join and every "always", and has the exact count.
-pub spec fn reading_fits(line: Verse, wishes: Preferences, reading: [Choice]) -> Bool {
-  is_permitted(line, wishes, reading) and poetic_syllables(line, reading) == wishes.length
+pub spec fn reading_fits(line: Verse, preferences: Preferences, reading: [Choice]) -> Bool {
+  is_permitted(line, preferences, reading) and poetic_syllables(line, reading) == preferences.length
 }
 
 // What a pick does after the last stress has no say in whether it fits.
-spec fn pick_fits(line: Verse, wishes: Preferences, picked: [Choice]) -> Bool {
+spec fn pick_fits(line: Verse, preferences: Preferences, picked: [Choice]) -> Bool {
   picked.size == line.syllables.size
-    and poetic_syllables(line, picked) == wishes.length
-    and every at in 0..counted_syllables(line) { is_permitted_at(line, wishes, at, picked[at]) }
+    and poetic_syllables(line, picked) == preferences.length
+    and every at in 0..counted_syllables(line) {
+      is_permitted_at(line, preferences, at, picked[at])
+    }
 }
 
-spec fn is_permitted(line: Verse, wishes: Preferences, reading: [Choice]) -> Bool {
+spec fn is_permitted(line: Verse, preferences: Preferences, reading: [Choice]) -> Bool {
   reading.size == line.syllables.size
-    and every at in 0..line.syllables.size { is_permitted_at(line, wishes, at, reading[at]) }
+    and every at in 0..line.syllables.size { is_permitted_at(line, preferences, at, reading[at]) }
 }
 
-pub spec fn is_permitted_at(line: Verse, wishes: Preferences, at: Int, choice: Choice) -> Bool {
+pub spec fn is_permitted_at(
+  line: Verse,
+  preferences: Preferences,
+  at: Int,
+  choice: Choice,
+) -> Bool {
   0 <= at < line.syllables.size
     and match (junction_before(line.syllables, at), line.syllables[at].fixed) {
       (none, fixed) => choice is :separate and fixed is none
       (some(_), some(fixed)) => choice == fixed
-      (some(kind), none) => match wishes.habit(kind) {
+      (some(kind), none) => match preferences.habit(kind) {
         :always_join => choice is :join
         :always_separate => choice is :separate
         :rather_join | :rather_separate => true

@@ -1,8 +1,8 @@
 import ./samples { Word }
 
-fn scanned(typed: Str, wishes: Preferences = Preferences.new()) -> Text {
+fn scanned(typed: Str, preferences: Preferences = Preferences.new()) -> Text {
   line = Line { verse: verse.parse(typed) }
-  found = line.scan(wishes)
+  found = line.scan(preferences)
   "{found.verdict.title} {found.count}: {marked_reading(line.verse, found.reading)}"
 }
 
@@ -27,10 +27,10 @@ test "a fixed join is honored though the line then fails" {
 }
 
 test "preferences choose among readings, and a fixed join overrules them" {
-  var wishes = Preferences.new()
-  wishes.set_habit(:weak_weak, each(:rather_separate, :always_separate))
-  expect scanned("*On/de *can/ta o Sa/bi/*á", wishes) == "fits 7: On/de /can/ta /o /Sa/bi‿á"
-  expect scanned("*On/de *can/ta +o Sa/bi/*á", wishes) == "fits 7: On/de /can/ta ‿o /Sa/bi/á"
+  var preferences = Preferences.new()
+  preferences.set_habit(:weak_weak, each(:rather_separate, :always_separate))
+  expect scanned("*On/de *can/ta o Sa/bi/*á", preferences) == "fits 7: On/de /can/ta /o /Sa/bi‿á"
+  expect scanned("*On/de *can/ta +o Sa/bi/*á", preferences) == "fits 7: On/de /can/ta ‿o /Sa/bi/á"
 }
 
 test "a line with an unknown word or no stress never fits" {
@@ -61,14 +61,14 @@ test "a picked reading is shown only while it fits" {
 }
 
 test "a reading is called picked only while the pick fits up to the last stress" {
-  wishes = Preferences.new()
+  preferences = Preferences.new()
   var line = Line { verse: verse.parse("*On/de *can/ta o Sa/bi/*á e/") }
-  expect not line.scan(wishes).is_picked
-  line.picked = line.scan(wishes).reading
+  expect not line.scan(preferences).is_picked
+  line.picked = line.scan(preferences).reading
   line.verse.fix(8, :join)
-  expect line.scan(wishes).is_picked
+  expect line.scan(preferences).is_picked
   line.verse.fix(4, :separate)
-  expect line.scan(wishes).verdict is :fits and not line.scan(wishes).is_picked
+  expect line.scan(preferences).verdict is :fits and not line.scan(preferences).is_picked
 }
 
 test "a marked reading shows its count, and keeps the words" (words: List<Word>) {

@@ -7,7 +7,7 @@ import ./verse { Verse, unmarked }
 // A note is a blank line, or one that starts with #. It's kept and not counted.
 pub type Row = line(Line) | note(Text)
 
-pub data Stanza { wishes: Preferences = Preferences.new(), rows: List<Frozen<Row>> = [] }
+pub data Stanza { preferences: Preferences = Preferences.new(), rows: List<Frozen<Row>> = [] }
 
 pub data InvalidRow { reason: Text }
 
@@ -85,7 +85,7 @@ pub fn Stanza.fill_in(edit self, words: Lexicon, preferred: Lexicon = Lexicon.ne
 // How many verses fit, and how many there are.
 pub fn Stanza.tally(self) -> (Int, Int) {
   (
-    @rows.count(row => row.value is :line(line) and line.scan(@wishes).verdict is :fits),
+    @rows.count(row => row.value is :line(line) and line.scan(@preferences).verdict is :fits),
     @rows.count(row => row.value is :line(_)),
   )
 }

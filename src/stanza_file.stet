@@ -29,19 +29,19 @@ type SavedReading { text: Text, is_picked: Bool = false }
 
 pub fn text_of(stanza: Stanza) -> Text {
   claim result.bytes
-    == header(stanza.wishes).bytes
-      + stanza.rows.flat_map(row => row_text(row.value, stanza.wishes).bytes)
+    == header(stanza.preferences).bytes
+      + stanza.rows.flat_map(row => row_text(row.value, stanza.preferences).bytes)
 
-  var text = header(stanza.wishes)
-  for row in stanza.rows { text.add(row_text(row.value, stanza.wishes)) }
+  var text = header(stanza.preferences)
+  for row in stanza.rows { text.add(row_text(row.value, stanza.preferences)) }
 
   text
 }
 
-fn header(wishes: Preferences) -> Text {
-  var text = "{format_line}\n= syllables: {wishes.length}\n"
+fn header(preferences: Preferences) -> Text {
+  var text = "{format_line}\n= syllables: {preferences.length}\n"
   for kind in Kind.all {
-    habit = wishes.habit(kind)
+    habit = preferences.habit(kind)
     if habit != kind.usual { text.add("= {kind.title}: {habit.title}\n") }
   }
 
@@ -49,13 +49,13 @@ fn header(wishes: Preferences) -> Text {
 }
 
 // A row's lines in the file.
-fn row_text(row: Row, wishes: Preferences) -> Text {
+fn row_text(row: Row, preferences: Preferences) -> Text {
   claim if row is :note(text) { result == "{text}\n" }
   claim if row is :line(line) {
-    found = line.scan(wishes)
+    found = line.scan(preferences)
     reading = marked_reading(line.verse, found.reading)
     verdict = match found.verdict {
-      :fits => "fits {wishes.length}: {reading}"
+      :fits => "fits {preferences.length}: {reading}"
       :too_long => "too long {found.count}: {reading}"
       :too_short => "too short {found.count}: {reading}"
       :needs_retyping => "needs retyping"
@@ -68,7 +68,7 @@ fn row_text(row: Row, wishes: Preferences) -> Text {
   }
 
   :line(line) = row else return "{row.marked()}\n"
-  found = line.scan(wishes)
+  found = line.scan(preferences)
   var text = "{row.marked()}\n= {verdict_line(line, found)}\n"
   if found.is_picked { text.add("= picked\n") }
   text
@@ -115,7 +115,7 @@ fn read_row(edit stanza: Stanza, typed: Str, edit readings: Map<Int, SavedReadin
 
   (name, value) = statement.cut_text(": ")
   if not is_verdict(statement) {
-    return read_preference(edit stanza.wishes, name, (value else "").trim())
+    return read_preference(edit stanza.preferences, name, (value else "").trim())
   }
 
   // A save would drop a stray reading, and it may be the only copy of its words.
@@ -135,12 +135,12 @@ fn is_verdict(statement: Str) -> Bool {
   })
 }
 
-fn read_preference(edit wishes: Preferences, name: Str, value: Str) {
+fn read_preference(edit preferences: Preferences, name: Str, value: Str) {
   if name == "syllables" and value.to_int() is some(number) and Length.of(number) is some(length) {
-    wishes.length = length
+    preferences.length = length
   } else if Kind.all.first_where(each => each.title == name) is some(kind)
       and Habit.all.first_where(each => each.title == value) is some(habit) {
-    wishes.set_habit(kind, habit)
+    preferences.set_habit(kind, habit)
   } else {
     fail InvalidRow { reason: "This is neither a reading nor a valid preference." }
   }
@@ -170,7 +170,7 @@ fn restore_older_picks(edit stanza: Stanza, readings: Map<Int, SavedReading>) {
     if saved.is_picked { continue }
     :line(line) = stanza.rows[at].value else panic("a reading is kept only for a verse")
     picked = choices_in(saved.text, line.verse) else continue
-    plan = line.plan(stanza.wishes)
+    plan = line.plan(stanza.preferences)
     is_unedited = marked_reading(line.verse, picked) == saved.text
     if is_unedited and plan.fits(picked) and picked != plan.best() {
       stanza.rows[at] = Frozen.of(Row.line(Line { verse: copy line.verse, picked }))

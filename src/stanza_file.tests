@@ -39,9 +39,9 @@ test "a pick is saved as one, whichever reading it is" {
 }
 
 test "in an older file, a pick is a reading that the preferences wouldn't give" {
-  (wish, preferred, other) =
+  (preference, preferred, other) =
     each(("", saved_a, saved_b), ("= unstressed + unstressed: rather separate\n", saved_b, saved_a))
-  start = "= syllables: 7\n{wish}{peacock}\n"
+  start = "= syllables: 7\n{preference}{peacock}\n"
   expect resaved(start + preferred) == "= format: 2\n{start}{preferred}"
   expect resaved(start + other) == "= format: 2\n{start}{other}= picked\n"
 }
@@ -107,14 +107,14 @@ test "a stanza reads back as it was saved" (
   length: u8,
 ) {
   var stanza = Stanza {}
-  stanza.wishes.length = 1 + length % 12
-  for (kind, habit) in habits { stanza.wishes.set_habit(kind, habit) }
+  stanza.preferences.length = 1 + length % 12
+  for (kind, habit) in habits { stanza.preferences.set_habit(kind, habit) }
   for (words, pick) in verses {
     typed = words.map(word => word.text).join("")
     is_unstressed = words.last() is some(:article | :com)
     var row = Row.parse(if is_unstressed { "{typed.trim_end()}/ " } else { typed })
     if edit row is :line(line) {
-      plan = line.plan(stanza.wishes)
+      plan = line.plan(stanza.preferences)
       if plan.fits(plan.best()) {
         line.picked = match pick {
           :nothing => none

@@ -29,8 +29,8 @@ const warning = Style { color: :yellow, bold: true }
 pub fn show(edit app: App, places: Places) {
   // No key leaves a walk on a line that has changed, and a walk is drawn only on its own line.
   claim if (old app).is_walk_current() { app.is_walk_current() }
-  claim before walk_details(line, wishes, walk) {
-    if (old app).is_walk_current() { is_plan_of(line.verse, wishes, walk.plan) }
+  claim before walk_details(line, preferences, walk) {
+    if (old app).is_walk_current() { is_plan_of(line.verse, preferences, walk.plan) }
   }
 
   ui.intercept_keys(_ => {

@@ -23,7 +23,7 @@ fn step_keys(edit recital: Recital) {
   if recital.is_running and ui.every("beat", beat) { recital.step() }
 }
 
-fn walk_details(line: Line, wishes: Preferences, walk: Walk) {
+fn walk_details(line: Line, preferences: Preferences, walk: Walk) {
   claim before strip.draw(_, verse, reading, _, _) {
     verse == line.verse and reading == walk.choices
   }
@@ -31,12 +31,12 @@ fn walk_details(line: Line, wishes: Preferences, walk: Walk) {
   at = walk.choices.size - 1
   cursor = Size.of(at).map(latest => strip.Cursor.syllable(latest))
   ui.canvas(height: :fixed(strip.height), (edit frame) => {
-    strip.draw(edit frame, line.verse, walk.choices, wishes.length, cursor)
+    strip.draw(edit frame, line.verse, walk.choices, preferences.length, cursor)
   })
 
   ui.label(status_text(walk), style: status_style(walk.status()))
   if at >= 0 and line.verse.is_junction(at) and walk.status() is not :exhausted {
-    ui.label(junction_text(line, walk.choices[at], at, wishes))
+    ui.label(junction_text(line, walk.choices[at], at, preferences))
   }
 }
 
