@@ -4,7 +4,7 @@ import ./desk { Desk, down, escape, listed_words, panel_rows }
 import ./editor { Outcome }
 import ./helpers { bare, editor_of, grown_verse, marks_of, type_in }
 import ./samples { Scrap }
-import ./verse { Correction }
+import ./verse { Correction, Verse }
 
 with Fs, Disk, FileInfo, FileControl = FakeDisk.new(), Log = FakeLog.new()
 
@@ -118,13 +118,13 @@ test "any corrected verse reads back, and differs only in that word" (pieces: Li
     :apart => " a/|i/*a "
   }))
 
-  line = verse.parse(typed)
+  parsed = verse.parse(typed)
   (marked, is_held) = corrected(typed, word)
   after = verse.parse(marked)
-  expect after.plain() == line.plain() and marked.count("|") == typed.count("|")
+  expect after.plain() == parsed.plain() and marked.count("|") == typed.count("|")
   expect corrected(marked, word) == (marked, is_held)
 
-  (old_words, new_words) = (words_of(line), words_of(after))
+  (old_words, new_words) = (words_of(parsed), words_of(after))
   expect new_words.size == old_words.size
   for at, was in old_words {
     is_the_word = bare(was) == "aia"
@@ -137,11 +137,11 @@ test "any corrected verse reads back, and differs only in that word" (pieces: Li
 }
 
 // Each word's breaks and stresses, in lower case.
-fn words_of(line: verse.Verse) -> List<Text> {
+fn words_of(verse: Verse) -> List<Text> {
   var words = List<Text>()
-  for at, syllable in line.syllables {
+  for at, syllable in verse.syllables {
     text = (if syllable.stress is :stressed { "*" } else { "" }) + syllable.letters.lower_ascii()
-    if line.starts_word(at) { words.push(text) } else { words[words.size - 1].add("/{text}") }
+    if verse.starts_word(at) { words.push(text) } else { words[words.size - 1].add("/{text}") }
   }
 
   words

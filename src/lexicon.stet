@@ -27,23 +27,23 @@ fn Lexicon.add(edit self, key: Str, take word: Word) {
 }
 
 // Each marked word, and its key. A stress on a word such as "que" is meant for its own line only.
-fn entries(line: Verse) -> List<(Text, Word)> {
-  line.known_words().filter_map(word => {
+fn entries(verse: Verse) -> List<(Text, Word)> {
+  verse.known_words().filter_map(word => {
     letters = word.marks.plain()
     if spelling.is_unstressed_word(letters) { none } else { some((spelling.key(letters), word)) }
   })
 }
 
 // The latest marks win.
-pub fn Lexicon.learn(edit self, line: Verse) {
-  for (key, word) in entries(line) { @add(key, word) }
+pub fn Lexicon.learn(edit self, verse: Verse) {
+  for (key, word) in entries(verse) { @add(key, word) }
 }
 
 // The marks that the typed lines have more often than the line that they replace. The others aren't
 // new, and may have been corrected elsewhere since.
 pub fn Lexicon.newly_marked(typed: [Verse], replaced: Verse?) -> Lexicon {
-  after = typed.flat_map(line => entries(line))
-  before = replaced.map(line => entries(line)) else []
+  after = typed.flat_map(verse => entries(verse))
+  before = replaced.map(verse => entries(verse)) else []
   var gains = Map<(Text, Sounds), Int>(), gains_in_place = Map<(Text, (Sounds, Text?)), Int>()
   for (words, step) in [(after[..], 1), (before[..], -1)] {
     for (key, word) in words {
@@ -92,8 +92,8 @@ pub fn Lexicon.with_only_words_in(self, other: Lexicon) -> Lexicon {
 }
 
 // The first word in the line whose marks aren't here at all, however old.
-pub fn Lexicon.first_lacking(self, line: Verse) -> Text? {
-  for (key, word) in entries(line) {
+pub fn Lexicon.first_lacking(self, verse: Verse) -> Text? {
+  for (key, word) in entries(verse) {
     is_here = @by_key.get(key) is some(ways) and ways.any(way => way.marks.sounds_like(word.marks))
     if not is_here { return word.marks.plain() }
   }
@@ -123,8 +123,8 @@ fn Lexicon.latest(self, key: Str, rest: Text?) -> read Word? {
 }
 
 // A word takes the marks that `preferred` has for it, if any.
-pub fn Lexicon.fill_in(self, line: Verse, preferred: Lexicon = Lexicon.new()) -> Verse {
-  line.filled_in((letters, rest) => preferred.recall(letters, rest) else @recall(letters, rest))
+pub fn Lexicon.fill_in(self, verse: Verse, preferred: Lexicon = Lexicon.new()) -> Verse {
+  verse.filled_in((letters, rest) => preferred.recall(letters, rest) else @recall(letters, rest))
 }
 
 pub fn NewWords.is_empty(self) -> Bool { @marked.size() == 0 and @met.size() == 0 }

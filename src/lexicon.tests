@@ -30,10 +30,10 @@ expect Lexicon.parse("*mar\nma*r") fails InvalidEntry { line_number: 2, .. }
 test "recalling never alters a word, and what's saved reads back" (scraps: List<Scrap>) {
   var lexicon = Lexicon.new()
   for typed in growing_verses(scraps.map(scrap => scrap.text)) {
-    line = verse.parse(typed)
-    lexicon.learn(line)
-    filled = lexicon.fill_in(verse.parse(line.plain()))
-    expect filled.plain() == line.plain()
+    parsed = verse.parse(typed)
+    lexicon.learn(parsed)
+    filled = lexicon.fill_in(verse.parse(parsed.plain()))
+    expect filled.plain() == parsed.plain()
 
     // A last word that's left bare is known to be unstressed only from the lexicon.
     reread = verse.parse(filled.marked())
@@ -62,8 +62,8 @@ table Relative | marked: Str {
   ama_lo_ei    | "a/má-lo-*ei"
 }
 
-fn last_stress(line: Verse) -> Size? {
-  line.syllables.find_last_where(syllable => syllable.stress is :stressed)
+fn last_stress(verse: Verse) -> Size? {
+  verse.syllables.find_last_where(syllable => syllable.stress is :stressed)
 }
 
 test "a recalled word has its own last stress, whatever else was marked" (taught: List<Relative>) {
@@ -80,11 +80,11 @@ test "a recalled word has its own last stress, whatever else was marked" (taught
 test "every kind of apostrophe is read and recalled alike" (scraps: List<Scrap>) {
   sign = each("’", "‘", "´", "`")
   for typed in growing_verses(scraps.map(scrap => scrap.text), start: "*d'á/gua ") {
-    line = verse.parse(typed)
+    parsed = verse.parse(typed)
     other = verse.parse(typed.replace("'", sign))
-    expect other.sounds_like(line)
-    for at in 0..line.syllables.size { expect other.is_junction(at) == line.is_junction(at) }
-    expect recalled(typed, other.plain()) == recalled(typed, line.plain()).replace("'", sign)
+    expect other.sounds_like(parsed)
+    for at in 0..parsed.syllables.size { expect other.is_junction(at) == parsed.is_junction(at) }
+    expect recalled(typed, other.plain()) == recalled(typed, parsed.plain()).replace("'", sign)
   }
 }
 
@@ -95,10 +95,10 @@ test "a closing / is remembered only for a word such as mo/, and isn't given to 
 }
 
 test "a last word that's left bare teaches nothing, and follows what's remembered later" {
-  line = Lexicon.parse("tem/").fill_in(verse.parse("que tem"))
-  expect line.unknown_words().is_empty() and line.known_words().size == 1
-  expect Lexicon.parse("*tem").fill_in(line).marked() == "que *tem"
-  expect Lexicon.new().fill_in(line).unknown_words() == ["tem"]
+  filled = Lexicon.parse("tem/").fill_in(verse.parse("que tem"))
+  expect filled.unknown_words().is_empty() and filled.known_words().size == 1
+  expect Lexicon.parse("*tem").fill_in(filled).marked() == "que *tem"
+  expect Lexicon.new().fill_in(filled).unknown_words() == ["tem"]
 }
 
 test "a closing / stays only if its word is still last once the rest is recalled" {

@@ -93,10 +93,10 @@ fn verdict_text(line: Line, found: Scansion, length: Int) -> Text {
   }
 }
 
-fn retyping_text(line: Verse) -> Text {
+fn retyping_text(verse: Verse) -> Text {
   var sentences = List<Text>()
-  if line.first_to_spell_out() is some(thing) { sentences.push("\"{thing}\" can't be counted.") }
-  if line.letters_before_invisible() is some(letters) {
+  if verse.first_to_spell_out() is some(thing) { sentences.push("\"{thing}\" can't be counted.") }
+  if verse.letters_before_invisible() is some(letters) {
     place = if letters.is_empty() { "starts the line" } else { "follows \"{letters}\"" }
     sentences.push("An invisible character {place}.")
   }
@@ -105,14 +105,14 @@ fn retyping_text(line: Verse) -> Text {
 }
 
 // How to mend a line that has no count.
-fn advice(line: Verse, verdict: Verdict) -> Text {
-  if line.first_to_spell_out() is not none { return "Press e, and spell it out." }
+fn advice(verse: Verse, verdict: Verdict) -> Text {
+  if verse.first_to_spell_out() is not none { return "Press e, and spell it out." }
   if verdict is :needs_retyping { return "Press e, and retype that part of the line." }
   if verdict is :needs_marks {
     return "Press m to have marks proposed, or e to type your own: pal/*mei/ras, *mar"
   }
 
-  if verdict is :needs_stress and line.doubtful_word() is some(word) {
+  if verdict is :needs_stress and verse.doubtful_word() is some(word) {
     return "Put * before its stress, or end it with / if it's unstressed: {joined(word, "/")}/"
   }
 

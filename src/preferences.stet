@@ -22,16 +22,16 @@ pub table Kind    | title: Str                | example: Str | usual: Habit {
 }
 
 // Returns none unless the syllable is at a junction.
-pub fn kind_at(line: Verse, at: Size) -> Kind? {
-  claim (result is not none) == line.is_junction(at)
-  claim result == junction_before(line.syllables, at)
+pub fn kind_at(verse: Verse, at: Size) -> Kind? {
+  claim (result is not none) == verse.is_junction(at)
+  claim result == junction_before(verse.syllables, at)
 
-  if not line.is_junction(at) { return none }
-  left = line.syllables[at - 1]
-  is_stressed = line.syllables[at].stress is :stressed
+  if not verse.is_junction(at) { return none }
+  left = verse.syllables[at - 1]
+  is_stressed = verse.syllables[at].stress is :stressed
   classify(
     spelling.ending(left.letters),
-    line.starts_word(at),
+    verse.starts_word(at),
     left.stress is :stressed,
     is_stressed,
   )

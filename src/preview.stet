@@ -32,14 +32,14 @@ fn line_preview(line: Line, preferences: Preferences) {
   if found.verdict.has_count() { ui.text(marked_reading(line.verse, found.reading)) }
 }
 
-fn outcome_text(line: Verse, found: Scansion) -> Text {
+fn outcome_text(verse: Verse, found: Scansion) -> Text {
   match found.verdict {
     :fits => "This would fit, at {found.count}."
     :too_long => "This would be too long, at {found.count}."
     :too_short => "This would be too short, at {found.count}."
-    :needs_retyping => "This would need retyping. {retyping_text(line)}"
-    :needs_marks => "This would still need marks: {line.unknown_words().join(", ")}"
-    :needs_stress if line.doubtful_word() is some(word) =>
+    :needs_retyping => "This would need retyping. {retyping_text(verse)}"
+    :needs_marks => "This would still need marks: {verse.unknown_words().join(", ")}"
+    :needs_stress if verse.doubtful_word() is some(word) =>
       "This would need a stress, or a closing /, on \"{joined(word, "")}\"."
     :needs_stress => "This would need a stress."
   }

@@ -75,15 +75,15 @@ fn verse_of(pieces: [Piece]) -> Verse {
 }
 
 test "any proposal is accepted, and only adds marks to bare words" (pieces: List<Piece>) {
-  line = verse_of(pieces)
-  if line.needs_retyping() { return }  // Such a line is never offered.
-  offered = line.proposal(Lexicon.new()).verse
+  parsed = verse_of(pieces)
+  if parsed.needs_retyping() { return }  // Such a line is never offered.
+  offered = parsed.proposal(Lexicon.new()).verse
   accepted = verse.parse(offered.marked())
-  expect accepted.sounds_like(offered) and accepted.plain() == line.plain()
-  expect bare(accepted.marked()) == bare(line.marked())
+  expect accepted.sounds_like(offered) and accepted.plain() == parsed.plain()
+  expect bare(accepted.marked()) == bare(parsed.marked())
 
   var rest = offered.syllables[..]
-  for own in line.syllables {
+  for own in parsed.syllables {
     has_vowel =
       unicode.nfd(own.letters).lower_ascii().chars.any(char => "aeiouy".contains("{char}"))
     if own.stress is :unknown and has_vowel {

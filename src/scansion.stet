@@ -27,17 +27,17 @@ pub fn Verdict.has_count(self) -> Bool { self is :fits | :too_long | :too_short 
 
 pub data Scansion { reading: List<Choice>, count: Int, verdict: Verdict, is_picked: Bool }
 
-fn rule_at(line: Verse, at: Size, preferences: Preferences) -> Rule {
-  if line.syllables[at].fixed is some(choice) { return only(choice) }
-  kind = kind_at(line, at) else return only(:separate)
+fn rule_at(verse: Verse, at: Size, preferences: Preferences) -> Rule {
+  if verse.syllables[at].fixed is some(choice) { return only(choice) }
+  kind = kind_at(verse, at) else return only(:separate)
   preferences.habit(kind).rule
 }
 
 // How many written syllables reach up to the last stress.
-pub fn counted_syllables(line: Verse) -> Size {
-  claim ends_at_last_stress(line.syllables, result)
+pub fn counted_syllables(verse: Verse) -> Size {
+  claim ends_at_last_stress(verse.syllables, result)
 
-  last = line.syllables.find_last_where(syllable => syllable.stress is :stressed) else return 0
+  last = verse.syllables.find_last_where(syllable => syllable.stress is :stressed) else return 0
   last + 1
 }
 
@@ -49,10 +49,10 @@ pub fn Line.plan(self, preferences: Preferences) -> Plan {
 }
 
 // What the poet has to do before the line can be counted, if anything.
-fn obstacle(line: Verse) -> Verdict? {
-  if line.needs_retyping() { return :needs_retyping }
-  if line.syllables.any(syllable => syllable.stress is :unknown) { return :needs_marks }
-  if counted_syllables(line) == 0 or line.doubtful_word() is not none { return :needs_stress }
+fn obstacle(verse: Verse) -> Verdict? {
+  if verse.needs_retyping() { return :needs_retyping }
+  if verse.syllables.any(syllable => syllable.stress is :unknown) { return :needs_marks }
+  if counted_syllables(verse) == 0 or verse.doubtful_word() is not none { return :needs_stress }
   none
 }
 
@@ -125,28 +125,28 @@ pub proof fn no_pick_is_passed_over(line: Line, preferences: Preferences, readin
   }
 }
 
-spec fn is_same_to_last_stress(line: Verse, one: [Choice], other: [Choice]) -> Bool {
-  one.size == line.syllables.size
-    and other.size == line.syllables.size
-    and every at in 0..counted_syllables(line) { one[at] == other[at] }
+spec fn is_same_to_last_stress(verse: Verse, one: [Choice], other: [Choice]) -> Bool {
+  one.size == verse.syllables.size
+    and other.size == verse.syllables.size
+    and every at in 0..counted_syllables(verse) { one[at] == other[at] }
 }
 
-spec fn is_countable(line: Verse) -> Bool {
-  is_spelled_out(line) and is_marked(line) and has_clear_end(line)
+spec fn is_countable(verse: Verse) -> Bool {
+  is_spelled_out(verse) and is_marked(verse) and has_clear_end(verse)
 }
 
-spec fn is_spelled_out(line: Verse) -> Bool {
-  every char in line.plain().char_list() {
+spec fn is_spelled_out(verse: Verse) -> Bool {
+  every char in verse.plain().char_list() {
     not spelling.stands_for_words(char) and not spelling.is_hidden_break(char)
   }
 }
 
-spec fn has_clear_end(line: Verse) -> Bool {
-  counted_syllables(line) > 0 and not line.ends_in_doubt()
+spec fn has_clear_end(verse: Verse) -> Bool {
+  counted_syllables(verse) > 0 and not verse.ends_in_doubt()
 }
 
-spec fn is_marked(line: Verse) -> Bool {
-  every syllable in line.syllables { syllable.stress is not :unknown }
+spec fn is_marked(verse: Verse) -> Bool {
+  every syllable in verse.syllables { syllable.stress is not :unknown }
 }
 
 spec fn ends_at_last_stress(syllables: [Syllable], end: Int) -> Bool {
@@ -156,53 +156,54 @@ spec fn ends_at_last_stress(syllables: [Syllable], end: Int) -> Bool {
 }
 
 // Nothing after the last stress is looked at.
-pub spec fn poetic_syllables(line: Verse, reading: [Choice]) -> Int {
-  reading.first_items(counted_syllables(line)).count(choice => choice is :separate)
+pub spec fn poetic_syllables(verse: Verse, reading: [Choice]) -> Int {
+  reading.first_items(counted_syllables(verse)).count(choice => choice is :separate)
 }
 
 // The plan allows just what the verse and the preferences do, tries first what the poet would
 // rather hear, and counts to the verse's last stress.
-pub spec fn is_plan_of(line: Verse, preferences: Preferences, plan: Plan) -> Bool {
+pub spec fn is_plan_of(verse: Verse, preferences: Preferences, plan: Plan) -> Bool {
   plan.length == preferences.length
-    and ends_at_last_stress(line.syllables, plan.counted)
-    and plan.rules.size == line.syllables.size
+    and ends_at_last_stress(verse.syllables, plan.counted)
+    and plan.rules.size == verse.syllables.size
     and every at, rule in plan.rules {
-      rule.allows(:join) == is_permitted_at(line, preferences, at, :join)
-        and rule.allows(:separate) == is_permitted_at(line, preferences, at, :separate)
+      rule.allows(:join) == is_permitted_at(verse, preferences, at, :join)
+        and rule.allows(:separate) == is_permitted_at(verse, preferences, at, :separate)
         and if not rule.is_firm {
-          junction_before(line.syllables, at) is some(kind)
+          junction_before(verse.syllables, at) is some(kind)
             and (rule.first is :join) == (preferences.habit(kind) is :rather_join)
         }
     }
 }
 
 // The reading honors every fixed join and every "always", and has the exact count.
-pub spec fn reading_fits(line: Verse, preferences: Preferences, reading: [Choice]) -> Bool {
-  is_permitted(line, preferences, reading) and poetic_syllables(line, reading) == preferences.length
+pub spec fn reading_fits(verse: Verse, preferences: Preferences, reading: [Choice]) -> Bool {
+  is_permitted(verse, preferences, reading)
+    and poetic_syllables(verse, reading) == preferences.length
 }
 
 // What a pick does after the last stress has no say in whether it fits.
-spec fn pick_fits(line: Verse, preferences: Preferences, picked: [Choice]) -> Bool {
-  picked.size == line.syllables.size
-    and poetic_syllables(line, picked) == preferences.length
-    and every at in 0..counted_syllables(line) {
-      is_permitted_at(line, preferences, at, picked[at])
+spec fn pick_fits(verse: Verse, preferences: Preferences, picked: [Choice]) -> Bool {
+  picked.size == verse.syllables.size
+    and poetic_syllables(verse, picked) == preferences.length
+    and every at in 0..counted_syllables(verse) {
+      is_permitted_at(verse, preferences, at, picked[at])
     }
 }
 
-spec fn is_permitted(line: Verse, preferences: Preferences, reading: [Choice]) -> Bool {
-  reading.size == line.syllables.size
-    and every at in 0..line.syllables.size { is_permitted_at(line, preferences, at, reading[at]) }
+spec fn is_permitted(verse: Verse, preferences: Preferences, reading: [Choice]) -> Bool {
+  reading.size == verse.syllables.size
+    and every at in 0..verse.syllables.size { is_permitted_at(verse, preferences, at, reading[at]) }
 }
 
 pub spec fn is_permitted_at(
-  line: Verse,
+  verse: Verse,
   preferences: Preferences,
   at: Int,
   choice: Choice,
 ) -> Bool {
-  0 <= at < line.syllables.size
-    and match (junction_before(line.syllables, at), line.syllables[at].fixed) {
+  0 <= at < verse.syllables.size
+    and match (junction_before(verse.syllables, at), verse.syllables[at].fixed) {
       (none, fixed) => choice is :separate and fixed is none
       (some(_), some(fixed)) => choice == fixed
       (some(kind), none) => match preferences.habit(kind) {

@@ -45,9 +45,9 @@ test "each kind of junction matches its own example" {
     "*meu +a/*mor",
   ]
   for index, kind in preferences.Kind.all {
-    line = verse.parse(marked[index])
-    at = line.syllables.find_where(syllable => syllable.fixed is not none) else panic("no +")
-    expect line.plain() == kind.example and kind_at(line, at) == kind
+    parsed = verse.parse(marked[index])
+    at = parsed.syllables.find_where(syllable => syllable.fixed is not none) else panic("no +")
+    expect parsed.plain() == kind.example and kind_at(parsed, at) == kind
   }
 }
 

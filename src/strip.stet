@@ -60,13 +60,13 @@ spec fn counting_to(count: Int) -> [[u8]] {
   range_list(1, count + 1).map(number => signed_decimal(number))
 }
 
-fn lay_out(line: Verse, reading: [Choice], length: Int, cursor: Cursor?) -> Strip {
+fn lay_out(verse: Verse, reading: [Choice], length: Int, cursor: Cursor?) -> Strip {
   // The top row counts from 1 to the reading's count, and no further.
-  claim result.numbers() == counting_to(poetic_syllables(line, reading))
+  claim result.numbers() == counting_to(poetic_syllables(verse, reading))
 
-  counted = counted_syllables(line)
+  counted = counted_syllables(verse)
   var strip = Strip {}, count = 0
-  for at, syllable in line.syllables {
+  for at, syllable in verse.syllables {
     invariant count == reading.first_items(min(at, counted)).count(choice => choice is :separate)
     invariant strip.numbers() == counting_to(count)
 
@@ -93,13 +93,13 @@ fn lay_out(line: Verse, reading: [Choice], length: Int, cursor: Cursor?) -> Stri
     })
   }
 
-  strip.add(line.tail)
+  strip.add(verse.tail)
   strip
 }
 
 // The reading may be only the start of one. A line that's too wide scrolls to show the cursor.
-pub fn draw(edit frame: Frame, line: Verse, reading: [Choice], length: Int, cursor: Cursor?) {
-  strip = lay_out(line, reading, length, cursor)
+pub fn draw(edit frame: Frame, verse: Verse, reading: [Choice], length: Int, cursor: Cursor?) {
+  strip = lay_out(verse, reading, length, cursor)
   hidden = max(strip.width - frame.columns, 0)
   scroll = (strip.cursor_column - frame.columns / 2).clamp(0, hidden)
   for piece in strip.pieces {

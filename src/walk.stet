@@ -79,9 +79,9 @@ pub fn Walk.rewound(self) -> Walk {
 
 // What a walk on a verse's plan means for that verse. Even a wrong turn honors every fixed join,
 // the count stops at the last stress, and a fit is announced only for a reading that fits.
-pub proof fn walk_follows_verse(walk: Walk, line: Verse, preferences: Preferences) {
-  require is_plan_of(line, preferences, walk.plan)
-  claim every at, choice in walk.choices { is_permitted_at(line, preferences, at, choice) }
-  claim walk.count() == poetic_syllables(line, walk.choices)
-  claim if walk.status() is :fits { reading_fits(line, preferences, walk.choices) }
+pub proof fn walk_follows_verse(walk: Walk, verse: Verse, preferences: Preferences) {
+  require is_plan_of(verse, preferences, walk.plan)
+  claim every at, choice in walk.choices { is_permitted_at(verse, preferences, at, choice) }
+  claim walk.count() == poetic_syllables(verse, walk.choices)
+  claim if walk.status() is :fits { reading_fits(verse, preferences, walk.choices) }
 }
