@@ -135,12 +135,12 @@ pub fn App.finish_correcting(edit self, places: Places) {
     return
   }
 
-  @tell(outcome_text(@editor.correct(correction)))
+  @tell(correction_report(@editor.correct(correction)))
   @save_words(places)
   @mode = :browsing
 }
 
-fn outcome_text(outcome: Outcome) -> Text {
+fn correction_report(outcome: Outcome) -> Text {
   changed = "{outcome.changed.with_noun("line", "lines")} changed."
   [first, ..] = outcome.held else return changed
   others = if outcome.held.size > 1 { " and {outcome.held.size - 1} more" } else { "" }

@@ -14,7 +14,7 @@ pub data NewWords {
   met: Lexicon = Lexicon.new(),
 }
 
-pub data InvalidEntry { line_number: Int, mistake: verse.Mistake }
+pub data InvalidList { line_number: Int, mistake: verse.Mistake }
 
 pub fn Lexicon.new() -> Lexicon { Lexicon {} }
 
@@ -27,7 +27,7 @@ fn Lexicon.add(edit self, key: Str, take word: Word) {
 }
 
 // Each marked word, and its key. A stress on a word such as "que" is meant for its own line only.
-fn entries(verse: Verse) -> List<(Text, Word)> {
+fn keyed_words(verse: Verse) -> List<(Text, Word)> {
   verse.known_words().filter_map(word => {
     letters = word.marks.plain()
     if spelling.is_unstressed_word(letters) { none } else { some((spelling.key(letters), word)) }
@@ -36,14 +36,14 @@ fn entries(verse: Verse) -> List<(Text, Word)> {
 
 // The latest marks win.
 pub fn Lexicon.learn(edit self, verse: Verse) {
-  for (key, word) in entries(verse) { @add(key, word) }
+  for (key, word) in keyed_words(verse) { @add(key, word) }
 }
 
 // The marks that the typed lines have more often than the line that they replace. The others aren't
 // new, and may have been corrected elsewhere since.
 pub fn Lexicon.newly_marked(typed: [Verse], replaced: Verse?) -> Lexicon {
-  after = typed.flat_map(verse => entries(verse))
-  before = replaced.map(verse => entries(verse)) else []
+  after = typed.flat_map(verse => keyed_words(verse))
+  before = replaced.map(verse => keyed_words(verse)) else []
   var gains = Map<(Text, Sounds), Int>(), gains_in_place = Map<(Text, (Sounds, Text?)), Int>()
   for (words, step) in [(after[..], 1), (before[..], -1)] {
     for (key, word) in words {
@@ -93,7 +93,7 @@ pub fn Lexicon.with_only_words_in(self, other: Lexicon) -> Lexicon {
 
 // The first word in the line whose marks aren't here at all, however old.
 pub fn Lexicon.first_lacking(self, verse: Verse) -> Text? {
-  for (key, word) in entries(verse) {
+  for (key, word) in keyed_words(verse) {
     is_here = @by_key.get(key) is some(ways) and ways.any(way => way.marks.sounds_like(word.marks))
     if not is_here { return word.marks.plain() }
   }
@@ -145,7 +145,7 @@ pub fn Lexicon.parse(text: Str) -> Lexicon {
   var lexicon = Lexicon.new()
   for index, line in text.trim_prefix("\u{feff}").lines() {
     lexicon.learn(verse.parse(line) catch mistake {
-      fail InvalidEntry { line_number: index + 1, mistake }
+      fail InvalidList { line_number: index + 1, mistake }
     })
   }
 

@@ -25,7 +25,7 @@ test "marks that would strand a fixed join aren't used" {
   expect recalled("h/*o/je", "de +hoje") == "de +hoje"
 }
 
-expect Lexicon.parse("*mar\nma*r") fails InvalidEntry { line_number: 2, .. }
+expect Lexicon.parse("*mar\nma*r") fails InvalidList { line_number: 2, .. }
 
 test "recalling never alters a word, and what's saved reads back" (scraps: List<Scrap>) {
   var lexicon = Lexicon.new()

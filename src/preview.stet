@@ -28,11 +28,11 @@ fn proposed_text(words: Set<Text>) -> Text {
 
 fn line_preview(line: Line, preferences: Preferences) {
   found = line.scan(preferences)
-  ui.text(outcome_text(line.verse, found), style: badge(found.verdict).1)
+  ui.text(forecast_text(line.verse, found), style: badge(found.verdict).1)
   if found.verdict.has_count() { ui.text(marked_reading(line.verse, found.reading)) }
 }
 
-fn outcome_text(verse: Verse, found: Scansion) -> Text {
+fn forecast_text(verse: Verse, found: Scansion) -> Text {
   match found.verdict {
     :fits => "This would fit, at {found.count}."
     :too_long => "This would be too long, at {found.count}."

@@ -71,7 +71,7 @@ pub fn is_makeshift_apostrophe(char: Char) -> Bool { char is '´' | '`' | '‘' 
 pub fn is_hyphen(text: Str) -> Bool { text is "-" | "\u{2010}" | "\u{2011}" }
 
 // In lower case, with no accents or apostrophes.
-fn bare(syllable: Str) -> Text {
+fn base_letters(syllable: Str) -> Text {
   claim result.char_list() == lower_letters(unicode.nfd(syllable).char_list())
 
   var letters = ""
@@ -92,7 +92,7 @@ fn bare(syllable: Str) -> Text {
 pub fn starts_with_vowel(syllable: Str) -> Bool {
   claim result == has_open_start(syllable)
 
-  bare(syllable).trim_prefix("h").bytes.first() is some(letter) and vowels.has(letter)
+  base_letters(syllable).trim_prefix("h").bytes.first() is some(letter) and vowels.has(letter)
 }
 
 pub type Ending =
@@ -104,7 +104,7 @@ pub type Ending =
 pub fn ending(syllable: Str) -> Ending {
   claim result == last_sound(syllable)
 
-  letters = bare(syllable)
+  letters = base_letters(syllable)
   if letters == "com" { return :com }
 
   // The u of "aqui" and "segui" belongs to the consonant, and the h of "oh" is silent.
@@ -128,12 +128,12 @@ pub fn vowels_meet(left: Str, right: Str) -> Bool {
 }
 
 pub fn vowel_count(syllable: Str) -> Int {
-  bare(syllable).bytes.count(letter => vowels.has(letter))
+  base_letters(syllable).bytes.count(letter => vowels.has(letter))
 }
 
 // Vowels with a consonant between them can't be in one syllable.
 pub fn needs_break(syllable: Str) -> Bool {
-  letters = bare(syllable)
+  letters = base_letters(syllable)
   first = letters.find_in(vowels) else return false
   letters.bytes[letters.bytes.skip(first, vowels)..].find_in(vowels) is not none
 }
@@ -141,12 +141,12 @@ pub fn needs_break(syllable: Str) -> Bool {
 // The claims state the rules of spelling in these terms. They're kept apart from the code above on
 // purpose, so that a slip in one doesn't change the other.
 pub spec fn has_open_start(syllable: Str) -> Bool {
-  letters = bare(syllable).bytes
+  letters = base_letters(syllable).bytes
   is_vowel(letters.get(0)) or (letters.get(0) == 'h' and is_vowel(letters.get(1)))
 }
 
 pub spec fn last_sound(syllable: Str) -> Ending {
-  letters = bare(syllable).bytes
+  letters = base_letters(syllable).bytes
   if letters == "com".bytes { return :com }
 
   end = if letters.last() == 'h' { letters.size - 1 } else { letters.size }

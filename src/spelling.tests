@@ -1,4 +1,4 @@
-import ./helpers
+import ./helpers { bare }
 
 test "a syllable starts with a vowel whatever its case, accent or silent h" {
   expect starts_with_vowel(each("a", "Ál", "ho", "HÁ", "e\u{301}", "ôn"))
@@ -36,7 +36,7 @@ fn proposed(word: Str) -> Text {
 fn expect_proposed(words: Str) {
   for word in words.words() {
     for marked in ["{word}", unicode.upper(word), unicode.lower(word), unicode.nfd(word)] {
-      expect proposed(helpers.bare(marked)) == marked
+      expect proposed(bare(marked)) == marked
     }
   }
 }

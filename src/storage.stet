@@ -9,7 +9,7 @@ pub data Places {
   folder: Path,
 }
 
-fn Places.words(self) -> Path { "{@folder}/words.txt" }
+fn Places.word_list(self) -> Path { "{@folder}/words.txt" }
 
 // What the list's file holds, and the words in it.
 pub data WordList { text: Text = "", words: Lexicon = Lexicon.new() }
@@ -29,7 +29,7 @@ fn read_if_present(path: Path) -> Text? {
 // Also returns the file's text. A missing file is an empty stanza.
 pub fn Places.load_stanza(self) -> (StanzaFile, Text?) {
   text = read_if_present(@stanza)
-  is_word_list = io.is_same_file(@stanza, @words()) catch e { fail Failure { message: "{e}" } }
+  is_word_list = io.is_same_file(@stanza, @word_list()) catch e { fail Failure { message: "{e}" } }
   if is_word_list {
     fail Failure { message: "{@stanza.display()} is the list of remembered words, not a stanza" }
   }
@@ -62,11 +62,13 @@ pub fn Places.rescue(self, text: Str) -> Path {
 }
 
 // A missing list is empty.
-pub fn Places.read_word_list(self) -> Text { read_if_present(@words()) else "" }
+pub fn Places.read_word_list(self) -> Text { read_if_present(@word_list()) else "" }
 
 pub fn Places.parse_word_list(self, take text: Text) -> WordList {
   words = Lexicon.parse(text) catch e {
-    fail Failure { message: "{@words().display()}, line {e.line_number}: {e.mistake.message()}" }
+    fail Failure {
+      message: "{@word_list().display()}, line {e.line_number}: {e.mistake.message()}",
+    }
   }
 
   WordList { text, words }
@@ -79,9 +81,9 @@ pub fn Places.load_word_list(self) -> WordList { @parse_word_list(@read_word_lis
 pub fn Places.add_words(self, new_words: NewWords) -> WordList {
   var list = WordList {}
   io.make_private_folders(@folder) catch e { fail Failure { message: "{e}" } }
-  io.update(@words(), contents => {
+  io.update(@word_list(), contents => {
     held = (contents else []).utf8()
-      else fail Failure { message: "{@words().display()} isn't UTF-8" }
+      else fail Failure { message: "{@word_list().display()} isn't UTF-8" }
     list = @parse_word_list(held)
     list.add(new_words)
     copy list.text.bytes

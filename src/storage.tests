@@ -23,11 +23,11 @@ test "whatever the list holds, new words are added once and nothing else changes
 
   typed = "*mar " + words.map(word => unfixed(word.text)).join("")
   list = places.add_words(NewWords { marked: Lexicon.parse(typed) })
-  saved = io.read_text(places.words())
+  saved = io.read_text(places.word_list())
   expect saved.starts_with(by_hand)
   expect places.load_word_list() == list and list.text == saved
   expect list.words.fill_in(verse.parse(verse.parse(typed).plain())).marked() == typed
 
   _ = places.add_words(NewWords { marked: Lexicon.parse(typed) })
-  expect io.read_text(places.words()) == saved
+  expect io.read_text(places.word_list()) == saved
 }

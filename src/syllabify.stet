@@ -128,7 +128,7 @@ fn is_split_off(sounds: [Sound], at: Size) -> Bool {
 
 // An ending is a word's last vowel, and the consonants after it.
 fn is_weak_ending(sounds: [Sound]) -> Bool {
-  letters = bare(sounds[0].name) + sounds[1..].map(sound => sound.name).join("")
+  letters = base_letters(sounds[0].name) + sounds[1..].map(sound => sound.name).join("")
   letters is "a" | "e" | "o" | "as" | "es" | "os" | "am" | "em" | "ens"
 }
 
