@@ -57,6 +57,26 @@ fn rescued(verso: HostProcess) -> Text? {
   read_file(path.trim().trim_chars("\""))
 }
 
+test "the example in README.md runs as it's shown" with scenarios {
+  with_verso(() => {
+    write_file("poem.txt", "Minha terra tem palmeiras,\nOnde canta o Sabiá;\n")
+    verso = open("poem.txt")
+    press(verso, "m", "*Mi/nha *ter/ra *tem pal/*mei/ras,")
+    expect screen(verso).contains("This would fit, at 7.")
+    press(verso, "\r\r", "2 of 2 fit")
+    quit(verso, "wq")
+    expect read_file("poem.txt") == """
+      = format: 2
+      = syllables: 7
+      *Mi/nha *ter/ra *tem pal/*mei/ras,
+      = fits 7: Mi/nha /ter/ra /tem /pal/mei/(ras),
+      *On/de *can/ta o Sa/bi/*á;
+      = fits 7: On/de /can/ta ‿o /Sa/bi/á;
+
+      """
+  })
+}
+
 // Starting.
 
 test "a file that isn't UTF-8 stops the program, and is left alone" with scenarios {
