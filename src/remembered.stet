@@ -73,10 +73,12 @@ pub fn RememberedWords.save(edit self, places: Places) {
     fail Failure { message: "The new words aren't saved: {e.message}" }
   }
 
-  self = RememberedWords.new(list)
+  @unsaved = Frozen.of(NewWords {})
+  @use_list(list)
 }
 
 fn RememberedWords.use_list(edit self, take list: WordList) {
   list.words.learn_all(@unsaved.value.still_to_add_to(list.words))
-  self = RememberedWords { ..RememberedWords.new(list), unsaved: @unsaved }
+  @list_text = Frozen.of(take list.text)
+  @known = Frozen.of(take list.words)
 }

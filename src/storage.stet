@@ -64,7 +64,7 @@ pub fn Places.rescue(self, text: Str) -> Path {
 // A missing list is empty.
 pub fn Places.read_word_list(self) -> Text { read_if_present(@word_list()) else "" }
 
-pub fn Places.parse_word_list(self, take text: Text) -> WordList {
+pub fn Places.parse_word_list(self, text: Str) -> WordList {
   words = Lexicon.parse(text) catch e {
     fail Failure {
       message: "{@word_list().display()}, line {e.line_number}: {e.mistake.message()}",
